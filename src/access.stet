@@ -1,23 +1,26 @@
 // Who is calling, and which rows they may reach. A statement takes each table from one of these
 // functions, so a handler can't forget the rule.
 
+import error
 import json { Json }
 import keys
 import sql { Row }
 import server/auth
-import server/http { Staff }
+import server/db { Tx }
+import server/http { SignedIn, Staff }
 import server/row_ids
 import server/tables
+import server/verbs
 
 // ## Callers
 
 // In order of rank, since the library knows a role by its number.
-pub type Role = publisher | staff
+pub type Role = shop | publisher | staff
 pub Role is Json
 pub Role is Row
 
 // The first migration adds this account, which is staff.
-const admin_id: Str = "1"
+pub const admin_id = 1
 
 data TokenOwner is Row { id: Int, role: Role }
 
@@ -28,13 +31,37 @@ pub fn sign_in(request: http.SignInRequest, admin_token: keys.Key) -> auth.SignI
   }
 
   if proof is not none {
-    return auth.by_proof_lookup(proof, _ => :found(copy admin_id, Int(Role.staff)))
+    return auth.by_proof_lookup(proof, _ => :found("{admin_id}", Int(Role.staff)))
   }
 
   auth.by_hash(request.bearer(), hash => {
     owner = Accounts.whole().find_by_token<TokenOwner>("token_hash", hash) else return :unknown
     :found("{owner.id}", Int(owner.role))
   })
+}
+
+type Party = distributor | publisher(Int) | shop(Int)
+
+// Anyone who's signed in, and the party that they act for.
+pub check Viewer { party: Party }
+
+data Ties is Row { role: Role, publisher_id: Int?, shop_id: Int? }
+
+pub Viewer is verbs.Caller<Text> {
+  checks = ["has an account"]
+
+  fn admit(take by: SignedIn<Text>, _given: (), edit tx: Tx) -> Viewer {
+    ties = tx.one<Ties>("select role, publisher_id, shop_id from {Accounts.readable(by.owner())}")
+      else fail error.new(401, "this account has been removed")
+
+    Viewer {
+      party: match ties.role {
+        :staff => :distributor
+        :publisher => :publisher(ties.publisher_id else panic("acts_for_one_party holds"))
+        :shop => :shop(ties.shop_id else panic("acts_for_one_party holds"))
+      },
+    }
+  }
 }
 
 // ## Tables
@@ -59,3 +86,21 @@ pub Publishers is row_ids.Table {
 }
 
 pub fn publishers(_: Staff<Text>) -> sql.Writable<Publishers, sql.Everyone> { Publishers.rows() }
+
+pub type Shops {}
+Shops is tables.Shared { name = "shop" }
+
+pub Shops is row_ids.Table {
+  Key = Int
+  fn column() -> row_ids.Column { Shops.whole().ids_in("id") }
+}
+
+pub fn shops(_: Staff<Text>) -> sql.Writable<Shops, sql.Everyone> { Shops.rows() }
+
+pub fn visible_shops(viewer: Viewer) -> sql.Rows<Shops> {
+  match viewer.party {
+    :distributor => Shops.rows().read_only()
+    :shop(id) => Shops.rows().where("id = {id}").read_only()
+    :publisher(_) => fail error.forbidden()
+  }
+}

@@ -26,5 +26,22 @@ pub Migrations is db.Schema {
       "create_publisher",
       "create table publisher (id bigserial primary key, name text not null unique)",
     ),
+    db.step(
+      "create_shop",
+      """
+        create table shop (id bigserial primary key, name text not null unique)
+        """,
+    ),
+    db.step(
+      "tie_accounts_to_parties",
+      """
+        alter table account
+          add publisher_id bigint references publisher,
+          add shop_id bigint references shop,
+          add constraint acts_for_one_party check (
+            (role = 'publisher') = (publisher_id is not null)
+            and (role = 'shop') = (shop_id is not null))
+        """,
+    ),
   ]
 }

@@ -24,6 +24,22 @@ fn admin() -> TestClient { with_token("admin", admin_token) }
 
 fn named(name: Str) -> Text { json.object().put("name", name).finish() }
 
+// A publisher or a shop, and someone who's signed in for it.
+data Party { id: Int, account_id: Int, client: TestClient }
+
+fn add_party(role: Str, name: Str) -> Party {
+  id = admin().post("/{role}s", named(name)).int_at("id")
+  account = json.object().put("name", name).put("role", role).put("{role}_id", id).finish()
+  account_id = admin().post("/accounts", account).int_at("id")
+  token = admin().post("/accounts/{account_id}/token", "").text_at("token")
+  Party { id, account_id, client: with_token(name, token) }
+}
+
+fn add_publisher(name: Str) -> Party { add_party("publisher", name) }
+fn add_shop(name: Str) -> Party { add_party("shop", name) }
+
+// ## Accounts and the catalog
+
 test "staff add a publisher once" {
   with_server(() => {
     expect anonymous().post("/publishers", named("Alder")).status() == 401
@@ -35,10 +51,40 @@ test "staff add a publisher once" {
 
 test "only staff hand out tokens, and a new token ends the last one" {
   with_server(() => {
-    id = admin().post("/accounts", `{"name":"ann","role":"publisher"}`).int_at("id")
-    ann = with_token("ann", admin().post("/accounts/{id}/token", "").text_at("token"))
-    expect ann.post("/accounts/{id}/token", "").status() == 403
-    expect admin().post("/accounts/{id}/token", "").status() == 201
-    expect ann.post("/accounts/{id}/token", "").status() == 401
+    shop = add_shop("Corner")
+    expect shop.client.post("/accounts/{shop.account_id}/token", "").status() == 403
+    expect shop.client.get("/shops").status() == 200
+    expect admin().post("/accounts/{shop.account_id}/token", "").status() == 201
+    expect shop.client.get("/shops").status() == 401
+  })
+}
+
+test "a removed account can't sign in, and the admin's can't be removed" {
+  with_server(() => {
+    shop = add_shop("Corner")
+    expect admin().delete("/accounts/{shop.account_id}").status() == 204
+    expect shop.client.get("/shops").status() == 401
+    expect admin().delete("/accounts/1").status() == 409
+    expect admin().get("/accounts").int_at("items.size") == 1
+  })
+}
+
+test "an account acts for exactly the party that its role calls for" {
+  with_server(() => {
+    _ = add_shop("Corner")
+    expect admin().post("/accounts", `{"name":"a","role":"publisher"}`).status() == 400
+    expect admin().post("/accounts", `{"name":"a","role":"staff","shop_id":1}`).status() == 400
+    expect admin().post("/accounts", `{"name":"a","role":"shop","shop_id":9}`).status() == 404
+    expect admin().post("/accounts", `{"name":"a","role":"staff"}`).status() == 201
+  })
+}
+
+test "staff see every shop, and a shop only itself" {
+  with_server(() => {
+    (corner, _) = (add_shop("Corner"), add_shop("Station"))
+    expect admin().get("/shops").int_at("items.size") == 2
+    expect corner.client.get("/shops").json_at("items") == `[{"id":1,"name":"Corner"}]`
+    expect add_publisher("Alder").client.get("/shops").status() == 403
+    expect admin().get("/publishers").text_at("items.0.name") == "Alder"
   })
 }
