@@ -64,6 +64,12 @@ pub Viewer is verbs.Caller<Text> {
   }
 }
 
+pub fn Viewer.require_staff(self) {
+  if @party is not :distributor {
+    fail error.forbidden("only the distributor's staff may do that")
+  }
+}
+
 // ## Tables
 
 pub type Accounts {}
@@ -102,5 +108,28 @@ pub fn visible_shops(viewer: Viewer) -> sql.Rows<Shops> {
     :distributor => Shops.rows().read_only()
     :shop(id) => Shops.rows().where("id = {id}").read_only()
     :publisher(_) => fail error.forbidden()
+  }
+}
+
+pub type Titles {}
+
+Titles is tables.Shared {
+  name = "title"
+  fixed = ["publisher_id", "isbn"]
+}
+
+pub Titles is row_ids.Table {
+  Key = Int
+  fn column() -> row_ids.Column { Titles.whole().ids_in("id") }
+}
+
+pub fn titles(_: Staff<Text>) -> sql.Writable<Titles, sql.Everyone> { Titles.rows() }
+
+// Staff reach every title, and a publisher only its own.
+pub fn own_titles(viewer: Viewer) -> sql.Writable<Titles, sql.Everyone> {
+  match viewer.party {
+    :distributor => Titles.rows()
+    :publisher(id) => Titles.rows().where("publisher_id = {id}")
+    :shop(_) => fail error.forbidden()
   }
 }

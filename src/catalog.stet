@@ -1,4 +1,4 @@
-// The publishers, shops and titles that the distributor deals with. Staff keep these lists.
+// The publishers and shops that the distributor deals with. Staff keep these lists.
 import error
 import json { Json }
 import sql { Row }
@@ -18,7 +18,7 @@ pub fn add_routes(edit router: http.Router<Text>) {
 
 type Paging = owned.Wanted<100>
 
-type Name = Text where 1 <= it.char_count() <= 200 and not it.is_blank()
+pub type Name = Text where 1 <= it.char_count() <= 200 and not it.is_blank()
 data Named is Json { name: Name }
 
 data Publisher is Json, Row { id: Id<Publishers>, name: Text }

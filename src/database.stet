@@ -43,5 +43,18 @@ pub Migrations is db.Schema {
             and (role = 'shop') = (shop_id is not null))
         """,
     ),
+    db.step(
+      "create_title",
+      """
+        create table title (
+          id bigserial primary key,
+          publisher_id bigint not null references publisher,
+          isbn text not null unique,
+          name text not null,
+          category text not null,
+          lead_weeks bigint not null check (lead_weeks between 1 and 52));
+        create index title_by_publisher on title (publisher_id, id)
+        """,
+    ),
   ]
 }

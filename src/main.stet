@@ -13,10 +13,12 @@ import ./access { Role }
 import ./accounts
 import ./catalog
 import ./database
+import ./titles
 
 fn add_routes(edit router: http.Router<Text>) {
   accounts.add_routes(edit router)
   catalog.add_routes(edit router)
+  titles.add_routes(edit router)
   router.health("/healthz", () => true)
 }
 

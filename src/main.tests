@@ -3,7 +3,7 @@
 import json
 import keys { FakeKeys }
 import server/db { Schema }
-import server/scenarios { TestClient, anonymous, as_user }
+import server/scenarios { Reply, TestClient, anonymous, as_user }
 import server/test_db
 
 with scenarios
@@ -37,6 +37,27 @@ fn add_party(role: Str, name: Str) -> Party {
 
 fn add_publisher(name: Str) -> Party { add_party("publisher", name) }
 fn add_shop(name: Str) -> Party { add_party("shop", name) }
+
+// The ISBN that `add_title` gives the nth title.
+fn isbn_of(n: Int) -> Text {
+  start = "978{n.zero_pad(9)}"
+  var sum = 0
+  for at, byte in start.bytes {
+    sum += Int(byte - '0') * if at % 2 == 0 { 1 } else { 3 }
+  }
+
+  "{start}{(10 - sum % 10) % 10}"
+}
+
+fn post_title(publisher: Party, number: Str, name: Str, category: Str) -> Reply {
+  title = json.object().put("publisher_id", publisher.id).put("isbn", number).put("name", name)
+  admin().post("/titles", title.put("category", category).put("lead_weeks", 2).finish())
+}
+
+fn add_title(publisher: Party, name: Str = "A Book", category: Str = "crime") -> Int {
+  number = isbn_of(admin().get("/titles").int_at("items.size") + 1)
+  post_title(publisher, number, name, category).int_at("id")
+}
 
 // ## Accounts and the catalog
 
@@ -86,5 +107,31 @@ test "staff see every shop, and a shop only itself" {
     expect corner.client.get("/shops").json_at("items") == `[{"id":1,"name":"Corner"}]`
     expect add_publisher("Alder").client.get("/shops").status() == 403
     expect admin().get("/publishers").text_at("items.0.name") == "Alder"
+  })
+}
+
+test "a title needs a valid ISBN of its own, and a category in one spelling" {
+  with_server(() => {
+    alder = add_publisher("Alder")
+    expect post_title(alder, "9780306406157", "One", "crime").status() == 201
+    expect post_title(alder, "9780306406157", "Two", "crime").text_at("code") == "isbn_taken"
+    expect post_title(alder, "9780306406158", "Two", "crime").text_at("field") == "isbn"
+    expect post_title(alder, isbn_of(2), "Two", "Crime").text_at("field") == "category"
+  })
+}
+
+test "a publisher sees and changes only its own titles, and not their category" {
+  with_server(() => {
+    (alder, birch) = (add_publisher("Alder"), add_publisher("Birch"))
+    path = "/titles/{add_title(alder)}"
+    expect alder.client.patch(path, `{"lead_weeks":8}`).status() == 200
+    expect alder.client.patch(path, `{"category":"poetry"}`).status() == 403
+    expect admin().patch(path, `{"category":"poetry"}`).text_at("category") == "poetry"
+    expect alder.client.get(path).int_at("lead_weeks") == 8
+
+    expect birch.client.get("/titles").int_at("items.size") == 0
+    expect birch.client.get(path).status() == 404
+    expect birch.client.patch(path, `{"lead_weeks":1}`).status() == 404
+    expect add_shop("Corner").client.get(path).status() == 403
   })
 }
