@@ -19,3 +19,9 @@
 5. A publisher sees only its own books, and a shop only its own reports.
 6. Each shipment, return and sale counts once, even if it's sent twice or along with others, and the
    warehouse never ships copies that it doesn't have.
+
+## Other rules
+- Days are in UTC. A movement's day is from 2000-01-03 to today.
+- Entries may be made in any order of their days. Only the totals so far have to add up.
+- A warehouse's stock, and one shop's shipments of one title, are each at most 1,000,000,000 copies.
+- The admin's account can't be removed.

@@ -133,3 +133,31 @@ pub fn own_titles(viewer: Viewer) -> sql.Writable<Titles, sql.Everyone> {
     :shop(_) => fail error.forbidden()
   }
 }
+
+pub type Movements {}
+Movements is tables.Shared { name = "movement" }
+
+pub Movements is row_ids.Table {
+  Key = Int
+  fn column() -> row_ids.Column { Movements.whole().ids_in("id") }
+}
+
+pub fn movements(_: Staff<Text>) -> sql.Writable<Movements, sql.Everyone> { Movements.rows() }
+
+pub type Balances {}
+Balances is tables.Shared { name = "balance" }
+
+pub fn balances(_: Staff<Text>) -> sql.Writable<Balances, sql.Everyone> { Balances.rows() }
+
+// ## One title's records
+
+// A title whose records the caller may read.
+pub check OpenTitle { pub id: Int }
+
+pub fn open_title(viewer: Viewer, edit tx: Tx, id: Int) -> OpenTitle {
+  OpenTitle { id: error.found(tx.one<Int>("select id from {own_titles(viewer)} where id = {id}")) }
+}
+
+pub fn OpenTitle.movements(self) -> sql.Rows<Movements> {
+  Movements.rows().where("title_id = {@id}").read_only()
+}

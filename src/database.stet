@@ -56,5 +56,33 @@ pub Migrations is db.Schema {
         create index title_by_publisher on title (publisher_id, id)
         """,
     ),
+    db.step(
+      "create_movement",
+      """
+        alter table title add warehouse bigint not null default 0 check (warehouse >= 0);
+        create table movement (
+          id bigserial primary key,
+          title_id bigint not null references title,
+          reference text not null,
+          kind text not null check (kind in ('delivery', 'shipment', 'return', 'damage')),
+          day date not null,
+          shop_id bigint references shop,
+          copies bigint not null check (copies > 0),
+          damaged bigint not null check (damaged between 0 and copies),
+          voided_at timestamptz,
+          check ((shop_id is not null) = (kind in ('shipment', 'return'))),
+          check (damaged = 0 or kind = 'return'));
+        create index movement_by_title on movement (title_id, id);
+        create unique index recorded_once on movement (title_id, reference) where voided_at is null;
+        create table balance (
+          title_id bigint not null references title,
+          shop_id bigint not null references shop,
+          shipped bigint not null,
+          returned bigint not null check (returned >= 0),
+          sold bigint not null check (sold >= 0),
+          primary key (title_id, shop_id),
+          constraint within_shipments check (returned + sold <= shipped))
+        """,
+    ),
   ]
 }

@@ -13,12 +13,14 @@ import ./access { Role }
 import ./accounts
 import ./catalog
 import ./database
+import ./movements
 import ./titles
 
 fn add_routes(edit router: http.Router<Text>) {
   accounts.add_routes(edit router)
   catalog.add_routes(edit router)
   titles.add_routes(edit router)
+  movements.add_routes(edit router)
   router.health("/healthz", () => true)
 }
 
@@ -37,9 +39,9 @@ fn main() {
   // Check the settings first, since a migration can't be undone.
   http_config.validate(host)
 
-  // Transactions behave as if they ran one at a time, across all copies of the server. So what a
-  // handler has checked is still true when it commits.
-  var opened = db.open_from_settings(db.all_serializable())
+  // Many shops report the same titles at once, so writers take turns by locking a title's row,
+  // where serializable transactions would keep starting again.
+  var opened = db.open_from_settings(db.all_read_committed())
   opened.migrate<database.Migrations>()
 
   // Up to four cores serve requests. They share what's created above, and the database's

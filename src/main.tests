@@ -2,6 +2,8 @@
 // Each begins on Monday 2027-03-01.
 import json
 import keys { FakeKeys }
+import tasks
+import time { Date }
 import server/db { Schema }
 import server/scenarios { Reply, TestClient, anonymous, as_user }
 import server/test_db
@@ -58,6 +60,28 @@ fn add_title(publisher: Party, name: Str = "A Book", category: Str = "crime") ->
   number = isbn_of(admin().get("/titles").int_at("items.size") + 1)
   post_title(publisher, number, name, category).int_at("id")
 }
+
+fn monday(weeks_ago: Int) -> Date {
+  Date { year: 2027, month: 3, day: 1 }.plus_days(-7 * weeks_ago) else panic("it's recent")
+}
+
+// The same arguments give the same reference.
+fn move(
+  title: Int,
+  kind: Str,
+  copies: Int,
+  shop_id: Int? = none,
+  weeks_ago: Int = 0,
+  damaged: Int = 0,
+) -> Reply {
+  reference = "{kind} {copies} {shop_id else 0} {weeks_ago}"
+  var body = json.object().put("reference", reference).put("kind", kind).put("copies", copies)
+  if shop_id is some(id) { body = body.put("shop_id", id) }
+  body = body.put("day", "{monday(weeks_ago)}").put("damaged", damaged)
+  admin().post("/titles/{title}/movements", body.finish())
+}
+
+fn warehouse(title: Int) -> Int { admin().get("/titles/{title}").int_at("warehouse") }
 
 // ## Accounts and the catalog
 
@@ -133,5 +157,78 @@ test "a publisher sees and changes only its own titles, and not their category" 
     expect birch.client.get(path).status() == 404
     expect birch.client.patch(path, `{"lead_weeks":1}`).status() == 404
     expect add_shop("Corner").client.get(path).status() == 403
+  })
+}
+
+// ## Movements
+
+test "the warehouse follows deliveries, shipments, returns and damage" {
+  with_server(() => {
+    (alder, shop) = (add_publisher("Alder"), add_shop("Corner"))
+    title = add_title(alder)
+    expect move(title, "delivery", 100).status() == 201
+    expect move(title, "shipment", 60, shop.id).status() == 201
+    expect move(title, "return", 20, shop.id, damaged: 5).status() == 201
+    expect move(title, "damage", 3).status() == 201
+    expect warehouse(title) == 52
+    expect alder.client.get("/titles/{title}/movements").text_at("items.2.kind") == "return"
+
+    expect move(title, "shipment", 53, shop.id).text_at("code") == "warehouse_is_short"
+    expect move(title, "return", 41, shop.id).text_at("code") == "more_than_shipped"
+    expect move(title, "delivery", 1_000_000_000).text_at("code") == "too_many_copies"
+    expect move(title, "delivery", 100).text_at("code") == "already_recorded"
+    expect warehouse(title) == 52
+    expect alder.client.get("/titles/{title}/movements").int_at("items.size") == 4
+  })
+}
+
+test "a movement that makes no sense is refused" {
+  with_server(() => {
+    (title, shop) = (add_title(add_publisher("Alder")), add_shop("Corner"))
+    expect move(title, "delivery", 0).status() == 400
+    expect move(title, "delivery", 5, shop.id).status() == 400
+    expect move(title, "delivery", 5, damaged: 1).status() == 400
+    expect move(title, "delivery", 5, weeks_ago: -1).status() == 400
+    expect move(title, "delivery", 5, weeks_ago: 2000).status() == 400
+    expect move(title, "shipment", 5).status() == 400
+    expect move(title, "return", 5, shop.id, damaged: 6).status() == 400
+    expect move(title, "shipment", 5, 99).status() == 404
+    expect move(99, "delivery", 5).status() == 404
+  })
+}
+
+test "a movement can be voided once, unless later ones depend on it" {
+  with_server(() => {
+    (title, shop) = (add_title(add_publisher("Alder")), add_shop("Corner"))
+    path = "/titles/{title}/movements"
+    delivery = move(title, "delivery", 100).int_at("id")
+    shipment = move(title, "shipment", 60, shop.id).int_at("id")
+    returned = move(title, "return", 20, shop.id, damaged: 5).int_at("id")
+    expect admin().delete("{path}/{delivery}").text_at("code") == "warehouse_is_short"
+    expect admin().delete("{path}/{shipment}").text_at("code") == "more_than_shipped"
+    expect admin().delete("{path}/{returned}").status() == 204
+    expect admin().delete("{path}/{returned}").status() == 404
+    expect warehouse(title) == 40
+    expect move(title, "return", 20, shop.id).status() == 201
+    expect warehouse(title) == 60
+  })
+}
+
+test "shipments at the same time can't overdraw the warehouse" {
+  with_server(() => {
+    (title, shop) = (add_title(add_publisher("Alder")), add_shop("Corner"))
+    _ = move(title, "delivery", 100)
+    statuses = tasks.map_index(4, i => move(title, "shipment", 40, shop.id, weeks_ago: i).status())
+    expect statuses.sorted() == [201, 201, 409, 409]
+    expect warehouse(title) == 20
+  })
+}
+
+test "a movement that's sent again after a lost reply counts once" {
+  with_server(() => {
+    title = add_title(add_publisher("Alder"))
+    _ = simulate(only: [:lost_reply], () => move(title, "delivery", 100))
+    _ = move(title, "delivery", 100)
+    expect warehouse(title) == 100
   })
 }

@@ -46,7 +46,7 @@ pub Kind is Row { shop_return as "return" }
 pub fn Kind.has_shop(self) -> Bool { self is :shipment | :shop_return }
 
 // `damaged` says how many of a return's copies can't be sold again.
-pub data Movement is Row { kind: Kind, copies: Copies, damaged: Copies } where @damaged <= @copies
+pub data Movement { kind: Kind, copies: Copies, damaged: Copies } where @damaged <= @copies
 
 // A movement that was entered by mistake is voided, which undoes it.
 pub table Direction | sign: Int {

@@ -10,6 +10,7 @@ import server/verbs { Verbs }
 import ./access { Titles, Viewer }
 import ./catalog { Name }
 import ./isbn { Isbn }
+import ./stock { Copies }
 
 pub fn add_routes(edit router: http.Router<Text>) {
   router.change("POST /titles", add_title)
@@ -35,6 +36,7 @@ pub data Title is Json, Row {
   name: Text,
   category: Text,
   lead_weeks: LeadWeeks,
+  warehouse: Copies,
 }
 
 data NewTitle is Json {

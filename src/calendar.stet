@@ -1,0 +1,12 @@
+// Days are in UTC, and weeks begin on Monday.
+import error
+import time { Date }
+
+// A mistyped year would otherwise give a title centuries of history.
+const earliest = Date { year: 2000, month: 1, day: 3 }
+
+pub fn today() -> Date { time.date(Clock.now()) }
+
+pub fn require_past(day: Date) {
+  error.check(earliest <= day <= today(), "the day must be from 2000-01-03 to today")
+}
