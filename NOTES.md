@@ -25,3 +25,5 @@
 - Entries may be made in any order of their days. Only the totals so far have to add up.
 - A warehouse's stock, and one shop's shipments of one title, are each at most 1,000,000,000 copies.
 - The admin's account can't be removed.
+- A report is saved whole or not at all. It has at most 10,000 lines, and its refusal names one ISBN
+  that's at fault. An unknown ISBN is refused just as one that the shop was never sent.

@@ -149,6 +149,45 @@ Balances is tables.Shared { name = "balance" }
 
 pub fn balances(_: Staff<Text>) -> sql.Writable<Balances, sql.Everyone> { Balances.rows() }
 
+pub type Reports {}
+Reports is tables.Shared { name = "report" }
+
+pub type Sales {}
+Sales is tables.Shared { name = "sale" }
+
+// ## One shop's reports
+
+// The shop in the path, if the caller may report its sales. Staff may do that for any shop.
+pub check Reporter { pub id: Int }
+
+pub data InShop { shop_id: Int }
+
+pub Reporter is verbs.Caller<Text> {
+  checks = ["that shop or staff"]
+
+  fn admit(take by: SignedIn<Text>, given: InShop, edit tx: Tx) -> Reporter {
+    shops = visible_shops(Viewer.admit(by, (), edit tx))
+    Reporter { id: error.found(tx.one<Int>("select id from {shops} where id = {given.shop_id}")) }
+  }
+}
+
+pub fn Reporter.reports(self) -> sql.Writable<Reports, sql.Everyone> {
+  Reports.rows().restrict_to("shop_id = {@id}")
+}
+
+pub fn Reporter.sales(self) -> sql.Writable<Sales, sql.Everyone> {
+  Sales.rows().restrict_to("shop_id = {@id}")
+}
+
+pub fn Reporter.balances(self) -> sql.Writable<Balances, sql.Everyone> {
+  Balances.rows().restrict_to("shop_id = {@id}")
+}
+
+// The titles that have been shipped to the shop.
+pub fn Reporter.titles(self) -> sql.Writable<Titles, sql.Everyone> {
+  Titles.rows().where("exists (select 1 from {@balances()} own where own.title_id = title.id)")
+}
+
 // ## One title's records
 
 // A title whose records the caller may read.

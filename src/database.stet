@@ -84,5 +84,23 @@ pub Migrations is db.Schema {
           constraint within_shipments check (returned + sold <= shipped))
         """,
     ),
+    db.step(
+      "create_report",
+      """
+        create table report (
+          shop_id bigint not null references shop,
+          week date not null check (extract(isodow from week) = 1),
+          primary key (shop_id, week));
+        create table sale (
+          title_id bigint not null,
+          shop_id bigint not null,
+          week date not null,
+          copies bigint not null check (copies > 0),
+          primary key (shop_id, week, title_id),
+          foreign key (shop_id, week) references report,
+          foreign key (title_id, shop_id) references balance);
+        create index sale_by_title on sale (title_id)
+        """,
+    ),
   ]
 }

@@ -14,6 +14,7 @@ import ./accounts
 import ./catalog
 import ./database
 import ./movements
+import ./reports
 import ./titles
 
 fn add_routes(edit router: http.Router<Text>) {
@@ -21,6 +22,7 @@ fn add_routes(edit router: http.Router<Text>) {
   catalog.add_routes(edit router)
   titles.add_routes(edit router)
   movements.add_routes(edit router)
+  reports.add_routes(edit router)
   router.health("/healthz", () => true)
 }
 

@@ -83,6 +83,19 @@ fn move(
 
 fn warehouse(title: Int) -> Int { admin().get("/titles/{title}").int_at("warehouse") }
 
+fn report_path(shop: Party, weeks_ago: Int) -> Text {
+  "/shops/{shop.id}/reports/{monday(weeks_ago)}"
+}
+
+// Each sale is a title's id and its copies.
+fn report(shop: Party, weeks_ago: Int, sales: [(Int, Int)]) -> Reply {
+  lines = sales.map(((title, copies)) => {
+    json.object().put("isbn", isbn_of(title)).put("copies", copies).finish()
+  })
+
+  shop.client.put(report_path(shop, weeks_ago), "\{\"sales\":[{lines.join(",")}]}")
+}
+
 // ## Accounts and the catalog
 
 test "staff add a publisher once" {
@@ -230,5 +243,93 @@ test "a movement that's sent again after a lost reply counts once" {
     _ = simulate(only: [:lost_reply], () => move(title, "delivery", 100))
     _ = move(title, "delivery", 100)
     expect warehouse(title) == 100
+  })
+}
+
+// ## Sales reports
+
+fn stocked_title(shops: [Party], copies: Int) -> Int {
+  title = add_title(add_publisher("Publisher of {copies}"))
+  _ = move(title, "delivery", copies * shops.size, weeks_ago: 4)
+  for shop in shops { _ = move(title, "shipment", copies, shop.id, weeks_ago: 4) }
+  title
+}
+
+fn sold_totals() -> List<Text> {
+  test_db.rows("select sold from balance order by title_id, shop_id").map(row => row[0] else "null")
+}
+
+test "a week's report replaces the last version, and can be withdrawn" {
+  with_server(() => {
+    shop = add_shop("Corner")
+    (one, two) = (stocked_title([shop], 10), stocked_title([shop], 20))
+    expect report(shop, 2, [(one, 1)]).status() == 204
+    expect report(shop, 1, [(one, 4), (two, 7)]).status() == 204
+    expect report(shop, 1, [(one, 4), (two, 7)]).status() == 204
+    expect sold_totals() == ["5", "7"]
+
+    expect report(shop, 1, [(one, 9)]).status() == 204
+    expect sold_totals() == ["10", "0"]
+    expect admin().get(report_path(shop, 1)).int_at("sales.0.copies") == 9
+    expect move(one, "return", 1, shop.id).text_at("code") == "more_than_shipped"
+
+    expect shop.client.delete(report_path(shop, 1)).status() == 204
+    expect shop.client.get(report_path(shop, 1)).status() == 404
+    expect sold_totals() == ["1", "0"]
+  })
+}
+
+test "a report with a bad line or a bad week saves nothing" {
+  with_server(() => {
+    shop = add_shop("Corner")
+    (one, two) = (stocked_title([shop], 10), stocked_title([shop], 20))
+    expect report(shop, 1, [(one, 1), (two, 21)]).text_at("field") == isbn_of(two)
+    expect report(shop, 1, [(one, 1), (99, 1)]).text_at("code") == "more_than_shipped"
+    expect report(shop, 1, [(one, 1), (one, 1)]).status() == 400
+    expect report(shop, 1, [(one, -1)]).status() == 400
+    expect report(shop, 0, [(one, 1)]).status() == 400
+    expect shop.client.put("/shops/{shop.id}/reports/2027-02-16", `{"sales":[]}`).status() == 400
+    expect shop.client.get(report_path(shop, 1)).status() == 404
+    expect sold_totals() == ["0", "0"]
+  })
+}
+
+test "only a shop and staff reach its reports" {
+  with_server(() => {
+    (corner, station) = (add_shop("Corner"), add_shop("Station"))
+    path = report_path(corner, 1)
+    expect admin().put(path, `{"sales":[]}`).status() == 204
+    expect corner.client.get(path).status() == 200
+    expect station.client.get(path).status() == 404
+    expect station.client.put(path, `{"sales":[]}`).status() == 404
+    expect add_publisher("Alder").client.get(path).status() == 403
+  })
+}
+
+test "reports and returns at the same time can't take the same copies" {
+  with_server(() => {
+    shop = add_shop("Corner")
+    title = stocked_title([shop], 10)
+    statuses = tasks.map_index(4, i => {
+      reply = if i % 2 == 0 {
+        report(shop, i + 1, [(title, 6)])
+      } else {
+        move(title, "return", 6, shop.id, weeks_ago: i)
+      }
+
+      reply.status()
+    })
+
+    expect statuses.count(status => status == 409) == 3
+    expect test_db.rows("select returned + sold from balance") == [[some("6")]]
+  })
+}
+
+test "versions of one report at the same time count once" {
+  with_server(() => {
+    shop = add_shop("Corner")
+    title = stocked_title([shop], 10)
+    expect tasks.map_index(3, i => report(shop, 1, [(title, i + 6)]).status()) == [204, 204, 204]
+    expect sold_totals() == [shop.client.get(report_path(shop, 1)).text_at("sales.0.copies")]
   })
 }
