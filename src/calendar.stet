@@ -5,6 +5,9 @@ import time { Date }
 // A mistyped year would otherwise give a title centuries of history.
 const earliest = Date { year: 2000, month: 1, day: 3 }
 
+// Weeks are numbered from the earliest.
+pub type Week = Int
+
 pub fn today() -> Date { time.date(Clock.now()) }
 
 pub fn require_past(day: Date) {

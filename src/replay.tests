@@ -1,0 +1,88 @@
+fn shop_with(weeks: [(Week, Activity)], reported: [Week] = []) -> ShopHistory {
+  ShopHistory {
+    id: 0,
+    balance: Balance {
+      shipped: weeks.sum(((_, week)) => week.shipped),
+      returned: weeks.sum(((_, week)) => week.returned),
+      sold: weeks.sum(((_, week)) => week.sold),
+    },
+    activity: Map.of_pairs(copy weeks),
+    reported: Set.of(reported),
+  }
+}
+
+fn holdings(shops: [ShopHistory], this_week: Week, opening_rate: Share = 0) -> List<Int> {
+  replay(History { shops: copy shops, this_week }, opening_rate).shops
+    .map(shop => shop.holding.copies())
+}
+
+fn sent(copies: Copies) -> ShopHistory { shop_with([(0, Activity { shipped: copies })]) }
+
+// It sells half of its stock in week 0, and reports nothing after that.
+fn sells_half() -> ShopHistory { shop_with([(0, Activity { shipped: 100, sold: 50 })], [0]) }
+
+test "a silent shop sells the same share as those that report" {
+  slower = shop_with([(0, Activity { shipped: 300, sold: 50 })], [0])
+  expect holdings([sells_half(), slower, sent(40)], 1) == [50, 250, 30]
+}
+
+test "a week with no reports keeps the last rate, and a report of no sales ends it" {
+  expect holdings([sells_half(), sent(40)], 3) == [13, 5]
+  expect holdings([ShopHistory { ..sells_half(), reported: Set.of([0, 1]) }, sent(40)], 3)
+    == [50, 20]
+}
+
+test "with no reports, shops sell at the opening rate" {
+  expect holdings([sent(40)], 2) == [40]
+  expect holdings([sent(40)], 2, opening_rate: 500_000) == [10]
+  expect holdings([], 2) == []
+}
+
+test "copies don't sell before they're shipped, or before the week is over" {
+  late = shop_with([(1, Activity { shipped: 40 })])
+  expect holdings([sells_half(), late], 1) == [50, 40]
+}
+
+test "one shop's only copy doesn't empty the others" {
+  tiny = shop_with([(0, Activity { shipped: 1, sold: 1 })], [0])
+  expect holdings([tiny, sent(100)], 1) == [0, 95]
+}
+
+test "a return larger than the estimate empties the shelf, and doesn't eat into the next shipment" {
+  returns = [(0, Activity { shipped: 40 }), (1, Activity { returned: 35 })]
+  expect holdings([sells_half(), shop_with(returns)], 1) == [50, 0]
+  expect holdings([sells_half(), shop_with(returns + [(2, Activity { shipped: 8 })])], 2) == [25, 8]
+}
+
+test "a return that's dated before its shipment still counts" {
+  muddled = shop_with([(0, Activity { returned: 30 }), (2, Activity { shipped: 40 })])
+  expect holdings([muddled], 3, opening_rate: 500_000) == [5]
+}
+
+type Early = Int where 0 <= it <= 7
+type Few = Int where 0 <= it <= 60
+data Dealings { shipped: (Early, Few), returned: (Early, Few), sold: (Early, Few), reports: Bool }
+
+// Each shop is also shipped enough to cover what leaves it, in week 4.
+fn shop_from(dealings: Dealings) -> ShopHistory {
+  var weeks = List.filled_by(8, week => (week, Activity {}))
+  weeks[dealings.shipped.0].1.shipped += dealings.shipped.1
+  weeks[dealings.returned.0].1.returned += dealings.returned.1
+  weeks[dealings.sold.0].1.sold += dealings.sold.1
+  weeks[4].1.shipped += dealings.returned.1 + dealings.sold.1
+  shop_with(
+    weeks,
+    if dealings.reports { List.filled_by(8, week => week) } else { [dealings.sold.0] },
+  )
+}
+
+test "in any history, a shop that always reports is known exactly" (
+  all: List<Dealings>,
+  rate: Share,
+) {
+  estimates = holdings(all.map(dealings => shop_from(dealings)), 8, rate)
+  for at, dealings in all {
+    expect 0 <= estimates[at] <= dealings.shipped.1
+    if dealings.reports { expect estimates[at] == dealings.shipped.1 }
+  }
+}
