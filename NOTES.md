@@ -27,3 +27,5 @@
 - The admin's account can't be removed.
 - A report is saved whole or not at all. It has at most 10,000 lines, and its refusal names one ISBN
   that's at fault. An unknown ISBN is refused just as one that the shop was never sent.
+- Estimates are kept in thousandths of a copy and rounded when they're shown, so the shops' holdings
+  may not add up exactly to their total.

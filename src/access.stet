@@ -200,3 +200,21 @@ pub fn open_title(viewer: Viewer, edit tx: Tx, id: Int) -> OpenTitle {
 pub fn OpenTitle.movements(self) -> sql.Rows<Movements> {
   Movements.rows().where("title_id = {@id}").read_only()
 }
+
+pub fn OpenTitle.sales(self) -> sql.Rows<Sales> {
+  Sales.rows().where("title_id = {@id}").read_only()
+}
+
+pub fn OpenTitle.balances(self) -> sql.Rows<Balances> {
+  Balances.rows().where("title_id = {@id}").read_only()
+}
+
+// The shops that have been shipped the title.
+pub fn OpenTitle.shops(self) -> sql.Rows<Shops> {
+  Shops.rows().where("id in (select own.shop_id from {@balances()} own)").read_only()
+}
+
+// Which weeks those shops reported. This has no sales in it.
+pub fn OpenTitle.reports(self) -> sql.Rows<Reports> {
+  Reports.rows().where("shop_id in (select own.shop_id from {@balances()} own)").read_only()
+}

@@ -14,6 +14,7 @@ import ./accounts
 import ./catalog
 import ./database
 import ./movements
+import ./outlook
 import ./reports
 import ./titles
 
@@ -23,6 +24,7 @@ fn add_routes(edit router: http.Router<Text>) {
   titles.add_routes(edit router)
   movements.add_routes(edit router)
   reports.add_routes(edit router)
+  outlook.add_routes(edit router)
   router.health("/healthz", () => true)
 }
 

@@ -333,3 +333,44 @@ test "versions of one report at the same time count once" {
     expect sold_totals() == [shop.client.get(report_path(shop, 1)).text_at("sales.0.copies")]
   })
 }
+
+// ## Holdings
+
+fn holdings(title: Int) -> List<Int> {
+  reply = admin().get("/titles/{title}/holdings")
+  List.filled_by(reply.int_at("shops.size"), at => reply.int_at("shops.{at}.estimated_holding"))
+}
+
+test "a silent shop's holding follows the reports, and their corrections" {
+  with_server(() => {
+    (corner, station) = (add_shop("Corner"), add_shop("Station"))
+    title = stocked_title([corner, station], 100)
+    expect holdings(title) == [100, 100]
+
+    _ = report(corner, 4, [(title, 20)])
+    _ = report(corner, 3, [(title, 40)])
+    _ = report(corner, 2, [])
+    _ = report(corner, 1, [])
+    returned = move(title, "return", 10, station.id, damaged: 4).int_at("id")
+    expect holdings(title) == [40, 30]
+
+    reply = admin().get("/titles/{title}/holdings")
+    expect reply.int_at("estimated_total") == 70
+    expect reply.json_at("shops.1")
+      == `{"shop_id":2,"name":"Station","shipped":100,"returned":10,"known_sales":0,"estimated_holding":30}`
+
+    _ = admin().delete("/titles/{title}/movements/{returned}")
+    _ = report(corner, 3, [])
+    expect holdings(title) == [80, 80]
+  })
+}
+
+test "a shop whose only shipment was voided holds nothing" {
+  with_server(() => {
+    shop = add_shop("Corner")
+    title = stocked_title([shop], 10)
+    _ = report(shop, 1, [])
+    expect admin().delete("/titles/{title}/movements/2").status() == 204
+    expect holdings(title) == []
+  })
+}

@@ -1,12 +1,13 @@
 // Estimates shops' stock by going through a title's history a week at a time. In each week, a shop
 // that didn't report is taken to have sold the same share of its stock as those that did.
+import sql { Row }
 import ./calendar { Week }
 import ./fractions { Share, Thousandths, one_copy, portion, ratio }
 import ./holding { Holding }
 import ./stock { Balance, Copies }
 
 // One shop's dealings in one title in one week.
-pub data Activity { shipped: Copies = 0, returned: Copies = 0, sold: Copies = 0 }
+pub data Activity is Row { shipped: Copies = 0, returned: Copies = 0, sold: Copies = 0 }
 
 pub data ShopHistory {
   id: Int,
