@@ -28,11 +28,13 @@ pub fn load(title: OpenTitle, edit tx: Tx, this_week: Week) -> Records {
     select shop_id, (day - {calendar.earliest}::date) / 7 as week,
       sum(case when kind = 'shipment' then copies else 0 end)::bigint as shipped,
       sum(case when kind = 'return' then copies else 0 end)::bigint as returned,
+      sum(damaged)::bigint as damaged,
       sum(case when kind = 'sale' then copies else 0 end)::bigint as sold
     from (
-      select shop_id, day, kind, copies from {title.movements()} movement where voided_at is null
+      select shop_id, day, kind, copies, damaged from {title.movements()} movement
+      where voided_at is null
       union all
-      select shop_id, week, 'sale', copies from {title.sales()} sale) entry
+      select shop_id, week, 'sale', copies, 0 from {title.sales()} sale) entry
     where shop_id is not null group by 1, 2
     """)
 

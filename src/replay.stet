@@ -5,9 +5,15 @@ import ./calendar { Week }
 import ./fractions { Share, Thousandths, one_copy, portion, ratio }
 import ./holding { Holding }
 import ./stock { Balance, Copies }
+import ./timing { Lesson }
 
 // One shop's dealings in one title in one week.
-pub data Activity is Row { shipped: Copies = 0, returned: Copies = 0, sold: Copies = 0 }
+pub data Activity is Row {
+  shipped: Copies = 0,
+  returned: Copies = 0,
+  damaged: Copies = 0,
+  sold: Copies = 0,
+}
 
 pub data ShopHistory {
   id: Int,
@@ -19,12 +25,13 @@ pub data ShopHistory {
 pub data History { shops: List<ShopHistory>, this_week: Week }
 
 pub data ShopEstimate { id: Int, holding: Holding }
-pub data Findings { shops: List<ShopEstimate> }
+pub data Findings { shops: List<ShopEstimate>, lesson: Lesson }
 
 // One shop's stock, partway through the history.
 type Shelf {
   unaccounted: Int = 0,  // This is negative while a sale or a return is dated before its shipment.
   unreported_sales: Thousandths = 0,
+  last_shipped: Week? = none,
   activity: Activity = Activity {},
   has_reported: Bool = false,
 }
@@ -35,6 +42,7 @@ fn Shelf.begin_week(edit self, shop: ShopHistory, week: Week) {
   @activity = shop.activity.get(week) else Activity {}
   @has_reported = shop.reported.has(week)
   @unaccounted += @activity.shipped
+  if @activity.shipped > 0 { @last_shipped = week }
 }
 
 // If more copies leave than the shop was thought to have, its earlier sales were overestimated.
@@ -47,21 +55,35 @@ fn Shelf.sell(edit self, rate: Share) {
   if @has_reported { @remove(@activity.sold) } else { @unreported_sales += portion(@stock(), rate) }
 }
 
+fn Shelf.take_returns(edit self, week: Week, edit lesson: Lesson) {
+  if @last_shipped is some(shipped) {
+    lesson.observe(week - shipped, @stock(), @activity.returned, @activity.damaged)
+  }
+
+  @remove(@activity.returned)
+}
+
+// What the shops that reported a week had to sell, and sold.
+data Sample { stock: Thousandths = 0, sold: Thousandths = 0 }
+
+fn sample_of(shelves: [Shelf]) -> Sample {
+  var sample = Sample {}
+  for shelf in shelves {
+    if not shelf.has_reported { continue }
+    sample.sold += shelf.activity.sold * one_copy
+    sample.stock += max(shelf.stock(), shelf.activity.sold * one_copy)
+  }
+
+  sample
+}
+
 // One shop selling its only copy doesn't show that every shop has sold out. So a smaller sample
 // than this is filled out with copies that sell at the earlier rate.
 const least_sample = 20 * one_copy
 
-// The share of their stock that the reporting shops sold this week.
-fn sales_rate(shelves: [Shelf], earlier_rate: Share) -> Share {
-  var sold = 0, sample = 0
-  for shelf in shelves {
-    if not shelf.has_reported { continue }
-    sold += shelf.activity.sold * one_copy
-    sample += max(shelf.stock(), shelf.activity.sold * one_copy)
-  }
-
-  filler = max(least_sample - sample, 0)
-  ratio(sold + portion(filler, earlier_rate), sample + filler)
+fn Sample.sales_rate(self, earlier_rate: Share) -> Share {
+  filler = max(least_sample - @stock, 0)
+  ratio(@sold + portion(filler, earlier_rate), @stock + filler)
 }
 
 fn History.first_week(self) -> Week {
@@ -70,20 +92,33 @@ fn History.first_week(self) -> Week {
 
 // `opening_rate` is the share of their stock that shops sell each week, until one reports.
 pub fn replay(history: History, opening_rate: Share) -> Findings {
-  var shelves = List.filled(history.shops.size, Shelf {}), rate = opening_rate
-  for week in history.first_week()..=history.this_week {
+  var shelves = List.filled(history.shops.size, Shelf {}), rate = opening_rate, lesson = Lesson {}
+  for week in history.first_week()..history.this_week {
     for at, shop in history.shops { shelves[at].begin_week(shop, week) }
 
-    // This week's sales are still to come.
-    if week < history.this_week {
-      rate = sales_rate(shelves, rate)
-      for edit shelf in shelves { shelf.sell(rate) }
-    }
+    sample = sample_of(shelves)
+    rate = sample.sales_rate(rate)
+    lesson.weeks += 1
+    lesson.reported_stock += sample.stock
+    lesson.reported_sales += sample.sold
 
-    for edit shelf in shelves { shelf.remove(shelf.activity.returned) }
+    for edit shelf in shelves {
+      shelf.sell(rate)
+      shelf.take_returns(week, edit lesson)
+    }
   }
 
-  Findings { shops: List.filled_by(shelves.size, at => shelves[at].estimate(history.shops[at])) }
+  // This week's sales are still to come, and half a week would teach too low a chance of a return.
+  for at, shop in history.shops {
+    edit shelf = shelves[at]
+    shelf.begin_week(shop, history.this_week)
+    shelf.remove(shelf.activity.returned)
+  }
+
+  Findings {
+    shops: List.filled_by(shelves.size, at => shelves[at].estimate(history.shops[at])),
+    lesson,
+  }
 }
 
 fn Shelf.estimate(self, shop: ShopHistory) -> ShopEstimate {

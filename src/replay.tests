@@ -59,6 +59,23 @@ test "a return that's dated before its shipment still counts" {
   expect holdings([muddled], 3, opening_rate: 500_000) == [5]
 }
 
+test "a return is dated from the shop's latest shipment, and set against what was left to sell" {
+  shop = shop_with(
+    [
+      (0, Activity { shipped: 100, sold: 50 }),
+      (2, Activity { shipped: 150 }),
+      (5, Activity { returned: 80, damaged: 20 }),
+      (6, Activity { returned: 100 }),  // This week isn't over.
+    ],
+    reported: [0, 1, 2, 3, 4, 5],
+  )
+
+  learned = timing.learn([replay(History { shops: [shop], this_week: 6 }, 0).lesson])
+  expect List.filled_by(6, age => learned.return_chance(age)) == [0, 0, 0, 400_000, 0, 0]
+  expect learned.damage_rate == 250_000
+  expect learned.sales_rate == ratio(50, 100 + 50 + 4 * 200)
+}
+
 type Early = Int where 0 <= it <= 7
 type Few = Int where 0 <= it <= 60
 data Dealings { shipped: (Early, Few), returned: (Early, Few), sold: (Early, Few), reports: Bool }

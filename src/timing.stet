@@ -1,0 +1,61 @@
+// Learns when copies come back. A shop's stock is as old as its latest shipment of that title, and
+// at each age, the chance of a return is the copies that came back then over those that were held.
+// A young title therefore says nothing about ages that it hasn't reached.
+import sql { Row }
+import ./fractions { Share, Thousandths, everything, one_copy, ratio }
+
+// In weeks. Anything older counts as this age.
+const oldest = 52
+type ByAge = List<Thousandths> where it.size == oldest + 1
+
+// What one title's history shows.
+pub data Lesson is Row {
+  weeks: Int = 0,
+  held: ByAge = List.filled(oldest + 1, 0),
+  returned: ByAge = List.filled(oldest + 1, 0),
+  damaged: Thousandths = 0,
+  reported_stock: Thousandths = 0,  // Summed over the weeks.
+  reported_sales: Thousandths = 0,
+}
+
+// Notes one shop's week. It had at least what it returned, whatever was estimated.
+pub fn Lesson.observe(edit self, age: Size, held: Thousandths, returned: Int, damaged: Int) {
+  @held[min(age, oldest)] += max(held, returned * one_copy)
+  @returned[min(age, oldest)] += returned * one_copy
+  @damaged += damaged * one_copy
+}
+
+pub type Timing {
+  chances: List<Share>,
+  pub readonly damage_rate: Share,
+  pub readonly sales_rate: Share,  // Of a shop's stock, each week.
+}
+
+// The share of a shop's stock that comes back in a week.
+pub fn Timing.return_chance(self, age: Size) -> Share { @chances[min(age, oldest)] }
+
+// Thin evidence is scaled down, so that one returned copy doesn't mean that they all come back.
+const least_sample = 50 * one_copy
+
+fn cautious_ratio(part: Int, whole: Int) -> Share { ratio(part, max(whole, least_sample)) }
+
+// With no lessons, no returns are expected.
+pub fn learn(lessons: [Lesson]) -> Timing {
+  Timing {
+    chances: List.filled_by(oldest + 1, age => {
+      cautious_ratio(lessons.sum(one => one.returned[age]), lessons.sum(one => one.held[age]))
+    }),
+    damage_rate: damage_rate(lessons),
+    sales_rate: cautious_ratio(
+      lessons.sum(one => one.reported_sales),
+      lessons.sum(one => one.reported_stock),
+    ),
+  }
+}
+
+// This is rounded up and never scaled down, since too little damage would overstate the supply.
+pub fn damage_rate(lessons: [Lesson]) -> Share {
+  returned = lessons.sum(one => one.returned.sum())
+  if returned == 0 { return 0 }
+  everything - ratio(returned - lessons.sum(one => one.damaged), returned)
+}

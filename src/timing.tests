@@ -1,0 +1,29 @@
+fn seen(age: Size, held: Int, returned: Int, damaged: Int = 0) -> Lesson {
+  var lesson = Lesson {}
+  lesson.observe(age, held * one_copy, returned, damaged)
+  lesson
+}
+
+test "with no lessons, nothing is expected back" {
+  expect learn([]).return_chance(each(0, 20, 500)) == 0
+}
+
+test "titles count by their size, and only at the ages that they've reached" {
+  timing = learn([seen(10, 100, 50), seen(10, 900, 50), seen(3, 5000, 0)])
+  expect timing.return_chance(10) == 100_000
+  expect timing.return_chance(3) == 0 and timing.return_chance(11) == 0
+}
+
+test "stock of a year and older is counted together" {
+  expect learn([seen(60, 100, 20), seen(300, 100, 0)]).return_chance(each(52, 99)) == 100_000
+}
+
+test "one returned copy is weak evidence of timing, but all damage counts" {
+  timing = learn([seen(10, 1, 1, damaged: 1)])
+  expect timing.return_chance(10) == 20_000 and timing.damage_rate == everything
+  expect damage_rate([seen(10, 100, 3, damaged: 1)]) == 333_334
+}
+
+test "a shop can return more than it was thought to hold" {
+  expect learn([seen(10, 10, 80)]).return_chance(10) == everything
+}
