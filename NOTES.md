@@ -29,3 +29,5 @@
   that's at fault. An unknown ISBN is refused just as one that the shop was never sent.
 - Estimates are kept in thousandths of a copy and rounded when they're shown, so the shops' holdings
   may not add up exactly to their total.
+- What a title teaches about returns is brought up to date within about five minutes of a change to
+  it, and otherwise weekly. Its own holdings and advice follow a change at once.

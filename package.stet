@@ -7,4 +7,6 @@ limits src/main.stet
 
   // One file says which rows a statement can reach. Plain SQL can reach any.
   only src/access may use server/tables
+  only src/study may use src/access.titles_for_job, src/access.lessons_for_job, src/access.open_for_job
+  only src/study may use src/access.OpenTitle.other_lessons, src/access.OpenTitle.lessons_in_category
   nobody may use db.unchecked

@@ -155,6 +155,9 @@ Reports is tables.Shared { name = "report" }
 pub type Sales {}
 Sales is tables.Shared { name = "sale" }
 
+pub type Lessons {}
+Lessons is tables.Shared { name = "lesson" }
+
 // ## One shop's reports
 
 // The shop in the path, if the caller may report its sales. Staff may do that for any shop.
@@ -218,3 +221,23 @@ pub fn OpenTitle.shops(self) -> sql.Rows<Shops> {
 pub fn OpenTitle.reports(self) -> sql.Rows<Reports> {
   Reports.rows().where("shop_id in (select own.shop_id from {@balances()} own)").read_only()
 }
+
+// These are any publisher's, so only rates that are pooled from them may be shown.
+pub fn OpenTitle.other_lessons(self) -> sql.Rows<Lessons> {
+  Lessons.rows().where("title_id <> {@id}").read_only()
+}
+
+pub fn OpenTitle.lessons_in_category(self) -> sql.Rows<Lessons> {
+  @other_lessons().where("""
+    title_id in (
+      select other.id from {Titles.rows()} other
+      where other.category = (select own.category from {Titles.rows()} own where own.id = {@id}))
+    """)
+}
+
+// ## The background job
+// These have no caller, so package.stet lets only study.stet use them.
+
+pub fn titles_for_job() -> sql.Writable<Titles, sql.Everyone> { Titles.rows() }
+pub fn lessons_for_job() -> sql.Writable<Lessons, sql.Everyone> { Lessons.rows() }
+pub fn open_for_job(id: Int) -> OpenTitle { OpenTitle { id } }

@@ -1,6 +1,7 @@
 // The tables.
 import server/db
 import server/idempotency_sql
+import server/jobs_sql
 
 pub type Migrations {}
 
@@ -100,6 +101,26 @@ pub Migrations is db.Schema {
           foreign key (shop_id, week) references report,
           foreign key (title_id, shop_id) references balance);
         create index sale_by_title on sale (title_id)
+        """,
+    ),
+    jobs_sql.create_calls_table,
+    db.step(
+      "create_lesson",
+      """
+        alter table title
+          add study_at timestamptz,
+          add changed_since_study boolean not null default false;
+        create index title_by_study_time on title (study_at, id);
+        create index title_by_category on title (category);
+        create table lesson (
+          title_id bigint primary key references title,
+          weeks bigint not null,
+          held bigint[] not null,
+          returned bigint[] not null,
+          damaged bigint not null,
+          reported_stock bigint not null,
+          reported_sales bigint not null);
+        create index lesson_by_usefulness on lesson (least(weeks, 52) desc, weeks, title_id)
         """,
     ),
   ]

@@ -16,6 +16,7 @@ import ./database
 import ./movements
 import ./outlook
 import ./reports
+import ./study
 import ./titles
 
 fn add_routes(edit router: http.Router<Text>) {
@@ -25,6 +26,7 @@ fn add_routes(edit router: http.Router<Text>) {
   movements.add_routes(edit router)
   reports.add_routes(edit router)
   outlook.add_routes(edit router)
+  router.background(study.run)
   router.health("/healthz", () => true)
 }
 

@@ -5,7 +5,7 @@ import keys { FakeKeys }
 import tasks
 import time { Date }
 import server/db { Schema }
-import server/scenarios { Reply, TestClient, anonymous, as_user }
+import server/scenarios { Reply, TestClient, anonymous, as_user, day, kill, start, wait }
 import server/test_db
 
 with scenarios
@@ -372,5 +372,44 @@ test "a shop whose only shipment was voided holds nothing" {
     _ = report(shop, 1, [])
     expect admin().delete("/titles/{title}/movements/2").status() == 204
     expect holdings(title) == []
+  })
+}
+
+// ## Learning from comparable titles
+
+// Time passes quickest while the server is off.
+fn let_pass(time: Duration) {
+  kill()
+  wait(time)
+  start([])
+  wait(10s)
+}
+
+test "a title with no reports sells as other titles have, once they've been studied" {
+  with_server(() => {
+    (alder, corner, station) = (add_publisher("Alder"), add_shop("Corner"), add_shop("Station"))
+    (older, newer) = (add_title(alder), add_title(alder))
+    for title in [older, newer] { _ = move(title, "delivery", 100, weeks_ago: 20) }
+    _ = move(older, "shipment", 100, corner.id, weeks_ago: 13)
+    _ = report(corner, 13, [(older, 50)])
+    _ = move(newer, "shipment", 100, station.id, weeks_ago: 2)
+    expect holdings(newer) == [100]
+
+    let_pass(6m)
+    expect holdings(newer) == [25]
+
+    _ = report(corner, 13, [(older, 10)])
+    let_pass(6m)
+    expect holdings(newer) == [81]
+  })
+}
+
+test "a title is studied again each week, even if nothing changed" {
+  with_server(() => {
+    _ = stocked_title([add_shop("Corner")], 100)
+    let_pass(6m)
+    expect test_db.rows("select weeks from lesson") == [[some("4")]]
+    let_pass(day * 7)
+    expect test_db.rows("select weeks from lesson") == [[some("5")]]
   })
 }

@@ -12,6 +12,7 @@ import server/verbs { Verbs }
 import ./access { Movements, Viewer }
 import ./calendar
 import ./stock { Balance, Copies, Direction, Kind, Movement, Refusal }
+import ./study
 
 pub fn add_routes(edit router: http.Router<Text>) {
   router.change("POST /titles/:id/movements", record)
@@ -101,6 +102,7 @@ fn update_totals(
   movement = Movement { kind: entry.kind, copies: entry.copies, damaged: entry.damaged }
   warehouse = stock.warehouse_after(title.warehouse, movement, direction) catch e { fail refuse(e) }
   tx.must_change("update {access.titles(staff)} set warehouse = {warehouse} where id = {title.id}")
+  study.schedule(edit tx, access.titles(staff), [title.id])
 
   shop_id = entry.shop_id else return
   balances = access.balances(staff)

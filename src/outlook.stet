@@ -6,9 +6,10 @@ import server/http
 import server/verbs { Verbs }
 import ./access { Viewer }
 import ./calendar
-import ./fractions { to_copies }
+import ./fractions { Share, to_copies }
 import ./records { Records }
 import ./replay
+import ./study
 
 pub fn add_routes(edit router: http.Router<Text>) {
   router.with(http.Options { cpu: 5s }, group => {
@@ -28,15 +29,16 @@ data ShopHolding is Json {
 data Holdings is Json { estimated_total: Int, shops: List<ShopHolding> }
 
 fn show_holdings(viewer: Viewer, request: http.Request, id: Int) -> Holdings {
-  found = db.snapshot(tx => {
-    records.load(access.open_title(viewer, edit tx, id), edit tx, calendar.this_week())
+  (found, comparables) = db.snapshot(tx => {
+    title = access.open_title(viewer, edit tx, id)
+    (records.load(title, edit tx, calendar.this_week()), study.comparables(title, edit tx))
   })
 
-  request.compute(() => holdings_from(found))
+  request.compute(() => holdings_from(found, comparables.timing.sales_rate))
 }
 
-fn holdings_from(found: Records) -> Holdings {
-  (estimates, names) = (replay.replay(found.history(), 0).shops, found.shop_names())
+fn holdings_from(found: Records, opening_rate: Share) -> Holdings {
+  (estimates, names) = (replay.replay(found.history(), opening_rate).shops, found.shop_names())
   Holdings {
     estimated_total: to_copies(estimates.sum(shop => shop.holding.amount)),
     shops: estimates.map(shop => ShopHolding {

@@ -10,6 +10,7 @@ import ./access { Reporter }
 import ./calendar
 import ./isbn { Isbn }
 import ./stock { Balance, Copies }
+import ./study
 
 pub fn add_routes(edit router: http.Router<Text>) {
   router.query("GET /shops/:shop_id/reports/:week", show)
@@ -104,6 +105,7 @@ fn replace_sales(shop: Reporter, edit tx: Tx, week: Date, lines: [Line]) {
   )
   tx.execute("delete from {shop.sales()} where week = {week}")
   _ = tx.insert_all(shop.sales(), sales)
+  study.schedule(edit tx, shop.titles(), isbn_by_id.keys())
 }
 
 fn oversold(number: Str) -> error.Error {

@@ -1,0 +1,96 @@
+// A background job saves what each title's history shows about returns, so that a projection
+// needn't go through the history of every comparable title.
+import cores
+import error
+import json { Json }
+import sql { Row }
+import server/db { Tx }
+import server/jobs
+import server/jobs_sql
+import ./access { OpenTitle, Titles }
+import ./calendar
+import ./records
+import ./replay
+import ./timing { Lesson, Timing }
+
+// A title is studied this soon after a change, so that a burst of entries is studied once.
+const delay = 5m
+
+// It's also studied this often, since a week with no returns is evidence too.
+const interval = 7 * 24h
+
+// Call this whenever titles' records change, with their rows locked.
+pub fn schedule(edit tx: Tx, titles: sql.Writable<Titles, sql.Everyone>, ids: [Int]) {
+  tx.execute("""
+    update {titles} set changed_since_study = true, study_at = least(study_at, now() + {delay})
+    where id = any({ids})
+    """)
+}
+
+data Due is Row { id: Int, changed_since_study: Bool, study_at: Moment? }
+data SavedLesson is Row { title_id: Int, lesson: Lesson }
+
+pub fn run() {
+  jobs_sql.run_due(
+    "studies",
+    () => access.titles_for_job(),
+    "study_at",
+    once_per: "id",
+    begin,
+    job => study(job.value),
+    save,
+    jobs.Options { max_concurrent: 2 },
+  )
+}
+
+fn begin(edit tx: Tx, title: Due, _was_cut_short: Bool) -> Int? {
+  tx.save(access.titles_for_job(), title, Due { ..title, changed_since_study: false })
+  title.id
+}
+
+fn study(id: Int) -> Lesson {
+  found = db.snapshot(tx => records.load(access.open_for_job(id), edit tx, calendar.this_week()))
+
+  // No opening rate is borrowed from other titles, so lessons don't depend on each other.
+  cores.compute(() => replay.replay(found.history(), 0).lesson)
+    else fail error.unavailable("the server is busy or stopping")
+}
+
+fn save(edit tx: Tx, found: Due?, lesson: Lesson) {
+  title = found else panic("titles are never deleted")
+  lessons = access.lessons_for_job()
+  tx.execute("delete from {lessons} where title_id = {title.id}")
+  tx.insert(lessons, SavedLesson { title_id: title.id, lesson })
+
+  wait = if title.changed_since_study { delay } else { interval }
+  tx.save(access.titles_for_job(), title, Due { ..title, study_at: Clock.now() + wait })
+}
+
+pub type Basis = category | all_titles | nothing
+pub Basis is Json
+
+pub data Comparables { basis: Basis, count: Int, timing: Timing }
+
+const least_weeks = 13
+const least_in_category = 3
+
+// Pools the lessons of other titles in the same category, or if those are too few, in any.
+pub fn comparables(title: OpenTitle, edit tx: Tx) -> Comparables {
+  similar = most_useful(title.lessons_in_category(), edit tx)
+  if similar.size >= least_in_category { return pooled(:category, similar) }
+
+  others = most_useful(title.other_lessons(), edit tx)
+  pooled(if others.is_empty() { :nothing } else { :all_titles }, others)
+}
+
+// Prefers titles that have a full year of history, and among those, the newest.
+fn most_useful(lessons: sql.Rows<access.Lessons>, edit tx: Tx) -> List<Lesson> {
+  tx.all<Lesson>("""
+    select * from {lessons} where weeks >= {least_weeks}
+    order by least(weeks, 52) desc, weeks, title_id limit 50
+    """)
+}
+
+fn pooled(basis: Basis, lessons: [Lesson]) -> Comparables {
+  Comparables { basis, count: lessons.size, timing: timing.learn(lessons) }
+}
