@@ -9,11 +9,13 @@ import ./stock { Balance }
 data ShopRow is Row { id: Int, name: Text, balance: Balance }
 data ActivityRow is Row { shop_id: Int, week: Week, activity: Activity }
 data ReportedRow is Row { shop_id: Int, weeks: Set<Week> }
+data WarehouseRow is Row { week: Week, change: Int }
 
 pub type Records {
   shops: List<ShopRow>,
   activity: List<ActivityRow>,
   reported: List<ReportedRow>,
+  warehouse: List<WarehouseRow>,
   this_week: Week,
 }
 
@@ -44,7 +46,14 @@ pub fn load(title: OpenTitle, edit tx: Tx, this_week: Week) -> Records {
     from {title.reports()} report where week >= {calendar.monday_of(first_week)} group by shop_id
     """)
 
-  Records { shops, activity, reported, this_week }
+  warehouse = tx.all<WarehouseRow>("""
+    select (day - {calendar.earliest}::date) / 7 as week,
+      sum(case when kind in ('delivery', 'return') then copies - damaged else -copies end)::bigint
+        as change
+    from {title.movements()} movement where voided_at is null group by 1
+    """)
+
+  Records { shops, activity, reported, warehouse, this_week }
 }
 
 pub fn Records.shop_names(self) -> Map<Int, Text> { Map.of(@shops, shop => (shop.id, shop.name)) }
@@ -63,5 +72,9 @@ pub fn Records.history(self) -> History {
     if edit shops.get(row.shop_id) is some(shop) { shop.reported = row.weeks }
   }
 
-  History { shops: shops.values(), this_week: @this_week }
+  History {
+    shops: shops.values(),
+    warehouse_changes: Map.of(@warehouse, row => (row.week, row.change)),
+    this_week: @this_week,
+  }
 }

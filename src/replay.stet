@@ -22,10 +22,26 @@ pub data ShopHistory {
   reported: Set<Week>,
 }
 
-pub data History { shops: List<ShopHistory>, this_week: Week }
+pub data History {
+  shops: List<ShopHistory>,
+  warehouse_changes: Map<Week, Int> = Map(),
+  this_week: Week,
+}
 
-pub data ShopEstimate { id: Int, holding: Holding }
-pub data Findings { shops: List<ShopEstimate>, lesson: Lesson }
+pub data ShopEstimate {
+  id: Int,
+  holding: Holding,
+  weekly_sales: Thousandths,
+  age: Size,  // Weeks since its latest shipment.
+}
+
+pub data Findings { shops: List<ShopEstimate>, weekly_reorders: Thousandths, lesson: Lesson }
+
+// The pace of sales and of reorders is an average over this many weeks.
+pub const recent_weeks = 4
+
+// Sales from before a shortage say nothing about demand once they're this many weeks old.
+const stale_weeks = 26
 
 // One shop's stock, partway through the history.
 type Shelf {
@@ -34,6 +50,7 @@ type Shelf {
   last_shipped: Week? = none,
   activity: Activity = Activity {},
   has_reported: Bool = false,
+  weekly_sales: List<Thousandths> = [],
 }
 
 fn Shelf.stock(self) -> Thousandths { max(@unaccounted, 0) * one_copy - @unreported_sales }
@@ -51,8 +68,21 @@ fn Shelf.remove(edit self, copies: Copies) {
   @unreported_sales = min(@unreported_sales, max(@unaccounted, 0) * one_copy)
 }
 
-fn Shelf.sell(edit self, rate: Share) {
-  if @has_reported { @remove(@activity.sold) } else { @unreported_sales += portion(@stock(), rate) }
+// Returns the copies that were sold.
+fn Shelf.sell(edit self, rate: Share) -> Thousandths {
+  if @has_reported {
+    @remove(@activity.sold)
+    return @activity.sold * one_copy
+  }
+
+  sold = portion(@stock(), rate)
+  @unreported_sales += sold
+  sold
+}
+
+// An empty shelf shows a lack of demand only if the shop could have ordered more.
+fn Shelf.shows_demand(self, is_out_of_stock: Bool) -> Bool {
+  @last_shipped is not none and (not is_out_of_stock or @stock() >= one_copy or @activity.sold > 0)
 }
 
 fn Shelf.take_returns(edit self, week: Week, edit lesson: Lesson) {
@@ -90,6 +120,31 @@ fn History.first_week(self) -> Week {
   @shops.filter_map(shop => shop.activity.keys().min()).min() else @this_week
 }
 
+// Whether the warehouse both began and ended that week empty.
+fn History.was_out_of_stock(self, week: Week) -> Bool {
+  var at_start = 0
+  for earlier, change in @warehouse_changes {
+    if earlier < week { at_start += change }
+  }
+
+  at_start <= 0 and at_start + (@warehouse_changes.get(week) else 0) <= 0
+}
+
+// A shop's first week of shipments fills its shelves, and won't be repeated, so it's left out.
+fn History.weekly_reorders(self) -> Thousandths {
+  var reordered = 0
+  for shop in @shops {
+    shipments = shop.activity.filter((_, activity) => activity.shipped > 0)
+    first = shipments.keys().min() else continue
+    for week, activity in shipments {
+      is_recent = @this_week - recent_weeks <= week < @this_week
+      if is_recent and week != first { reordered += activity.shipped }
+    }
+  }
+
+  reordered * one_copy / recent_weeks
+}
+
 // `opening_rate` is the share of their stock that shops sell each week, until one reports.
 pub fn replay(history: History, opening_rate: Share) -> Findings {
   var shelves = List.filled(history.shops.size, Shelf {}), rate = opening_rate, lesson = Lesson {}
@@ -102,8 +157,12 @@ pub fn replay(history: History, opening_rate: Share) -> Findings {
     lesson.reported_stock += sample.stock
     lesson.reported_sales += sample.sold
 
+    is_fresh = week >= history.this_week - stale_weeks
+    is_out_of_stock = is_fresh and history.was_out_of_stock(week)
     for edit shelf in shelves {
-      shelf.sell(rate)
+      shows_demand = is_fresh and shelf.shows_demand(is_out_of_stock)
+      sold = shelf.sell(rate)
+      if shows_demand { shelf.weekly_sales.push(sold) }
       shelf.take_returns(week, edit lesson)
     }
   }
@@ -116,11 +175,21 @@ pub fn replay(history: History, opening_rate: Share) -> Findings {
   }
 
   Findings {
-    shops: List.filled_by(shelves.size, at => shelves[at].estimate(history.shops[at])),
+    shops: List.filled_by(
+      shelves.size,
+      at => shelves[at].estimate(history.shops[at], history.this_week),
+    ),
+    weekly_reorders: history.weekly_reorders(),
     lesson,
   }
 }
 
-fn Shelf.estimate(self, shop: ShopHistory) -> ShopEstimate {
-  ShopEstimate { id: shop.id, holding: Holding(shop.balance, @unreported_sales) }
+fn Shelf.estimate(self, shop: ShopHistory, this_week: Week) -> ShopEstimate {
+  recent = @weekly_sales.last_items(recent_weeks)
+  ShopEstimate {
+    id: shop.id,
+    holding: Holding(shop.balance, @unreported_sales),
+    weekly_sales: if recent.is_empty() { 0 } else { recent.sum() / recent.size },
+    age: if @last_shipped is some(week) { this_week - week } else { 0 },
+  }
 }

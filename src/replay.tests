@@ -76,6 +76,38 @@ test "a return is dated from the shop's latest shipment, and set against what wa
   expect learned.sales_rate == ratio(50, 100 + 50 + 4 * 200)
 }
 
+// It's shipped 30 copies, and sells them all in weeks 0 and 1.
+fn sold_out() -> ShopHistory {
+  weeks = [(0, Activity { shipped: 30, sold: 20 }), (1, Activity { sold: 10 })]
+  shop_with(weeks, List.filled_by(40, week => week))
+}
+
+fn weekly_sales(shop: ShopHistory, warehouse: [(Week, Int)], this_week: Week) -> Thousandths {
+  history = History { shops: [shop], warehouse_changes: Map.of_pairs(copy warehouse), this_week }
+  replay(history, 0).shops[0].weekly_sales
+}
+
+test "a sold-out shop's demand outlasts an empty warehouse, for half a year" {
+  expect weekly_sales(sold_out(), [], 10) == 15_000
+  expect weekly_sales(sold_out(), [], 27) == 10_000
+  expect weekly_sales(sold_out(), [], 28) == 0
+}
+
+test "a sold-out shop that could have reordered has no demand" {
+  expect weekly_sales(sold_out(), [(-3, 500)], 4) == 7_500
+  expect weekly_sales(sold_out(), [(-3, 500)], 6) == 0
+  expect weekly_sales(sold_out(), [(-3, 500), (2, -500)], 6) == 10_000
+  expect weekly_sales(sold_out(), [(5, 500)], 6) == 10_000
+}
+
+test "the pace of reorders leaves out first orders, old ones and the unfinished week" {
+  regular = shop_with([0, 5, 6, 9, 10].map(week => (week, Activity { shipped: 10 })))
+  newcomer = shop_with([(8, Activity { shipped: 500 })])
+  findings = replay(History { shops: [regular, newcomer], this_week: 10 }, 0)
+  expect findings.weekly_reorders == 5_000
+  expect findings.shops.map(shop => shop.age) == [0, 2]
+}
+
 type Early = Int where 0 <= it <= 7
 type Few = Int where 0 <= it <= 60
 data Dealings { shipped: (Early, Few), returned: (Early, Few), sold: (Early, Few), reports: Bool }
