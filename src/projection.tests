@@ -1,0 +1,56 @@
+import ./holding { Holding }
+import ./stock { Balance }
+import ./timing { Lesson }
+
+fn shop_of(copies: Int, weekly_sales: Thousandths = 0, age: Size = 10) -> ShopEstimate {
+  holding = Holding(Balance { shipped: copies, returned: 0, sold: 0 }, 0)
+  ShopEstimate { id: 1, holding, weekly_sales, age }
+}
+
+// Shops return half of their stock twelve weeks after it's shipped.
+fn half_at_twelve() -> Timing {
+  var lesson = Lesson {}
+  lesson.observe(12, 100 * one_copy, 50, 0)
+  timing.learn([lesson])
+}
+
+fn five_weeks(
+  shops: [ShopEstimate],
+  reorders: Thousandths = 0,
+  damage: Share = 0,
+) -> List<Forecast> {
+  findings = Findings { shops: copy shops, weekly_reorders: reorders, lesson: Lesson {} }
+  project(findings, half_at_twelve(), damage, 5)
+}
+
+test "a shop orders once its shelf is empty, and another's stock doesn't help it" {
+  weeks = five_weeks([shop_of(25, 10_000), shop_of(500)])
+  expect weeks.map(week => week.demand) == [0, 0, 5, 10, 10]
+}
+
+test "demand is at least the recent reorders" {
+  expect five_weeks([shop_of(25, 10_000)], 7_000).map(week => week.demand) == [7, 7, 7, 10, 10]
+}
+
+test "each shop returns what it hasn't sold, at its own age" {
+  weeks = five_weeks([shop_of(130, 10_000), shop_of(40, age: 8), shop_of(900, age: 13)], 0, 100_000)
+  expect weeks.map(week => week.returns) == [0, 0, 50, 0, 20]
+  expect weeks.map(week => week.damaged) == [0, 0, 5, 0, 2]
+}
+
+test "fractions of a copy add up, and doubtful copies count as damaged" {
+  expect five_weeks([shop_of(0, 400)]).map(week => week.demand) == [0, 1, 0, 1, 0]
+  expect with_damage([0, 0, 0], [1, 1, 1], 300_000).map(week => week.damaged) == [1, 0, 0]
+}
+
+test "a surplus leaves out the shop's own sales, and what's coming back anyway" {
+  expect surplus(shop_of(130, 10_000), half_at_twelve(), 5) == 30
+  expect surplus(shop_of(30, 10_000), half_at_twelve(), 5) == 0
+  expect surplus(shop_of(130, age: 4), half_at_twelve(), 5) == 0
+  expect surplus(shop_of(130, age: 5), half_at_twelve(), 5) == 130
+}
+
+test "no more comes back than shops hold" (shops: List<(u16, u16, u8)>, damage: Share) {
+  weeks = five_weeks(shops.map(((copies, sales, age)) => shop_of(copies, sales, age)), 0, damage)
+  expect weeks.sum(week => week.returns) <= shops.sum(shop => Int(shop.0))
+}
