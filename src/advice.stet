@@ -1,0 +1,101 @@
+// Decides whether a publisher should wait, ask shops for their surplus, or reprint.
+import json { Json }
+import ./fractions { Share, everything }
+import ./projection { Forecast }
+import ./stock { Copies }
+
+pub data ShopCopies { shop_id: Int, copies: Size }
+
+pub data Situation {
+  warehouse: Copies,
+  weeks: List<Forecast>,
+  horizon: Size,  // Copies are in time if they come in this many weeks.
+  surpluses: List<ShopCopies>,
+  damage_rate: Share,
+} where @horizon <= @weeks.size
+
+pub type Reason = enough_stock | returns_will_refill
+pub Reason is Json
+
+pub type Advice = wait(Reason) | ask_shops(List<ShopCopies>) | reprint(Int)
+
+// The copies that would be in the warehouse after `count` weeks. It's negative if orders are
+// waiting.
+pub fn Situation.stock_after(self, count: Size) -> Int {
+  @warehouse + @weeks[..count].sum(week => week.returns - week.damaged - week.demand)
+}
+
+spec fn demand_in_time(situation: Situation) -> Int {
+  situation.weeks[..situation.horizon].sum(week => week.demand)
+}
+
+spec fn supply_in_time(situation: Situation) -> Int {
+  situation.warehouse
+    + situation.weeks[..situation.horizon].sum(week => week.returns)
+    - situation.weeks[..situation.horizon].sum(week => week.damaged)
+}
+
+pub fn advise(situation: Situation) -> Advice {
+  spec missing = demand_in_time(situation) - supply_in_time(situation)
+  claim if result is :reprint(_) { demand_in_time(situation) > supply_in_time(situation) }
+
+  // Nobody is left short by following the advice, or is told to act when there's enough.
+  claim match result {
+    :wait(_) => missing <= 0
+    :reprint(copies) => copies >= missing
+    :ask_shops(asks) => missing > 0
+      and asks.sum(ask => ask.copies) * (everything - situation.damage_rate) >= missing * everything
+  }
+
+  claim if result is :ask_shops(asks) {
+    every ask in asks { can_spare(situation.surpluses, ask) }
+  }
+
+  shortfall = -situation.stock_after(situation.horizon)
+  if shortfall <= 0 {
+    needs_returns =
+      situation.weeks[..situation.horizon].sum(week => week.demand) > situation.warehouse
+    return :wait(if needs_returns { :returns_will_refill } else { :enough_stock })
+  }
+
+  // Some of the copies that are asked for will arrive damaged too.
+  if shortfall.mul_div(everything, everything - situation.damage_rate, :ceiling) is some(wanted)
+      and gather(situation.surpluses, wanted) is some(asks) {
+    return :ask_shops(asks)
+  }
+
+  // Enough for the worst week ahead, and no more, since later returns may refill the warehouse.
+  var copies = shortfall
+  for count in situation.horizon..=situation.weeks.size {
+    copies = max(copies, -situation.stock_after(count))
+  }
+
+  :reprint(copies)
+}
+
+spec fn can_spare(surpluses: [ShopCopies], ask: ShopCopies) -> Bool {
+  any surplus in surpluses {
+    surplus.shop_id == ask.shop_id and ask.copies <= surplus.copies
+  }
+}
+
+// Chasing a few copies from each of hundreds of shops isn't a practical alternative to a reprint.
+const max_asks = 25
+
+// Takes from the largest surpluses first. Returns none if they aren't enough.
+fn gather(surpluses: [ShopCopies], wanted: Int) -> List<ShopCopies>? {
+  require wanted > 0
+  claim if result is some(asks) {
+    asks.sum(ask => ask.copies) == wanted and every ask in asks { can_spare(surpluses, ask) }
+  }
+
+  var asks = List<ShopCopies>(), remaining = wanted
+  for surplus in surpluses.sorted_by(one => (-one.copies, one.shop_id)).first_items(max_asks) {
+    copies = min(surplus.copies, remaining)
+    asks.push(ShopCopies { shop_id: surplus.shop_id, copies })
+    remaining -= copies
+    if remaining == 0 { return asks }
+  }
+
+  none
+}

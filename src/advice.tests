@@ -1,0 +1,59 @@
+// Shops want 100 copies in each of four weeks, and the first three are in time.
+fn wanting(warehouse: Copies, returns: [(Int, Int)] = [], surpluses: [Int] = []) -> Situation {
+  Situation {
+    warehouse,
+    weeks: List.filled_by(4, week => {
+      (returned, damaged) = returns.get(week) else (0, 0)
+      Forecast { demand: 100, returns: returned, damaged }
+    }),
+    horizon: 3,
+    surpluses: List.filled_by(surpluses.size, at => ShopCopies {
+      shop_id: at,
+      copies: surpluses[at],
+    }),
+    damage_rate: 0,
+  }
+}
+
+test "exactly enough stock needs no reprint" {
+  expect advise(wanting(300)) == :wait(:enough_stock)
+  expect advise(wanting(299)) == :reprint(101)
+}
+
+test "an empty warehouse waits for returns, unless some are damaged" {
+  expect advise(wanting(0, [(0, 0), (0, 0), (300, 0)])) == :wait(:returns_will_refill)
+  expect advise(wanting(0, [(0, 0), (0, 0), (300, 1)])) == :reprint(101)
+}
+
+test "returns that come too late don't prevent a reprint, but make it smaller" {
+  expect advise(wanting(0, [(0, 0), (0, 0), (0, 0), (5000, 0)])) == :reprint(300)
+}
+
+test "the largest surpluses are asked for first, and only as far as they're needed" {
+  expect advise(wanting(200, surpluses: [40, 70, 40, 0]))
+    == :ask_shops([ShopCopies { shop_id: 1, copies: 70 }, ShopCopies { shop_id: 0, copies: 30 }])
+  expect advise(wanting(200, surpluses: [40, 59, 0])) == :reprint(200)
+}
+
+test "asking allows for damage" {
+  plenty = wanting(200, surpluses: [500])
+  expect advise(Situation { ..plenty, damage_rate: 250_000 })
+    == :ask_shops([ShopCopies { shop_id: 0, copies: 134 }])
+  expect advise(Situation { ..plenty, damage_rate: everything }) == :reprint(200)
+}
+
+test "at most 25 shops are asked" {
+  expect advise(wanting(275, surpluses: List.filled(99, 1))) is :ask_shops(_)
+  expect advise(wanting(274, surpluses: List.filled(99, 1))) is :reprint(_)
+}
+
+test "shops are asked, once each, whenever they can cover the gap" (warehouse: u8, spare: [u8; 5]) {
+  match advise(wanting(warehouse, surpluses: spare.map(copies => Int(copies)))) {
+    :ask_shops(asks) => {
+      expect Set.of(asks.map(ask => ask.shop_id)).size == asks.size
+      expect asks.all(ask => ask.copies > 0)
+    }
+    :reprint(_) => expect spare.sum(copies => Int(copies)) + warehouse < 300
+    :wait(_) => panic("the warehouse has under 300")
+  }
+}
