@@ -14,10 +14,10 @@ import ./accounts
 import ./catalog
 import ./database
 import ./movements
-import ./outlook
 import ./reports
 import ./study
 import ./titles
+import ./views
 
 fn add_routes(edit router: http.Router<Text>) {
   accounts.add_routes(edit router)
@@ -25,7 +25,7 @@ fn add_routes(edit router: http.Router<Text>) {
   titles.add_routes(edit router)
   movements.add_routes(edit router)
   reports.add_routes(edit router)
-  outlook.add_routes(edit router)
+  views.add_routes(edit router)
   router.background(study.run)
   router.health("/healthz", () => true)
 }

@@ -413,3 +413,126 @@ test "a title is studied again each week, even if nothing changed" {
     expect test_db.rows("select weeks from lesson") == [[some("5")]]
   })
 }
+
+// ## Projections
+
+data Trade { publisher: Party, busy: Party, slow: Party, title: Int }
+
+// The warehouse is empty. Eight weeks ago it sent 80 copies to a busy shop, which has sold 10 a
+// week and has none left, and `overstock` to a slow one, which has sold none. A reprint takes two
+// weeks.
+fn empty_warehouse(overstock: Int) -> Trade {
+  (publisher, busy, slow) = (add_publisher("Alder"), add_shop("Busy"), add_shop("Slow"))
+  title = add_title(publisher)
+  _ = move(title, "delivery", 80 + overstock, weeks_ago: 8)
+  _ = move(title, "shipment", 80, busy.id, weeks_ago: 8)
+  _ = move(title, "shipment", overstock, slow.id, weeks_ago: 8)
+  for weeks_ago in 1..=8 {
+    expect report(busy, weeks_ago, [(title, 10)]).status() == 204
+    expect report(slow, weeks_ago, []).status() == 204
+  }
+
+  Trade { publisher, busy, slow, title }
+}
+
+fn Trade.projection(self) -> Reply { @publisher.client.get("/titles/{@title}/projection") }
+
+// Adds another publisher's titles, of which half of the copies came back at this age.
+fn Trade.add_comparables(self, category: Str, count: Int, age: Int, damaged: Int = 0) {
+  publisher = add_publisher("Publisher of {category}")
+  for _ in 0..count {
+    title = add_title(publisher, category: category)
+    _ = move(title, "delivery", 100, weeks_ago: 30)
+    _ = move(title, "shipment", 100, @slow.id, weeks_ago: 30)
+    expect move(title, "return", 50, @slow.id, 30 - age, damaged).status() == 201
+  }
+
+  let_pass(6m)
+}
+
+test "a reprint is advised when shops have too little to send back" {
+  with_server(() => {
+    reply = empty_warehouse(overstock: 59).projection()
+    expect reply.text_at("advice") == "reprint" and reply.int_at("reprint_copies") == 190
+    expect reply.int_at("horizon_weeks") == 6 and reply.int_at("demand_in_horizon") == 60
+    expect reply.text_at("learned_from") == "nothing" and reply.int_at("estimated_in_shops") == 59
+    expect reply.int_at("weeks.size") == 19 and reply.int_at("weeks.18.closing_stock") == -190
+  })
+}
+
+test "a shop with a surplus is asked for it, until returns are expected anyway" {
+  with_server(() => {
+    trade = empty_warehouse(overstock: 200)
+    expect trade.projection().text_at("advice") == "ask_shops"
+    expect trade.projection().json_at("ask") == `[{"shop_id":2,"name":"Slow","copies":60}]`
+
+    trade.add_comparables("crime", 3, age: 10, damaged: 5)
+    reply = trade.projection()
+    expect reply.text_at("advice") == "wait" and reply.text_at("reason") == "returns_will_refill"
+    expect reply.text_at("first_short_week") == "2027-03-01"
+    expect reply.json_at("weeks.2")
+      == `{"week":"2027-03-15","demand":10,"usable_returns":90,"damaged_returns":10,"closing_stock":60}`
+  })
+}
+
+test "returns that arrive damaged don't prevent a reprint" {
+  with_server(() => {
+    trade = empty_warehouse(overstock: 200)
+    trade.add_comparables("crime", 3, age: 10, damaged: 40)
+    reply = trade.projection()
+    expect reply.text_at("advice") == "reprint" and reply.int_at("usable_returns_in_horizon") == 20
+  })
+}
+
+test "a title's own damage counts when it's worse than other titles'" {
+  with_server(() => {
+    trade = empty_warehouse(overstock: 210)
+    _ = move(trade.title, "return", 10, trade.slow.id, weeks_ago: 1, damaged: 10)
+    trade.add_comparables("crime", 3, age: 10)
+    reply = trade.projection()
+    expect reply.text_at("advice") == "reprint" and reply.int_at("weeks.2.damaged_returns") == 100
+  })
+}
+
+test "timing comes from the title's category, once that has enough titles" {
+  with_server(() => {
+    trade = empty_warehouse(overstock: 200)
+    trade.add_comparables("poetry", 2, age: 10)
+    expect trade.projection().text_at("learned_from") == "all_titles"
+    expect trade.projection().int_at("usable_returns_in_horizon") == 100
+
+    // These come back in the first week past the horizon.
+    trade.add_comparables("crime", 3, age: 14)
+    reply = trade.projection()
+    expect reply.text_at("learned_from") == "category" and reply.int_at("comparable_titles") == 3
+    expect reply.int_at("usable_returns_in_horizon") == 0
+    expect reply.int_at("weeks.6.usable_returns") == 100
+  })
+}
+
+test "no shop is asked for a surplus if nothing is known of any sales" {
+  with_server(() => {
+    (corner, station) = (add_shop("Corner"), add_shop("Station"))
+    title = add_title(add_publisher("Alder"))
+    _ = move(title, "delivery", 1040, weeks_ago: 9)
+    for shop in [corner, station] { _ = move(title, "shipment", 500, shop.id, weeks_ago: 9) }
+    _ = move(title, "shipment", 40, corner.id, weeks_ago: 1)
+    reply = admin().get("/titles/{title}/projection")
+    expect reply.text_at("advice") == "reprint" and reply.int_at("demand_in_horizon") == 60
+  })
+}
+
+test "a publisher pages through its own projections" {
+  with_server(() => {
+    (alder, birch) = (add_publisher("Alder"), add_publisher("Birch"))
+    (first, other, second) = (add_title(alder), add_title(birch), add_title(alder))
+    page = alder.client.get("/projections?limit=1")
+    expect page.int_at("items.0.title.id") == first
+    expect page.text_at("items.0.reason") == "enough_stock"
+
+    rest = alder.client.get("/projections?after={page.text_at("next")}")
+    expect rest.int_at("items.size") == 1 and rest.int_at("items.0.title.id") == second
+    expect alder.client.get("/titles/{other}/projection").status() == 404
+    expect add_shop("Corner").client.get("/projections").status() == 403
+  })
+}

@@ -1,53 +1,40 @@
-// What a publisher is shown about its books. It's all worked out from the records when it's asked
-// for.
-import json { Json }
-import server/db
-import server/http
-import server/verbs { Verbs }
-import ./access { Viewer }
-import ./calendar
-import ./fractions { Share, to_copies }
-import ./records { Records }
-import ./replay
-import ./study
+// Puts the estimate, the projection and the advice together for one title.
+import ./advice { Advice, ShopCopies, Situation }
+import ./projection
+import ./replay { History, ShopEstimate }
+import ./stock { Copies }
+import ./timing { Timing }
 
-pub fn add_routes(edit router: http.Router<Text>) {
-  router.with(http.Options { cpu: 5s }, group => {
-    group.read("GET /titles/:id/holdings", show_holdings)
-  })
-}
+// The horizon is this much longer than a reprint takes, so that one is advised before it's too
+// late.
+const margin_weeks = 4
 
-data ShopHolding is Json {
-  shop_id: Int,
-  name: Text,
-  shipped: Int,
-  returned: Int,
-  known_sales: Int,
-  estimated_holding: Int,
-}
+// The projection goes on this far past the horizon, and a reprint should last that long.
+const later_weeks = 13
 
-data Holdings is Json { estimated_total: Int, shops: List<ShopHolding> }
+pub data Outlook { shops: List<ShopEstimate>, situation: Situation, advice: Advice }
 
-fn show_holdings(viewer: Viewer, request: http.Request, id: Int) -> Holdings {
-  (found, comparables) = db.snapshot(tx => {
-    title = access.open_title(viewer, edit tx, id)
-    (records.load(title, edit tx, calendar.this_week()), study.comparables(title, edit tx))
-  })
-
-  request.compute(() => holdings_from(found, comparables.timing.sales_rate))
-}
-
-fn holdings_from(found: Records, opening_rate: Share) -> Holdings {
-  (estimates, names) = (replay.replay(found.history(), opening_rate).shops, found.shop_names())
-  Holdings {
-    estimated_total: to_copies(estimates.sum(shop => shop.holding.amount)),
-    shops: estimates.map(shop => ShopHolding {
-      shop_id: shop.id,
-      name: names.get(shop.id) else panic("only the records' shops are estimated"),
-      shipped: shop.holding.balance.shipped,
-      returned: shop.holding.balance.returned,
-      known_sales: shop.holding.balance.sold,
-      estimated_holding: shop.holding.copies(),
-    }),
+pub fn assess(history: History, learned: Timing, warehouse: Copies, lead_weeks: Size) -> Outlook {
+  claim result.situation.warehouse == warehouse and result.situation.horizon == lead_weeks + 4
+  claim if result.advice is :reprint(_) {
+    result.situation.weeks[..lead_weeks + 4].sum(week => week.demand)
+      > warehouse
+        + result.situation.weeks[..lead_weeks + 4].sum(week => week.returns - week.damaged)
   }
+
+  findings = replay.replay(history, learned.sales_rate)
+  horizon = lead_weeks + margin_weeks
+
+  // A fragile book shouldn't be judged by sturdier ones.
+  damage_rate = max(learned.damage_rate, timing.damage_rate([findings.lesson]))
+
+  // With no sign of how fast the title sells, any shop may have sold out.
+  knows_sales = findings.lesson.reported_stock > 0 or learned.sales_rate > 0
+  surpluses = findings.shops.filter(_ => knows_sales).map(shop => {
+    ShopCopies { shop_id: shop.id, copies: projection.surplus(shop, learned, horizon) }
+  })
+
+  weeks = projection.project(findings, learned, damage_rate, horizon + later_weeks)
+  situation = Situation { warehouse, weeks, horizon, surpluses, damage_rate }
+  Outlook { shops: findings.shops, advice: advice.advise(situation), situation }
 }

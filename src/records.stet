@@ -16,7 +16,7 @@ pub type Records {
   activity: List<ActivityRow>,
   reported: List<ReportedRow>,
   warehouse: List<WarehouseRow>,
-  this_week: Week,
+  pub readonly this_week: Week,
 }
 
 pub fn load(title: OpenTitle, edit tx: Tx, this_week: Week) -> Records {
