@@ -31,3 +31,5 @@
   may not add up exactly to their total.
 - What a title teaches about returns is brought up to date within about five minutes of a change to
   it, and otherwise weekly. Its own holdings and advice follow a change at once.
+- A title has one reprint on order at a time, due within two years. Every delivery that's recorded
+  after it counts toward it. If it's late, it's expected this week, and after four weeks, not at all.

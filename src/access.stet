@@ -155,6 +155,9 @@ Reports is tables.Shared { name = "report" }
 pub type Sales {}
 Sales is tables.Shared { name = "sale" }
 
+pub type Reprints {}
+Reprints is tables.Shared { name = "reprint" }
+
 pub type Lessons {}
 Lessons is tables.Shared { name = "lesson" }
 
@@ -193,7 +196,7 @@ pub fn Reporter.titles(self) -> sql.Writable<Titles, sql.Everyone> {
 
 // ## One title's records
 
-// A title whose records the caller may read.
+// A title whose records the caller may read, and whose reprint it may order.
 pub check OpenTitle { pub id: Int }
 
 pub fn open_title(viewer: Viewer, edit tx: Tx, id: Int) -> OpenTitle {
@@ -210,6 +213,10 @@ pub fn OpenTitle.sales(self) -> sql.Rows<Sales> {
 
 pub fn OpenTitle.balances(self) -> sql.Rows<Balances> {
   Balances.rows().where("title_id = {@id}").read_only()
+}
+
+pub fn OpenTitle.reprint(self) -> sql.Writable<Reprints, sql.Everyone> {
+  Reprints.rows().restrict_to("title_id = {@id}")
 }
 
 // The shops that have been shipped the title.

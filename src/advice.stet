@@ -6,15 +6,19 @@ import ./stock { Copies }
 
 pub data ShopCopies { shop_id: Int, copies: Size }
 
+// A reprint that's already been ordered. Week 0 is this week.
+pub data OnOrder { copies: Copies = 0, week: Size = 0 }
+
 pub data Situation {
   warehouse: Copies,
+  on_order: OnOrder = OnOrder {},
   weeks: List<Forecast>,
   horizon: Size,  // Copies are in time if they come in this many weeks.
   surpluses: List<ShopCopies>,
   damage_rate: Share,
 } where @horizon <= @weeks.size
 
-pub type Reason = enough_stock | returns_will_refill
+pub type Reason = enough_stock | returns_will_refill | reprint_on_order
 pub Reason is Json
 
 pub type Advice = wait(Reason) | ask_shops(List<ShopCopies>) | reprint(Int)
@@ -22,7 +26,8 @@ pub type Advice = wait(Reason) | ask_shops(List<ShopCopies>) | reprint(Int)
 // The copies that would be in the warehouse after `count` weeks. It's negative if orders are
 // waiting.
 pub fn Situation.stock_after(self, count: Size) -> Int {
-  @warehouse + @weeks[..count].sum(week => week.returns - week.damaged - week.demand)
+  reprinted = if @on_order.week < count { @on_order.copies } else { 0 }
+  @warehouse + reprinted + @weeks[..count].sum(week => week.returns - week.damaged - week.demand)
 }
 
 spec fn demand_in_time(situation: Situation) -> Int {
@@ -36,7 +41,13 @@ spec fn supply_in_time(situation: Situation) -> Int {
 }
 
 pub fn advise(situation: Situation) -> Advice {
-  spec missing = demand_in_time(situation) - supply_in_time(situation)
+  spec reprinted = if situation.on_order.week < situation.horizon {
+    situation.on_order.copies
+  } else {
+    0
+  }
+
+  spec missing = demand_in_time(situation) - supply_in_time(situation) - reprinted
   claim if result is :reprint(_) { demand_in_time(situation) > supply_in_time(situation) }
 
   // Nobody is left short by following the advice, or is told to act when there's enough.
@@ -52,11 +63,7 @@ pub fn advise(situation: Situation) -> Advice {
   }
 
   shortfall = -situation.stock_after(situation.horizon)
-  if shortfall <= 0 {
-    needs_returns =
-      situation.weeks[..situation.horizon].sum(week => week.demand) > situation.warehouse
-    return :wait(if needs_returns { :returns_will_refill } else { :enough_stock })
-  }
+  if shortfall <= 0 { return :wait(situation.reason_to_wait()) }
 
   // Some of the copies that are asked for will arrive damaged too.
   if shortfall.mul_div(everything, everything - situation.damage_rate, :ceiling) is some(wanted)
@@ -71,6 +78,14 @@ pub fn advise(situation: Situation) -> Advice {
   }
 
   :reprint(copies)
+}
+
+fn Situation.reason_to_wait(self) -> Reason {
+  in_time = @weeks[..@horizon]
+  gap = in_time.sum(week => week.demand) - @warehouse
+  if gap <= 0 { return :enough_stock }
+  if gap <= in_time.sum(week => week.returns - week.damaged) { return :returns_will_refill }
+  :reprint_on_order
 }
 
 spec fn can_spare(surpluses: [ShopCopies], ask: ShopCopies) -> Bool {

@@ -29,6 +29,15 @@ test "returns that come too late don't prevent a reprint, but make it smaller" {
   expect advise(wanting(0, [(0, 0), (0, 0), (0, 0), (5000, 0)])) == :reprint(300)
 }
 
+fn ordered(week: Size) -> Situation {
+  Situation { ..wanting(0), on_order: OnOrder { copies: 300, week } }
+}
+
+test "a reprint on order counts if it comes in time" {
+  expect advise(ordered(2)) == :wait(:reprint_on_order)
+  expect advise(ordered(3)) == :reprint(300)
+}
+
 test "the largest surpluses are asked for first, and only as far as they're needed" {
   expect advise(wanting(200, surpluses: [40, 70, 40, 0]))
     == :ask_shops([ShopCopies { shop_id: 1, copies: 70 }, ShopCopies { shop_id: 0, copies: 30 }])

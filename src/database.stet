@@ -123,5 +123,15 @@ pub Migrations is db.Schema {
         create index lesson_by_usefulness on lesson (least(weeks, 52) desc, weeks, title_id)
         """,
     ),
+    db.step(
+      "create_reprint",
+      """
+        create table reprint (
+          title_id bigint primary key references title,
+          copies bigint not null check (copies > 0),
+          due_on date not null,
+          after_movement bigint not null)
+        """,
+    ),
   ]
 }

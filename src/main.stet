@@ -15,6 +15,7 @@ import ./catalog
 import ./database
 import ./movements
 import ./reports
+import ./reprints
 import ./study
 import ./titles
 import ./views
@@ -25,6 +26,7 @@ fn add_routes(edit router: http.Router<Text>) {
   titles.add_routes(edit router)
   movements.add_routes(edit router)
   reports.add_routes(edit router)
+  reprints.add_routes(edit router)
   views.add_routes(edit router)
   router.background(study.run)
   router.health("/healthz", () => true)

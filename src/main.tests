@@ -471,7 +471,7 @@ test "a shop with a surplus is asked for it, until returns are expected anyway" 
     expect reply.text_at("advice") == "wait" and reply.text_at("reason") == "returns_will_refill"
     expect reply.text_at("first_short_week") == "2027-03-01"
     expect reply.json_at("weeks.2")
-      == `{"week":"2027-03-15","demand":10,"usable_returns":90,"damaged_returns":10,"closing_stock":60}`
+      == `{"week":"2027-03-15","demand":10,"usable_returns":90,"damaged_returns":10,"reprint_due":0,"closing_stock":60}`
   })
 }
 
@@ -534,5 +534,43 @@ test "a publisher pages through its own projections" {
     expect rest.int_at("items.size") == 1 and rest.int_at("items.0.title.id") == second
     expect alder.client.get("/titles/{other}/projection").status() == 404
     expect add_shop("Corner").client.get("/projections").status() == 403
+  })
+}
+
+// ## Reprints on order
+
+fn order_reprint(publisher: Party, title: Int, copies: Int, weeks_ahead: Int) -> Reply {
+  order = json.object().put("copies", copies).put("due_on", "{monday(-weeks_ahead)}").finish()
+  publisher.client.put("/titles/{title}/reprint", order)
+}
+
+test "a reprint that's on order isn't advised again, or counted twice as it arrives" {
+  with_server(() => {
+    trade = empty_warehouse(overstock: 1)
+    expect order_reprint(trade.publisher, trade.title, 190, 2).status() == 204
+    expect trade.projection().text_at("reason") == "reprint_on_order"
+    expect trade.projection().int_at("weeks.2.reprint_due") == 190
+
+    delivery = move(trade.title, "delivery", 150).int_at("id")
+    expect trade.projection().int_at("weeks.2.reprint_due") == 40
+    expect trade.projection().int_at("weeks.18.closing_stock") == 0
+
+    path = "/titles/{trade.title}"
+    _ = admin().delete("{path}/movements/{delivery}")
+    expect trade.publisher.client.get("{path}/reprint").int_at("delivered") == 0
+    expect trade.publisher.client.delete("{path}/reprint").status() == 204
+    expect trade.projection().text_at("advice") == "reprint"
+  })
+}
+
+test "a late reprint is expected for four more weeks" {
+  with_server(() => {
+    trade = empty_warehouse(overstock: 1)
+    expect order_reprint(trade.publisher, trade.title, 190, -1).status() == 400
+    expect order_reprint(trade.publisher, trade.title, 190, 0).status() == 204
+    let_pass(day * 34)
+    expect trade.projection().int_at("weeks.0.reprint_due") == 190
+    let_pass(day)
+    expect trade.projection().text_at("advice") == "reprint"
   })
 }

@@ -11,7 +11,7 @@ import server/row_ids { Id }
 import server/verbs { Verbs }
 import ./access { Movements, Viewer }
 import ./calendar
-import ./stock { Balance, Copies, Direction, Kind, Movement, Refusal }
+import ./stock { Balance, Copies, Direction, Kind, Movement, Quantity, Refusal }
 import ./study
 
 pub fn add_routes(edit router: http.Router<Text>) {
@@ -22,7 +22,6 @@ pub fn add_routes(edit router: http.Router<Text>) {
 
 // The number of the paperwork. A title's movements can't share one, so none is recorded twice.
 type Reference = Text where 1 <= it.char_count() <= 100
-type Quantity = Copies where it >= 1
 
 data NewMovement is Json {
   reference: Reference,

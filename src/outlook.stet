@@ -1,5 +1,5 @@
 // Puts the estimate, the projection and the advice together for one title.
-import ./advice { Advice, ShopCopies, Situation }
+import ./advice { Advice, OnOrder, ShopCopies, Situation }
 import ./projection
 import ./replay { History, ShopEstimate }
 import ./stock { Copies }
@@ -14,7 +14,13 @@ const later_weeks = 13
 
 pub data Outlook { shops: List<ShopEstimate>, situation: Situation, advice: Advice }
 
-pub fn assess(history: History, learned: Timing, warehouse: Copies, lead_weeks: Size) -> Outlook {
+pub fn assess(
+  history: History,
+  learned: Timing,
+  warehouse: Copies,
+  on_order: OnOrder,
+  lead_weeks: Size,
+) -> Outlook {
   claim result.situation.warehouse == warehouse and result.situation.horizon == lead_weeks + 4
   claim if result.advice is :reprint(_) {
     result.situation.weeks[..lead_weeks + 4].sum(week => week.demand)
@@ -35,6 +41,6 @@ pub fn assess(history: History, learned: Timing, warehouse: Copies, lead_weeks: 
   })
 
   weeks = projection.project(findings, learned, damage_rate, horizon + later_weeks)
-  situation = Situation { warehouse, weeks, horizon, surpluses, damage_rate }
+  situation = Situation { warehouse, on_order, weeks, horizon, surpluses, damage_rate }
   Outlook { shops: findings.shops, advice: advice.advise(situation), situation }
 }

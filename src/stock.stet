@@ -5,6 +5,7 @@ import sql { Row }
 // No book comes near this, and it keeps the estimates' arithmetic in range.
 pub const max_copies = 1_000_000_000
 pub type Copies = Int where 0 <= it <= max_copies
+pub type Quantity = Copies where it >= 1
 
 // One shop's totals for one title. `returned` includes the damaged copies.
 pub data Balance is Row { shipped: Copies, returned: Copies, sold: Copies }

@@ -8,12 +8,13 @@ import server/http
 import server/owned
 import server/verbs { Verbs }
 import ./access { Viewer }
-import ./advice { Reason }
+import ./advice { OnOrder, Reason }
 import ./calendar
 import ./fractions { to_copies }
 import ./outlook
 import ./records { Records }
 import ./replay
+import ./reprints
 import ./study { Basis, Comparables }
 import ./titles { Title }
 
@@ -25,16 +26,18 @@ pub fn add_routes(edit router: http.Router<Text>) {
   })
 }
 
-data Evidence { title: Title, records: Records, comparables: Comparables }
+data Evidence { title: Title, records: Records, comparables: Comparables, on_order: OnOrder }
 
 // This gives up its database connection before the long computation begins.
 fn load(viewer: Viewer, id: Int) -> Evidence {
+  this_week = calendar.this_week()
   db.snapshot(tx => {
     opened = access.open_title(viewer, edit tx, id)
     Evidence {
       title: error.found(tx.find<Title>(access.own_titles(viewer), id)),
-      records: records.load(opened, edit tx, calendar.this_week()),
+      records: records.load(opened, edit tx, this_week),
       comparables: study.comparables(opened, edit tx),
+      on_order: reprints.on_order(opened, edit tx, this_week),
     }
   })
 }
@@ -84,6 +87,7 @@ data ProjectedWeek {
   demand: Int,
   usable_returns: Int,
   damaged_returns: Int,
+  reprint_due: Int,
   closing_stock: Int,
 }
 
@@ -121,8 +125,9 @@ fn list_projections(
 }
 
 fn projection_from(evidence: Evidence) -> Projection {
-  Evidence { title, records: found, comparables } = evidence
-  assessed = outlook.assess(found.history(), comparables.timing, title.warehouse, title.lead_weeks)
+  Evidence { title, records: found, comparables, on_order } = evidence
+  assessed =
+    outlook.assess(found.history(), comparables.timing, title.warehouse, on_order, title.lead_weeks)
   (situation, names) = (assessed.situation, found.shop_names())
   weeks = List.filled_by(situation.weeks.size, at => {
     forecast = situation.weeks[at]
@@ -131,6 +136,7 @@ fn projection_from(evidence: Evidence) -> Projection {
       demand: forecast.demand,
       usable_returns: forecast.returns - forecast.damaged,
       damaged_returns: forecast.damaged,
+      reprint_due: if at == on_order.week { on_order.copies } else { 0 },
       closing_stock: situation.stock_after(at + 1),
     }
   })
