@@ -4,7 +4,9 @@ import json
 import keys { FakeKeys }
 import tasks
 import time { Date }
+import server/access_test { Customer }
 import server/db { Schema }
+import server/request_search
 import server/scenarios { Reply, TestClient, anonymous, as_user, day, kill, start, wait }
 import server/test_db
 
@@ -572,5 +574,103 @@ test "a late reprint is expected for four more weeks" {
     expect trade.projection().int_at("weeks.0.reprint_due") == 190
     let_pass(day)
     expect trade.projection().text_at("advice") == "reprint"
+  })
+}
+
+// ## Every route
+
+// A publisher, and the one shop that stocks its book.
+fn set_up_customer(name: Str) -> Customer {
+  (publisher, shop) = (add_publisher(name), add_shop("{name}'s shop"))
+  title = add_title(publisher, "{name}'s book")
+  _ = move(title, "delivery", 30, weeks_ago: 8)
+  _ = move(title, "shipment", 30, shop.id, weeks_ago: 8)
+  _ = move(title, "return", 4, shop.id, weeks_ago: 2, damaged: 1)
+  for weeks_ago in [1, 2] { _ = report(shop, weeks_ago, [(title, 5)]) }
+  _ = shop.client.get(report_path(shop, 1))
+  _ = shop.client.delete(report_path(shop, 2))
+  _ = order_reprint(publisher, title, 100, 2)
+
+  Customer {
+    people: [publisher.client, shop.client],
+    refused: [
+      (shop.client, "/titles/*"),
+      (shop.client, "/projections"),
+      (publisher.client, "/shops/*"),
+    ],
+  }
+}
+
+// No publisher or shop may use these, so they have a test of their own.
+const staff_routes: List<Text> = [
+  "GET /accounts",
+  "POST /accounts",
+  "DELETE /accounts/:id",
+  "POST /accounts/:id/token",
+  "GET /publishers",
+  "POST /publishers",
+  "POST /shops",
+  "POST /titles",
+  "POST /titles/:id/movements",
+  "DELETE /titles/:id/movements/:movement_id",
+]
+
+test "publishers and shops can't use staff's routes, even on their own records" {
+  with_server(() => {
+    for client in set_up_customer("Alder").people {
+      for route in staff_routes {
+        (method, path) = route.replace(":id", "1").replace(":movement_id", "1").cut(' ')
+        target = path else panic("a route has a path")
+        reply = match method {
+          "GET" => client.get(target)
+          "POST" => client.post(target, "\{}")
+          else => client.delete(target)
+        }
+
+        expect reply.status() == 403
+      }
+    }
+  })
+}
+
+test "a publisher can't see or change another's reprint" {
+  with_server(() => {
+    (alder, birch) = (add_publisher("Alder"), add_publisher("Birch"))
+    title = add_title(alder)
+    expect order_reprint(alder, title, 100, 2).status() == 204
+    expect order_reprint(birch, title, 1, 2).status() == 404
+    expect birch.client.get("/titles/{title}/reprint").status() == 404
+    expect birch.client.delete("/titles/{title}/reprint").status() == 404
+    expect alder.client.get("/titles/{title}/reprint").int_at("copies") == 100
+  })
+}
+
+// This finds each route by itself, including any that's added later.
+test "each route keeps publishers and shops apart" {
+  set_time_limit(5m)
+  access_test.run(with_server, set_up_customer, staff_routes.map(route => :untested(route)))
+}
+
+fn set_up_with_staff(name: Str) -> Customer {
+  customer = set_up_customer(name)
+  mistake = move(1, "delivery", 7).int_at("id")
+  _ = admin().delete("/titles/1/movements/{mistake}")
+  _ = admin().delete("/accounts/{add_shop("{name}'s closed shop").account_id}")
+  Customer { people: customer.people + [admin()] }
+}
+
+test "no sequence of requests causes a server error" (seed: request_search.Seed) {
+  set_time_limit(5m)
+  request_search.run(with_server, seed, set_up_with_staff, requests: 200)
+}
+
+test "the database refuses impossible totals, whoever writes them" {
+  with_server(() => {
+    _ = stocked_title([add_shop("Corner")], 10)
+    with db.Pool = db.new_pool(), db.Db = test_db.of_scene() {
+      expect db.transaction(tx => tx.execute("update balance set sold = 11")) fails _
+      expect db.transaction(tx => tx.execute("update title set warehouse = -1")) fails _
+      db.transaction(tx => tx.execute("update balance set sold = 10"))
+    }
   })
 }
