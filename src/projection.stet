@@ -3,41 +3,38 @@ import ./fractions { Share, Thousandths, everything, one_copy, portion, to_copie
 import ./replay { Findings, ShopEstimate }
 import ./timing { Timing }
 
-// One shop's coming weeks. `left` is what it still has after the last.
-data Course { orders: List<Int>, returns: List<Int>, left: Thousandths }
+// One shop's coming weeks.
+data Course { orders: List<Int>, returns: List<Int> }
 
 // A shop keeps selling at its recent pace. It orders what its shelf can't cover, and returns some
 // of what's left.
 fn course(shop: ShopEstimate, learned: Timing, weeks: Size) -> Course {
   claim result.orders.size == weeks and result.returns.size == weeks
-  claim result.returns.sum() + result.left <= shop.holding.amount
+  claim 0 <= result.returns.sum() <= shop.holding.amount
 
-  // Whatever is left isn't needed for its own sales, and isn't coming back anyway.
-  claim if result.left > 0 {
-    result.left + result.returns.sum() + shop.weekly_sales * weeks == shop.holding.amount
-  }
-
-  var orders = List<Int>(), returns = List<Int>(), left: Int = shop.holding.amount
+  var orders = List<Int>(), returns = List<Int>()
+  var left: Int = shop.holding.amount, pace: Int = shop.weekly_sales
   for week in 0..weeks {
-    invariant orders.size == week and returns.size == week
-    invariant left >= 0 and returns.sum() + left <= shop.holding.amount
-    invariant if left > 0 {
-      left + returns.sum() + shop.weekly_sales * week == shop.holding.amount
-    }
+    invariant returns.sum() >= 0 and returns.sum() + left <= shop.holding.amount
 
-    from_shelf = min(left, shop.weekly_sales)
-    returned = portion(left - from_shelf, learned.return_chance(shop.age + week))
-    orders.push(shop.weekly_sales - from_shelf)
+    from_shelf = min(left, pace)
+    orders.push(pace - from_shelf)
+    left -= from_shelf
+
+    // A shop that sends a title back stops selling it, so its sales shrink along with its stock.
+    chance = if left > 0 { learned.return_chance(shop.age + week) } else { 0 }
+    returned = portion(left, chance)
     returns.push(returned)
-    left -= from_shelf + returned
+    left -= returned
+    pace -= portion(pace, chance)
   }
 
-  Course { orders, returns, left }
+  Course { orders, returns }
 }
 
 // The whole copies that a shop could send back, and still cover its own sales for `weeks`.
 pub fn surplus(shop: ShopEstimate, learned: Timing, weeks: Size) -> Int {
-  claim result >= 0
+  claim 0 <= result <= shop.holding.balance.unaccounted()
   claim if result > 0 {
     result * one_copy + course(shop, learned, weeks).returns.sum() + shop.weekly_sales * weeks
       <= shop.holding.amount
@@ -45,12 +42,22 @@ pub fn surplus(shop: ShopEstimate, learned: Timing, weeks: Size) -> Int {
 
   // A shop that has just ordered copies wants them, whatever it's estimated to sell.
   if shop.age <= replay.recent_weeks { return 0 }
-  course(shop, learned, weeks).left / one_copy
+
+  spoken_for = shop.weekly_sales * weeks + course(shop, learned, weeks).returns.sum()
+  max(shop.holding.amount - spoken_for, 0) / one_copy
 }
 
 // One week at the warehouse, in whole copies. `returns` includes the damaged ones.
 pub data Forecast { demand: Int, returns: Int, damaged: Int }
   where @demand >= 0 and 0 <= @damaged <= @returns
+
+// By no week are more copies usable than the undamaged share of those returned.
+spec fn excludes_damage(weeks: [Forecast], damage_rate: Share) -> Bool {
+  every end in 0..=weeks.size {
+    weeks[..end].sum(week => week.returns - week.damaged) * everything
+      <= weeks[..end].sum(week => week.returns) * (everything - damage_rate)
+  }
+}
 
 pub fn project(
   findings: Findings,
@@ -59,12 +66,7 @@ pub fn project(
   weeks: Size,
 ) -> List<Forecast> {
   claim result.size == weeks
-
-  // By no week are more copies usable than the undamaged share of those returned.
-  claim every end in 0..=result.size {
-    result[..end].sum(week => week.returns - week.damaged) * everything
-      <= result[..end].sum(week => week.returns) * (everything - damage_rate)
-  }
+  claim excludes_damage(result, damage_rate)
 
   var orders = List.filled(weeks, 0), returns = List.filled(weeks, 0)
   for shop in findings.shops {
@@ -91,6 +93,7 @@ fn whole_copies(amounts: [Int]) -> List<Int> {
 
 fn with_damage(demand: [Int], returns: [Int], damage_rate: Share) -> List<Forecast> {
   claim result.size == returns.size
+  claim excludes_damage(result, damage_rate)
 
   var weeks = List<Forecast>(), returned = 0, usable = 0
   for week, copies in returns {

@@ -38,6 +38,12 @@ test "each shop returns what it hasn't sold, at its own age" {
   expect weeks.map(week => week.damaged) == [0, 0, 5, 0, 2]
 }
 
+test "a shop's sales shrink with its returns, so returning doesn't make it reorder" {
+  weeks = five_weeks([shop_of(50, 10_000, age: 12)])
+  expect weeks.map(week => week.returns) == [20, 0, 0, 0, 0]
+  expect weeks.map(week => week.demand) == [0, 0, 0, 0, 0]
+}
+
 test "fractions of a copy add up, and doubtful copies count as damaged" {
   expect five_weeks([shop_of(0, 400)]).map(week => week.demand) == [0, 1, 0, 1, 0]
   expect with_damage([0, 0, 0], [1, 1, 1], 300_000).map(week => week.damaged) == [1, 0, 0]

@@ -1,0 +1,83 @@
+// A made-up market whose true stock is known, to see how close the estimates come.
+import random
+import ./fractions { to_copies }
+import ./replay { Activity, ShopHistory }
+import ./stock { Balance }
+
+data Market { history: History, true_stock: Int, later_usable_returns: Int }
+
+// Each of 400 shops takes 20 to 59 copies, and sells each with its own chance of 1% to 5% a week.
+// Four in five send back what's left after 16 to 23 weeks, and a tenth of that is damaged. One shop
+// in four reports. The history stops at `this_week`, and the market goes on for `later` more.
+fn market(seed: u64, this_week: Int, later: Int = 0) -> Market {
+  var rng = random.new(seed)
+  var made = Market {
+    history: History { shops: [], this_week },
+    true_stock: 0,
+    later_usable_returns: 0,
+  }
+
+  for id in 0..400 {
+    (shipped, percent, reports) = (20 + rng.below(40), 1 + rng.below(5), id % 4 == 0)
+    return_week = if rng.below(5) < 4 { 16 + rng.below(8) } else { -1 }
+    var left = shipped, activity = Map<Int, Activity>()
+    for week in 0..this_week + later {
+      sold = hits(edit rng, left, percent)
+      returned = if week == return_week { left - sold } else { 0 }
+      damaged = hits(edit rng, returned, 10)
+      left -= sold + returned
+      if week == this_week - 1 { made.true_stock += left }
+      if week >= this_week {
+        made.later_usable_returns += returned - damaged
+        continue
+      }
+
+      activity[week] = Activity {
+        shipped: if week == 0 { shipped } else { 0 },
+        returned,
+        damaged,
+        sold: if reports { sold } else { 0 },
+      }
+    }
+
+    weeks = activity.values()
+    balance = Balance {
+      shipped,
+      returned: weeks.sum(one => one.returned),
+      sold: weeks.sum(one => one.sold),
+    }
+
+    reported = if reports { Set.of(activity.keys()) } else { Set<Int>() }
+    made.history.shops.push(ShopHistory { id, balance, activity, reported })
+  }
+
+  made
+}
+
+fn hits(edit rng: random.Rng, tries: Int, percent: Int) -> Int {
+  var count = 0
+  for _ in 0..tries {
+    if rng.below(100) < percent { count += 1 }
+  }
+
+  count
+}
+
+fn is_within(percent: Int, estimate: Int, truth: Int) -> Bool {
+  (estimate - truth).abs() * 100 <= truth * percent
+}
+
+test "the estimates come close to a market in which most shops are silent" {
+  seed: u64 = each(100, 200, 300, 400, 500)
+  learned = timing.learn([seed + 1, seed + 2, seed + 3].map(other => {
+    replay.replay(market(other, 40).history, 0).lesson
+  }))
+
+  truth = market(seed, this_week: 14, later: 10)
+  assessed = assess(truth.history, learned, 0, OnOrder {}, lead_weeks: 6)
+  in_shops = to_copies(assessed.shops.sum(shop => shop.holding.amount))
+  usable = assessed.situation.weeks[..10].sum(week => week.returns - week.damaged)
+  expect is_within(10, in_shops, truth.true_stock)
+  expect is_within(15, usable, truth.later_usable_returns)
+  expect assessed.advice is :wait(_)
+}
