@@ -19,7 +19,8 @@ import ./study { Basis, Comparables }
 import ./titles { Title }
 
 pub fn add_routes(edit router: http.Router<Text>) {
-  router.with(http.Options { cpu: 5s }, group => {
+  // A bestseller with ten years of history in 5,000 shops needs more than the usual limits.
+  router.with(http.Options { cpu: 5s, memory: 1 << 30 }, group => {
     group.read("GET /titles/:id/holdings", show_holdings)
     group.read("GET /titles/:id/projection", show_projection)
     group.read("GET /projections", list_projections)

@@ -1,0 +1,111 @@
+#!/usr/bin/env python3
+"""Runs the built server on a bestseller with years of history, and on the longest report."""
+import datetime
+import json
+import os
+import subprocess
+import time
+import urllib.error
+import urllib.request
+
+SHOPS, WEEKS, TITLES = 2000, 156, 10_000
+TOKEN = "a token for the largest inputs"
+
+today = datetime.datetime.now(datetime.timezone.utc).date()
+monday = today - datetime.timedelta(today.weekday())
+
+
+def isbn(number):
+    start = f"978{number:09}"
+    total = sum(int(digit) * (3 if at % 2 else 1) for at, digit in enumerate(start))
+    return f"{start}{-total % 10}"
+
+
+def call(method, path, body=None):
+    request = urllib.request.Request(
+        os.environ["URL"] + path,
+        None if body is None else json.dumps(body).encode(),
+        {"Authorization": f"Bearer {TOKEN}", "Content-Type": "application/json"},
+        method=method,
+    )
+    began = time.monotonic()
+    with urllib.request.urlopen(request, timeout=60) as reply:
+        text = reply.read()
+    print(f"{method} {path}: {time.monotonic() - began:.2f} s")
+    return json.loads(text) if text else None
+
+
+def sql(statements):
+    command = ["psql", "-qAt", "-v", "ON_ERROR_STOP=1", os.environ["DATABASE_URL"]]
+    return subprocess.run(command, input=statements, text=True, stdout=subprocess.PIPE, check=True).stdout.strip()
+
+
+def wait_for(what, is_done):
+    deadline = time.monotonic() + 60
+    while not is_done():
+        assert time.monotonic() < deadline, f"gave up waiting for {what}"
+        time.sleep(0.2)
+
+
+def is_up():
+    try:
+        return urllib.request.urlopen(os.environ["URL"] + "/healthz", timeout=5).status == 200
+    except urllib.error.URLError:
+        return False
+
+
+def fill():
+    """Title 1 goes to every shop each month, and one shop in four reports it each week. Shop 1 also
+    has five copies of every other title. Sending all this as requests would take minutes."""
+    titles = ",".join(f"(1, '{isbn(n)}', 'Book {n}', 'crime', 52)" for n in range(1, TITLES + 1))
+    start = f"date '{monday}' - 7 * {WEEKS}"
+    sql(f"""
+        insert into publisher (name) values ('Alder');
+        insert into shop (name) select 'Shop ' || n from generate_series(1, {SHOPS}) n;
+        insert into title (publisher_id, isbn, name, category, lead_weeks) values {titles};
+        insert into movement (title_id, reference, kind, day, shop_id, copies, damaged)
+          select 1, shop.id || ' ' || week, 'shipment', {start} + 7 * week, shop.id, 10, 0
+          from shop, generate_series(0, {WEEKS - 1}, 4) week
+          union all select id, 'stock', 'shipment', {start}, 1, 5, 0 from title where id > 1;
+        insert into balance
+          select title_id, shop_id, sum(copies), 0, case when shop_id % 4 = 0 then 2 * {WEEKS} else 0 end
+          from movement group by 1, 2;
+        insert into movement (title_id, reference, kind, day, copies, damaged)
+          select title_id, 'print', 'delivery', {start}, sum(shipped), 0 from balance group by 1;
+        insert into report
+          select id, {start} + 7 * week from shop, generate_series(0, {WEEKS - 1}) week where id % 4 = 0;
+        insert into sale select 1, shop_id, week, 2 from report;
+        update title set study_at = now() where id <= 4;
+        analyze shop, title, movement, balance, report, sale;
+    """)
+
+
+def check():
+    wait_for("the studies", lambda: sql("select count(*) from lesson") == "4")
+
+    shops = call("GET", "/titles/1/holdings")["shops"]
+    assert len(shops) == SHOPS
+    assert all(0 <= shop["estimated_holding"] <= shop["shipped"] - shop["known_sales"] for shop in shops)
+
+    projection = call("GET", "/titles/1/projection")
+    assert projection["advice"] == "reprint" and projection["learned_from"] == "category"
+    assert len(projection["weeks"]) == 52 + 4 + 13
+    assert len(call("GET", "/projections")["items"]) == 10
+
+    path = f"/shops/1/reports/{monday - datetime.timedelta(7)}"
+    for copies in [5, 3]:
+        sales = [{"isbn": isbn(n), "copies": copies} for n in range(1, TITLES + 1)]
+        call("PUT", path, {"sales": sales})
+        assert call("GET", path)["sales"] == sales
+    call("DELETE", path)
+    assert sql("select sum(sold) from balance where shop_id = 1") == "0"
+
+
+server = subprocess.Popen([os.environ["PROGRAM"]], env={**os.environ, "ADMIN_TOKEN": TOKEN})
+try:
+    wait_for("the server", is_up)
+    fill()
+    check()
+finally:
+    server.terminate()
+    server.wait(30)
