@@ -33,3 +33,12 @@
   it, and otherwise weekly. Its own holdings and advice follow a change at once.
 - A title has one reprint on order at a time, due within two years. Every delivery that's recorded
   after it counts toward it. If it's late, it's expected this week, and after four weeks, not at all.
+- The horizon counts this week as a whole one. Advice can be `wait` although orders go unfilled for some
+  weeks before the returns come, and `first_short_week` then shows when that begins.
+- A shop isn't asked for a surplus until five weeks after its latest shipment, and none is asked if
+  there are no sales reports for the title or its comparables.
+- A sold-out shop's demand is remembered for 26 weeks while the warehouse is empty.
+- A shop's first week of shipments isn't counted as a reorder.
+- Thin evidence counts for less. A week's sales rate from under 20 copies is blended with the earlier
+  rate, and a learned rate from under 50 copies is scaled down.
+- A publisher sees each shop's name and known sales for its own books.
