@@ -53,7 +53,7 @@ pub fn advise(situation: Situation) -> Advice {
   // Nobody is left short by following the advice, or is told to act when there's enough.
   claim match result {
     :wait(_) => missing <= 0
-    :reprint(copies) => copies >= missing
+    :reprint(copies) => missing > 0 and copies >= missing
     :ask_shops(asks) => missing > 0
       and asks.sum(ask => ask.copies) * (everything - situation.damage_rate) >= missing * everything
   }
