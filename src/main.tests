@@ -439,14 +439,20 @@ fn empty_warehouse(overstock: Int) -> Trade {
 
 fn Trade.projection(self) -> Reply { @publisher.client.get("/titles/{@title}/projection") }
 
+// A title of which 100 copies went to the shop 30 weeks ago.
+fn older_title(publisher: Party, shop: Party, category: Str) -> Int {
+  title = add_title(publisher, category: category)
+  _ = move(title, "delivery", 100, weeks_ago: 30)
+  _ = move(title, "shipment", 100, shop.id, weeks_ago: 30)
+  title
+}
+
 // Adds another publisher's titles, of which half of the copies came back at this age.
-fn Trade.add_comparables(self, category: Str, count: Int, age: Int, damaged: Int = 0) {
-  publisher = add_publisher("Publisher of {category}")
+fn add_comparables(category: Str, count: Int, age: Int, damaged: Int = 0) {
+  (publisher, shop) = (add_publisher("Publisher of {category}"), add_shop("Shop for {category}"))
   for _ in 0..count {
-    title = add_title(publisher, category: category)
-    _ = move(title, "delivery", 100, weeks_ago: 30)
-    _ = move(title, "shipment", 100, @slow.id, weeks_ago: 30)
-    expect move(title, "return", 50, @slow.id, 30 - age, damaged).status() == 201
+    title = older_title(publisher, shop, category)
+    expect move(title, "return", 50, shop.id, 30 - age, damaged).status() == 201
   }
 
   let_pass(6m)
@@ -468,7 +474,7 @@ test "a shop with a surplus is asked for it, until returns are expected anyway" 
     expect trade.projection().text_at("advice") == "ask_shops"
     expect trade.projection().json_at("ask") == `[{"shop_id":2,"name":"Slow","copies":60}]`
 
-    trade.add_comparables("crime", 3, age: 10, damaged: 5)
+    add_comparables("crime", 3, age: 10, damaged: 5)
     reply = trade.projection()
     expect reply.text_at("advice") == "wait" and reply.text_at("reason") == "returns_will_refill"
     expect reply.text_at("first_short_week") == "2027-03-01"
@@ -480,7 +486,7 @@ test "a shop with a surplus is asked for it, until returns are expected anyway" 
 test "returns that arrive damaged don't prevent a reprint" {
   with_server(() => {
     trade = empty_warehouse(overstock: 200)
-    trade.add_comparables("crime", 3, age: 10, damaged: 40)
+    add_comparables("crime", 3, age: 10, damaged: 40)
     reply = trade.projection()
     expect reply.text_at("advice") == "reprint" and reply.int_at("usable_returns_in_horizon") == 20
   })
@@ -490,7 +496,7 @@ test "a title's own damage counts when it's worse than other titles'" {
   with_server(() => {
     trade = empty_warehouse(overstock: 210)
     _ = move(trade.title, "return", 10, trade.slow.id, weeks_ago: 1, damaged: 10)
-    trade.add_comparables("crime", 3, age: 10)
+    add_comparables("crime", 3, age: 10)
     reply = trade.projection()
     expect reply.text_at("advice") == "reprint" and reply.int_at("weeks.2.damaged_returns") == 100
   })
@@ -499,12 +505,12 @@ test "a title's own damage counts when it's worse than other titles'" {
 test "timing comes from the title's category, once that has enough titles" {
   with_server(() => {
     trade = empty_warehouse(overstock: 200)
-    trade.add_comparables("poetry", 2, age: 10)
+    add_comparables("poetry", 2, age: 10)
     expect trade.projection().text_at("learned_from") == "all_titles"
     expect trade.projection().int_at("usable_returns_in_horizon") == 100
 
     // These come back in the first week past the horizon.
-    trade.add_comparables("crime", 3, age: 14)
+    add_comparables("crime", 3, age: 14)
     reply = trade.projection()
     expect reply.text_at("learned_from") == "category" and reply.int_at("comparable_titles") == 3
     expect reply.int_at("usable_returns_in_horizon") == 0
@@ -536,6 +542,32 @@ test "a publisher pages through its own projections" {
     expect rest.int_at("items.size") == 1 and rest.int_at("items.0.title.id") == second
     expect alder.client.get("/titles/{other}/projection").status() == 404
     expect add_shop("Corner").client.get("/projections").status() == 403
+  })
+}
+
+// ## The damage rate
+
+// Half of a shop's stock comes back after ten weeks, and a tenth of that is damaged.
+fn add_usual_comparables() { add_comparables("crime", 3, age: 10, damaged: 5) }
+
+// The slow shop sends copies back. Returns the movement's id.
+fn Trade.send_back(self, copies: Int, damaged: Int, weeks_ago: Int = 1) -> Int {
+  move(@title, "return", copies, @slow.id, weeks_ago, damaged).int_at("id")
+}
+
+test "damage counts at once, whatever its day, until it's voided" {
+  weeks_ago = each(0, 1, 9)  // Today, last week, and before the shop's first shipment.
+  with_server(() => {
+    trade = empty_warehouse(overstock: 250)
+    add_usual_comparables()
+    returned = trade.send_back(50, damaged: 50, weeks_ago: weeks_ago)
+    reply = trade.projection()
+    expect reply.int_at("usable_returns_in_horizon") == 0
+    expect reply.text_at("advice") == "reprint" and reply.int_at("reprint_copies") == 190
+
+    expect admin().delete("/titles/{trade.title}/movements/{returned}").status() == 204
+    after = trade.projection()
+    expect after.int_at("usable_returns_in_horizon") == 112 and after.text_at("advice") == "wait"
   })
 }
 
