@@ -75,8 +75,9 @@ fn move(
   shop_id: Int? = none,
   weeks_ago: Int = 0,
   damaged: Int = 0,
+  serial: Int = 0,
 ) -> Reply {
-  reference = "{kind} {copies} {shop_id else 0} {weeks_ago}"
+  reference = "{kind} {copies} {shop_id else 0} {weeks_ago} {serial}"
   var body = json.object().put("reference", reference).put("kind", kind).put("copies", copies)
   if shop_id is some(id) { body = body.put("shop_id", id) }
   body = body.put("day", "{monday(weeks_ago)}").put("damaged", damaged)
@@ -568,6 +569,47 @@ test "damage counts at once, whatever its day, until it's voided" {
     expect admin().delete("/titles/{trade.title}/movements/{returned}").status() == 204
     after = trade.projection()
     expect after.int_at("usable_returns_in_horizon") == 112 and after.text_at("advice") == "wait"
+  })
+}
+
+type Few = Int where 0 <= it <= 40
+type WeeksAgo = Int where 0 <= it <= 10
+
+data Parcel { sound: Few, damaged: Few, weeks_ago: WeeksAgo, is_from_slow: Bool, is_voided: Bool }
+  where @sound + @damaged > 0
+
+type Parcels = List<Parcel> where it.size <= 5
+
+// README.md's rule, in millionths, for a title with the usual comparables and 50 sound copies back.
+fn plain_damage_rate(parcels: [Parcel]) -> Int {
+  kept = parcels.filter(parcel => not parcel.is_voided)
+  (sound, damaged) = (kept.sum(parcel => parcel.sound), kept.sum(parcel => parcel.damaged))
+  max(100_000, (damaged * 1_000_000).ceil_div(50 + sound + damaged))
+}
+
+test "each projection has the damage rate of the returns so far" (parcels: Parcels) {
+  with_server(() => {
+    // Millions are expected back, so that the projection shows the rate to a millionth.
+    trade = empty_warehouse(overstock: 9_000_000)
+    other = add_shop("Other")
+    _ = move(trade.title, "delivery", 300, weeks_ago: 3)
+    _ = move(trade.title, "shipment", 300, other.id, weeks_ago: 3)
+    add_usual_comparables()
+    _ = trade.send_back(50, damaged: 0)
+
+    for at, parcel in parcels {
+      shop = if parcel.is_from_slow { trade.slow.id } else { other.id }
+      copies = parcel.sound + parcel.damaged
+      id = move(trade.title, "return", copies, shop, parcel.weeks_ago, parcel.damaged, at)
+        .int_at("id")
+      if parcel.is_voided { _ = admin().delete("/titles/{trade.title}/movements/{id}") }
+
+      reply = trade.projection()
+      usable = reply.int_at("weeks.2.usable_returns")
+      expected_back = usable + reply.int_at("weeks.2.damaged_returns")
+      rate = plain_damage_rate(parcels[..at + 1])
+      expect expected_back > 1_000_000 and usable == expected_back * (1_000_000 - rate) / 1_000_000
+    }
   })
 }
 

@@ -81,3 +81,42 @@ test "the estimates come close to a market in which most shops are silent" {
   expect is_within(15, usable, truth.later_usable_returns)
   expect assessed.advice is :wait(_)
 }
+
+// ## The damage rate
+
+type Few = Int where 0 <= it <= 40
+type Week = Int where 0 <= it <= 6
+type Shop = Int where 0 <= it <= 2
+data Parcel { shop: Shop, sound: Few, damaged: Few, week: Week }
+type Parcels = List<Parcel> where it.size <= 5
+
+// Three shops are shipped copies in week 2, and it's now week 5. A parcel can be dated week 6 if
+// the week turns while a request is being served.
+fn damage_rate_after(parcels: [Parcel], learned: Timing) -> Int {
+  shops = List.filled_by(3, id => {
+    var activity = Map.of_pairs([(2, Activity { shipped: 1000 })])
+    for parcel in parcels.filter(one => one.shop == id) {
+      edit week = activity.get_or_insert(parcel.week, Activity {})
+      week.returned += parcel.sound + parcel.damaged
+      week.damaged += parcel.damaged
+    }
+
+    returned = activity.values().sum(week => week.returned)
+    balance = Balance { shipped: 1000, returned, sold: 0 }
+    ShopHistory { id, balance, activity, reported: Set() }
+  })
+
+  assess(History { shops, this_week: 5 }, learned, 0, OnOrder {}, 2).situation.damage_rate
+}
+
+test "the days of a title's returns make no difference to its damage rate" (
+  parcels: Parcels,
+  other_weeks: [Week; 5],
+  comparables_damaged: Few,
+) {
+  var lesson = timing.Lesson {}
+  lesson.observe(10, 0, 70, comparables_damaged)
+  learned = timing.learn([lesson])
+  redated = List.filled_by(parcels.size, at => Parcel { ..parcels[at], week: other_weeks[at] })
+  expect damage_rate_after(redated, learned) == damage_rate_after(parcels, learned)
+}
