@@ -19,6 +19,7 @@
 5. A publisher sees only its own books, and a shop only its own reports.
 6. Each shipment, return and sale counts once, even if it's sent twice or along with others, and the
    warehouse never ships copies that it doesn't have.
+7. The day on which a return of my book is dated makes no difference to its own damage rate.
 
 ## Other rules
 - Days are in UTC. A movement's day is from 2000-01-03 to today.

@@ -1,5 +1,6 @@
 // Puts the estimate, the projection and the advice together for one title.
 import ./advice { Advice, OnOrder, ShopCopies, Situation }
+import ./damage
 import ./projection
 import ./replay { History, ShopEstimate }
 import ./stock { Copies }
@@ -32,7 +33,7 @@ pub fn assess(
   horizon = lead_weeks + margin_weeks
 
   // A fragile book shouldn't be judged by sturdier ones.
-  damage_rate = max(learned.damage_rate, timing.damage_rate([findings.lesson]))
+  damage_rate = max(learned.damage_rate, damage.rate(history.returns()))
 
   // With no sign of how fast the title sells, any shop may have sold out.
   knows_sales = findings.lesson.reported_stock > 0 or learned.sales_rate > 0

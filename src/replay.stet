@@ -2,6 +2,7 @@
 // that didn't report is taken to have sold the same share of its stock as those that did.
 import sql { Row }
 import ./calendar { Week }
+import ./damage { Returns }
 import ./fractions { Share, Thousandths, one_copy, portion, ratio }
 import ./holding { Holding }
 import ./stock { Balance, Copies }
@@ -26,6 +27,14 @@ pub data History {
   shops: List<ShopHistory>,
   warehouse_changes: Map<Week, Int> = Map(),
   this_week: Week,
+}
+
+// Every return, whatever its day. A Lesson leaves out those that say nothing about timing.
+pub fn History.returns(self) -> Returns {
+  Returns {
+    copies: @shops.sum(shop => shop.activity.values().sum(week => week.returned)),
+    damaged: @shops.sum(shop => shop.activity.values().sum(week => week.damaged)),
+  }
 }
 
 pub data ShopEstimate {

@@ -2,7 +2,8 @@
 // at each age, the chance of a return is the copies that came back then over those that were held.
 // A young title therefore says nothing about ages that it hasn't reached.
 import sql { Row }
-import ./fractions { Share, Thousandths, everything, one_copy, ratio }
+import ./damage { Returns }
+import ./fractions { Share, Thousandths, one_copy, ratio }
 
 // In weeks. Anything older counts as this age.
 const oldest = 52
@@ -45,7 +46,7 @@ pub fn learn(lessons: [Lesson]) -> Timing {
     chances: List.filled_by(oldest + 1, age => {
       cautious_ratio(lessons.sum(one => one.returned[age]), lessons.sum(one => one.held[age]))
     }),
-    damage_rate: damage_rate(lessons),
+    damage_rate: damage.rate(pooled_returns(lessons)),
     sales_rate: cautious_ratio(
       lessons.sum(one => one.reported_sales),
       lessons.sum(one => one.reported_stock),
@@ -53,9 +54,9 @@ pub fn learn(lessons: [Lesson]) -> Timing {
   }
 }
 
-// This is rounded up and never scaled down, since too little damage would overstate the supply.
-pub fn damage_rate(lessons: [Lesson]) -> Share {
-  returned = lessons.sum(one => one.returned.sum())
-  if returned == 0 { return 0 }
-  everything - ratio(returned - lessons.sum(one => one.damaged), returned)
+fn pooled_returns(lessons: [Lesson]) -> Returns {
+  Returns {
+    copies: lessons.sum(one => one.returned.sum()) / one_copy,
+    damaged: lessons.sum(one => one.damaged) / one_copy,
+  }
 }

@@ -1,3 +1,5 @@
+import ./fractions { everything }
+
 fn seen(age: Size, held: Int, returned: Int, damaged: Int = 0) -> Lesson {
   var lesson = Lesson {}
   lesson.observe(age, held * one_copy, returned, damaged)
@@ -21,7 +23,7 @@ test "stock of a year and older is counted together" {
 test "one returned copy is weak evidence of timing, but all damage counts" {
   timing = learn([seen(10, 1, 1, damaged: 1)])
   expect timing.return_chance(10) == 20_000 and timing.damage_rate == everything
-  expect damage_rate([seen(10, 100, 3, damaged: 1)]) == 333_334
+  expect learn([seen(10, 100, 3, damaged: 1)]).damage_rate == 333_334
 }
 
 test "a shop can return more than it was thought to hold" {
