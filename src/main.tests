@@ -556,6 +556,63 @@ fn Trade.send_back(self, copies: Int, damaged: Int, weeks_ago: Int = 1) -> Int {
   move(@title, "return", copies, @slow.id, weeks_ago, damaged).int_at("id")
 }
 
+test "a first return that's damaged doesn't write off those that are expected" {
+  with_server(() => {
+    trade = empty_warehouse(overstock: 201)
+    add_usual_comparables()
+    _ = trade.send_back(1, damaged: 1)
+    reply = trade.projection()
+    expect reply.text_at("advice") == "wait" and reply.text_at("reason") == "returns_will_refill"
+    expect reply.int_at("weeks.2.usable_returns") == 88
+    expect reply.int_at("weeks.2.damaged_returns") == 12
+  })
+}
+
+test "a first return that's damaged only makes an ask a little larger" {
+  with_server(() => {
+    trade = empty_warehouse(overstock: 201)
+    _ = trade.send_back(1, damaged: 1)
+    expect trade.projection().text_at("advice") == "ask_shops"
+    expect trade.projection().json_at("ask") == `[{"shop_id":2,"name":"Slow","copies":62}]`
+  })
+}
+
+test "comparable titles' one damaged return only makes an ask a little larger" {
+  with_server(() => {
+    trade = empty_warehouse(overstock: 200)
+    (birch, shop) = (add_publisher("Birch"), add_shop("Other"))
+    others = List.filled_by(3, _ => older_title(birch, shop, "crime"))
+    expect move(others[0], "return", 1, shop.id, weeks_ago: 29, damaged: 1).status() == 201
+    let_pass(6m)
+    reply = trade.projection()
+    expect reply.int_at("comparable_titles") == 3 and reply.text_at("advice") == "ask_shops"
+    expect reply.json_at("ask") == `[{"shop_id":2,"name":"Slow","copies":62}]`
+  })
+}
+
+test "25 damaged copies count for half, and comparable titles for the rest" {
+  with_server(() => {
+    trade = empty_warehouse(overstock: 225)
+    add_usual_comparables()
+    _ = trade.send_back(25, damaged: 25)
+    reply = trade.projection()
+    expect reply.int_at("usable_returns_in_horizon") == 45
+    expect reply.text_at("advice") == "ask_shops"
+    expect reply.json_at("ask") == `[{"shop_id":2,"name":"Slow","copies":34}]`
+  })
+}
+
+test "a sound return doesn't take the rate below comparable titles'" {
+  with_server(() => {
+    trade = empty_warehouse(overstock: 201)
+    add_usual_comparables()
+    _ = trade.send_back(1, damaged: 0)
+    reply = trade.projection()
+    expect reply.int_at("title.warehouse") == 1
+    expect reply.int_at("usable_returns_in_horizon") == 90 and reply.text_at("advice") == "wait"
+  })
+}
+
 test "damage counts at once, whatever its day, until it's voided" {
   weeks_ago = each(0, 1, 9)  // Today, last week, and before the shop's first shipment.
   with_server(() => {
