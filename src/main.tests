@@ -637,11 +637,18 @@ data Parcel { sound: Few, damaged: Few, weeks_ago: WeeksAgo, is_from_slow: Bool,
 
 type Parcels = List<Parcel> where it.size <= 5
 
-// README.md's rule, in millionths, for a title with the usual comparables and 50 sound copies back.
+// README.md's rule, in millionths, for a title with the usual comparables.
 fn plain_damage_rate(parcels: [Parcel]) -> Int {
   kept = parcels.filter(parcel => not parcel.is_voided)
   (sound, damaged) = (kept.sum(parcel => parcel.sound), kept.sum(parcel => parcel.damaged))
-  max(100_000, (damaged * 1_000_000).ceil_div(50 + sound + damaged))
+  back = sound + damaged
+  own = if back >= 50 {
+    (damaged * 1_000_000).ceil_div(back)
+  } else {
+    (damaged * 1_000_000 + (50 - back) * 100_000).ceil_div(50)
+  }
+
+  max(own, 100_000)
 }
 
 test "each projection has the damage rate of the returns so far" (parcels: Parcels) {
@@ -652,7 +659,6 @@ test "each projection has the damage rate of the returns so far" (parcels: Parce
     _ = move(trade.title, "delivery", 300, weeks_ago: 3)
     _ = move(trade.title, "shipment", 300, other.id, weeks_ago: 3)
     add_usual_comparables()
-    _ = trade.send_back(50, damaged: 0)
 
     for at, parcel in parcels {
       shop = if parcel.is_from_slow { trade.slow.id } else { other.id }

@@ -1,6 +1,7 @@
 // Puts the estimate, the projection and the advice together for one title.
 import ./advice { Advice, OnOrder, ShopCopies, Situation }
 import ./damage
+import ./fractions { everything }
 import ./projection
 import ./replay { History, ShopEstimate }
 import ./stock { Copies }
@@ -28,6 +29,17 @@ pub fn assess(
       > warehouse
         + result.situation.weeks[..lead_weeks + 4].sum(week => week.returns - week.damaged)
   }
+
+  // The damage rate is the worse of theirs and the title's own, over at least 50 copies.
+  spec own = history.returns()
+  spec theirs = learned.damage_rate
+  spec rate = result.situation.damage_rate
+  spec own_damage = own.damaged * everything + max(50 - own.copies, 0) * theirs
+  claim rate == max(theirs, own_damage.ceil_div(max(own.copies, 50)))
+
+  // A few spoiled copies don't write off the rest, and none that's expected counts as supply.
+  claim if own.copies < 50 { (rate - theirs) * 100 <= 2 * own.damaged * everything }
+  claim projection.excludes_damage(result.situation.weeks, rate)
 
   findings = replay.replay(history, learned.sales_rate)
   horizon = lead_weeks + margin_weeks

@@ -52,7 +52,7 @@ pub data Forecast { demand: Int, returns: Int, damaged: Int }
   where @demand >= 0 and 0 <= @damaged <= @returns
 
 // By no week are more copies usable than the undamaged share of those returned.
-spec fn excludes_damage(weeks: [Forecast], damage_rate: Share) -> Bool {
+pub spec fn excludes_damage(weeks: [Forecast], damage_rate: Share) -> Bool {
   every end in 0..=weeks.size {
     weeks[..end].sum(week => week.returns - week.damaged) * everything
       <= weeks[..end].sum(week => week.returns) * (everything - damage_rate)

@@ -3,7 +3,7 @@
 // A young title therefore says nothing about ages that it hasn't reached.
 import sql { Row }
 import ./damage { Returns }
-import ./fractions { Share, Thousandths, one_copy, ratio }
+import ./fractions { Share, Thousandths, everything, one_copy, ratio }
 
 // In weeks. Anything older counts as this age.
 const oldest = 52
@@ -42,6 +42,12 @@ fn cautious_ratio(part: Int, whole: Int) -> Share { ratio(part, max(whole, least
 
 // With no lessons, no returns are expected.
 pub fn learn(lessons: [Lesson]) -> Timing {
+  spec back = pooled_returns(lessons)
+  claim result.damage_rate == (back.damaged * everything).ceil_div(max(back.copies, 50))
+
+  // However few have come back, one damaged copy adds at most two percentage points.
+  claim result.damage_rate * 100 <= 2 * back.damaged * everything
+
   Timing {
     chances: List.filled_by(oldest + 1, age => {
       cautious_ratio(lessons.sum(one => one.returned[age]), lessons.sum(one => one.held[age]))

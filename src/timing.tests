@@ -1,5 +1,3 @@
-import ./fractions { everything }
-
 fn seen(age: Size, held: Int, returned: Int, damaged: Int = 0) -> Lesson {
   var lesson = Lesson {}
   lesson.observe(age, held * one_copy, returned, damaged)
