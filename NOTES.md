@@ -20,6 +20,8 @@
 6. Each shipment, return and sale counts once, even if it's sent twice or along with others, and the
    warehouse never ships copies that it doesn't have.
 7. The day on which a return of my book is dated makes no difference to its own damage rate.
+8. While fewer than 50 copies of my book are back, each damaged one raises its damage rate by at most
+   two percentage points above the comparable titles' rate.
 
 ## Other rules
 - Days are in UTC. A movement's day is from 2000-01-03 to today.
@@ -41,5 +43,8 @@
 - A sold-out shop's demand is remembered for 26 weeks while the warehouse is empty.
 - A shop's first week of shipments isn't counted as a reorder.
 - Thin evidence counts for less. A week's sales rate from under 20 copies is blended with the earlier
-  rate, and a learned rate from under 50 copies is scaled down.
+  rate, and a rate that's learned from under 50 of comparable titles' copies is scaled down.
+- Comparable titles' rates leave out returns that are dated in the week of their last study, or before
+  the week of that shop's first shipment.
+- A damage rate is rounded up to a millionth, so at a third, 59 of 90 expected returns are usable.
 - A publisher sees each shop's name and known sales for its own books.

@@ -61,8 +61,14 @@ ADMIN_TOKEN is the first of those. A list takes `limit`, and `after` with the la
   as the shops that did. With no reports, the last rate goes on, or at first that of comparable titles.
 - **Returns.** Comparable titles show what share of shops' stock comes back in each week after a
   shipment. They're up to 50 others in the category with 13 weeks of history, or if there aren't three,
-  from any category. With none, no returns are expected. The damage rate is theirs or the title's own,
-  whichever is worse.
+  from any category. With none, no returns are expected.
+- **Damage.** Comparable titles' rate is their damaged returns over their returned copies, or over 50 if
+  they've had fewer back. With no such titles it's zero. The title's own rate counts every return that
+  isn't voided, whatever its day, and at once. With 50 or more copies back, it's the damaged ones over
+  all of them. With fewer, the sample is made up to 50 with copies that are damaged at the comparable
+  titles' rate, so one damaged copy turns 10% into 11.8%. The worse of the two rates is used, for
+  expected returns and for the size of an ask, and a doubtful fraction of a copy counts as damaged.
+  While few copies have come back, the rate is only a guess.
 - **Demand.** Each shop keeps the pace of its last four weeks, leaving out those in which both it and the
   warehouse were empty, and orders what its shelf can't cover. Demand is never below the last four
   weeks' average of reorders.
@@ -78,7 +84,10 @@ Proved, for every input to the functions that decide:
 - A shop's estimated holding is from zero to its shipments less its returns and known sales. That those
   totals match the entries is only tested.
 - A return adds only its undamaged copies to the warehouse. Of the returns that are expected, no more
-  count as usable than the damage rate allows. Learning that rate is only tested.
+  count as usable than the damage rate allows.
+- That rate follows the rule above, given the totals of returned and damaged copies. While fewer than 50
+  of a title's copies are back, each damaged one puts it at most two percentage points above comparable
+  titles' rate. Adding up those totals is only tested, and so is that a return's day doesn't matter.
 - A reprint is advised only when projected demand in the horizon exceeds the warehouse's stock and the
   usable returns expected in it. Waiting is advised exactly when those and a reprint on order are
   enough, and a reprint or an ask is large enough to close the gap. The projection's figures are only

@@ -5,7 +5,23 @@ import ./fractions { Share, everything, ratio }
 // The copies that have come back, and how many of those were damaged.
 pub data Returns { copies: Int, damaged: Int } where 0 <= @damaged <= @copies
 
-pub fn rate(back: Returns) -> Share {
-  if back.copies == 0 { return 0 }
-  everything - ratio(back.copies - back.damaged, back.copies)
+// One spoiled copy doesn't show that they all will be. So a smaller sample than this is made up
+// with copies that are damaged at `assumed_rate`.
+const least_sample = 50
+
+pub fn rate(back: Returns, assumed_rate: Share) -> Share {
+  filler = least_sample - back.copies
+  if filler <= 0 {
+    return everything - ratio(back.copies - back.damaged, back.copies)
+  }
+
+  (back.damaged * everything + filler * assumed_rate).ceil_div(least_sample)
+}
+
+test "a rate is over at least 50 copies, and is rounded up" {
+  expect rate(Returns { copies: 0, damaged: 0 }, 100_000) == 100_000
+  expect rate(Returns { copies: 1, damaged: 1 }, 100_000) == 118_000
+  expect rate(Returns { copies: 49, damaged: 49 }, 1) == 980_001
+  expect rate(Returns { copies: 50, damaged: 49 }, everything) == 980_000
+  expect rate(Returns { copies: 3.pow(35), damaged: 3.pow(34) }, 0) == 333_334
 }

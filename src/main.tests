@@ -495,8 +495,8 @@ test "returns that arrive damaged don't prevent a reprint" {
 
 test "a title's own damage counts when it's worse than other titles'" {
   with_server(() => {
-    trade = empty_warehouse(overstock: 210)
-    _ = move(trade.title, "return", 10, trade.slow.id, weeks_ago: 1, damaged: 10)
+    trade = empty_warehouse(overstock: 250)
+    _ = move(trade.title, "return", 50, trade.slow.id, weeks_ago: 1, damaged: 50)
     add_comparables("crime", 3, age: 10)
     reply = trade.projection()
     expect reply.text_at("advice") == "reprint" and reply.int_at("weeks.2.damaged_returns") == 100

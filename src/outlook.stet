@@ -45,7 +45,7 @@ pub fn assess(
   horizon = lead_weeks + margin_weeks
 
   // A fragile book shouldn't be judged by sturdier ones.
-  damage_rate = max(learned.damage_rate, damage.rate(history.returns()))
+  damage_rate = max(learned.damage_rate, damage.rate(history.returns(), learned.damage_rate))
 
   // With no sign of how fast the title sells, any shop may have sold out.
   knows_sales = findings.lesson.reported_stock > 0 or learned.sales_rate > 0

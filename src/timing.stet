@@ -52,7 +52,7 @@ pub fn learn(lessons: [Lesson]) -> Timing {
     chances: List.filled_by(oldest + 1, age => {
       cautious_ratio(lessons.sum(one => one.returned[age]), lessons.sum(one => one.held[age]))
     }),
-    damage_rate: damage.rate(pooled_returns(lessons)),
+    damage_rate: damage.rate(pooled_returns(lessons), assumed_rate: 0),
     sales_rate: cautious_ratio(
       lessons.sum(one => one.reported_sales),
       lessons.sum(one => one.reported_stock),

@@ -18,10 +18,15 @@ test "stock of a year and older is counted together" {
   expect learn([seen(60, 100, 20), seen(300, 100, 0)]).return_chance(each(52, 99)) == 100_000
 }
 
-test "one returned copy is weak evidence of timing, but all damage counts" {
+test "one returned copy is weak evidence of timing, and of damage" {
   timing = learn([seen(10, 1, 1, damaged: 1)])
-  expect timing.return_chance(10) == 20_000 and timing.damage_rate == everything
-  expect learn([seen(10, 100, 3, damaged: 1)]).damage_rate == 333_334
+  expect timing.return_chance(10) == 20_000 and timing.damage_rate == 20_000
+  expect learn([seen(10, 100, 3, damaged: 1)]).damage_rate == 20_000
+}
+
+test "titles' returns are pooled before they're counted against 50, and the rate is rounded up" {
+  expect learn([seen(10, 100, 30, damaged: 20), seen(3, 100, 30)]).damage_rate == 333_334
+  expect learn([]).damage_rate == 0
 }
 
 test "a shop can return more than it was thought to hold" {
