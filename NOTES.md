@@ -1,20 +1,14 @@
 # Notes
 
 ## Open questions
-- **What if a shop sells or returns more than it was shipped,** as with copies from a wholesaler? Its
-  holding couldn't then be both at least zero and at most its shipments less returns and sales. So
-  that entry is refused, until staff record the missing shipment or correct the wrong entry.
-- **When is a return "in time"?** Here, if it's expected within the title's reprint lead time and four
-  weeks more. Without that margin, a reprint would only be advised once it was too late.
-- **May one publisher's titles teach another's return timing?** Here they do, but only as pooled
-  rates. No publisher is shown another's titles or counts.
+None.
 
 ## What must always hold
 1. A shop's estimated holding is never negative, and never more than its shipments less its returns
    and known sales.
 2. A damaged copy never counts as supply, whether it's back already or only expected.
 3. I'm told to reprint only when projected demand exceeds my warehouse stock and the usable returns
-   that are expected in time.
+   that are expected in time, which is within the title's lead time and four weeks more.
 4. No shop is asked for copies that it needs itself, or that are already expected back.
 5. A publisher sees only its own books, and a shop only its own reports.
 6. Each shipment, return and sale counts once, even if it's sent twice or along with others, and the
@@ -26,6 +20,10 @@
 ## Other rules
 - Days are in UTC. A movement's day is from 2000-01-03 to today.
 - Entries may be made in any order of their days. Only the totals so far have to add up.
+- An entry that would have a shop sell or return more than it was shipped is refused, until staff
+  record the missing shipment or correct the wrong entry.
+- Other publishers' titles teach return timing and damage, but only as pooled rates. No publisher is
+  shown another's titles or counts.
 - A warehouse's stock, and one shop's shipments of one title, are each at most 1,000,000,000 copies.
 - The admin's account can't be removed.
 - A report is saved whole or not at all. It has at most 10,000 lines, and its refusal names one ISBN
