@@ -58,9 +58,7 @@ pub fn advise(situation: Situation) -> Advice {
       and asks.sum(ask => ask.copies) * (everything - situation.damage_rate) >= missing * everything
   }
 
-  claim if result is :ask_shops(asks) {
-    every ask in asks { can_spare(situation.surpluses, ask) }
-  }
+  claim if result is :ask_shops(asks) { can_spare(situation.surpluses, asks) }
 
   shortfall = -situation.stock_after(situation.horizon)
   if shortfall <= 0 { return :wait(situation.reason_to_wait()) }
@@ -88,10 +86,14 @@ fn Situation.reason_to_wait(self) -> Reason {
   :reprint_on_order
 }
 
-spec fn can_spare(surpluses: [ShopCopies], ask: ShopCopies) -> Bool {
-  any surplus in surpluses {
-    surplus.shop_id == ask.shop_id and ask.copies <= surplus.copies
-  }
+// Each ask is for at least one copy of that shop's surplus. No shop is asked twice, since two asks
+// could add up to more than it has.
+pub spec fn can_spare(surpluses: [ShopCopies], asks: [ShopCopies]) -> Bool {
+  (every ask in asks {
+    any surplus in surpluses {
+      surplus.shop_id == ask.shop_id and 1 <= ask.copies <= surplus.copies
+    }
+  }) and if surpluses.all_distinct(one => one.shop_id) { asks.all_distinct(ask => ask.shop_id) }
 }
 
 // Chasing a few copies from each of hundreds of shops isn't a practical alternative to a reprint.
@@ -101,11 +103,16 @@ const max_asks = 25
 fn gather(surpluses: [ShopCopies], wanted: Int) -> List<ShopCopies>? {
   require wanted > 0
   claim if result is some(asks) {
-    asks.sum(ask => ask.copies) == wanted and every ask in asks { can_spare(surpluses, ask) }
+    asks.sum(ask => ask.copies) == wanted and asks.size <= 25 and can_spare(surpluses, asks)
   }
 
+  ranked = surpluses.sorted_by(one => (-one.copies, one.shop_id))
+  proof permutation_distinct(ranked, surpluses, one => one.shop_id)
   var asks = List<ShopCopies>(), remaining = wanted
-  for surplus in surpluses.sorted_by(one => (-one.copies, one.shop_id)).first_items(max_asks) {
+  for at, surplus in ranked.first_items(max_asks) {
+    invariant asks.size == at and every i in 0..at { asks[i].shop_id == ranked[i].shop_id }
+
+    if surplus.copies == 0 { break }
     copies = min(surplus.copies, remaining)
     asks.push(ShopCopies { shop_id: surplus.shop_id, copies })
     remaining -= copies
