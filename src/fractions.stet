@@ -4,8 +4,11 @@
 pub const one_copy = 1000
 pub type Thousandths = Int where it >= 0
 
-// To the nearest copy.
+pub spec fn nearest_copy(amount: Int) -> Int { (amount + 500) / 1000 }
+
 pub fn to_copies(amount: Thousandths) -> Int {
+  claim result == nearest_copy(amount)
+
   amount / one_copy + if amount % one_copy >= one_copy / 2 { 1 } else { 0 }
 }
 

@@ -1,21 +1,51 @@
 // Projects what shops will order from the warehouse, and send back to it, from this week on.
-import ./fractions { Share, Thousandths, everything, one_copy, portion, to_copies }
+import ./fractions { Share, Thousandths, everything, nearest_copy, one_copy, portion, to_copies }
 import ./replay { Findings, ShopEstimate }
 import ./timing { Timing }
 
 // One shop's coming weeks.
 data Course { orders: List<Int>, returns: List<Int> }
 
+// A shop partway through its course, and all that it has returned so far.
+pub spec data Progress { left: Int, pace: Int, returned: Int }
+
+// README.md's rule for one shop. It doesn't depend on how far ahead a caller looks, so a surplus
+// and a projection expect the same returns.
+pub spec fn progress(shop: ShopEstimate, learned: Timing, weeks: Int) -> Progress {
+  claim result.left >= 0 and result.pace >= 0 and result.returned >= 0
+  claim result.left + result.returned <= shop.holding.amount
+
+  if weeks <= 0 {
+    return Progress { left: shop.holding.amount, pace: shop.weekly_sales, returned: 0 }
+  }
+
+  before = progress(shop, learned, weeks - 1)
+  unsold = max(before.left - before.pace, 0)
+  chance = if unsold > 0 { learned.chance_at(shop.age + weeks - 1) } else { 0 }
+  Progress {
+    left: unsold - unsold * chance / everything,
+    pace: before.pace - before.pace * chance / everything,
+    returned: before.returned + unsold * chance / everything,
+  }
+}
+
 // A shop keeps selling at its recent pace. It orders what its shelf can't cover, and returns some
 // of what's left.
 fn course(shop: ShopEstimate, learned: Timing, weeks: Size) -> Course {
   claim result.orders.size == weeks and result.returns.size == weeks
   claim 0 <= result.returns.sum() <= shop.holding.amount
+  claim every end in 0..=weeks {
+    result.returns[..end].sum() == progress(shop, learned, end).returned
+  }
 
   var orders = List<Int>(), returns = List<Int>()
   var left: Int = shop.holding.amount, pace: Int = shop.weekly_sales
   for week in 0..weeks {
-    invariant returns.sum() >= 0 and returns.sum() + left <= shop.holding.amount
+    invariant left == progress(shop, learned, week).left
+      and pace == progress(shop, learned, week).pace
+    invariant every end in 0..=week {
+      returns[..end].sum() == progress(shop, learned, end).returned
+    }
 
     from_shelf = min(left, pace)
     orders.push(pace - from_shelf)
@@ -32,13 +62,19 @@ fn course(shop: ShopEstimate, learned: Timing, weeks: Size) -> Course {
   Course { orders, returns }
 }
 
+// The shop's stock, less its own sales and the returns that are expected of it in that time.
+pub spec fn unneeded(shop: ShopEstimate, learned: Timing, weeks: Int) -> Int {
+  shop.holding.amount - shop.weekly_sales * weeks - progress(shop, learned, weeks).returned
+}
+
 // The whole copies that a shop could send back, and still cover its own sales for `weeks`.
 pub fn surplus(shop: ShopEstimate, learned: Timing, weeks: Size) -> Int {
   claim 0 <= result <= shop.holding.balance.unaccounted()
   claim if result > 0 {
-    result * one_copy + course(shop, learned, weeks).returns.sum() + shop.weekly_sales * weeks
-      <= shop.holding.amount
+    shop.age >= 5 and result * one_copy <= unneeded(shop, learned, weeks)
   }
+
+  claim if shop.age >= 5 { (result + 1) * one_copy > unneeded(shop, learned, weeks) }
 
   // A shop that has just ordered copies wants them, whatever it's estimated to sell.
   if shop.age <= replay.recent_weeks { return 0 }
@@ -59,6 +95,17 @@ pub spec fn excludes_damage(weeks: [Forecast], damage_rate: Share) -> Bool {
   }
 }
 
+pub spec fn expected_back(shops: [ShopEstimate], learned: Timing, weeks: Int) -> Int {
+  shops.sum(shop => progress(shop, learned, weeks).returned)
+}
+
+// By each week, the returns are those that are expected of these shops, to the nearest copy.
+pub spec fn expects_returns(weeks: [Forecast], shops: [ShopEstimate], learned: Timing) -> Bool {
+  every end in 0..=weeks.size {
+    weeks[..end].sum(week => week.returns) == nearest_copy(expected_back(shops, learned, end))
+  }
+}
+
 pub fn project(
   findings: Findings,
   learned: Timing,
@@ -67,11 +114,21 @@ pub fn project(
 ) -> List<Forecast> {
   claim result.size == weeks
   claim excludes_damage(result, damage_rate)
+  claim expects_returns(result, findings.shops, learned)
 
   var orders = List.filled(weeks, 0), returns = List.filled(weeks, 0)
-  for shop in findings.shops {
+  for at, shop in findings.shops {
+    invariant every end in 0..=weeks {
+      returns[..end].sum() == expected_back(findings.shops[..at], learned, end)
+    }
+
     ahead = course(shop, learned, weeks)
+    spec before = returns[..]
     for week in 0..weeks {
+      invariant every end in 0..=weeks {
+        returns[..end].sum() == before[..end].sum() + ahead.returns[..min(end, week)].sum()
+      }
+
       orders[week] += ahead.orders[week]
       returns[week] += ahead.returns[week]
     }
@@ -85,6 +142,7 @@ pub fn project(
 // Rounds the running total, so that small weekly amounts still add up.
 fn whole_copies(amounts: [Int]) -> List<Int> {
   claim result.size == amounts.size
+  claim every end in 0..=amounts.size { result[..end].sum() == nearest_copy(amounts[..end].sum()) }
 
   List.filled_by(amounts.size, week => {
     to_copies(amounts[..week + 1].sum()) - to_copies(amounts[..week].sum())
@@ -93,6 +151,10 @@ fn whole_copies(amounts: [Int]) -> List<Int> {
 
 fn with_damage(demand: [Int], returns: [Int], damage_rate: Share) -> List<Forecast> {
   claim result.size == returns.size
+  claim every end in 0..=returns.size {
+    result[..end].sum(week => week.returns) == returns[..end].sum()
+  }
+
   claim excludes_damage(result, damage_rate)
 
   var weeks = List<Forecast>(), returned = 0, usable = 0

@@ -33,7 +33,17 @@ pub type Timing {
 }
 
 // The share of a shop's stock that comes back in a week.
-pub fn Timing.return_chance(self, age: Size) -> Share { @chances[min(age, oldest)] }
+pub fn Timing.return_chance(self, age: Size) -> Share {
+  claim result == @chance_at(age)
+
+  @chances[min(age, oldest)]
+}
+
+pub spec fn Timing.chance_at(self, age: Int) -> Int {
+  claim 0 <= result <= everything
+
+  @chances.get(min(age, 52)) else 0
+}
 
 // Thin evidence is scaled down, so that one returned copy doesn't mean that they all come back.
 const least_sample = 50 * one_copy
