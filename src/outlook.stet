@@ -1,7 +1,7 @@
 // Puts the estimate, the projection and the advice together for one title.
 import ./advice { Advice, OnOrder, ShopCopies, Situation }
 import ./damage
-import ./fractions { everything }
+import ./fractions { everything, one_copy }
 import ./projection
 import ./replay { History, ShopEstimate }
 import ./stock { Copies }
@@ -40,6 +40,23 @@ pub fn assess(
   // A few spoiled copies don't write off the rest, and none that's expected counts as supply.
   claim if own.copies < 50 { (rate - theirs) * 100 <= 2 * own.damaged * everything }
   claim projection.excludes_damage(result.situation.weeks, rate)
+
+  // A shop is asked once, and only for copies that it won't sell and isn't expected to return.
+  claim replay.estimates_each(history.shops, result.shops)
+  claim projection.expects_returns(result.situation.weeks, result.shops, learned)
+  claim if result.advice is :ask_shops(asks) {
+    every ask in asks {
+      any shop in result.shops {
+        shop.id == ask.shop_id
+          and ask.copies >= 1
+          and ask.copies * one_copy <= projection.unneeded(shop, learned, lead_weeks + 4)
+      }
+    }
+  }
+
+  claim if result.advice is :ask_shops(asks) and history.shops.all_distinct(shop => shop.id) {
+    asks.all_distinct(ask => ask.shop_id)
+  }
 
   findings = replay.replay(history, learned.sales_rate)
   horizon = lead_weeks + margin_weeks

@@ -59,6 +59,8 @@ pub fn load(title: OpenTitle, edit tx: Tx, this_week: Week) -> Records {
 pub fn Records.shop_names(self) -> Map<Int, Text> { Map.of(@shops, shop => (shop.id, shop.name)) }
 
 pub fn Records.history(self) -> History {
+  claim result.shops.all_distinct(shop => shop.id)
+
   var shops = Map.of(@shops, shop => {
     (shop.id, ShopHistory { id: shop.id, balance: shop.balance, activity: Map(), reported: Set() })
   })

@@ -44,6 +44,13 @@ pub data ShopEstimate {
   age: Size,  // Weeks since its latest shipment.
 }
 
+// Each shop has one estimate, which is bounded by its own totals.
+pub spec fn estimates_each(shops: [ShopHistory], estimates: [ShopEstimate]) -> Bool {
+  estimates.size == shops.size and every at, shop in shops {
+    estimates[at].id == shop.id and estimates[at].holding.balance == shop.balance
+  }
+}
+
 pub data Findings { shops: List<ShopEstimate>, weekly_reorders: Thousandths, lesson: Lesson }
 
 // The pace of sales and of reorders is an average over this many weeks.
@@ -156,6 +163,8 @@ fn History.weekly_reorders(self) -> Thousandths {
 
 // `opening_rate` is the share of their stock that shops sell each week, until one reports.
 pub fn replay(history: History, opening_rate: Share) -> Findings {
+  claim estimates_each(history.shops, result.shops)
+
   var shelves = List.filled(history.shops.size, Shelf {}), rate = opening_rate, lesson = Lesson {}
   for week in history.first_week()..history.this_week {
     for at, shop in history.shops { shelves[at].begin_week(shop, week) }
