@@ -84,6 +84,14 @@ pub fn warehouse_after(warehouse: Copies, movement: Movement, direction: Directi
 }
 
 pub fn Balance.after(self, movement: Movement, direction: Direction) -> Balance {
+  spec copies_moved = if direction is :record { movement.copies } else { -movement.copies }
+  spec shipped = @shipped + if movement.kind is :shipment { copies_moved } else { 0 }
+  spec returned = @returned + if movement.kind is :shop_return { copies_moved } else { 0 }
+  claim succeeds == (returned + @sold <= shipped <= max_copies)
+  claim if succeeds {
+    result.shipped == shipped and result.returned == returned and result.sold == @sold
+  }
+
   // Damaged copies have left the shop too.
   claim if succeeds and movement.kind is :shop_return and direction is :record {
     result.unaccounted() == @unaccounted() - movement.copies
@@ -94,5 +102,61 @@ pub fn Balance.after(self, movement: Movement, direction: Direction) -> Balance 
     :shipment => checked_balance(@shipped + copies, @returned, @sold)
     :shop_return => checked_balance(@shipped, @returned + copies, @sold)
     :delivery | :damage => self
+  }
+}
+
+// ## Totals are the sums of their entries
+// In these, `kept` is the movements that haven't been voided.
+
+spec fn copies_of(kept: [Movement], kind: Kind) -> Int {
+  kept.sum(movement => if movement.kind == kind { movement.copies } else { 0 })
+}
+
+spec fn in_warehouse(kept: [Movement]) -> Int {
+  copies_of(kept, :delivery)
+    + copies_of(kept, :shop_return)
+    - kept.sum(movement => if movement.kind is :shop_return { movement.damaged } else { 0 })
+    - copies_of(kept, :shipment)
+    - copies_of(kept, :damage)
+}
+
+spec fn Balance.adds_up(self, kept: [Movement], weekly_sales: [Copies]) -> Bool {
+  @shipped == copies_of(kept, :shipment)
+    and @returned == copies_of(kept, :shop_return)
+    and @sold == weekly_sales.sum()
+}
+
+pub proof fn warehouse_follows_its_movements(warehouse: Copies, kept: [Movement], new: Movement) {
+  require warehouse == in_warehouse(kept)
+
+  claim if warehouse_after(warehouse, new, :record) returns after {
+    after == in_warehouse(kept + [new])
+  }
+
+  claim every at, voided in kept {
+    if warehouse_after(warehouse, voided, :void) returns after {
+      after == in_warehouse(kept.without(at))
+    }
+  }
+}
+
+pub proof fn balance_follows_its_entries(
+  balance: Balance,
+  kept: [Movement],
+  weekly_sales: [Copies],
+  new: Movement,
+  reported: Copies,
+) {
+  require balance.adds_up(kept, weekly_sales)
+
+  claim if balance.after(new, :record) returns after { after.adds_up(kept + [new], weekly_sales) }
+  claim every at, voided in kept {
+    if balance.after(voided, :void) returns after { after.adds_up(kept.without(at), weekly_sales) }
+  }
+
+  claim every week, replaced in weekly_sales {
+    if balance.with_sales(replaced, reported) returns after {
+      after.adds_up(kept, weekly_sales.with_item_at(week, reported))
+    }
   }
 }
