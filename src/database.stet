@@ -1,5 +1,6 @@
 // The tables.
 import server/db
+import server/db_rules
 import server/idempotency_sql
 import server/jobs_sql
 
@@ -133,5 +134,60 @@ pub Migrations is db.Schema {
           after_movement bigint not null)
         """,
     ),
+    db.step(
+      "index_movement_by_shop",
+      """
+        create index concurrently if not exists movement_by_shop on movement (title_id, shop_id)
+        where voided_at is null
+        """,
+    ),
+    db.step(
+      "index_damaged_returns",
+      """
+        create index concurrently if not exists damaged_returns on movement (title_id)
+        include (damaged) where damaged > 0 and voided_at is null
+        """,
+    ),
+    db.step(
+      "tie_movements_to_balances",
+      """
+        alter table movement add constraint has_a_balance
+        foreign key (title_id, shop_id) references balance deferrable initially deferred not valid
+        """,
+    ).ignorable(),
+    db.step("validate_has_a_balance", "alter table movement validate constraint has_a_balance")
+      .ignorable(),
+
+    // `sold` is left out, or a report would add up years of sales for each of its lines while it
+    // held their titles' locks. A History checks that total when it's read.
+    db_rules.always(
+      "balance_adds_up",
+      "balance",
+      """
+        shipped = (
+          select coalesce(sum(copies), 0) from movement
+          where title_id = balance.title_id and shop_id = balance.shop_id
+            and kind = 'shipment' and voided_at is null)
+        and returned = (
+          select coalesce(sum(copies), 0) from movement
+          where title_id = balance.title_id and shop_id = balance.shop_id
+            and kind = 'return' and voided_at is null)
+        """,
+    ).ignorable(),
+
+    // Shipments and returns come from the balances, since a bestseller has too many to add up on
+    // every write.
+    db_rules.always(
+      "warehouse_adds_up",
+      "title",
+      """
+        warehouse = (
+          select coalesce(sum(case when kind = 'delivery' then copies else -copies end), 0)
+          from movement where title_id = title.id and shop_id is null and voided_at is null)
+        - (select coalesce(sum(shipped - returned), 0) from balance where title_id = title.id)
+        - (select coalesce(sum(damaged), 0) from movement
+          where title_id = title.id and damaged > 0 and voided_at is null)
+        """,
+    ).ignorable(),
   ]
 }

@@ -2,6 +2,7 @@
 // Each begins on Monday 2027-03-01.
 import json
 import keys { FakeKeys }
+import sql
 import tasks
 import time { Date }
 import server/access_test { Customer }
@@ -801,13 +802,83 @@ test "no sequence of requests causes a server error" (seed: request_search.Seed)
   request_search.run(with_server, seed, set_up_with_staff, requests: 200)
 }
 
+// Writes in one transaction, as another program might. Returns the rule that refused it.
+fn refusal_of(write: fn(edit db.Tx)) -> Text {
+  db.transaction(tx => write(edit tx)) catch e { return "{e.log_tag()}" }
+  "none"
+}
+
 test "the database refuses impossible totals, whoever writes them" {
   with_server(() => {
     _ = stocked_title([add_shop("Corner")], 10)
     with db.Pool = db.new_pool(), db.Db = test_db.of_scene() {
       expect db.transaction(tx => tx.execute("update balance set sold = 11")) fails _
       expect db.transaction(tx => tx.execute("update title set warehouse = -1")) fails _
+
+      // This adds up, but overdraws the warehouse.
+      expect refusal_of(tx => {
+        tx.execute("update movement set copies = 9 where kind = 'delivery'")
+        tx.execute("update title set warehouse = -1")
+      }) == "constraint"
+
       db.transaction(tx => tx.execute("update balance set sold = 10"))
     }
+  })
+}
+
+test "the database refuses totals that differ from the movements behind them" {
+  with_server(() => {
+    (shop, _) = (add_shop("Corner"), add_shop("Station"))
+    title = stocked_title([shop], 10)
+    _ = move(title, "return", 4, shop.id, damaged: 1)
+    _ = move(title, "damage", 1)
+
+    with db.Pool = db.new_pool(), db.Db = test_db.of_scene() {
+      expect refusal_of(tx => tx.execute("update title set warehouse = 3")) == "warehouse_adds_up"
+      expect refusal_of(tx => tx.execute("update movement set damaged = 0")) == "warehouse_adds_up"
+      for kind in ["delivery", "damage"] {
+        refusal = refusal_of(tx => tx.execute("delete from movement where kind = {kind}"))
+        expect refusal == "warehouse_adds_up"
+      }
+
+      for kind in ["shipment", "return"] {
+        refusal = refusal_of(tx => tx.execute("update movement set copies = 5 where kind = {kind}"))
+        expect refusal == "balance_adds_up"
+      }
+
+      both_raised = refusal_of(tx => tx.execute("update balance set shipped = 11, returned = 5"))
+      expect both_raised == "balance_adds_up"
+
+      with_no_balance = refusal_of(tx => tx.execute("""
+        insert into movement (title_id, reference, kind, day, shop_id, copies, damaged)
+        values (1, 'stray', 'shipment', '2027-03-01', 2, 1, 0)
+        """))
+      expect with_no_balance == "foreign_key"
+
+      db.transaction(tx => {
+        tx.execute("update movement set voided_at = now() where kind = 'damage'")
+        tx.execute("update title set warehouse = 3")
+      })
+    }
+  })
+}
+
+const rows_before_the_rules: Sql = """
+  insert into publisher (name) values ('Alder');
+  insert into shop (name) values ('Corner'), ('Station');
+  insert into title (publisher_id, isbn, name, category, lead_weeks, warehouse)
+  values (1, '9780306406157', 'Low Tide', 'crime', 2, 13);
+  insert into balance values (1, 1, 10, 4, 0), (1, 2, 0, 0, 0);
+  insert into movement (title_id, reference, kind, day, shop_id, copies, damaged, voided_at)
+  values (1, 'a', 'delivery', '2027-02-01', null, 20, 0, null),
+    (1, 'b', 'shipment', '2027-02-01', 1, 10, 0, null),
+    (1, 'c', 'shipment', '2027-02-01', 2, 10, 0, now()),
+    (1, 'd', 'return', '2027-02-08', 1, 4, 1, null)
+  """
+
+test "records from before those rules are accepted, and can be added to" {
+  test_db.run(main, database.Migrations.steps[..12], inserts: [rows_before_the_rules], () => {
+    expect move(1, "shipment", 13, 2).status() == 201
+    expect warehouse(1) == 0 and holdings(1) == [6, 13]
   })
 }

@@ -31,7 +31,7 @@ def call(method, path, body=None):
     began = time.monotonic()
     with urllib.request.urlopen(request, timeout=60) as reply:
         text = reply.read()
-    print(f"{method} {path}: {time.monotonic() - began:.2f} s")
+    print(f"{method} {path}: {time.monotonic() - began:.3f} s")
     return json.loads(text) if text else None
 
 
@@ -60,6 +60,7 @@ def fill():
     titles = ",".join(f"(1, '{isbn(n)}', 'Book {n}', 'crime', 52)" for n in range(1, TITLES + 1))
     start = f"date '{monday}' - 7 * {WEEKS}"
     sql(f"""
+        begin;
         insert into publisher (name) values ('Alder');
         insert into shop (name) select 'Shop ' || n from generate_series(1, {SHOPS}) n;
         insert into title (publisher_id, isbn, name, category, lead_weeks) values {titles};
@@ -77,6 +78,7 @@ def fill():
         insert into sale select 1, shop_id, week, 2 from report;
         update title set study_at = now() where id <= 4;
         analyze shop, title, movement, balance, report, sale;
+        commit;
     """)
 
 
@@ -99,6 +101,12 @@ def check():
         assert call("GET", path)["sales"] == sales
     call("DELETE", path)
     assert sql("select sum(sold) from balance where shop_id = 1") == "0"
+
+    entry = {"reference": "back", "kind": "return", "shop_id": 4, "copies": 5, "damaged": 2, "day": str(today)}
+    returned = call("POST", "/titles/1/movements", entry)["id"]
+    assert call("GET", "/titles/1")["warehouse"] == 3
+    call("DELETE", f"/titles/1/movements/{returned}")
+    assert call("GET", "/titles/1")["warehouse"] == 0
 
 
 server = subprocess.Popen([os.environ["PROGRAM"]], env={**os.environ, "ADMIN_TOKEN": TOKEN})
