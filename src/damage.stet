@@ -10,6 +10,10 @@ pub data Returns { copies: Int, damaged: Int } where 0 <= @damaged <= @copies
 const least_sample = 50
 
 pub fn rate(back: Returns, assumed_rate: Share) -> Share {
+  spec made_up = max(50 - back.copies, 0)
+  claim result
+    == (back.damaged * everything + made_up * assumed_rate).ceil_div(back.copies + made_up)
+
   filler = least_sample - back.copies
   if filler <= 0 {
     return everything - ratio(back.copies - back.damaged, back.copies)

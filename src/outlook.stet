@@ -31,14 +31,15 @@ pub fn assess(
   }
 
   // The damage rate is the worse of theirs and the title's own, over at least 50 copies.
-  spec own = history.returns()
+  spec back = history.copies_back()
+  spec damaged = history.damaged_back()
   spec theirs = learned.damage_rate
   spec rate = result.situation.damage_rate
-  spec own_damage = own.damaged * everything + max(50 - own.copies, 0) * theirs
-  claim rate == max(theirs, own_damage.ceil_div(max(own.copies, 50)))
+  spec own_damage = damaged * everything + max(50 - back, 0) * theirs
+  claim rate == max(theirs, own_damage.ceil_div(max(back, 50)))
 
   // A few spoiled copies don't write off the rest, and none that's expected counts as supply.
-  claim if own.copies < 50 { (rate - theirs) * 100 <= 2 * own.damaged * everything }
+  claim if back < 50 { (rate - theirs) * 100 <= 2 * damaged * everything }
   claim projection.excludes_damage(result.situation.weeks, rate)
 
   // A shop is asked once, and only for copies that it won't sell and isn't expected to return.
@@ -73,4 +74,26 @@ pub fn assess(
   weeks = projection.project(findings, learned, damage_rate, horizon + later_weeks)
   situation = Situation { warehouse, on_order, weeks, horizon, surpluses, damage_rate }
   Outlook { shops: findings.shops, advice: advice.advise(situation), situation }
+}
+
+// Two histories whose shops have returned the same copies give the same rate, in whichever weeks
+// those returns are dated, and whatever else differs.
+pub proof fn days_of_returns_make_no_difference(
+  one: History,
+  other: History,
+  learned: Timing,
+  warehouse: Copies,
+  on_order: OnOrder,
+  lead_weeks: Size,
+) {
+  require one.shops.size == other.shops.size
+  require every at, shop in one.shops {
+    shop.balance.returned == other.shops[at].balance.returned
+      and shop.damaged_back() == other.shops[at].damaged_back()
+  }
+
+  claim if assess(one, learned, warehouse, on_order, lead_weeks) returns first
+      and assess(other, learned, warehouse, on_order, lead_weeks) returns second {
+    first.situation.damage_rate == second.situation.damage_rate
+  }
 }

@@ -27,10 +27,26 @@ pub data History {
   shops: List<ShopHistory>,
   warehouse_changes: Map<Week, Int> = Map(),
   this_week: Week,
+} where @shops.all(shop => shop.adds_up())
+
+// The balance is a saved running total, and the activity is read from the entries. No estimate is
+// made if they disagree.
+fn ShopHistory.adds_up(self) -> Bool {
+  weeks = @activity.values()
+  @balance.shipped == weeks.sum(week => week.shipped)
+    and @balance.returned == weeks.sum(week => week.returned)
+    and @balance.sold == weeks.sum(week => week.sold)
 }
+
+// These are for claims, and mustn't call `returns`, or they'd share its mistakes.
+pub spec fn History.copies_back(self) -> Int { @shops.sum(shop => shop.balance.returned) }
+pub spec fn History.damaged_back(self) -> Int { @shops.sum(shop => shop.damaged_back()) }
+pub spec fn ShopHistory.damaged_back(self) -> Int { @activity.values().sum(week => week.damaged) }
 
 // Every return, whatever its day. A Lesson leaves out those that say nothing about timing.
 pub fn History.returns(self) -> Returns {
+  claim result.copies == @copies_back() and result.damaged == @damaged_back()
+
   Returns {
     copies: @shops.sum(shop => shop.activity.values().sum(week => week.returned)),
     damaged: @shops.sum(shop => shop.activity.values().sum(week => week.damaged)),

@@ -108,6 +108,15 @@ test "the pace of reorders leaves out first orders, old ones and the unfinished 
   expect findings.shops.map(shop => shop.age) == [0, 2]
 }
 
+test "totals that differ from a shop's entries are noticed" {
+  shop = shop_with([(0, Activity { shipped: 10, sold: 3 }), (4, Activity { returned: 2 })])
+  expect shop.adds_up()
+
+  (shipped, returned, sold) = each((11, 2, 3), (10, 0, 3), (10, 2, 4))
+  wrong = ShopHistory { ..shop, balance: Balance { shipped, returned, sold } }
+  expect not wrong.adds_up()
+}
+
 type Early = Int where 0 <= it <= 7
 type Few = Int where 0 <= it <= 60
 data Dealings { shipped: (Early, Few), returned: (Early, Few), sold: (Early, Few), reports: Bool }

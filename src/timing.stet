@@ -52,11 +52,12 @@ fn cautious_ratio(part: Int, whole: Int) -> Share { ratio(part, max(whole, least
 
 // With no lessons, no returns are expected.
 pub fn learn(lessons: [Lesson]) -> Timing {
-  spec back = pooled_returns(lessons)
-  claim result.damage_rate == (back.damaged * everything).ceil_div(max(back.copies, 50))
+  spec back = copies_back(lessons)
+  spec damaged = damaged_back(lessons)
+  claim result.damage_rate == (damaged * everything).ceil_div(max(back, 50))
 
   // However few have come back, one damaged copy adds at most two percentage points.
-  claim result.damage_rate * 100 <= 2 * back.damaged * everything
+  claim result.damage_rate * 100 <= 2 * damaged * everything
 
   Timing {
     chances: List.filled_by(oldest + 1, age => {
@@ -70,7 +71,12 @@ pub fn learn(lessons: [Lesson]) -> Timing {
   }
 }
 
+spec fn copies_back(lessons: [Lesson]) -> Int { lessons.sum(one => one.returned.sum()) / 1000 }
+spec fn damaged_back(lessons: [Lesson]) -> Int { lessons.sum(one => one.damaged) / 1000 }
+
 fn pooled_returns(lessons: [Lesson]) -> Returns {
+  claim result.copies == copies_back(lessons) and result.damaged == damaged_back(lessons)
+
   Returns {
     copies: lessons.sum(one => one.returned.sum()) / one_copy,
     damaged: lessons.sum(one => one.damaged) / one_copy,

@@ -108,6 +108,16 @@ def check():
     call("DELETE", f"/titles/1/movements/{returned}")
     assert call("GET", "/titles/1")["warehouse"] == 0
 
+    # The database doesn't check this total, so the server has to.
+    sql("update balance set sold = 1 where title_id = 5")
+    for view in ["holdings", "projection"]:
+        try:
+            call("GET", f"/titles/5/{view}")
+            assert False, f"{view} used sales that no report has"
+        except urllib.error.HTTPError as refusal:
+            assert refusal.code == 500
+        call("GET", f"/titles/6/{view}")
+
 
 server = subprocess.Popen([os.environ["PROGRAM"]], env={**os.environ, "ADMIN_TOKEN": TOKEN})
 try:
