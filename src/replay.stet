@@ -87,7 +87,16 @@ type Shelf {
 
 fn Shelf.stock(self) -> Thousandths { max(@unaccounted, 0) * one_copy - @unreported_sales }
 
+spec fn Shelf.has_begun(self, shop: ShopHistory, week: Week) -> Bool {
+  @activity == (shop.activity.get(week) else Activity {})
+    and (@last_shipped is not none) == shop.was_shipped_before(week + 1)
+}
+
 fn Shelf.begin_week(edit self, shop: ShopHistory, week: Week) {
+  claim if (old @last_shipped is not none) == shop.was_shipped_before(week) {
+    @has_begun(shop, week)
+  }
+
   @activity = shop.activity.get(week) else Activity {}
   @has_reported = shop.reported.has(week)
   @unaccounted += @activity.shipped
@@ -149,6 +158,10 @@ fn Sample.sales_rate(self, earlier_rate: Share) -> Share {
 }
 
 fn History.first_week(self) -> Week {
+  claim every shop in @shops {
+    every week, _ in shop.activity { result <= week }
+  }
+
   @shops.filter_map(shop => shop.activity.keys().min()).min() else @this_week
 }
 
@@ -177,13 +190,50 @@ fn History.weekly_reorders(self) -> Thousandths {
   reordered * one_copy / recent_weeks
 }
 
+spec fn ShopHistory.was_shipped_before(self, end: Int) -> Bool {
+  any week, activity in @activity { week < end and activity.shipped > 0 }
+}
+
+// What a shop's week teaches, which is nothing before its first shipment.
+spec fn ShopHistory.taught_in(self, week: Int) -> Activity {
+  if @was_shipped_before(week + 1) { @activity.get(week) else Activity {} } else { Activity {} }
+}
+
 // `opening_rate` is the share of their stock that shops sell each week, until one reports.
 pub fn replay(history: History, opening_rate: Share) -> Findings {
   claim estimates_each(history.shops, result.shops)
 
+  // The lesson has every return from a shop's first shipment to the last finished week.
+  spec finished = range_list(history.first_week(), history.this_week)
+  claim result.lesson.returned.sum()
+    == 1000 * finished.sum(week => history.shops.sum(shop => shop.taught_in(week).returned))
+  claim result.lesson.damaged
+    == 1000 * finished.sum(week => history.shops.sum(shop => shop.taught_in(week).damaged))
+
   var shelves = List.filled(history.shops.size, Shelf {}), rate = opening_rate, lesson = Lesson {}
   for week in history.first_week()..history.this_week {
-    for at, shop in history.shops { shelves[at].begin_week(shop, week) }
+    spec done = range_list(history.first_week(), week)
+
+    invariant shelves.size == history.shops.size
+    invariant every i, shop in history.shops {
+      (shelves[i].last_shipped is not none) == shop.was_shipped_before(week)
+    }
+
+    invariant lesson.returned.sum()
+      == 1000 * done.sum(past => history.shops.sum(shop => shop.taught_in(past).returned))
+    invariant lesson.damaged
+      == 1000 * done.sum(past => history.shops.sum(shop => shop.taught_in(past).damaged))
+
+    for at, shop in history.shops {
+      invariant shelves.size == history.shops.size
+      invariant every i in at..shelves.size {
+        (shelves[i].last_shipped is not none) == history.shops[i].was_shipped_before(week)
+      }
+
+      invariant every i in 0..at { shelves[i].has_begun(history.shops[i], week) }
+
+      shelves[at].begin_week(shop, week)
+    }
 
     sample = sample_of(shelves)
     rate = sample.sales_rate(rate)
@@ -193,7 +243,15 @@ pub fn replay(history: History, opening_rate: Share) -> Findings {
 
     is_fresh = week >= history.this_week - stale_weeks
     is_out_of_stock = is_fresh and history.was_out_of_stock(week)
-    for edit shelf in shelves {
+    spec returned_before = lesson.returned.sum()
+    spec damaged_before = lesson.damaged
+    for at, edit shelf in shelves {
+      invariant every i, shop in history.shops { shelves[i].has_begun(shop, week) }
+      invariant lesson.returned.sum()
+        == returned_before + 1000 * history.shops[..at].sum(shop => shop.taught_in(week).returned)
+      invariant lesson.damaged
+        == damaged_before + 1000 * history.shops[..at].sum(shop => shop.taught_in(week).damaged)
+
       shows_demand = is_fresh and shelf.shows_demand(is_out_of_stock)
       sold = shelf.sell(rate)
       if shows_demand { shelf.weekly_sales.push(sold) }

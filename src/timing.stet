@@ -21,6 +21,9 @@ pub data Lesson is Row {
 
 // Notes one shop's week. It had at least what it returned, whatever was estimated.
 pub fn Lesson.observe(edit self, age: Size, held: Thousandths, returned: Int, damaged: Int) {
+  claim @returned.sum() == (old @returned).sum() + returned * 1000
+  claim @damaged == old @damaged + damaged * 1000
+
   @held[min(age, oldest)] += max(held, returned * one_copy)
   @returned[min(age, oldest)] += returned * one_copy
   @damaged += damaged * one_copy
