@@ -26,8 +26,17 @@ pub type Advice = wait(Reason) | ask_shops(List<ShopCopies>) | reprint(Int)
 // The copies that would be in the warehouse after `count` weeks. It's negative if orders are
 // waiting.
 pub fn Situation.stock_after(self, count: Size) -> Int {
+  claim result == @closing_stock(count)
+
   reprinted = if @on_order.week < count { @on_order.copies } else { 0 }
   @warehouse + reprinted + @weeks[..count].sum(week => week.returns - week.damaged - week.demand)
+}
+
+pub spec fn Situation.closing_stock(self, count: Int) -> Int {
+  @warehouse
+    + (if @on_order.week < count { @on_order.copies } else { 0 })
+    + @weeks.first_items(count).sum(week => week.returns - week.damaged)
+    - @weeks.first_items(count).sum(week => week.demand)
 }
 
 spec fn demand_in_time(situation: Situation) -> Int {
@@ -38,6 +47,25 @@ spec fn supply_in_time(situation: Situation) -> Int {
   situation.warehouse
     + situation.weeks[..situation.horizon].sum(week => week.returns)
     - situation.weeks[..situation.horizon].sum(week => week.damaged)
+}
+
+// What each kind of advice says about the stock ahead.
+pub spec fn fits(advice: Advice, situation: Situation) -> Bool {
+  at_horizon = situation.closing_stock(situation.horizon)
+  demand = demand_in_time(situation)
+  match advice {
+    :wait(:enough_stock) => at_horizon >= 0 and demand <= situation.warehouse
+    :wait(:returns_will_refill) =>
+      at_horizon >= 0 and situation.warehouse < demand <= supply_in_time(situation)
+    :wait(:reprint_on_order) => at_horizon >= 0 and demand > supply_in_time(situation)
+    :ask_shops(asks) => at_horizon < 0 and at_horizon + asks.sum(ask => ask.copies) >= 0
+    :reprint(copies) => at_horizon < 0 and situation.is_worst_shortage(copies)
+  }
+}
+
+spec fn Situation.is_worst_shortage(self, copies: Int) -> Bool {
+  (every count in @horizon..=@weeks.size { @closing_stock(count) + copies >= 0 })
+    and any count in @horizon..=@weeks.size { @closing_stock(count) + copies == 0 }
 }
 
 pub fn advise(situation: Situation) -> Advice {
@@ -59,6 +87,7 @@ pub fn advise(situation: Situation) -> Advice {
   }
 
   claim if result is :ask_shops(asks) { can_spare(situation.surpluses, asks) }
+  claim fits(result, situation)
 
   shortfall = -situation.stock_after(situation.horizon)
   if shortfall <= 0 { return :wait(situation.reason_to_wait()) }

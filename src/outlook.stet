@@ -24,6 +24,8 @@ pub fn assess(
   lead_weeks: Size,
 ) -> Outlook {
   claim result.situation.warehouse == warehouse and result.situation.horizon == lead_weeks + 4
+  claim result.situation.on_order == on_order and result.situation.weeks.size == lead_weeks + 4 + 13
+  claim advice.fits(result.advice, result.situation)
   claim if result.advice is :reprint(_) {
     result.situation.weeks[..lead_weeks + 4].sum(week => week.demand)
       > warehouse

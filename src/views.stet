@@ -8,12 +8,12 @@ import server/http
 import server/owned
 import server/verbs { Verbs }
 import ./access { Viewer }
-import ./advice { OnOrder, Reason }
-import ./calendar
+import ./advice { OnOrder, Reason, Situation }
+import ./calendar { Week }
 import ./fractions { to_copies }
 import ./outlook
 import ./records { Records }
-import ./replay
+import ./replay { ShopHistory }
 import ./reprints
 import ./study { Basis, Comparables }
 import ./titles { Title }
@@ -54,6 +54,14 @@ data ShopHolding is Json {
   estimated_holding: Int,
 }
 
+spec fn ShopHolding.shows(self, shop: ShopHistory) -> Bool {
+  weeks = shop.activity.values()
+  @shop_id == shop.id
+    and @shipped == weeks.sum(week => week.shipped)
+    and @returned == weeks.sum(week => week.returned)
+    and @known_sales == weeks.sum(week => week.sold)
+}
+
 data Holdings is Json { estimated_total: Int, shops: List<ShopHolding> }
 
 fn show_holdings(viewer: Viewer, request: http.Request, id: Int) -> Holdings {
@@ -62,6 +70,15 @@ fn show_holdings(viewer: Viewer, request: http.Request, id: Int) -> Holdings {
 }
 
 fn holdings_from(evidence: Evidence) -> Holdings {
+  claim every shop in result.shops {
+    0 <= shop.estimated_holding <= shop.shipped - shop.returned - shop.known_sales
+  }
+
+  // The totals beside each estimate are that shop's own, and are the sums of its entries.
+  spec history = evidence.records.history()
+  claim result.shops.size == history.shops.size
+  claim every at, shop in history.shops { result.shops[at].shows(shop) }
+
   names = evidence.records.shop_names()
   estimates =
     replay.replay(evidence.records.history(), evidence.comparables.timing.sales_rate).shops
@@ -125,22 +142,66 @@ fn list_projections(
   }
 }
 
+spec fn shows_forecasts(weeks: [ProjectedWeek], situation: Situation) -> Bool {
+  weeks.size == situation.weeks.size and every at, forecast in situation.weeks {
+    weeks[at].demand == forecast.demand
+      and weeks[at].damaged_returns == forecast.damaged
+      and weeks[at].usable_returns + weeks[at].damaged_returns == forecast.returns
+      and weeks[at].reprint_due
+        == if at == situation.on_order.week { situation.on_order.copies } else { 0 }
+  }
+}
+
+// Each week's stock follows from the last one's, and its damaged returns add nothing.
+spec fn carries_stock(weeks: [ProjectedWeek], warehouse: Int) -> Bool {
+  every at, week in weeks {
+    opening = if at == 0 { warehouse } else { weeks[at - 1].closing_stock }
+    week.closing_stock == opening + week.usable_returns + week.reprint_due - week.demand
+  }
+}
+
 fn projection_from(evidence: Evidence) -> Projection {
+  claim result.title == evidence.title and carries_stock(result.weeks, result.title.warehouse)
+  claim result.horizon_weeks == result.title.lead_weeks + 4
+    and result.weeks.size == result.horizon_weeks + 13
+
+  spec in_time = result.weeks[..result.horizon_weeks]
+  claim result.demand_in_horizon == in_time.sum(week => week.demand)
+  claim result.usable_returns_in_horizon == in_time.sum(week => week.usable_returns)
+  claim result.first_short_week == result.weeks.first_where(week => week.closing_stock < 0)?.week
+
+  // The advice follows from the figures that are shown beside it.
+  claim if result.advice is :reprint {
+    result.demand_in_horizon > result.title.warehouse + result.usable_returns_in_horizon
+  }
+
+  spec at_horizon = result.weeks[result.horizon_weeks - 1].closing_stock
+  claim (result.advice is :wait) == (at_horizon >= 0)
+  claim (result.advice is :wait) == (result.reason is not none)
+  claim (result.advice is :ask_shops) == (result.ask is not none)
+  claim (result.advice is :reprint) == (result.reprint_copies is not none)
+  claim if result.ask is some(asks) { at_horizon + asks.sum(ask => ask.copies) >= 0 }
+  claim if result.reprint_copies is some(copies) {
+    later = result.weeks[result.horizon_weeks - 1..]
+    (every week in later { week.closing_stock + copies >= 0 })
+      and any week in later { week.closing_stock + copies == 0 }
+  }
+
+  claim if result.reason is some(reason) {
+    match reason {
+      :enough_stock => result.demand_in_horizon <= result.title.warehouse
+      :returns_will_refill =>
+        0 < result.demand_in_horizon - result.title.warehouse <= result.usable_returns_in_horizon
+      :reprint_on_order =>
+        result.demand_in_horizon > result.title.warehouse + result.usable_returns_in_horizon
+    }
+  }
+
   Evidence { title, records: found, comparables, on_order } = evidence
   assessed =
     outlook.assess(found.history(), comparables.timing, title.warehouse, on_order, title.lead_weeks)
   (situation, names) = (assessed.situation, found.shop_names())
-  weeks = List.filled_by(situation.weeks.size, at => {
-    forecast = situation.weeks[at]
-    ProjectedWeek {
-      week: calendar.monday_of(found.this_week + at),
-      demand: forecast.demand,
-      usable_returns: forecast.returns - forecast.damaged,
-      damaged_returns: forecast.damaged,
-      reprint_due: if at == on_order.week { on_order.copies } else { 0 },
-      closing_stock: situation.stock_after(at + 1),
-    }
-  })
+  weeks = projected_weeks(situation, found.this_week)
 
   Projection {
     title,
@@ -169,6 +230,29 @@ fn projection_from(evidence: Evidence) -> Projection {
     comparable_titles: comparables.count,
     weeks,
   }
+}
+
+fn projected_weeks(situation: Situation, this_week: Week) -> List<ProjectedWeek> {
+  claim shows_forecasts(result, situation)
+  claim every at, week in result { week.closing_stock == situation.closing_stock(at + 1) }
+  claim carries_stock(result, situation.warehouse)
+  claim every end in 0..=result.size {
+    result[..end].sum(week => week.demand) == situation.weeks[..end].sum(week => week.demand)
+      and result[..end].sum(week => week.usable_returns)
+        == situation.weeks[..end].sum(week => week.returns - week.damaged)
+  }
+
+  List.filled_by(situation.weeks.size, at => {
+    forecast = situation.weeks[at]
+    ProjectedWeek {
+      week: calendar.monday_of(this_week + at),
+      demand: forecast.demand,
+      usable_returns: forecast.returns - forecast.damaged,
+      damaged_returns: forecast.damaged,
+      reprint_due: if at == situation.on_order.week { situation.on_order.copies } else { 0 },
+      closing_stock: situation.stock_after(at + 1),
+    }
+  })
 }
 
 fn name_of(names: Map<Int, Text>, shop_id: Int) -> Text {
