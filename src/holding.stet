@@ -18,6 +18,7 @@ pub fn Holding.new(balance: Balance, unreported_sales: Thousandths) -> Holding {
 // The estimate as it's shown.
 pub fn Holding.copies(self) -> Int {
   claim 0 <= result <= @balance.shipped - @balance.returned - @balance.sold
+  claim result == fractions.nearest_copy(@amount)
 
   fractions.to_copies(@amount)
 }

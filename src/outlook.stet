@@ -1,7 +1,7 @@
 // Puts the estimate, the projection and the advice together for one title.
 import ./advice { Advice, OnOrder, ShopCopies, Situation }
 import ./damage
-import ./fractions { everything, one_copy }
+import ./fractions { everything }
 import ./projection
 import ./replay { History, ShopEstimate }
 import ./stock { Copies }
@@ -50,9 +50,7 @@ pub fn assess(
   claim if result.advice is :ask_shops(asks) {
     every ask in asks {
       any shop in result.shops {
-        shop.id == ask.shop_id
-          and ask.copies >= 1
-          and ask.copies * one_copy <= projection.unneeded(shop, learned, lead_weeks + 4)
+        shop.id == ask.shop_id and projection.can_send(shop, ask.copies, learned, lead_weeks + 4)
       }
     }
   }

@@ -63,16 +63,18 @@ fn course(shop: ShopEstimate, learned: Timing, weeks: Size) -> Course {
 }
 
 // The shop's stock, less its own sales and the returns that are expected of it in that time.
-pub spec fn unneeded(shop: ShopEstimate, learned: Timing, weeks: Int) -> Int {
+spec fn unneeded(shop: ShopEstimate, learned: Timing, weeks: Int) -> Int {
   shop.holding.amount - shop.weekly_sales * weeks - progress(shop, learned, weeks).returned
+}
+
+pub spec fn can_send(shop: ShopEstimate, copies: Int, learned: Timing, weeks: Int) -> Bool {
+  copies >= 1 and shop.age >= 5 and copies * one_copy <= unneeded(shop, learned, weeks)
 }
 
 // The whole copies that a shop could send back, and still cover its own sales for `weeks`.
 pub fn surplus(shop: ShopEstimate, learned: Timing, weeks: Size) -> Int {
   claim 0 <= result <= shop.holding.balance.unaccounted()
-  claim if result > 0 {
-    shop.age >= 5 and result * one_copy <= unneeded(shop, learned, weeks)
-  }
+  claim if result > 0 { can_send(shop, result, learned, weeks) }
 
   claim if shop.age >= 5 { (result + 1) * one_copy > unneeded(shop, learned, weeks) }
 

@@ -60,6 +60,9 @@ pub fn Records.shop_names(self) -> Map<Int, Text> { Map.of(@shops, shop => (shop
 
 pub fn Records.history(self) -> History {
   claim result.shops.all_distinct(shop => shop.id)
+  claim every row in @shops {
+    any shop in result.shops { shop.id == row.id }
+  }
 
   var shops = Map.of(@shops, shop => {
     (shop.id, ShopHistory { id: shop.id, balance: shop.balance, activity: Map(), reported: Set() })

@@ -10,8 +10,9 @@ import server/verbs { Verbs }
 import ./access { Viewer }
 import ./advice { OnOrder, Reason, Situation }
 import ./calendar { Week }
-import ./fractions { to_copies }
+import ./fractions { nearest_copy, to_copies }
 import ./outlook
+import ./projection
 import ./records { Records }
 import ./replay { ShopHistory }
 import ./reprints
@@ -78,6 +79,12 @@ fn holdings_from(evidence: Evidence) -> Holdings {
   spec history = evidence.records.history()
   claim result.shops.size == history.shops.size
   claim every at, shop in history.shops { result.shops[at].shows(shop) }
+
+  spec estimated = replay.replay(history, evidence.comparables.timing.sales_rate).shops
+  claim result.estimated_total == nearest_copy(estimated.sum(shop => shop.holding.amount))
+  claim every at, shop in estimated {
+    result.shops[at].estimated_holding == nearest_copy(shop.holding.amount)
+  }
 
   names = evidence.records.shop_names()
   estimates =
@@ -194,6 +201,27 @@ fn projection_from(evidence: Evidence) -> Projection {
         0 < result.demand_in_horizon - result.title.warehouse <= result.usable_returns_in_horizon
       :reprint_on_order =>
         result.demand_in_horizon > result.title.warehouse + result.usable_returns_in_horizon
+    }
+  }
+
+  // The weeks are the ones that were assessed, so the claims on `assess` hold of them.
+  spec learned = evidence.comparables.timing
+  spec history = evidence.records.history()
+  spec basis = outlook.assess(
+    history, learned, evidence.title.warehouse, evidence.on_order, evidence.title.lead_weeks,
+  )
+  claim shows_forecasts(result.weeks, basis.situation)
+
+  // A shop is asked once, for part of its own surplus, going by the estimate that holdings show.
+  spec estimates = replay.replay(history, learned.sales_rate).shops
+  claim result.estimated_in_shops == nearest_copy(estimates.sum(shop => shop.holding.amount))
+  claim if result.ask is some(asks) { asks.all_distinct(ask => ask.shop_id) }
+  claim if result.ask is some(asks) {
+    every ask in asks {
+      any shop in estimates {
+        shop.id == ask.shop_id
+          and projection.can_send(shop, ask.copies, learned, result.horizon_weeks)
+      }
     }
   }
 
