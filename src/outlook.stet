@@ -26,6 +26,11 @@ pub fn assess(
   claim result.situation.warehouse == warehouse and result.situation.horizon == lead_weeks + 4
   claim result.situation.on_order == on_order and result.situation.weeks.size == lead_weeks + 4 + 13
   claim advice.fits(result.advice, result.situation)
+  claim projection.expects_demand(
+    result.situation.weeks,
+    replay.replay(history, learned.sales_rate),
+    learned,
+  )
   claim if result.advice is :reprint(_) {
     result.situation.weeks[..lead_weeks + 4].sum(week => week.demand)
       > warehouse

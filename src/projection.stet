@@ -29,11 +29,16 @@ pub spec fn progress(shop: ShopEstimate, learned: Timing, weeks: Int) -> Progres
   }
 }
 
+spec fn ordered_in(week: Int, shop: ShopEstimate, learned: Timing) -> Int {
+  max(progress(shop, learned, week).pace - progress(shop, learned, week).left, 0)
+}
+
 // A shop keeps selling at its recent pace. It orders what its shelf can't cover, and returns some
 // of what's left.
 fn course(shop: ShopEstimate, learned: Timing, weeks: Size) -> Course {
   claim result.orders.size == weeks and result.returns.size == weeks
   claim 0 <= result.returns.sum() <= shop.holding.amount
+  claim every week in 0..weeks { result.orders[week] == ordered_in(week, shop, learned) }
   claim every end in 0..=weeks {
     result.returns[..end].sum() == progress(shop, learned, end).returned
   }
@@ -108,6 +113,18 @@ pub spec fn expects_returns(weeks: [Forecast], shops: [ShopEstimate], learned: T
   }
 }
 
+// In each week, it's what the shops' shelves can't cover, or the pace of reorders if that's more.
+spec fn demand_in(week: Int, findings: Findings, learned: Timing) -> Int {
+  max(findings.shops.sum(shop => ordered_in(week, shop, learned)), findings.weekly_reorders)
+}
+
+pub spec fn expects_demand(weeks: [Forecast], findings: Findings, learned: Timing) -> Bool {
+  every end in 0..=weeks.size {
+    weeks[..end].sum(week => week.demand)
+      == nearest_copy(range_list(0, end).sum(week => demand_in(week, findings, learned)))
+  }
+}
+
 pub fn project(
   findings: Findings,
   learned: Timing,
@@ -117,11 +134,16 @@ pub fn project(
   claim result.size == weeks
   claim excludes_damage(result, damage_rate)
   claim expects_returns(result, findings.shops, learned)
+  claim expects_demand(result, findings, learned)
 
   var orders = List.filled(weeks, 0), returns = List.filled(weeks, 0)
   for at, shop in findings.shops {
     invariant every end in 0..=weeks {
       returns[..end].sum() == expected_back(findings.shops[..at], learned, end)
+    }
+
+    invariant every week in 0..weeks {
+      orders[week] == findings.shops[..at].sum(earlier => ordered_in(week, earlier, learned))
     }
 
     ahead = course(shop, learned, weeks)
@@ -137,8 +159,13 @@ pub fn project(
   }
 
   // Shops that reorder before they run out go on doing so.
-  demand = whole_copies(orders.map(amount => max(amount, findings.weekly_reorders)))
-  with_damage(demand, whole_copies(returns), damage_rate)
+  wanted = orders.map(amount => max(amount, findings.weekly_reorders))
+  prove every week in 0..weeks { wanted[week] == demand_in(week, findings, learned) }
+  prove every end in 0..=weeks {
+    wanted[..end].sum() == range_list(0, end).sum(week => demand_in(week, findings, learned))
+  }
+
+  with_damage(whole_copies(wanted), whole_copies(returns), damage_rate)
 }
 
 // Rounds the running total, so that small weekly amounts still add up.
@@ -155,6 +182,7 @@ fn with_damage(demand: [Int], returns: [Int], damage_rate: Share) -> List<Foreca
   claim result.size == returns.size
   claim every end in 0..=returns.size {
     result[..end].sum(week => week.returns) == returns[..end].sum()
+      and result[..end].sum(week => week.demand) == demand[..end].sum()
   }
 
   claim excludes_damage(result, damage_rate)
