@@ -20,7 +20,31 @@ import ./study
 import ./titles
 import ./views
 
+// Publishers or shops may use these, on their own records. Any other route has to be for staff.
+const open_routes: List<Text> = [
+  "GET /shops",
+  "GET /shops/:shop_id/reports/:week",
+  "PUT /shops/:shop_id/reports/:week",
+  "DELETE /shops/:shop_id/reports/:week",
+  "GET /titles",
+  "GET /titles/:id",
+  "PATCH /titles/:id",
+  "GET /titles/:id/movements",
+  "GET /titles/:id/reprint",
+  "PUT /titles/:id/reprint",
+  "DELETE /titles/:id/reprint",
+  "GET /titles/:id/holdings",
+  "GET /titles/:id/projection",
+  "GET /projections",
+]
+
 fn add_routes(edit router: http.Router<Text>) {
+  claim before http.Router.adds(_, route, _) {
+    route.entry is :staff
+      or (route.entry is :credential and open_routes.has(route.text))
+      or route.text == "GET /healthz"
+  }
+
   accounts.add_routes(edit router)
   catalog.add_routes(edit router)
   titles.add_routes(edit router)

@@ -33,7 +33,10 @@ fn named(name: Str) -> Text { json.object().put("name", name).finish() }
 data Party { id: Int, account_id: Int, client: TestClient }
 
 fn add_party(role: Str, name: Str) -> Party {
-  id = admin().post("/{role}s", named(name)).int_at("id")
+  add_account(role, name, admin().post("/{role}s", named(name)).int_at("id"))
+}
+
+fn add_account(role: Str, name: Str, id: Int) -> Party {
   account = json.object().put("name", name).put("role", role).put("{role}_id", id).finish()
   account_id = admin().post("/accounts", account).int_at("id")
   token = admin().post("/accounts/{account_id}/token", "").text_at("token")
@@ -717,8 +720,19 @@ test "a late reprint is expected for four more weeks" {
 
 // ## Every route
 
+const shops_paths: Str = "/shops /shops/:shop_id/reports/:week"
+
+const publishers_paths: Text =
+  "/projections /titles /titles/:id /titles/:id/movements /titles/:id/reprint"
+    + " /titles/:id/holdings /titles/:id/projection"
+
 // A publisher, and the one shop that stocks its book.
 fn set_up_customer(name: Str) -> Customer {
+  // The access test repeats staff's first requests. These keep it from signing out the customer.
+  _ = add_shop("{name}'s idle shop")
+  _ = admin().delete("/accounts/{add_shop("{name}'s closed shop").account_id}")
+  _ = admin().post("/accounts", `{"name":"Picker","role":"staff"}`)
+
   (publisher, shop) = (add_publisher(name), add_shop("{name}'s shop"))
   title = add_title(publisher, "{name}'s book")
   _ = move(title, "delivery", 30, weeks_ago: 8)
@@ -729,17 +743,43 @@ fn set_up_customer(name: Str) -> Customer {
   _ = shop.client.delete(report_path(shop, 2))
   _ = order_reprint(publisher, title, 100, 2)
 
+  mistake = move(title, "delivery", 7).int_at("id")
+  _ = admin().delete("/titles/{title}/movements/{mistake}")
+  _ = move(title, "damage", 1)
+  _ = publisher.client.patch("/titles/{title}", `{"lead_weeks":3}`)
+  (spare, closed) = (
+    add_account("publisher", "{name}'s editor", publisher.id),
+    add_account("shop", "{name}'s clerk", shop.id),
+  )
+
+  // These name what's allowed, so a new route has to refuse everyone until it's added here.
+  people = [publisher.client, shop.client]
   Customer {
-    people: [publisher.client, shop.client],
-    refused: [
-      (shop.client, "/titles/*"),
-      (shop.client, "/projections"),
-      (publisher.client, "/shops/*"),
+    people,
+    staff: [admin()],
+    staff_only: [
+      "GET /* except /healthz {publishers_paths} {shops_paths}",
+      "POST /*",
+      "PUT PATCH DELETE /* except /titles/:id /titles/:id/reprint /shops/:shop_id/reports/:week",
     ],
+    refused: [
+      (shop.client, "/* except /healthz {shops_paths}"),
+      (publisher.client, "/* except /healthz {publishers_paths}"),
+    ],
+    never_changes: [
+      (people, "select account::text from account"),
+      (people, "select * from movement"),
+      (people, "select id, publisher_id, isbn, category, warehouse from title"),
+      ([publisher.client], "select * from sale"),
+      ([shop.client], "select * from reprint"),
+    ],
+    leavers: [spare, closed].map(
+      one => (one.client, admin().new_request("DELETE", "/accounts/{one.account_id}", ""))
+    ),
   }
 }
 
-// No publisher or shop may use these, so they have a test of their own.
+// The access test finds these by itself, but would also take a 404 for a refusal.
 const staff_routes: List<Text> = [
   "GET /accounts",
   "POST /accounts",
@@ -786,14 +826,11 @@ test "a publisher can't see or change another's reprint" {
 // This finds each route by itself, including any that's added later.
 test "each route keeps publishers and shops apart" {
   set_time_limit(5m)
-  access_test.run(with_server, set_up_customer, staff_routes.map(route => :untested(route)))
+  access_test.run(with_server, set_up_customer, read_rows: test_db.rows)
 }
 
 fn set_up_with_staff(name: Str) -> Customer {
   customer = set_up_customer(name)
-  mistake = move(1, "delivery", 7).int_at("id")
-  _ = admin().delete("/titles/1/movements/{mistake}")
-  _ = admin().delete("/accounts/{add_shop("{name}'s closed shop").account_id}")
   Customer { people: customer.people + [admin()] }
 }
 
