@@ -85,3 +85,18 @@ fn pooled_returns(lessons: [Lesson]) -> Returns {
     damaged: lessons.sum(one => one.damaged) / one_copy,
   }
 }
+
+// Nothing is learned from other titles but their totals, so a Timing can't say which title had
+// what.
+pub proof fn only_totals_are_learned(these: [Lesson], those: [Lesson]) {
+  require every age in 0..=oldest {
+    these.sum(one => one.held[age]) == those.sum(one => one.held[age])
+      and these.sum(one => one.returned[age]) == those.sum(one => one.returned[age])
+  }
+
+  require copies_back(these) == copies_back(those), damaged_back(these) == damaged_back(those)
+  require these.sum(one => one.reported_stock) == those.sum(one => one.reported_stock)
+  require these.sum(one => one.reported_sales) == those.sum(one => one.reported_sales)
+
+  claim if learn(these) returns first and learn(those) returns second { first == second }
+}
