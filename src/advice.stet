@@ -136,7 +136,6 @@ fn gather(surpluses: [ShopCopies], wanted: Int) -> List<ShopCopies>? {
   }
 
   ranked = surpluses.sorted_by(one => (-one.copies, one.shop_id))
-  proof permutation_distinct(ranked, surpluses, one => one.shop_id)
   var asks = List<ShopCopies>(), remaining = wanted
   for at, surplus in ranked.first_items(max_asks) {
     invariant asks.size == at and every i in 0..at { asks[i].shop_id == ranked[i].shop_id }

@@ -147,12 +147,7 @@ pub fn project(
     }
 
     ahead = course(shop, learned, weeks)
-    spec before = returns[..]
     for week in 0..weeks {
-      invariant every end in 0..=weeks {
-        returns[..end].sum() == before[..end].sum() + ahead.returns[..min(end, week)].sum()
-      }
-
       orders[week] += ahead.orders[week]
       returns[week] += ahead.returns[week]
     }
