@@ -58,7 +58,10 @@ pub spec fn fits(advice: Advice, situation: Situation) -> Bool {
     :wait(:returns_will_refill) =>
       at_horizon >= 0 and situation.warehouse < demand <= supply_in_time(situation)
     :wait(:reprint_on_order) => at_horizon >= 0 and demand > supply_in_time(situation)
-    :ask_shops(asks) => at_horizon < 0 and at_horizon + asks.sum(ask => ask.copies) >= 0
+    :ask_shops(asks) => at_horizon < 0
+      and at_horizon * everything
+          + asks.sum(ask => ask.copies) * (everything - situation.damage_rate)
+        >= 0
     :reprint(copies) => at_horizon < 0 and situation.is_worst_shortage(copies)
   }
 }

@@ -10,7 +10,7 @@ import server/verbs { Verbs }
 import ./access { Viewer }
 import ./advice { OnOrder, Reason, Situation }
 import ./calendar { Week }
-import ./fractions { nearest_copy, to_copies }
+import ./fractions { everything, nearest_copy, to_copies }
 import ./outlook
 import ./projection
 import ./records { Records }
@@ -211,6 +211,12 @@ fn projection_from(evidence: Evidence) -> Projection {
     history, learned, evidence.title.warehouse, evidence.on_order, evidence.title.lead_weeks,
   )
   claim shows_forecasts(result.weeks, basis.situation)
+
+  // What's asked for closes the gap, even after some of it has arrived damaged.
+  spec sound = everything - basis.situation.damage_rate
+  claim if result.ask is some(asks) {
+    at_horizon * everything + asks.sum(ask => ask.copies) * sound >= 0
+  }
 
   // A shop is asked once, for part of its own surplus, going by the estimate that holdings show.
   spec estimates = replay.replay(history, learned.sales_rate).shops
