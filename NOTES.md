@@ -1,7 +1,13 @@
 # Notes
 
 ## Open questions
-None.
+- **May a publisher tell how busy the others are?** Titles and movements are numbered across all
+  publishers, so the gaps in its own ids show how many were entered for the rest, though not whose or
+  what they were. Hiding that would change the API's ids, so it's allowed for now.
+- **How few titles may a rate be pooled from?** `comparable_titles` and `learned_from` show how many
+  were used, and if that's one, the rates are that title's own. For now one is enough.
+- **Does rule 4 cover returns that are expected after the horizon?** For now it doesn't. A shop can be
+  asked for those copies, since asking is what brings them back in time.
 
 ## What must always hold
 1. A shop's estimated holding is never negative, and never more than its shipments less its returns
@@ -24,6 +30,8 @@ None.
   record the missing shipment or correct the wrong entry.
 - Other publishers' titles teach return timing and damage, but only as pooled rates. No publisher is
   shown another's titles or counts.
+- An import or a repair in SQL has to change movements and their totals in one transaction. The server
+  won't start on an older database whose totals differ from its movements.
 - A warehouse's stock, and one shop's shipments of one title, are each at most 1,000,000,000 copies.
 - The admin's account can't be removed.
 - A report is saved whole or not at all. It has at most 10,000 lines, and its refusal names one ISBN

@@ -80,26 +80,54 @@ ADMIN_TOKEN is the first of those. A list takes `limit`, and `after` with the la
 It knows nothing of seasons, prizes or a book's decline, and takes silent shops to be like the others.
 
 ## What's proved, and what's tested
-Proved, for every input to the functions that decide:
-- A shop's estimated holding is from zero to its shipments less its returns and known sales. That those
-  totals match the entries is only tested.
-- A return adds only its undamaged copies to the warehouse. Of the returns that are expected, no more
-  count as usable than the damage rate allows.
-- That rate follows the rule above, given the totals of returned and damaged copies. While fewer than 50
-  of a title's copies are back, each damaged one puts it at most two percentage points above comparable
-  titles' rate. Adding up those totals is only tested, and so is that a return's day doesn't matter.
-- A reprint is advised only when projected demand in the horizon exceeds the warehouse's stock and the
-  usable returns expected in it. Waiting is advised exactly when those and a reprint on order are
-  enough, and a reprint or an ask is large enough to close the gap. The projection's figures are only
+The numbers are those of the rules in NOTES.md.
+
+**Proved,** for every call that returns. The proofs about a reply begin with the rows that were read,
+and end with the record that's sent. The SQL, filing its rows by shop and week, the JSON, and a
+reply's names and dates are only tested.
+- **Holdings (1).** A shop's estimated holding is from zero to the shipments less the returns and known
+  sales that are shown beside it. Where it falls in that range is only tested.
+- **Totals (1, 2, 6).** If the warehouse's count and a shop's totals are the sums of their entries, the
+  new ones that are worked out for a movement, a void or a corrected report are too. A return adds only
+  its undamaged copies to the warehouse. The arithmetic refuses only a total that would be impossible or
+  over the limit.
+- **Damage (2, 7, 8).** Of the returns that are expected, no more count as usable than the damage rate
+  allows. That rate follows the rule above, over all of the title's returns that were read, so their
+  weeks make no difference. While fewer than 50 copies are back, each damaged one puts it at most two
+  percentage points above comparable titles' rate. Their rate is over every return from the week of a
+  shop's first shipment to the last finished week. Saving what they teach, and choosing them, are only
   tested.
-- A shop's surplus leaves it enough for its estimated sales and expected returns, and no ask is larger
-  than the surplus that's given for that shop. Passing one to the other is only tested.
+- **Advice (3).** A reprint is advised only when the reply's `demand_in_horizon` exceeds its `warehouse`
+  and `usable_returns_in_horizon`. Those two sums are of the reply's own weeks, and each week's
+  `closing_stock` follows from the last. Waiting is advised exactly when the horizon's last week doesn't
+  close short, and its `reason` fits the figures. An ask closes the gap after damage, and a reprint is
+  just enough for the worst week from then on. Each week's demand and returns follow from the shops'
+  estimates and the learned chances of a return. Only tested: those chances, each shop's pace and weeks
+  since its last shipment, the pace of reorders, what's left of a reprint on order, and that an ask is
+  preferred when it would do.
+- **Asks (4).** No shop is asked twice, or for no copies. What it's asked for leaves enough of its
+  estimated holding for its estimated sales in the horizon, and for the returns that the same projection
+  expects of it by then.
+- **Access (5).** Every route needs staff's role, except `/healthz` and those listed in src/main.stet,
+  which need a token. The rates that are learned from comparable titles depend only on their totals.
+  Which rows a caller reaches is only tested.
 
-The database checks on every write that the warehouse isn't overdrawn, that no shop has returned and
-sold more than it was shipped, and that no reference is used twice.
+**Checked at run time.** The database refuses any write, from any program, that would overdraw the
+warehouse, have a shop return and sell more than it was shipped, or use a reference twice. It also
+refuses one that would leave the warehouse's count, or a shop's shipments or returns, different from the
+sum of the movements. A shop's totals are compared with its entries whenever they're read for an
+estimate, and that's the only check on its known sales. If they differ, that title's holdings and
+projection get 500, and so does the page of `/projections` that has it.
 
-Only tested: who may see what, retries and simultaneous writes, the SQL, and the replies. In a simulated
-market where one shop in four reports, estimated stock is within 10% of the truth, and expected returns
-within 15%, on the low side. It hasn't been tried on real sales. test/largest.py, which needs psql,
-projects a title with three years in 2,000 shops, which takes about half a second. Ten years in 5,000
-shops took four seconds and 500 MB.
+**Only tested:**
+- **Who may see what (5).** Every route, including staff's and any new one, is tried as another party,
+  in each role, and after an account is removed. A publisher's replies are the same, byte for byte,
+  whether or not another has a new book, and for two sets of comparable titles with the same rates. A
+  shop's are the same whatever another reports. NOTES.md asks about what ids and counts give away.
+- **That each entry counts once (6),** against a plain list of entries, and with repeats, simultaneous
+  writes, lost replies and crashes.
+- **The estimates.** In a simulated market where one shop in four reports, estimated stock is within 10%
+  of the truth, and expected returns within 15%, on the low side. It hasn't been tried on real sales.
+- **Size.** test/largest.py, which needs psql, projects a title with three years in 2,000 shops, which
+  takes about half a second. Ten years in 5,000 shops took four seconds and 500 MB, and recording one of
+  its movements took 7 ms, or 25 ms once 93,000 of its returns had damage.
