@@ -684,6 +684,26 @@ test "timing comes from the title's category, once that has enough titles" {
   })
 }
 
+test "a sale that's dated before its shipment doesn't sell out the silent shops" {
+  weeks_ago = each(5, 56)  // The week before the shipment, and the wrong year.
+  with_server(() => {
+    (corner, station) = (add_shop("Corner"), add_shop("Station"))
+    title = stocked_title([corner, station], 100)
+    expect report(corner, weeks_ago, [(title, 20)]).status() == 204
+    expect holdings(title) == [80, 100]
+    expect admin().get("/titles/{title}/projection").text_at("advice") == "wait"
+  })
+}
+
+test "a report for the wrong year doesn't make a new title comparable" {
+  with_server(() => {
+    (trade, shop) = (empty_warehouse(overstock: 200), add_shop("Corner"))
+    expect report(shop, 56, [(stocked_title([shop], 100), 1)]).status() == 204
+    let_pass(6m)
+    expect trade.projection().text_at("learned_from") == "nothing"
+  })
+}
+
 test "no shop is asked for a surplus if nothing is known of any sales" {
   with_server(() => {
     (corner, station) = (add_shop("Corner"), add_shop("Station"))
