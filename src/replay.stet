@@ -210,6 +210,10 @@ pub fn replay(history: History, opening_rate: Share) -> Findings {
   claim result.lesson.damaged
     == 1000 * finished.sum(week => history.shops.sum(shop => shop.taught_in(week).damaged))
 
+  // A title is only as old as its first shipment, whatever is dated before that.
+  claim result.lesson.weeks
+    == finished.count(week => history.shops.any(shop => shop.was_shipped_before(week + 1)))
+
   var shelves = List.filled(history.shops.size, Shelf {}), rate = opening_rate, lesson = Lesson {}
   for week in history.first_week()..history.this_week {
     spec done = range_list(history.first_week(), week)

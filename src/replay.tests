@@ -144,3 +144,29 @@ test "in any history, a shop that always reports is known exactly" (
     if dealings.reports { expect estimates[at] == dealings.shipped.1 }
   }
 }
+
+type Finished = Int where -60 <= it <= 7
+type Percent = Int where 0 <= it <= 100
+
+test "a sale of copies that a shop hadn't been shipped yet says nothing of other shops" (
+  others: List<Dealings>,
+  had: Few,
+  missing: Few,
+  week: Finished,
+  opening: Percent,
+) {
+  sold = had + missing + 1
+  silent = shop_with([(0, Activity { shipped: had }), (8, Activity { shipped: sold })])
+  var early = ShopHistory { ..copy silent, balance: Balance { ..silent.balance, sold } }
+  early.activity.get_or_insert(week, Activity {}).sold = sold
+  early.reported.add(week)
+
+  [without, with_sale] = [silent, early].map(shop => {
+    shops = others.map(dealings => shop_from(dealings)) + [shop]
+    replay(History { shops, this_week: 8 }, ratio(opening, 100))
+  }) else panic("there are two")
+
+  expect with_sale.shops[..others.size] == without.shops[..others.size]
+  expect with_sale.lesson.reported_stock == without.lesson.reported_stock
+  expect with_sale.lesson.reported_sales == without.lesson.reported_sales
+}
