@@ -26,6 +26,8 @@
 ## Other rules
 - Days are in UTC. A movement's day is from 2000-01-03 to today.
 - Entries may be made in any order of their days. Only the totals so far have to add up.
+- If a shop reports more for a week than it had by then, going by its entries' days, those sales count
+  for that shop, but aren't used to estimate others'. A title's history begins with its first shipment.
 - An entry that would have a shop sell or return more than it was shipped is refused, until staff
   record the missing shipment or correct the wrong entry.
 - Other publishers' titles teach return timing and damage, but only as pooled rates. No publisher is

@@ -140,7 +140,8 @@ data Sample { stock: Thousandths = 0, sold: Thousandths = 0 }
 fn sample_of(shelves: [Shelf]) -> Sample {
   var sample = Sample {}
   for shelf in shelves {
-    if not shelf.has_reported { continue }
+    // If it sold copies that it hadn't been shipped yet, a day is wrong, and its stock is unknown.
+    if not shelf.has_reported or shelf.activity.sold > shelf.unaccounted { continue }
     sample.sold += shelf.activity.sold * one_copy
     sample.stock += max(shelf.stock(), shelf.activity.sold * one_copy)
   }
@@ -227,6 +228,8 @@ pub fn replay(history: History, opening_rate: Share) -> Findings {
       == 1000 * done.sum(past => history.shops.sum(shop => shop.taught_in(past).returned))
     invariant lesson.damaged
       == 1000 * done.sum(past => history.shops.sum(shop => shop.taught_in(past).damaged))
+    invariant lesson.weeks
+      == done.count(past => history.shops.any(shop => shop.was_shipped_before(past + 1)))
 
     for at, shop in history.shops {
       invariant shelves.size == history.shops.size
@@ -241,7 +244,7 @@ pub fn replay(history: History, opening_rate: Share) -> Findings {
 
     sample = sample_of(shelves)
     rate = sample.sales_rate(rate)
-    lesson.weeks += 1
+    if shelves.any(shelf => shelf.last_shipped is not none) { lesson.weeks += 1 }
     lesson.reported_stock += sample.stock
     lesson.reported_sales += sample.sold
 

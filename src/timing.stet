@@ -11,7 +11,7 @@ type ByAge = List<Thousandths> where it.size == oldest + 1
 
 // What one title's history shows.
 pub data Lesson is Row {
-  weeks: Int = 0,
+  weeks: Int = 0,  // Since its first shipment.
   held: ByAge = List.filled(oldest + 1, 0),
   returned: ByAge = List.filled(oldest + 1, 0),
   damaged: Thousandths = 0,
