@@ -136,6 +136,23 @@ test "a removed account can't sign in, and the admin's can't be removed" {
   })
 }
 
+test "staff can't take a token for the admin's account, and so outlast their own" {
+  with_server(() => {
+    id = admin().post("/accounts", `{"name":"Picker","role":"staff"}`).int_at("id")
+    picker = with_token("Picker", admin().post("/accounts/{id}/token", "").text_at("token"))
+    expect picker.post("/accounts/1/token", "").status() == 409
+    expect admin().post("/accounts/1/token", "").status() == 409
+    expect admin().get("/accounts").status() == 200
+  })
+}
+
+test "a token that an older build gave the admin's account no longer works" {
+  saved: Sql = "update account set token_hash = sha256('a token that someone kept')"
+  test_db.run(main, database.Migrations.steps[..18], inserts: [saved], () => {
+    expect with_token("leaver", "a token that someone kept").get("/accounts").status() == 401
+  })
+}
+
 test "an account acts for exactly the party that its role calls for" {
   with_server(() => {
     _ = add_shop("Corner")
