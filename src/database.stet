@@ -189,5 +189,11 @@ pub Migrations is db.Schema {
           where title_id = title.id and damaged > 0 and voided_at is null)
         """,
     ).ignorable(),
+
+    // The admin's token is a setting. A stored one would be a second, which outlived that.
+    db.step(
+      "admin_has_one_token",
+      "alter table account add constraint admin_has_one_token check (id <> 1 or token_hash is null)",
+    ).ignorable(),
   ]
 }
