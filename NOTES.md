@@ -35,7 +35,7 @@
 - An import or a repair in SQL has to change movements and their totals in one transaction. The server
   won't start on an older database whose totals differ from its movements.
 - A warehouse's stock, and one shop's shipments of one title, are each at most 1,000,000,000 copies.
-- The admin's account can't be removed.
+- The admin's account can't be removed, and its only token is ADMIN_TOKEN.
 - A report is saved whole or not at all. It has at most 10,000 lines, and its refusal names one ISBN
   that's at fault. An unknown ISBN is refused just as one that the shop was never sent.
 - Estimates are kept in thousandths of a copy and rounded when they're shown, so the shops' holdings

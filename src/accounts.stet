@@ -55,6 +55,10 @@ fn remove_account(staff: Staff<Text>, edit tx: Tx, id: Int) {
 
 // The account's last token stops working. `must_change` fails with 404 if no row matches.
 fn replace_token(staff: Staff<Text>, edit tx: Tx, id: Int) -> http.Response {
+  if id == access.admin_id {
+    fail error.conflict("the admin's token is set by ADMIN_TOKEN")
+  }
+
   token = auth.new_token()
   tx.must_change("update {access.accounts(staff)} set token_hash = {token.hash} where id = {id}")
   http.json_with_token(201, "token", token)

@@ -191,6 +191,8 @@ pub Migrations is db.Schema {
     ).ignorable(),
 
     // The admin's token is a setting. A stored one would be a second, which outlived that.
+    db.step("end_admins_stored_token", "update account set token_hash = null where id = 1")
+      .ignorable(),
     db.step(
       "admin_has_one_token",
       "alter table account add constraint admin_has_one_token check (id <> 1 or token_hash is null)",
