@@ -1204,3 +1204,25 @@ test "records from before those rules are accepted, and can be added to" {
     expect warehouse(1) == 0 and holdings(1) == [6, 13]
   })
 }
+
+const imported_title: Sql = """
+  with
+    owner as (insert into publisher (name) values ('Alder')),
+    shop as (insert into shop (name) values ('Corner')),
+    totals as (insert into balance values (1, 1, 10, 0, 0)),
+    entries as (
+      insert into movement (title_id, reference, kind, day, shop_id, copies, damaged)
+      values (1, 'a', 'delivery', '2026-11-02', null, 10, 0),
+        (1, 'b', 'shipment', '2026-11-02', 1, 10, 0))
+  insert into title (publisher_id, isbn, name, category, lead_weeks)
+  values (1, '9780306406157', 'Low Tide', 'crime', 2)
+  """
+
+test "a title that's imported in SQL teaches others, even if an older build left it out" {
+  steps = each(18, database.Migrations.steps.size)
+  test_db.run(main, database.Migrations.steps[..steps], inserts: [imported_title], () => {
+    title = add_title(add_publisher("Birch"))
+    let_pass(6m)
+    expect admin().get("/titles/{title}/projection").int_at("comparable_titles") == 1
+  })
+}
