@@ -197,5 +197,8 @@ pub Migrations is db.Schema {
       "admin_has_one_token",
       "alter table account add constraint admin_has_one_token check (id <> 1 or token_hash is null)",
     ).ignorable(),
+
+    // A title with no time would never be studied, however it was added.
+    db.step("require_study_time", "alter table title alter study_at set not null").ignorable(),
   ]
 }

@@ -27,7 +27,7 @@ pub fn schedule(edit tx: Tx, titles: sql.Writable<Titles, sql.Everyone>, ids: [I
     """)
 }
 
-data Due is Row { id: Int, changed_since_study: Bool, study_at: Moment? }
+data Due is Row { id: Int, changed_since_study: Bool, study_at: Moment }
 data SavedLesson is Row { title_id: Int, lesson: Lesson }
 
 pub fn run() {
