@@ -40,8 +40,9 @@
   that's at fault. An unknown ISBN is refused just as one that the shop was never sent.
 - Estimates are kept in thousandths of a copy and rounded when they're shown, so the shops' holdings
   may not add up exactly to their total.
-- What a title teaches about returns is brought up to date within about five minutes of a change to
-  it, and otherwise weekly. Its own holdings and advice follow a change at once.
+- What a title teaches is worked out within about five minutes of its being added, by the API or in
+  SQL, and of a change to its movements or sales by the API. Anything else, such as a report that it
+  sold none, counts within a week. Its own holdings and advice follow any change at once.
 - A title has one reprint on order at a time, due within two years. Every delivery that's recorded
   after it counts toward it. If it's late, it's expected this week, and after four weeks, not at all.
 - The horizon counts this week as a whole one. Advice can be `wait` although orders go unfilled for some

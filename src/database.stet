@@ -199,6 +199,12 @@ pub Migrations is db.Schema {
     ).ignorable(),
 
     // A title with no time would never be studied, however it was added.
+    db.step(
+      "default_study_time",
+      "alter table title alter study_at set default now() + interval '5 minutes'",
+    ).ignorable(),
+    db.step("fill_study_time", "update title set study_at = now() where study_at is null")
+      .ignorable(),
     db.step("require_study_time", "alter table title alter study_at set not null").ignorable(),
   ]
 }
