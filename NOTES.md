@@ -1,11 +1,22 @@
 # Notes
 
 ## Open questions
+REVIEWS.md has an example and an alternative for these, and lists some smaller ones.
+- **Is a warehouse with a few stray copies empty?** For now it isn't, so one copy that sits there for
+  four weeks ends sold-out shops' demand, and the advice becomes `wait`.
+- **Should reorders be remembered while the warehouse is empty?** For now only sales are, so with no
+  sales reports, a shortage is forgotten after four weeks.
+- **Should a corrected old delivery count toward a reprint on order?** For now it does, so the reprint
+  can be advised again.
+- **How few copies may set every shop's sales rate?** For now 20 are enough, however many silent shops
+  hold.
+- **What comes back at an age that no comparable title has reached?** For now nothing does, even if
+  older titles in other categories show otherwise.
+- **How few titles may a rate be pooled from?** For now one is enough. The rates are then that title's
+  own, and if it has had under 50 copies back, its counts can be worked out from them.
 - **May a publisher tell how busy the others are?** Titles and movements are numbered across all
   publishers, so the gaps in its own ids show how many were entered for the rest, though not whose or
   what they were. Hiding that would change the API's ids, so it's allowed for now.
-- **How few titles may a rate be pooled from?** `comparable_titles` and `learned_from` show how many
-  were used, and if that's one, the rates are that title's own. For now one is enough.
 - **Does rule 4 cover returns that are expected after the horizon?** For now it doesn't. A shop can be
   asked for those copies, since asking is what brings them back in time.
 

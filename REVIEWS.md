@@ -1,0 +1,63 @@
+# Reviews
+
+## 2027-01-09, of 9aad0b1
+I read the code and its claims against SPEC.md, and ran the built server on Postgres. I tried odd
+text, dates and paging, misdated and corrected entries, each gap that README.md or NOTES.md names,
+and ten years of history in 5,000 shops. I also raced 4,000 requests across two servers and killed
+one, which gave no 500, deadlock or wrong total. In the examples, a reprint takes two weeks.
+
+### Bugs, all fixed
+1. **A sale that's dated before its shipment sold out every silent shop.** Two shops were shipped 100
+   and 1,000 copies, and the first reported 20 sold, for the wrong year. Both were estimated to hold
+   none, and the advice was to reprint 20,520. A shipment that's dated a week late did the same. The
+   report says nothing about what share of a stock sells, so they now hold 80 and 1,000. Such a report
+   also made a new title pass for a year old, and took another publisher's expected returns from 65
+   to 0.
+2. **Staff could keep their access after being removed.** `POST /accounts/1/token` gave any of them a
+   second token for the admin's account. It outlasted their own account, and a change of ADMIN_TOKEN.
+   It now gets 409, and any such token is ended.
+3. **A title that was imported in SQL was never studied,** until the API changed it, so it taught no
+   other title about returns. NOTES.md promised a study every week.
+
+### For the owner to decide
+Each of these follows a rule in README.md or NOTES.md, and SPEC.md doesn't settle it, so I left it.
+The worst are first.
+
+1. **One stray copy hides a shortage.** A shop that sold 10 a week has been sold out for four weeks,
+   and the advice is to reprint 190. If another shop sent back one sound copy five weeks ago, it's
+   `wait` with `enough_stock`, since the warehouse wasn't empty. It could count as empty while it has
+   less than a week's sales, but then a book that shops have let go could be reprinted.
+2. **With no sales reports, a shortage is forgotten in four weeks.** A shop reordered 100 a week until
+   the warehouse was empty. The advice is to reprint 1,900, and four weeks later `enough_stock`, with
+   no stock. Reorders could be remembered for 26 weeks, as sales are, with the same risk.
+3. **Correcting an old delivery uses up a reprint on order.** With 280 on order, staff entered the first
+   printing again with the right day, and voided the old entry. `wait` became a reprint of 665. Putting
+   the order again mends it. Counting only deliveries that are dated after the order would too, but
+   then one that's entered late could count as both stock and still to come.
+4. **One small shop can speak for the whole trade.** The only shop that reports sells its 20 copies in
+   a week. A silent shop's 1,000 are then taken as sold too, and the advice is to reprint 19,380. The
+   sample could have to be a share of all shops' stock, and not just 20 copies.
+5. **Young comparable titles hide later returns.** A book that was shipped 15 weeks ago expects 65 back,
+   going by older titles. Once three titles in its category are 13 weeks old, it expects none. Ages
+   that they haven't reached could be learned from all titles.
+6. **A single comparable title gives its counts away.** Another publisher's had 17 back, 3 of them
+   damaged. My projection showed rates of 34% and 6%, which are those counts over 50. Needing three
+   titles of other publishers would blur them, but leave a small distributor with no expected returns.
+7. **Returns that have come this week are partly expected again.** A shop with 100 copies was expected
+   to return 50 this week, and did. Another 25 were then expected, and `ask_shops` became `wait` until
+   Monday. This week's forecast could be reduced by what has already come.
+8. **Meeting an ask can lead to another.** A shop with 100 copies was expected to return 50, and was
+   asked for 10 more. Once it had sent those, 45 were expected, and it was asked for 5. An ask could be
+   made larger to allow for that.
+9. **A shop that returns all of its copies is expected to order them again,** at its earlier pace.
+   Returning its last 100 raised demand by 100. That keeps a return from hiding demand, but is wrong
+   for a shop that has dropped the book.
+10. **A different entry with a used reference looks like a repeat.** Two shops' returns were both
+    numbered RN-1, and the second got `already_recorded`. A client that takes that for success loses
+    it. It could have a code of its own.
+11. **A shop can be asked for copies that are due back just after the horizon.** It was asked for 60 of
+    its 70, when 35 were expected a week too late. That seems right, since the asking brings them in time.
+12. **Ids show how busy other publishers are.** My titles got 10 and 16 when others added five between.
+13. **One title can fail a page of `/projections`.** If all of 5,000 shops report a sale every week for
+    ten years, that title gets 507, and so does its page. One whose known sales were changed in SQL
+    without their total gets 500. A page could show an error for that title alone.
