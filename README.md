@@ -39,7 +39,7 @@ ADMIN_TOKEN is the first of those. A list takes `limit`, and `after` with the la
 | Route | Who else | |
 |-|-|-|
 | `GET`, `POST /accounts` | | `name`, and a `role` of `staff`, `publisher` with a `publisher_id`, or `shop` with a `shop_id` |
-| `POST /accounts/:id/token` | | Returns a token, and ends the last one |
+| `POST /accounts/:id/token` | | Returns a token, and ends the last one. Not for the admin's account |
 | `DELETE /accounts/:id` | | |
 | `GET`, `POST /publishers` | | `name` |
 | `POST /shops` | | `name` |
@@ -51,7 +51,7 @@ ADMIN_TOKEN is the first of those. A list takes `limit`, and `after` with the la
 | `GET /titles/:id/movements` | Its publisher | |
 | `DELETE /titles/:id/movements/:id` | | Voids a mistake, unless that would leave too few copies somewhere |
 | `GET`, `PUT`, `DELETE /shops/:id/reports/:monday` | That shop | A finished week's `sales`, each an `isbn` and `copies`. A title that's left out sold none |
-| `GET`, `PUT`, `DELETE /titles/:id/reprint` | Its publisher | A reprint on order: the `copies` still to come, and `due_on` |
+| `GET`, `PUT`, `DELETE /titles/:id/reprint` | Its publisher | A reprint on order: the `copies` still to come, and `due_on`. `GET` shows them as they were put, and how many have been `delivered` since |
 | `GET /titles/:id/holdings` | Its publisher | Each shop's totals and `estimated_holding` |
 | `GET /titles/:id/projection` | Its publisher | The `advice`, and `weeks` of demand, returns and closing stock, which is negative while orders wait |
 | `GET /projections` | Its publisher | The same for all of its books, ten at a time |
@@ -70,8 +70,8 @@ ADMIN_TOKEN is the first of those. A list takes `limit`, and `after` with the la
   expected returns and for the size of an ask, and a doubtful fraction of a copy counts as damaged.
   While few copies have come back, the rate is only a guess.
 - **Demand.** Each shop keeps the pace of its last four weeks, leaving out those in which both it and the
-  warehouse were empty, and orders what its shelf can't cover. Demand is never below the last four
-  weeks' average of reorders.
+  warehouse were empty, and orders what its shelf can't cover. Its pace falls by the share of its stock
+  that it's expected to return. Demand is never below the last four weeks' average of reorders.
 - **Advice.** The horizon is the lead time and four weeks more. If the warehouse, usable returns and a
   reprint on order cover demand by then, it's `wait`, with a `reason`. Otherwise it's `ask_shops`, if at
   most 25 can spare the difference, allowing for damage. Otherwise it's `reprint`, with enough
@@ -94,30 +94,32 @@ reply's names and dates are only tested.
 - **Damage (2, 7, 8).** Of the returns that are expected, no more count as usable than the damage rate
   allows. That rate follows the rule above, over all of the title's returns that were read, so their
   weeks make no difference. While fewer than 50 copies are back, each damaged one puts it at most two
-  percentage points above comparable titles' rate. Their rate is over every return from the week of a
-  shop's first shipment to the last finished week. Saving what they teach, and choosing them, are only
-  tested.
+  percentage points above comparable titles' rate.
+- **Comparable titles.** A title's weeks of history are counted from its first shipment. The damage that
+  it teaches is over every return from the week of a shop's first shipment to the last finished week.
+  Saving what titles teach, and choosing them, are only tested.
 - **Advice (3).** A reprint is advised only when the reply's `demand_in_horizon` exceeds its `warehouse`
-  and `usable_returns_in_horizon`. Those two sums are of the reply's own weeks, and each week's
-  `closing_stock` follows from the last. Waiting is advised exactly when the horizon's last week doesn't
-  close short, and its `reason` fits the figures. An ask closes the gap after damage, and a reprint is
-  just enough for the worst week from then on. Each week's demand and returns follow from the shops'
-  estimates and the learned chances of a return. Only tested: those chances, each shop's pace and weeks
-  since its last shipment, the pace of reorders, what's left of a reprint on order, and that an ask is
-  preferred when it would do.
+  and `usable_returns_in_horizon`, and is just enough for the worst week from the horizon's last on.
+  Waiting is advised exactly when that last week doesn't close short, and its `reason` fits the figures.
+  An ask closes the gap after damage, if all of the expected returns come as well. That an ask is
+  preferred when it would do is only tested.
+- **The weekly figures (3).** The horizon's sums are of the reply's own weeks, and each `closing_stock`
+  follows from the last. Each week's demand and returns follow from the shops' estimates and the learned
+  chances of a return. What goes into them is only tested: those chances, each shop's pace and weeks since
+  its last shipment, the pace of reorders, and what's left of a reprint on order.
 - **Asks (4).** No shop is asked twice, or for no copies. What it's asked for leaves enough of its
   estimated holding for its estimated sales in the horizon, and for the returns that the same projection
   expects of it by then.
 - **Access (5).** Every route needs staff's role, except `/healthz` and those listed in src/main.stet,
-  which need a token. The rates that are learned from comparable titles depend only on their totals.
-  Which rows a caller reaches is only tested.
+  which need a token. Who gets that role, and which rows a caller reaches, are only tested. The rates that
+  are learned from comparable titles depend only on their totals, which hides nothing if there's just one.
 
 **Checked at run time.** The database refuses any write, from any program, that would overdraw the
-warehouse, have a shop return and sell more than it was shipped, or use a reference twice. It also
-refuses one that would leave the warehouse's count, or a shop's shipments or returns, different from the
-sum of the movements. A shop's totals are compared with its entries whenever they're read for an
-estimate, and that's the only check on its known sales. If they differ, that title's holdings and
-projection get 500, and so does the page of `/projections` that has it.
+warehouse, use a reference twice, or leave a shop's totals with more returned and sold than shipped. It
+also keeps the warehouse's count, and a shop's shipments and returns, equal to the sums of the movements.
+It doesn't check a shop's total of known sales against its reports, so SQL can store a sale that the API
+would refuse. The server checks that total whenever it makes an estimate. If it's wrong, that title's
+holdings and projection get 500, and so does the page of `/projections` that has it.
 
 **Only tested:**
 - **Who may see what (5).** Every route, including staff's and any new one, is tried as another party,
@@ -130,4 +132,5 @@ projection get 500, and so does the page of `/projections` that has it.
   of the truth, and expected returns within 15%, on the low side. It hasn't been tried on real sales.
 - **Size.** test/largest.py, which needs psql, projects a title with three years in 2,000 shops, which
   takes about half a second. Ten years in 5,000 shops took four seconds and 500 MB, and recording one of
-  its movements took 7 ms, or 25 ms once 93,000 of its returns had damage.
+  its movements took 7 ms, or 25 ms once 93,000 of its returns had damage. If all 5,000 shops report a
+  sale every week, it needs over the limit of 1 GB, and gets 507.
