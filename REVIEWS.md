@@ -4,12 +4,12 @@
 I read the code and its claims against SPEC.md, and ran the built server on Postgres. I tried odd
 text, dates and paging, misdated and corrected entries, each gap that README.md or NOTES.md names,
 and ten years of history in 5,000 shops. I also raced 4,000 requests across two servers and killed
-one, which gave no 500, deadlock or wrong total. In the examples, a reprint takes two weeks.
+one, which gave no 500, deadlock or wrong total. In most examples, a reprint takes two weeks.
 
 ### Bugs, all fixed
 1. **A sale that's dated before its shipment sold out every silent shop.** Two shops were shipped 100
    and 1,000 copies, and the first reported 20 sold, for the wrong year. Both were estimated to hold
-   none, and the advice was to reprint 20,520. A shipment that's dated a week late did the same. The
+   none, and the advice was to reprint 20,520. A shipment that's dated a week late gave 11,020. The
    report says nothing about what share of a stock sells, so they now hold 80 and 1,000. Such a report
    also made a new title pass for a year old, and took another publisher's expected returns from 65
    to 0.
