@@ -748,6 +748,43 @@ test "a publisher pages through its own projections" {
   })
 }
 
+// ## Shortages
+
+// The busy shop sold 10 a week, and has had none for four weeks. The warehouse's only copy came
+// back from the slow shop five weeks ago.
+fn one_stray_copy() -> Trade {
+  (publisher, busy, slow) = (add_publisher("Alder"), add_shop("Busy"), add_shop("Slow"))
+  title = add_title(publisher)
+  _ = move(title, "delivery", 81, weeks_ago: 12)
+  _ = move(title, "shipment", 80, busy.id, weeks_ago: 12)
+  _ = move(title, "shipment", 1, slow.id, weeks_ago: 12)
+  _ = move(title, "return", 1, slow.id, weeks_ago: 5)
+  for weeks_ago in 1..=12 {
+    expect report(busy, weeks_ago, [(title, if weeks_ago > 4 { 10 } else { 0 })]).status() == 204
+    expect report(slow, weeks_ago, []).status() == 204
+  }
+
+  Trade { publisher, busy, slow, title }
+}
+
+fn expect_reprint(reply: Reply, demand: Int, copies: Int) {
+  expect reply.int_at("demand_in_horizon") == demand
+  expect reply.text_at("advice") == "reprint" and reply.int_at("reprint_copies") == copies
+}
+
+test "a stray copy in the warehouse doesn't hide a shortage" {
+  with_server(() => expect_reprint(one_stray_copy().projection(), demand: 60, copies: 189))
+}
+
+test "a stray copy that a sold-out shop gets and sells doesn't slow its pace" {
+  with_server(() => {
+    trade = one_stray_copy()
+    expect move(trade.title, "shipment", 1, trade.busy.id, weeks_ago: 2).status() == 201
+    expect report(trade.busy, 2, [(trade.title, 1)]).status() == 204
+    expect_reprint(trade.projection(), demand: 60, copies: 190)
+  })
+}
+
 // ## The damage rate
 
 // Half of a shop's stock comes back after ten weeks, and a tenth of that is damaged.
