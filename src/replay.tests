@@ -170,3 +170,129 @@ test "a sale of copies that a shop hadn't been shipped yet says nothing of other
   expect with_sale.lesson.reported_stock == without.lesson.reported_stock
   expect with_sale.lesson.reported_sales == without.lesson.reported_sales
 }
+
+// ## Shortages
+
+type Stocked = Int where 0 <= it <= 22
+type Run = Int where 1 <= it <= 12
+
+// A run of like weeks. Two shops are each shipped some copies, and sell as many as they can of
+// those that customers want. The warehouse ends each week with the same stock.
+data Spell { weeks: Run, warehouse: Stocked, shipped: [Stocked; 2], wanted: [Stocked; 2] }
+type Spells = List<Spell> where it.size <= 10
+
+// One week of a spell. `left` is what each shop has after its sales.
+data PlainWeek { opening: Int, closing: Int, shipped: [Int; 2], sold: [Int; 2], left: [Int; 2] }
+
+fn weeks_of(spells: [Spell]) -> List<PlainWeek> {
+  var weeks = List<PlainWeek>()
+  var week = PlainWeek { opening: 0, closing: 0, shipped: [0, 0], sold: [0, 0], left: [0, 0] }
+  for spell in spells {
+    for _ in 0..spell.weeks {
+      week.opening = week.closing
+      week.closing = spell.warehouse
+      for shop in 0..2 {
+        week.shipped[shop] = spell.shipped[shop]
+        week.sold[shop] = min(spell.wanted[shop], week.left[shop] + week.shipped[shop])
+        week.left[shop] += week.shipped[shop] - week.sold[shop]
+      }
+
+      weeks.push(week)
+    }
+  }
+
+  weeks
+}
+
+// Both shops report every week.
+fn history_of(weeks: [PlainWeek]) -> History {
+  numbers = List.filled_by(weeks.size, at => at)
+  shops = List.filled_by(2, shop => {
+    activity = numbers.map(at => {
+      (at, Activity { shipped: weeks[at].shipped[shop], sold: weeks[at].sold[shop] })
+    })
+
+    shop_with(activity, numbers)
+  })
+
+  changes = Map.of(numbers, at => (at, weeks[at].closing - weeks[at].opening))
+  History { shops, warehouse_changes: changes, this_week: weeks.size }
+}
+
+// README.md's rules for demand, done slowly. Its paces are as they stand after the weeks so far.
+data PlainDemand { weeks: List<PlainWeek> = [], was_short: List<Bool> = [] }
+
+fn average_of_latest(copies: [Int]) -> Int {
+  latest = copies.last_items(4)
+  if latest.is_empty() { 0 } else { latest.sum() * 1000 / latest.size }
+}
+
+fn PlainDemand.shop_pace(self, shop: Int) -> Int {
+  first = @weeks.find_where(week => week.shipped[shop] > 0) else return 0
+  var counted = List<Int>()
+  for at in max(first, @weeks.size - 26)..@weeks.size {
+    with_it = counted + [@weeks[at].sold[shop]]
+    raises = average_of_latest(with_it) > average_of_latest(counted)
+    if raises or not @was_short[at] or @weeks[at].left[shop] >= 1 { counted = with_it }
+  }
+
+  average_of_latest(counted)
+}
+
+fn PlainDemand.reordered_in(self, at: Int) -> Int {
+  [0, 1]
+    .filter(shop => @weeks[..at].any(week => week.shipped[shop] > 0))
+    .sum(shop => @weeks[at].shipped[shop])
+}
+
+fn PlainDemand.reorder_pace(self) -> Int {
+  List.filled_by(@weeks.size, at => @reordered_in(at)).last_items(4).sum() * 1000 / 4
+}
+
+fn PlainDemand.add(edit self, week: PlainWeek) {
+  demand = max(@shop_pace(0) + @shop_pace(1), @reorder_pace())
+  @was_short.push(
+    [week.opening, week.closing].all(held => held == 0 or (held < 20 and held * 1000 < demand))
+  )
+  @weeks.push(week)
+}
+
+test "after every week, the paces agree with a plain reading of the rules" (spells: Spells) {
+  var plain = PlainDemand {}
+  for week in weeks_of(spells) {
+    plain.add(week)
+    found = replay(history_of(plain.weeks), 0)
+    expect found.shops.map(shop => shop.weekly_sales) == [plain.shop_pace(0), plain.shop_pace(1)]
+    expect found.weekly_reorders == plain.reorder_pace()
+  }
+}
+
+// These histories have silent shops, returns and wrong days, and no week in them is too old.
+test "a short week never lowers a sold-out shop's pace" (
+  all: List<Dealings>,
+  rate: Share,
+  stray: Stocked,
+  trickle: Few,
+) {
+  var shops = all.map(dealings => shop_from(dealings))
+  warehouse_changes = Map.of_pairs([(7, Int(stray))])
+  before = replay(History { shops, warehouse_changes, this_week: 8 }, rate)
+  demand = max(before.shops.sum(shop => shop.weekly_sales), before.weekly_reorders)
+  if stray > 0 and (stray >= 20 or stray * one_copy >= demand) { return }
+
+  // In the next week, each shop that reports is shipped a few more copies, and sells all it has.
+  for edit shop in shops {
+    if not shop.reported.has(7) { continue }
+    sold = shop.balance.unaccounted() + trickle
+    shop = shop_with(
+      shop.activity.map((week, activity) => (week, activity))
+        + [(8, Activity { shipped: trickle, sold })],
+      shop.reported.keys() + [8],
+    )
+  }
+
+  after = replay(History { shops, warehouse_changes, this_week: 9 }, rate)
+  for at, shop in after.shops {
+    if shop.holding.amount < one_copy { expect shop.weekly_sales >= before.shops[at].weekly_sales }
+  }
+}
