@@ -2,8 +2,6 @@
 
 ## Open questions
 REVIEWS.md has an example and an alternative for these, and lists some smaller ones.
-- **Is a warehouse with a few stray copies empty?** For now it isn't, so one copy that sits there for
-  four weeks ends sold-out shops' demand, and the advice becomes `wait`.
 - **Should reorders be remembered while the warehouse is empty?** For now only sales are, so with no
   sales reports, a shortage is forgotten after four weeks.
 - **Should a corrected old delivery count toward a reprint on order?** For now it does, so the reprint
@@ -33,6 +31,7 @@ REVIEWS.md has an example and an alternative for these, and lists some smaller o
 7. The day on which a return of my book is dated makes no difference to its own damage rate.
 8. While fewer than 50 copies of my book are back, each damaged one raises its damage rate by at most
    two percentage points above the comparable titles' rate.
+9. A short week never lowers a sold-out shop's pace, except by making earlier weeks too old to count.
 
 ## Other rules
 - Days are in UTC. A movement's day is from 2000-01-03 to today.
@@ -60,7 +59,8 @@ REVIEWS.md has an example and an alternative for these, and lists some smaller o
   weeks before the returns come, and `first_short_week` then shows when that begins.
 - A shop isn't asked for a surplus until five weeks after its latest shipment, and none is asked if
   there are no sales reports for the title or its comparables.
-- A sold-out shop's demand is remembered for 26 weeks while the warehouse is empty.
+- Whether a short week raises a pace is judged against the earlier weeks that are still among the last
+  26. So a shop that sold all it got is remembered for 26 weeks from its last sale.
 - A shop's first week of shipments isn't counted as a reorder.
 - Thin evidence counts for less. A week's sales rate from under 20 copies is blended with the earlier
   rate, and a rate that's learned from under 50 of comparable titles' copies is scaled down.

@@ -69,9 +69,15 @@ ADMIN_TOKEN is the first of those. A list takes `limit`, and `after` with the la
   titles' rate, so one damaged copy turns 10% into 11.8%. The worse of the two rates is used, for
   expected returns and for the size of an ask, and a doubtful fraction of a copy counts as damaged.
   While few copies have come back, the rate is only a guess.
-- **Demand.** Each shop keeps the pace of its last four weeks, leaving out those in which both it and the
-  warehouse were empty, and orders what its shelf can't cover. Its pace falls by the share of its stock
-  that it's expected to return. Demand is never below the last four weeks' average of reorders.
+- **Demand.** Each shop keeps the pace of its latest four weeks that count, among the last 26, and orders
+  what its shelf can't cover. Its pace falls by the share of its stock that it's expected to return.
+  Demand is never below the pace of reorders, which is their average over the last four weeks.
+- **Shortages.** The warehouse is *short* in a week if it both began and ended it empty, or with fewer
+  than 20 copies and less than a week's demand. That demand is the shops' paces added up, or the pace of
+  reorders if that's more, as they stood before that week. If a shop has less than one copy left after
+  a short week's sales, that week counts toward its pace only if it would raise it. This is a guess: a
+  book that shops have let go can look short while a few copies are left, for up to 26 weeks, and 20
+  copies hide a shortage however many are wanted.
 - **Advice.** The horizon is the lead time and four weeks more. If the warehouse, usable returns and a
   reprint on order cover demand by then, it's `wait`, with a `reason`. Otherwise it's `ask_shops`, if at
   most 25 can spare the difference, allowing for damage. Otherwise it's `reprint`, with enough

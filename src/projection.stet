@@ -1,5 +1,6 @@
 // Projects what shops will order from the warehouse, and send back to it, from this week on.
 import ./fractions { Share, Thousandths, everything, nearest_copy, one_copy, portion, to_copies }
+import ./pace
 import ./replay { Findings, ShopEstimate }
 import ./timing { Timing }
 
@@ -84,7 +85,7 @@ pub fn surplus(shop: ShopEstimate, learned: Timing, weeks: Size) -> Int {
   claim if shop.age >= 5 { (result + 1) * one_copy > unneeded(shop, learned, weeks) }
 
   // A shop that has just ordered copies wants them, whatever it's estimated to sell.
-  if shop.age <= replay.recent_weeks { return 0 }
+  if shop.age <= pace.recent_weeks { return 0 }
 
   spoken_for = shop.weekly_sales * weeks + course(shop, learned, weeks).returns.sum()
   max(shop.holding.amount - spoken_for, 0) / one_copy

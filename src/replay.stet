@@ -5,6 +5,7 @@ import ./calendar { Week }
 import ./damage { Returns }
 import ./fractions { Share, Thousandths, one_copy, portion, ratio }
 import ./holding { Holding }
+import ./pace { Figure, recent_weeks, stale_weeks }
 import ./stock { Balance, Copies }
 import ./timing { Lesson }
 
@@ -69,12 +70,6 @@ pub spec fn estimates_each(shops: [ShopHistory], estimates: [ShopEstimate]) -> B
 
 pub data Findings { shops: List<ShopEstimate>, weekly_reorders: Thousandths, lesson: Lesson }
 
-// The pace of sales and of reorders is an average over this many weeks.
-pub const recent_weeks = 4
-
-// Sales from before a shortage say nothing about demand once they're this many weeks old.
-const stale_weeks = 26
-
 // One shop's stock, partway through the history.
 type Shelf {
   unaccounted: Int = 0,  // This is negative while a sale or a return is dated before its shipment.
@@ -82,7 +77,7 @@ type Shelf {
   last_shipped: Week? = none,
   activity: Activity = Activity {},
   has_reported: Bool = false,
-  weekly_sales: List<Thousandths> = [],
+  sales: Deque<Figure> = Deque(),  // For each week since its first shipment that isn't stale.
 }
 
 fn Shelf.stock(self) -> Thousandths { max(@unaccounted, 0) * one_copy - @unreported_sales }
@@ -121,9 +116,19 @@ fn Shelf.sell(edit self, rate: Share) -> Thousandths {
   sold
 }
 
-// An empty shelf shows a lack of demand only if the shop could have ordered more.
-fn Shelf.shows_demand(self, is_out_of_stock: Bool) -> Bool {
-  @last_shipped is not none and (not is_out_of_stock or @stock() >= one_copy or @activity.sold > 0)
+// A shelf that the week's sales emptied shows all of the demand only if the shop could have ordered
+// more.
+fn Shelf.note_sales(edit self, sold: Thousandths, is_short: Bool) {
+  if @last_shipped is none { return }
+  if @sales.size == stale_weeks { @sales.pop_front() }
+  @sales.push_back(Figure { amount: sold, is_capped: is_short and @stock() < one_copy })
+}
+
+// This starts afresh each time, since a week that didn't count may once those before it are stale.
+fn Shelf.weekly_sales(self) -> Thousandths {
+  var sales = pace.no_weeks
+  for figure in @sales { sales.add(figure) }
+  sales.weekly()
 }
 
 fn Shelf.take_returns(edit self, week: Week, edit lesson: Lesson) {
@@ -166,29 +171,44 @@ fn History.first_week(self) -> Week {
   @shops.filter_map(shop => shop.activity.keys().min()).min() else @this_week
 }
 
-// Whether the warehouse both began and ended that week empty.
-fn History.was_out_of_stock(self, week: Week) -> Bool {
+// The copies that shops ordered again in each week.
+type Reorders { copies: Map<Week, Int> }
+
+// A shop's first week of shipments fills its shelves, and won't be repeated, so it's left out.
+fn History.reorders(self) -> Reorders {
+  var copies = Map<Week, Int>()
+  for shop in @shops {
+    shipments = shop.activity.filter((_, activity) => activity.shipped > 0)
+    first = shipments.keys().min() else continue
+    for week, activity in shipments {
+      if week != first { copies.get_or_insert(week, 0) += activity.shipped }
+    }
+  }
+
+  Reorders { copies }
+}
+
+fn Reorders.pace_before(self, end: Week) -> Thousandths {
+  var reordered = 0
+  for week in end - recent_weeks..end { reordered += @copies.get(week) else 0 }
+  reordered * one_copy / recent_weeks
+}
+
+// With this many copies, the warehouse isn't short, however many are wanted.
+const ample_copies = 20
+
+// Whether the warehouse both began and ended that week empty, or with a few copies that were less
+// than a week's demand. The shelves mustn't have that week's sales yet.
+fn History.was_short(self, week: Week, shelves: [Shelf], reorders: Reorders) -> Bool {
   var at_start = 0
   for earlier, change in @warehouse_changes {
     if earlier < week { at_start += change }
   }
 
-  at_start <= 0 and at_start + (@warehouse_changes.get(week) else 0) <= 0
-}
-
-// A shop's first week of shipments fills its shelves, and won't be repeated, so it's left out.
-fn History.weekly_reorders(self) -> Thousandths {
-  var reordered = 0
-  for shop in @shops {
-    shipments = shop.activity.filter((_, activity) => activity.shipped > 0)
-    first = shipments.keys().min() else continue
-    for week, activity in shipments {
-      is_recent = @this_week - recent_weeks <= week < @this_week
-      if is_recent and week != first { reordered += activity.shipped }
-    }
-  }
-
-  reordered * one_copy / recent_weeks
+  most = max(at_start, at_start + (@warehouse_changes.get(week) else 0))
+  if most <= 0 { return true }
+  if most >= ample_copies { return false }
+  most * one_copy < max(shelves.sum(shelf => shelf.weekly_sales()), reorders.pace_before(week))
 }
 
 spec fn ShopHistory.was_shipped_before(self, end: Int) -> Bool {
@@ -215,6 +235,7 @@ pub fn replay(history: History, opening_rate: Share) -> Findings {
   claim result.lesson.weeks
     == finished.count(week => history.shops.any(shop => shop.was_shipped_before(week + 1)))
 
+  reorders = history.reorders()
   var shelves = List.filled(history.shops.size, Shelf {}), rate = opening_rate, lesson = Lesson {}
   for week in history.first_week()..history.this_week {
     spec done = range_list(history.first_week(), week)
@@ -248,8 +269,7 @@ pub fn replay(history: History, opening_rate: Share) -> Findings {
     lesson.reported_stock += sample.stock
     lesson.reported_sales += sample.sold
 
-    is_fresh = week >= history.this_week - stale_weeks
-    is_out_of_stock = is_fresh and history.was_out_of_stock(week)
+    is_short = history.was_short(week, shelves, reorders)
     spec returned_before = lesson.returned.sum()
     spec damaged_before = lesson.damaged
     for at, edit shelf in shelves {
@@ -259,9 +279,8 @@ pub fn replay(history: History, opening_rate: Share) -> Findings {
       invariant lesson.damaged
         == damaged_before + 1000 * history.shops[..at].sum(shop => shop.taught_in(week).damaged)
 
-      shows_demand = is_fresh and shelf.shows_demand(is_out_of_stock)
       sold = shelf.sell(rate)
-      if shows_demand { shelf.weekly_sales.push(sold) }
+      shelf.note_sales(sold, is_short)
       shelf.take_returns(week, edit lesson)
     }
   }
@@ -278,17 +297,16 @@ pub fn replay(history: History, opening_rate: Share) -> Findings {
       shelves.size,
       at => shelves[at].estimate(history.shops[at], history.this_week),
     ),
-    weekly_reorders: history.weekly_reorders(),
+    weekly_reorders: reorders.pace_before(history.this_week),
     lesson,
   }
 }
 
 fn Shelf.estimate(self, shop: ShopHistory, this_week: Week) -> ShopEstimate {
-  recent = @weekly_sales.last_items(recent_weeks)
   ShopEstimate {
     id: shop.id,
     holding: Holding(shop.balance, @unreported_sales),
-    weekly_sales: if recent.is_empty() { 0 } else { recent.sum() / recent.size },
+    weekly_sales: @weekly_sales(),
     age: if @last_shipped is some(week) { this_week - week } else { 0 },
   }
 }

@@ -88,7 +88,7 @@ fn weekly_sales(shop: ShopHistory, warehouse: [(Week, Int)], this_week: Week) ->
 }
 
 test "a sold-out shop's demand outlasts an empty warehouse, for half a year" {
-  expect weekly_sales(sold_out(), [], 10) == 15_000
+  expect weekly_sales(sold_out(), [], 10) == 20_000
   expect weekly_sales(sold_out(), [], 27) == 10_000
   expect weekly_sales(sold_out(), [], 28) == 0
 }
@@ -98,6 +98,27 @@ test "a sold-out shop that could have reordered has no demand" {
   expect weekly_sales(sold_out(), [(-3, 500)], 6) == 0
   expect weekly_sales(sold_out(), [(-3, 500), (2, -500)], 6) == 10_000
   expect weekly_sales(sold_out(), [(5, 500)], 6) == 10_000
+}
+
+test "a warehouse is short only with under 20 copies, and less than a week's demand" {
+  expect weekly_sales(sold_out(), [(-3, 19)], 6) == 20_000
+  expect weekly_sales(sold_out(), [(-3, 20)], 6) == 0
+
+  slower = ShopHistory {
+    ..shop_with([(0, Activity { shipped: 10, sold: 10 })]),
+    reported: sold_out().reported,
+  }
+
+  expect weekly_sales(slower, [(-3, 9)], 6) == 10_000
+  expect weekly_sales(slower, [(-3, 10)], 6) == 0
+}
+
+test "a shop that sold all it got through a long shortage is remembered from its last sale" {
+  weeks = List.filled_by(25, week => (week, Activity { shipped: 10, sold: 10 }))
+  shop = shop_with(weeks, List.filled_by(60, week => week))
+  stray = each(0, 1)
+  expect weekly_sales(shop, [(-3, stray)], each(25..=50)) == 10_000
+  expect weekly_sales(shop, [(-3, stray)], 51) == 0
 }
 
 test "the pace of reorders leaves out first orders, old ones and the unfinished week" {

@@ -1,0 +1,30 @@
+// How many copies a week are wanted, going by the latest weeks' sales or reorders.
+import ./fractions { Thousandths }
+
+// A pace is an average over this many weeks.
+pub const recent_weeks = 4
+
+// A week from before a shortage says nothing about demand once it's older than this.
+pub const stale_weeks = 26
+
+// One week's sales or reorders. If a shortage capped them, at least that many were wanted.
+pub data Figure { amount: Thousandths, is_capped: Bool }
+
+// The latest weeks that count, oldest first. Zeros come before them while there are too few.
+pub type Pace { latest: [Thousandths; recent_weeks], weeks: Size }
+
+pub const no_weeks = Pace { latest: [0; recent_weeks], weeks: 0 }
+
+pub fn Pace.weekly(self) -> Thousandths { @latest.sum() / max(@weeks, 1) }
+
+pub fn Pace.add(edit self, figure: Figure) {
+  // A shortage never makes demand look lower.
+  claim if figure.is_capped { @weekly() >= (old self).weekly() }
+
+  with_it = Pace {
+    latest: [@latest[1], @latest[2], @latest[3], figure.amount],
+    weeks: min(@weeks + 1, recent_weeks),
+  }
+
+  if not figure.is_capped or with_it.weekly() > @weekly() { self = with_it }
+}
