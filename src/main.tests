@@ -785,6 +785,52 @@ test "a stray copy that a sold-out shop gets and sells doesn't slow its pace" {
   })
 }
 
+// The shop is shipped 100 copies in the week of the delivery, and in each of the next four.
+fn reordered_title(shop: Party, delivered: Int, weeks_ago: Int) -> Int {
+  title = add_title(add_publisher("Alder"))
+  _ = move(title, "delivery", delivered, weeks_ago: weeks_ago)
+  for later in 0..5 {
+    expect move(title, "shipment", 100, shop.id, weeks_ago - later).status() == 201
+  }
+
+  title
+}
+
+fn projection_of(title: Int) -> Reply { admin().get("/titles/{title}/projection") }
+
+fn expect_no_demand(reply: Reply) {
+  expect reply.int_at("demand_in_horizon") == 0
+  expect reply.text_at("advice") == "wait" and reply.text_at("reason") == "enough_stock"
+}
+
+test "with no sales reports, reorders are remembered through a shortage" {
+  (delivered, copies) = each((500, 1900), (519, 1881))
+  with_server(() => {
+    title = reordered_title(add_shop("Silent"), delivered, weeks_ago: 9)
+    expect_reprint(projection_of(title), demand: 600, copies: copies)
+  })
+}
+
+test "reorders aren't remembered if the warehouse has 20 copies, or after 26 weeks" {
+  (delivered, weeks_ago) = each((520, 9), (500, 31))
+  with_server(() => {
+    expect_no_demand(projection_of(reordered_title(add_shop("Silent"), delivered, weeks_ago)))
+  })
+}
+
+test "reorders aren't remembered if a shop reported in the last 26 weeks, even before the title" {
+  with_server(() => {
+    shop = add_shop("Corner")
+    title = reordered_title(shop, 500, weeks_ago: 9)
+    expect report(add_shop("Elsewhere"), 1, []).status() == 204
+    expect report(shop, 27, []).status() == 204
+    expect_reprint(projection_of(title), demand: 600, copies: 1900)
+
+    expect report(shop, 26, []).status() == 204
+    expect_no_demand(projection_of(title))
+  })
+}
+
 // ## The damage rate
 
 // Half of a shop's stock comes back after ten weeks, and a tenth of that is damaged.
