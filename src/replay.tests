@@ -225,15 +225,15 @@ fn weeks_of(spells: [Spell]) -> List<PlainWeek> {
   weeks
 }
 
-// Both shops report every week.
-fn history_of(weeks: [PlainWeek]) -> History {
+// Both shops have reported the same weeks.
+fn history_of(weeks: [PlainWeek], reported: [Week]) -> History {
   numbers = List.filled_by(weeks.size, at => at)
   shops = List.filled_by(2, shop => {
     activity = numbers.map(at => {
       (at, Activity { shipped: weeks[at].shipped[shop], sold: weeks[at].sold[shop] })
     })
 
-    shop_with(activity, numbers)
+    shop_with(activity, reported)
   })
 
   changes = Map.of(numbers, at => (at, weeks[at].closing - weeks[at].opening))
@@ -241,7 +241,7 @@ fn history_of(weeks: [PlainWeek]) -> History {
 }
 
 // README.md's rules for demand, done slowly. Its paces are as they stand after the weeks so far.
-data PlainDemand { weeks: List<PlainWeek> = [], was_short: List<Bool> = [] }
+data PlainDemand { reported: List<Week>, weeks: List<PlainWeek> = [], was_short: List<Bool> = [] }
 
 fn average_of_latest(copies: [Int]) -> Int {
   latest = copies.last_items(4)
@@ -267,7 +267,15 @@ fn PlainDemand.reordered_in(self, at: Int) -> Int {
 }
 
 fn PlainDemand.reorder_pace(self) -> Int {
-  List.filled_by(@weeks.size, at => @reordered_in(at)).last_items(4).sum() * 1000 / 4
+  has_reports = @reported.any(week => @weeks.size - 26 <= week < @weeks.size)
+  var counted = List<Int>()
+  for at in max(@weeks.size - 26, 0)..@weeks.size {
+    with_it = counted + [@reordered_in(at)]
+    raises = with_it.last_items(4).sum() > counted.last_items(4).sum()
+    if raises or not @was_short[at] or has_reports { counted = with_it }
+  }
+
+  counted.last_items(4).sum() * 1000 / 4
 }
 
 fn PlainDemand.add(edit self, week: PlainWeek) {
@@ -278,14 +286,34 @@ fn PlainDemand.add(edit self, week: PlainWeek) {
   @weeks.push(week)
 }
 
-test "after every week, the paces agree with a plain reading of the rules" (spells: Spells) {
-  var plain = PlainDemand {}
-  for week in weeks_of(spells) {
+fn expect_plain_paces(weeks: [PlainWeek], reported: [Week]) {
+  var plain = PlainDemand { reported: copy reported }
+  for week in weeks {
     plain.add(week)
-    found = replay(history_of(plain.weeks), 0)
+    found = replay(history_of(plain.weeks, reported), 0)
     expect found.shops.map(shop => shop.weekly_sales) == [plain.shop_pace(0), plain.shop_pace(1)]
     expect found.weekly_reorders == plain.reorder_pace()
   }
+}
+
+test "after every week, the paces agree with a plain reading of the rules" (spells: Spells) {
+  weeks = weeks_of(spells)
+  expect_plain_paces(weeks, List.filled_by(weeks.size, week => week))
+}
+
+type AnyWeek = Int where -30 <= it <= 60
+type RareReports = List<AnyWeek> where it.size <= 2
+
+// No sale is reported in these, so none is estimated.
+fn weeks_without_sales(spells: [Spell]) -> List<PlainWeek> {
+  weeks_of(spells.map(spell => Spell { ..spell, wanted: [0, 0] }))
+}
+
+test "with few reports or none, the paces agree with a plain reading of the rules" (
+  spells: Spells,
+  reported: RareReports,
+) {
+  expect_plain_paces(weeks_without_sales(spells), reported)
 }
 
 // These histories have silent shops, returns and wrong days, and no week in them is too old.
@@ -315,5 +343,24 @@ test "a short week never lowers a sold-out shop's pace" (
   after = replay(History { shops, warehouse_changes, this_week: 9 }, rate)
   for at, shop in after.shops {
     if shop.holding.amount < one_copy { expect shop.weekly_sales >= before.shops[at].weekly_sales }
+  }
+}
+
+type BriefSpells = List<Spell> where it.size <= 2
+
+fn unreported_reorders(spells: [Spell]) -> Thousandths {
+  replay(history_of(weeks_without_sales(spells), []), 0).weekly_reorders
+}
+
+test "with no reports, an empty warehouse doesn't lower the pace of reorders for 26 weeks" (
+  spells: BriefSpells,
+  trickle: [Stocked; 2],
+) {
+  empty_week = Spell { weeks: 1, warehouse: 0, shipped: trickle, wanted: [0, 0] }
+  var story = spells + [empty_week]
+  while story.sum(spell => spell.weeks) < 26 {
+    before = unreported_reorders(story)
+    story.push(empty_week)
+    expect unreported_reorders(story) >= before
   }
 }
