@@ -2,8 +2,6 @@
 
 ## Open questions
 REVIEWS.md has an example and an alternative for these, and lists some smaller ones.
-- **Should reorders be remembered while the warehouse is empty?** For now only sales are, so with no
-  sales reports, a shortage is forgotten after four weeks.
 - **Should a corrected old delivery count toward a reprint on order?** For now it does, so the reprint
   can be advised again.
 - **How few copies may set every shop's sales rate?** For now 20 are enough, however many silent shops
@@ -61,6 +59,8 @@ REVIEWS.md has an example and an alternative for these, and lists some smaller o
   there are no sales reports for the title or its comparables.
 - Whether a short week raises a pace is judged against the earlier weeks that are still among the last
   26. So a shop that sold all it got is remembered for 26 weeks from its last sale.
+- A title's shops are those that have been shipped it. Any report of theirs counts as one for the pace
+  of reorders, even if it leaves the title out, or is for a week before they had it.
 - A shop's first week of shipments isn't counted as a reorder.
 - Thin evidence counts for less. A week's sales rate from under 20 copies is blended with the earlier
   rate, and a rate that's learned from under 50 of comparable titles' copies is scaled down.

@@ -78,6 +78,11 @@ ADMIN_TOKEN is the first of those. A list takes `limit`, and `after` with the la
   a short week's sales, that week counts toward its pace only if it would raise it. This is a guess: a
   book that shops have let go can look short while a few copies are left, for up to 26 weeks, and 20
   copies hide a shortage however many are wanted.
+- **Shortages with no reports.** If none of a title's shops has reported any of the last 26 finished
+  weeks, a short week counts toward the pace of reorders only if it would raise it. That pace is then a
+  quarter of the reorders in the latest four weeks that count, among those 26. This is a guess too:
+  nothing shows whether shops still want the book, so a reprint can be advised for 26 weeks after they've
+  stopped. And one report from one shop is enough to have the shortage forgotten in four weeks.
 - **Advice.** The horizon is the lead time and four weeks more. If the warehouse, usable returns and a
   reprint on order cover demand by then, it's `wait`, with a `reason`. Otherwise it's `ask_shops`, if at
   most 25 can spare the difference, allowing for damage. Otherwise it's `reprint`, with enough

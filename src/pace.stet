@@ -13,7 +13,9 @@ pub data Figure { amount: Thousandths, is_capped: Bool }
 // The latest weeks that count, oldest first. Zeros come before them while there are too few.
 pub type Pace { latest: [Thousandths; recent_weeks], weeks: Size }
 
+// Sales are averaged over the weeks that a shop has had, and reorders always over all four.
 pub const no_weeks = Pace { latest: [0; recent_weeks], weeks: 0 }
+pub const quiet_weeks = Pace { ..no_weeks, weeks: recent_weeks }
 
 pub fn Pace.weekly(self) -> Thousandths { @latest.sum() / max(@weeks, 1) }
 

@@ -3,6 +3,7 @@ import sql { Row }
 import server/db { Tx }
 import ./access { OpenTitle }
 import ./calendar { Week }
+import ./pace
 import ./replay { Activity, History, ShopHistory }
 import ./stock { Balance }
 
@@ -40,10 +41,11 @@ pub fn load(title: OpenTitle, edit tx: Tx, this_week: Week) -> Records {
     where shop_id is not null group by 1, 2
     """)
 
-  first_week = activity.map(row => row.week).min() else this_week
+  // A report from before the title's first week still bears on its pace of reorders.
+  since = (activity.map(row => row.week).min() else this_week) - pace.stale_weeks
   reported = tx.all<ReportedRow>("""
     select shop_id, array_agg((week - {calendar.earliest}::date) / 7) as weeks
-    from {title.reports()} report where week >= {calendar.monday_of(first_week)} group by shop_id
+    from {title.reports()} report where week >= {calendar.monday_of(since)} group by shop_id
     """)
 
   warehouse = tx.all<WarehouseRow>("""

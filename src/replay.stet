@@ -5,7 +5,7 @@ import ./calendar { Week }
 import ./damage { Returns }
 import ./fractions { Share, Thousandths, one_copy, portion, ratio }
 import ./holding { Holding }
-import ./pace { Figure, recent_weeks, stale_weeks }
+import ./pace { Figure, stale_weeks }
 import ./stock { Balance, Copies }
 import ./timing { Lesson }
 
@@ -171,13 +171,18 @@ fn History.first_week(self) -> Week {
   @shops.filter_map(shop => shop.activity.keys().min()).min() else @this_week
 }
 
-// The copies that shops ordered again in each week.
-type Reorders { copies: Map<Week, Int> }
+// The copies that shops ordered again in each week, and what decides whether that week counts.
+type Reorders {
+  copies: Map<Week, Int>,
+  reported_weeks: Set<Week>,       // By any of the shops.
+  short_weeks: Set<Week> = Set(),  // So far in the history.
+}
 
 // A shop's first week of shipments fills its shelves, and won't be repeated, so it's left out.
 fn History.reorders(self) -> Reorders {
-  var copies = Map<Week, Int>()
+  var copies = Map<Week, Int>(), reported_weeks = Set<Week>()
   for shop in @shops {
+    reported_weeks.add_all(shop.reported)
     shipments = shop.activity.filter((_, activity) => activity.shipped > 0)
     first = shipments.keys().min() else continue
     for week, activity in shipments {
@@ -185,13 +190,22 @@ fn History.reorders(self) -> Reorders {
     }
   }
 
-  Reorders { copies }
+  Reorders { copies, reported_weeks }
 }
 
+// With no reports, reorders are the only sign of demand, so they have to outlast a shortage.
 fn Reorders.pace_before(self, end: Week) -> Thousandths {
-  var reordered = 0
-  for week in end - recent_weeks..end { reordered += @copies.get(week) else 0 }
-  reordered * one_copy / recent_weeks
+  start = end - stale_weeks
+  has_reports = @reported_weeks.any(week => start <= week < end)
+  var reordered = pace.quiet_weeks
+  for week in start..end {
+    reordered.add(Figure {
+      amount: (@copies.get(week) else 0) * one_copy,
+      is_capped: not has_reports and @short_weeks.has(week),
+    })
+  }
+
+  reordered.weekly()
 }
 
 // With this many copies, the warehouse isn't short, however many are wanted.
@@ -235,7 +249,7 @@ pub fn replay(history: History, opening_rate: Share) -> Findings {
   claim result.lesson.weeks
     == finished.count(week => history.shops.any(shop => shop.was_shipped_before(week + 1)))
 
-  reorders = history.reorders()
+  var reorders = history.reorders()
   var shelves = List.filled(history.shops.size, Shelf {}), rate = opening_rate, lesson = Lesson {}
   for week in history.first_week()..history.this_week {
     spec done = range_list(history.first_week(), week)
@@ -270,6 +284,7 @@ pub fn replay(history: History, opening_rate: Share) -> Findings {
     lesson.reported_sales += sample.sold
 
     is_short = history.was_short(week, shelves, reorders)
+    if is_short { reorders.short_weeks.add(week) }
     spec returned_before = lesson.returned.sum()
     spec damaged_before = lesson.damaged
     for at, edit shelf in shelves {

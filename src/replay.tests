@@ -124,7 +124,8 @@ test "a shop that sold all it got through a long shortage is remembered from its
 test "the pace of reorders leaves out first orders, old ones and the unfinished week" {
   regular = shop_with([0, 5, 6, 9, 10].map(week => (week, Activity { shipped: 10 })))
   newcomer = shop_with([(8, Activity { shipped: 500 })])
-  findings = replay(History { shops: [regular, newcomer], this_week: 10 }, 0)
+  warehouse_changes = Map.of_pairs([(-3, 500)])
+  findings = replay(History { shops: [regular, newcomer], warehouse_changes, this_week: 10 }, 0)
   expect findings.weekly_reorders == 5_000
   expect findings.shops.map(shop => shop.age) == [0, 2]
 }
