@@ -987,6 +987,39 @@ test "a reprint that's on order isn't advised again, or counted twice as it arri
   })
 }
 
+fn days_ago(days: Int) -> Date { monday(0).plus_days(-days) else panic("it's recent") }
+
+fn deliver(title: Int, copies: Int, on: Date) -> Reply {
+  body = json.object().put("reference", "{copies} on {on}").put("kind", "delivery")
+  admin().post("/titles/{title}/movements", body.put("copies", copies).put("day", "{on}").finish())
+}
+
+fn delivered(title: Int) -> Int { admin().get("/titles/{title}/reprint").int_at("delivered") }
+
+test "correcting an old delivery doesn't use up a reprint on order" {
+  with_server(() => {
+    (alder, busy) = (add_publisher("Alder"), add_shop("Busy"))
+    title = add_title(alder)
+    misdated = move(title, "delivery", 80, weeks_ago: 8).int_at("id")
+    _ = move(title, "shipment", 80, busy.id, weeks_ago: 8)
+    for weeks_ago in 1..=8 {
+      expect report(busy, weeks_ago, [(title, 10)]).status() == 204
+    }
+
+    expect order_reprint(alder, title, 100, 1).status() == 204
+
+    expect move(title, "delivery", 80, weeks_ago: 9).status() == 201
+    expect admin().delete("/titles/{title}/movements/{misdated}").status() == 204
+    expect delivered(title) == 0
+    reply = projection_of(title)
+    expect reply.text_at("advice") == "wait" and reply.text_at("reason") == "reprint_on_order"
+
+    expect deliver(title, 5, days_ago(15)).status() == 201
+    expect deliver(title, 30, days_ago(14)).status() == 201
+    expect delivered(title) == 30
+  })
+}
+
 test "a late reprint is expected for four more weeks" {
   with_server(() => {
     trade = empty_warehouse(overstock: 1)
