@@ -1020,6 +1020,45 @@ test "correcting an old delivery doesn't use up a reprint on order" {
   })
 }
 
+type Days = Int where 1 <= it <= 9
+type DaysOld = Int where 0 <= it <= 24
+type OrderStep = put | deliver(DaysOld) | void_latest | pass(Days)
+type OrderSteps = List<OrderStep> where it.size <= 12
+
+// Days are counted from the start of the test.
+data Delivery { id: Int, copies: Int, day: Int }
+
+test "an order counts just the later deliveries that could be its own" (steps: OrderSteps) {
+  with_server(() => {
+    title = add_title(add_publisher("Alder"))
+    var today = 0, put_on = 0, since_put = List<Delivery>()
+    for at, step in [OrderStep.put] + steps {
+      match step {
+        :put => {
+          order = `{"copies":100,"due_on":"2028-01-03"}`
+          expect admin().put("/titles/{title}/reprint", order).status() == 204
+          put_on = today
+          since_put.clear()
+        }
+        :deliver(age) => {
+          id = deliver(title, 1 << at, days_ago(age - today)).int_at("id")
+          since_put.push(Delivery { id, copies: 1 << at, day: today - age })
+        }
+        :void_latest => if since_put.pop() is some(latest) {
+          expect admin().delete("/titles/{title}/movements/{latest.id}").status() == 204
+        }
+        :pass(days) => {
+          let_pass(day * days)
+          today += days
+        }
+      }
+
+      expect delivered(title)
+        == since_put.filter(one => put_on - one.day <= 14).sum(one => one.copies)
+    }
+  })
+}
+
 test "a late reprint is expected for four more weeks" {
   with_server(() => {
     trade = empty_warehouse(overstock: 1)
