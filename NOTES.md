@@ -2,8 +2,6 @@
 
 ## Open questions
 REVIEWS.md has an example and an alternative for these, and lists some smaller ones.
-- **Should a corrected old delivery count toward a reprint on order?** For now it does, so the reprint
-  can be advised again.
 - **How few copies may set every shop's sales rate?** For now 20 are enough, however many silent shops
   hold.
 - **What comes back at an age that no comparable title has reached?** For now nothing does, even if
@@ -51,8 +49,8 @@ REVIEWS.md has an example and an alternative for these, and lists some smaller o
 - What a title teaches is worked out within about five minutes of its being added, by the API or in
   SQL, and of a change to its movements or sales by the API. Anything else, such as a report that it
   sold none, counts within a week. Its own holdings and advice follow any change at once.
-- A title has one reprint on order at a time, due within two years. Every delivery that's recorded
-  after it counts toward it. If it's late, it's expected this week, and after four weeks, not at all.
+- A title has one reprint on order at a time, due within two years. If it's late, it's expected this
+  week, and after four weeks, not at all.
 - The horizon counts this week as a whole one. Advice can be `wait` although orders go unfilled for some
   weeks before the returns come, and `first_short_week` then shows when that begins.
 - A shop isn't asked for a surplus until five weeks after its latest shipment, and none is asked if

@@ -83,6 +83,11 @@ ADMIN_TOKEN is the first of those. A list takes `limit`, and `after` with the la
   quarter of the reorders in the latest four weeks that count, among those 26. This is a guess too:
   nothing shows whether shops still want the book, so a reprint can be advised for 26 weeks after they've
   stopped. And one report from one shop is enough to have the shortage forgotten in four weeks.
+- **A reprint on order.** A delivery counts toward it if it's recorded after the order, and isn't dated
+  more than 14 days before the day on which the order was last put. This is a guess: correcting an
+  earlier delivery from those 14 days still uses the order up, and the order's own delivery counts as
+  both stock and still to come if it's dated before them. Putting the order again mends either. An order
+  that was saved with no such day counts a later entry whatever its day, until it's put again.
 - **Advice.** The horizon is the lead time and four weeks more. If the warehouse, usable returns and a
   reprint on order cover demand by then, it's `wait`, with a `reason`. Otherwise it's `ask_shops`, if at
   most 25 can spare the difference, allowing for damage. Otherwise it's `reprint`, with enough

@@ -206,5 +206,8 @@ pub Migrations is db.Schema {
     db.step("fill_study_time", "update title set study_at = now() where study_at is null")
       .ignorable(),
     db.step("require_study_time", "alter table title alter study_at set not null").ignorable(),
+
+    // It's null for an order from before this step, which counts a delivery of any day.
+    db.step("add_reprint_put_on", "alter table reprint add put_on date").ignorable(),
   ]
 }

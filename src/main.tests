@@ -1381,3 +1381,22 @@ test "a title that's imported in SQL teaches others, even if an older build left
     expect admin().get("/titles/{title}/projection").int_at("comparable_titles") == 1
   })
 }
+
+const saved_order: Sql = """
+  with
+    owner as (insert into publisher (name) values ('Alder')),
+    ordered as (insert into reprint values (1, 100, '2027-03-08', 0))
+  insert into title (publisher_id, isbn, name, category, lead_weeks)
+  values (1, '9780306406157', 'Low Tide', 'crime', 2)
+  """
+
+test "an order that an older build saved counts a delivery of any day, until it's put again" {
+  test_db.run(main, database.Migrations.steps[..23], inserts: [saved_order], () => {
+    expect deliver(1, 5, days_ago(400)).status() == 201
+    expect delivered(1) == 5
+
+    expect admin().put("/titles/1/reprint", `{"copies":95,"due_on":"2027-03-08"}`).status() == 204
+    expect deliver(1, 6, days_ago(15)).status() == 201
+    expect delivered(1) == 0
+  })
+}

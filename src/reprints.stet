@@ -20,13 +20,18 @@ pub fn add_routes(edit router: http.Router<Text>) {
 data NewOrder is Json { copies: Quantity, due_on: Date }
 data Order is Json, Row { copies: Copies, due_on: Date, delivered: Int }
 
+// A delivery that's dated longer than this before an order was put is of an earlier printing.
+const max_days_early = 14
+
 // Deliveries are added up afresh, so that voiding one puts its copies back on order.
 fn find(title: OpenTitle, edit tx: Tx) -> Order? {
   tx.one<Order>("""
     select copies, due_on, coalesce((
       select sum(movement.copies) from {title.movements()} movement
       where movement.kind = 'delivery' and movement.voided_at is null
-        and movement.id > reprint.after_movement), 0)::bigint as delivered
+        and movement.id > reprint.after_movement
+        and (reprint.put_on is null or reprint.put_on - movement.day <= {max_days_early})
+      ), 0)::bigint as delivered
     from {title.reprint()} reprint
     """)
 }
@@ -37,8 +42,9 @@ fn show(viewer: Viewer, edit tx: Tx, id: Int) -> Order {
 
 fn replace_order(viewer: Viewer, edit tx: Tx, id: Int, new: NewOrder) {
   title = access.open_title(viewer, edit tx, id)
+  today = calendar.today()
   error.check(
-    0 <= time.days_between(calendar.today(), new.due_on) <= 730,
+    0 <= time.days_between(today, new.due_on) <= 730,
     "due_on must be from today to two years ahead",
   )
 
@@ -46,10 +52,11 @@ fn replace_order(viewer: Viewer, edit tx: Tx, id: Int, new: NewOrder) {
   _ = tx.one<Int>("select id from {access.own_titles(viewer)} where id = {id} for update")
   latest = tx.one<Int>("select id from {title.movements()} order by id desc limit 1") else 0
   tx.execute("""
-    insert into {title.reprint()} (title_id, copies, due_on, after_movement)
-    values ({id}, {new.copies}, {new.due_on}, {latest})
+    insert into {title.reprint()} (title_id, copies, due_on, after_movement, put_on)
+    values ({id}, {new.copies}, {new.due_on}, {latest}, {today})
     on conflict (title_id) do update
-    set copies = excluded.copies, due_on = excluded.due_on, after_movement = excluded.after_movement
+    set copies = excluded.copies, due_on = excluded.due_on,
+      after_movement = excluded.after_movement, put_on = excluded.put_on
     """)
 }
 
