@@ -712,6 +712,19 @@ test "a sale that's dated before its shipment doesn't sell out the silent shops"
   })
 }
 
+test "one small shop that sells out doesn't sell out a large silent one" {
+  with_server(() => {
+    (small, silent) = (add_shop("Small"), add_shop("Silent"))
+    title = add_title(add_publisher("Alder"))
+    _ = move(title, "delivery", 1020, weeks_ago: 1)
+    _ = move(title, "shipment", 20, small.id, weeks_ago: 1)
+    _ = move(title, "shipment", 1000, silent.id, weeks_ago: 1)
+    expect report(small, 1, [(title, 20)]).status() == 204
+    expect holdings(title) == [0, 900]
+    expect_reprint(projection_of(title), demand: 120, copies: 1380)
+  })
+}
+
 test "a report for the wrong year doesn't make a new title comparable" {
   with_server(() => {
     (trade, shop) = (empty_warehouse(overstock: 200), add_shop("Corner"))
