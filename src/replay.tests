@@ -193,6 +193,41 @@ test "a sale of copies that a shop hadn't been shipped yet says nothing of other
   expect with_sale.lesson.reported_sales == without.lesson.reported_sales
 }
 
+// ## Small samples
+
+type Hundreds = Int where 0 <= it <= 300
+type Thousands = Int where 0 <= it <= 3000
+
+test "a week's sample is made up to a fifth of all the stock, from 20 copies to 200" (
+  sold: Hundreds,
+  left: Hundreds,
+  silent: Thousands,
+  earlier: Share,
+) {
+  had = sold + left
+  reporter = shop_with([(0, Activity { shipped: had, sold })], [0])
+  found = replay(History { shops: [reporter, sent(silent)], this_week: 1 }, earlier)
+  inferred = silent * 1000 - found.shops[1].holding.amount
+
+  // A sale stands for at most five more, or in a large trade, for a two-hundredth of its stock.
+  extra = inferred - silent * earlier / 1000
+  expect extra <= sold * max(5000, silent * 5) + 1
+
+  made_up = max(((had + silent) * 200).clamp(20_000, 200_000) - had * 1000, 0)
+  rate = (sold * 1000 * 1_000_000 + made_up * earlier) / (had * 1000 + made_up)
+  expect inferred == silent * rate / 1000
+}
+
+test "weeks with no reports leave the rate as it was, whatever the shops hold" (
+  silent: Thousands,
+  rate: Share,
+) {
+  var left = silent * 1000
+  for _ in 0..30 { left -= left * rate / 1_000_000 }
+  expect replay(History { shops: [sent(silent)], this_week: 30 }, rate).shops[0].holding.amount
+    == left
+}
+
 // ## Shortages
 
 type Stocked = Int where 0 <= it <= 22
