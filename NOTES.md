@@ -2,8 +2,6 @@
 
 ## Open questions
 REVIEWS.md has an example and an alternative for these, and lists some smaller ones.
-- **How few copies may set every shop's sales rate?** For now 20 are enough, however many silent shops
-  hold.
 - **What comes back at an age that no comparable title has reached?** For now nothing does, even if
   older titles in other categories show otherwise.
 - **How few titles may a rate be pooled from?** For now one is enough. The rates are then that title's
@@ -33,7 +31,8 @@ REVIEWS.md has an example and an alternative for these, and lists some smaller o
 - Days are in UTC. A movement's day is from 2000-01-03 to today.
 - Entries may be made in any order of their days. Only the totals so far have to add up.
 - If a shop reports more for a week than it had by then, going by its entries' days, those sales count
-  for that shop, but aren't used to estimate others'. A title's history begins with its first shipment.
+  for that shop and its stock, but are left out of that week's sample. A title's history begins with
+  its first shipment.
 - An entry that would have a shop sell or return more than it was shipped is refused, until staff
   record the missing shipment or correct the wrong entry.
 - Other publishers' titles teach return timing and damage, but only as pooled rates. No publisher is
@@ -60,8 +59,7 @@ REVIEWS.md has an example and an alternative for these, and lists some smaller o
 - A title's shops are those that have been shipped it. Any report of theirs counts as one for the pace
   of reorders, even if it leaves the title out, or is for a week before they had it.
 - A shop's first week of shipments isn't counted as a reorder.
-- Thin evidence counts for less. A week's sales rate from under 20 copies is blended with the earlier
-  rate, and a rate that's learned from under 50 of comparable titles' copies is scaled down.
+- A rate that's learned from under 50 of comparable titles' copies is scaled down.
 - Comparable titles' rates leave out returns that are dated in the week of their last study, or before
   the week of that shop's first shipment.
 - A damage rate is rounded up to a millionth, so at a third, 59 of 90 expected returns are usable.

@@ -59,6 +59,9 @@ ADMIN_TOKEN is the first of those. A list takes `limit`, and `after` with the la
 ## How it decides
 - **Holdings.** In a week that a shop didn't report, it's taken to have sold the same share of its stock
   as the shops that did. With no reports, the last rate goes on, or at first that of comparable titles.
+  A week's sample is made up, at the earlier rate, to a fifth of all shops' estimated stock before that
+  week's sales, but to at least 20 copies and at most 200. This is a guess: a real rush that only small
+  shops report shows late, and 200 copies speak for a trade of any size.
 - **Returns.** Comparable titles show what share of shops' stock comes back in each week after a
   shipment. They're up to 50 others in the category with 13 weeks of history, or if there aren't three,
   from any category. With none, no returns are expected.

@@ -21,6 +21,15 @@ pub fn ratio(part: Int, whole: Int) -> Share {
   everything.mul_div(part, whole, :floor) else panic("a part is at most its whole")
 }
 
+// A ratio whose whole, if it's under `least`, is made up to that at the `assumed` share.
+pub fn made_up_ratio(part: Int, whole: Int, least: Int, assumed: Share) -> Share {
+  require 0 <= part <= whole, least > 0
+  claim result == (part * everything + max(least - whole, 0) * assumed) / max(whole, least)
+
+  if whole >= least { return ratio(part, whole) }
+  (part * everything + (least - whole) * assumed) / least
+}
+
 pub fn portion(amount: Int, share: Share) -> Int {
   require amount >= 0
   claim 0 <= result <= amount

@@ -3,7 +3,7 @@
 import sql { Row }
 import ./calendar { Week }
 import ./damage { Returns }
-import ./fractions { Share, Thousandths, one_copy, portion, ratio }
+import ./fractions { Share, Thousandths, made_up_ratio, one_copy, portion }
 import ./holding { Holding }
 import ./pace { Figure, stale_weeks }
 import ./stock { Balance, Copies }
@@ -154,13 +154,13 @@ fn sample_of(shelves: [Shelf]) -> Sample {
   sample
 }
 
-// One shop selling its only copy doesn't show that every shop has sold out. So a smaller sample
-// than this is filled out with copies that sell at the earlier rate.
+// One small shop selling out doesn't show that every shop has. So a sample is made up to a fifth of
+// all shops' stock, within these limits, with copies that sell at the earlier rate.
 const least_sample = 20 * one_copy
+const ample_sample = 200 * one_copy
 
-fn Sample.sales_rate(self, earlier_rate: Share) -> Share {
-  filler = max(least_sample - @stock, 0)
-  ratio(@sold + portion(filler, earlier_rate), @stock + filler)
+fn Sample.sales_rate(self, all_stock: Thousandths, earlier_rate: Share) -> Share {
+  made_up_ratio(@sold, @stock, (all_stock / 5).clamp(least_sample, ample_sample), earlier_rate)
 }
 
 fn History.first_week(self) -> Week {
@@ -278,7 +278,7 @@ pub fn replay(history: History, opening_rate: Share) -> Findings {
     }
 
     sample = sample_of(shelves)
-    rate = sample.sales_rate(rate)
+    rate = sample.sales_rate(shelves.sum(shelf => shelf.stock()), rate)
     if shelves.any(shelf => shelf.last_shipped is not none) { lesson.weeks += 1 }
     lesson.reported_stock += sample.stock
     lesson.reported_sales += sample.sold

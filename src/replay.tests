@@ -1,3 +1,5 @@
+import ./fractions { ratio }
+
 fn shop_with(weeks: [(Week, Activity)], reported: [Week] = []) -> ShopHistory {
   ShopHistory {
     id: 0,
@@ -170,7 +172,8 @@ test "in any history, a shop that always reports is known exactly" (
 type Finished = Int where -60 <= it <= 7
 type Percent = Int where 0 <= it <= 100
 
-test "a sale of copies that a shop hadn't been shipped yet says nothing of other shops" (
+// Either empties that shop's shelf, and a sample's size depends on all shops' stock.
+test "a sale of copies that a shop hadn't been shipped yet says no more than their return" (
   others: List<Dealings>,
   had: Few,
   missing: Few,
@@ -183,7 +186,14 @@ test "a sale of copies that a shop hadn't been shipped yet says nothing of other
   early.activity.get_or_insert(week, Activity {}).sold = sold
   early.reported.add(week)
 
-  [without, with_sale] = [silent, early].map(shop => {
+  var returner = ShopHistory {
+    ..copy silent,
+    balance: Balance { ..silent.balance, returned: sold },
+  }
+
+  returner.activity.get_or_insert(week, Activity {}).returned = sold
+
+  [without, with_sale] = [returner, early].map(shop => {
     shops = others.map(dealings => shop_from(dealings)) + [shop]
     replay(History { shops, this_week: 8 }, ratio(opening, 100))
   }) else panic("there are two")
