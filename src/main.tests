@@ -622,12 +622,17 @@ fn empty_warehouse(overstock: Int) -> Trade {
 
 fn Trade.projection(self) -> Reply { @publisher.client.get("/titles/{@title}/projection") }
 
+// A title whose whole printing went to the shop.
+fn shipped_title(publisher: Party, shop: Party, category: Str, copies: Int, weeks_ago: Int) -> Int {
+  title = add_title(publisher, category: category)
+  _ = move(title, "delivery", copies, weeks_ago: weeks_ago)
+  expect move(title, "shipment", copies, shop.id, weeks_ago).status() == 201
+  title
+}
+
 // A title of which 100 copies went to the shop 30 weeks ago.
 fn older_title(publisher: Party, shop: Party, category: Str) -> Int {
-  title = add_title(publisher, category: category)
-  _ = move(title, "delivery", 100, weeks_ago: 30)
-  _ = move(title, "shipment", 100, shop.id, weeks_ago: 30)
-  title
+  shipped_title(publisher, shop, category, 100, weeks_ago: 30)
 }
 
 // Adds another publisher's titles, of which half of the copies came back at this age.
@@ -698,6 +703,20 @@ test "timing comes from the title's category, once that has enough titles" {
     expect reply.text_at("learned_from") == "category" and reply.int_at("comparable_titles") == 3
     expect reply.int_at("usable_returns_in_horizon") == 0
     expect reply.int_at("weeks.6.usable_returns") == 100
+  })
+}
+
+test "young titles in the category don't hide the later returns that others show, or their damage" {
+  (damaged, usable) = each((5, 90), (50, 0))
+  with_server(() => {
+    (alder, shop) = (add_publisher("Alder"), add_shop("Corner"))
+    title = shipped_title(alder, shop, "crime", 200, weeks_ago: 15)
+    for _ in 0..3 { _ = shipped_title(alder, shop, "crime", 100, weeks_ago: 13) }
+    add_comparables("poetry", 3, age: 16, damaged: damaged)
+    reply = projection_of(title)
+    expect reply.int_at("weeks.1.usable_returns") == usable
+    expect reply.int_at("weeks.1.damaged_returns") == 100 - usable
+    expect reply.text_at("learned_from") == "category" and reply.int_at("comparable_titles") == 3
   })
 }
 
