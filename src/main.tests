@@ -720,6 +720,55 @@ test "young titles in the category don't hide the later returns that others show
   })
 }
 
+type Copies = Int where 0 <= it <= 20
+
+// A title that one shop took. If it's young, its returns came at 5 weeks and it's now 13 weeks old.
+// Otherwise they came at 16 weeks.
+data Precedent { is_young: Bool, kept: Copies, sound: Copies, damaged: Copies }
+  where @kept + @sound + @damaged > 0
+
+type Precedents = List<Precedent> where it.size <= 3
+
+fn Precedent.back(self) -> Int { @sound + @damaged }
+
+fn Precedent.add(self, publisher: Party, shop: Party, category: Str) {
+  (weeks_ago, age) = if @is_young { (13, 5) } else { (30, 16) }
+  title = shipped_title(publisher, shop, category, @kept + @back(), weeks_ago)
+  if @back() > 0 {
+    _ = move(title, "return", @back(), shop.id, weeks_ago - age, @damaged)
+  }
+}
+
+// README.md's rules, in millionths, for the chance of a return at 16 weeks and for its damage.
+fn plain_rates(titles: [Precedent], assumed: (Int, Int)) -> (Int, Int) {
+  older = titles.filter(title => not title.is_young)
+  (held, late) = (older.sum(title => title.kept + title.back()), older.sum(title => title.back()))
+  (back, damaged) = (titles.sum(title => title.back()), titles.sum(title => title.damaged))
+  (
+    (late * 1_000_000 + max(50 - held, 0) * assumed.0) / max(held, 50),
+    (damaged * 1_000_000 + max(50 - back, 0) * assumed.1).ceil_div(max(back, 50)),
+  )
+}
+
+test "what a category has seen too little of is made up from all titles" (
+  similar: [Precedent; 3],
+  others: Precedents,
+) {
+  with_server(() => {
+    (alder, shop) = (add_publisher("Alder"), add_shop("Corner"))
+    title = shipped_title(alder, shop, "crime", 1_000_000, weeks_ago: 16)
+    for one in similar { one.add(alder, shop, "crime") }
+    for one in others { one.add(alder, shop, "poetry") }
+    let_pass(6m)
+
+    (chance, damage) = plain_rates(similar, assumed: plain_rates(others + similar, (0, 0)))
+    reply = projection_of(title)
+    usable = reply.int_at("weeks.0.usable_returns")
+    expect usable + reply.int_at("weeks.0.damaged_returns") == chance
+    expect usable == chance * (1_000_000 - damage) / 1_000_000
+  })
+}
+
 test "a sale that's dated before its shipment doesn't sell out the silent shops" {
   weeks_ago = each(5, 56)  // The week before the shipment, and the wrong year.
   with_server(() => {
