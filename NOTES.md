@@ -2,8 +2,6 @@
 
 ## Open questions
 REVIEWS.md has an example and an alternative for these, and lists some smaller ones.
-- **What comes back at an age that no comparable title has reached?** For now nothing does, even if
-  older titles in other categories show otherwise.
 - **How few titles may a rate be pooled from?** For now one is enough. The rates are then that title's
   own, and if it has had under 50 copies back, its counts can be worked out from them.
 - **May a publisher tell how busy the others are?** Titles and movements are numbered across all
@@ -15,7 +13,8 @@ REVIEWS.md has an example and an alternative for these, and lists some smaller o
 ## What must always hold
 1. A shop's estimated holding is never negative, and never more than its shipments less its returns
    and known sales.
-2. A damaged copy never counts as supply, whether it's back already or only expected.
+2. A damaged copy never counts as supply, whether it's back already or only expected, and whichever
+   titles its return was learned from.
 3. I'm told to reprint only when projected demand exceeds my warehouse stock and the usable returns
    that are expected in time, which is within the title's lead time and four weeks more.
 4. No shop is asked for copies that it needs itself, or that are already expected back.
@@ -59,7 +58,8 @@ REVIEWS.md has an example and an alternative for these, and lists some smaller o
 - A title's shops are those that have been shipped it. Any report of theirs counts as one for the pace
   of reorders, even if it leaves the title out, or is for a week before they had it.
 - A shop's first week of shipments isn't counted as a reorder.
-- A rate that's learned from under 50 of comparable titles' copies is scaled down.
+- A sales rate that's learned from under 50 of comparable titles' copies is scaled down. So is a chance
+  of a return that's learned from under 50 copies of titles from any category.
 - Comparable titles' rates leave out returns that are dated in the week of their last study, or before
   the week of that shop's first shipment.
 - A damage rate is rounded up to a millionth, so at a third, 59 of 90 expected returns are usable.

@@ -64,9 +64,14 @@ ADMIN_TOKEN is the first of those. A list takes `limit`, and `after` with the la
   shops report shows late, and 200 copies speak for a trade of any size.
 - **Returns.** Comparable titles show what share of shops' stock comes back in each week after a
   shipment. They're up to 50 others in the category with 13 weeks of history, or if there aren't three,
-  from any category. With none, no returns are expected.
+  from any category. With none, no returns are expected. If the category's titles held fewer than 50
+  copies at some age, that sample is made up to 50 at the chance that titles from any category give.
+  Those are the ones that would be used if the category had too few, so they can include its own. This
+  is a guess: other categories may come back at other times, and 50 copies at an age outweigh them all.
 - **Damage.** Comparable titles' rate is their damaged returns over their returned copies, or over 50 if
-  they've had fewer back. With no such titles it's zero. The title's own rate counts every return that
+  they've had fewer back. A category's sample is then made up to 50 at the rate of the titles from any
+  category. Once it has 50 back, its own rate applies even to returns whose timing came from those.
+  With no comparable titles the rate is zero. The title's own rate counts every return that
   isn't voided, whatever its day, and at once. With 50 or more copies back, it's the damaged ones over
   all of them. With fewer, the sample is made up to 50 with copies that are damaged at the comparable
   titles' rate, so one damaged copy turns 10% into 11.8%. The worse of the two rates is used, for

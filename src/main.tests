@@ -952,7 +952,9 @@ test "comparable titles' one damaged return only makes an ask a little larger" {
     let_pass(6m)
     reply = trade.projection()
     expect reply.int_at("comparable_titles") == 3 and reply.text_at("advice") == "ask_shops"
-    expect reply.json_at("ask") == `[{"shop_id":2,"name":"Slow","copies":62}]`
+
+    // All titles' rate is 2%, and the category's sample is made up at that, to 3.96%.
+    expect reply.json_at("ask") == `[{"shop_id":2,"name":"Slow","copies":63}]`
   })
 }
 

@@ -74,13 +74,25 @@ pub data Comparables { basis: Basis, count: Int, timing: Timing }
 const least_weeks = 13
 const least_in_category = 3
 
-// Pools the lessons of other titles in the same category, or if those are too few, in any.
+// Pools the lessons of other titles in the same category, or if those are too few, in any. A
+// category's titles may all be young or small, so what they haven't shown comes from any too.
 pub fn comparables(title: OpenTitle, edit tx: Tx) -> Comparables {
-  similar = most_useful(title.lessons_in_category(), edit tx)
-  if similar.size >= least_in_category { return pooled(:category, similar) }
-
   others = most_useful(title.other_lessons(), edit tx)
-  pooled(if others.is_empty() { :nothing } else { :all_titles }, others)
+  of_any = timing.learn(others)
+  similar = most_useful(title.lessons_in_category(), edit tx)
+  if similar.size >= least_in_category {
+    return Comparables {
+      basis: :category,
+      count: similar.size,
+      timing: timing.learn(similar, of_any),
+    }
+  }
+
+  Comparables {
+    basis: if others.is_empty() { :nothing } else { :all_titles },
+    count: others.size,
+    timing: of_any,
+  }
 }
 
 // Prefers titles that have a full year of history, and among those, the newest.
@@ -89,8 +101,4 @@ fn most_useful(lessons: sql.Rows<access.Lessons>, edit tx: Tx) -> List<Lesson> {
     select * from {lessons} where weeks >= {least_weeks}
     order by least(weeks, 52) desc, weeks, title_id limit 50
     """)
-}
-
-fn pooled(basis: Basis, lessons: [Lesson]) -> Comparables {
-  Comparables { basis, count: lessons.size, timing: timing.learn(lessons) }
 }

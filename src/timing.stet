@@ -3,7 +3,7 @@
 // A young title therefore says nothing about ages that it hasn't reached.
 import sql { Row }
 import ./damage { Returns }
-import ./fractions { Share, Thousandths, everything, one_copy, ratio }
+import ./fractions { Share, Thousandths, everything, made_up_ratio, one_copy }
 
 // In weeks. Anything older counts as this age.
 const oldest = 52
@@ -48,28 +48,48 @@ pub spec fn Timing.chance_at(self, age: Int) -> Int {
   @chances.get(min(age, 52)) else 0
 }
 
-// Thin evidence is scaled down, so that one returned copy doesn't mean that they all come back.
+// One returned copy doesn't mean that they all come back, so a smaller sample than this is made up.
 const least_sample = 50 * one_copy
 
-fn cautious_ratio(part: Int, whole: Int) -> Share { ratio(part, max(whole, least_sample)) }
+const no_returns = Timing { chances: List.filled(oldest + 1, 0), damage_rate: 0, sales_rate: 0 }
 
-// With no lessons, no returns are expected.
-pub fn learn(lessons: [Lesson]) -> Timing {
+// Where the lessons show too little of returns or of damage, `assumed` makes up the rest.
+pub fn learn(lessons: [Lesson], assumed: Timing = no_returns) -> Timing {
+  claim every age in 0..=52 {
+    held = lessons.sum(one => one.held[age])
+    made_up = max(50_000 - held, 0)
+    result.chance_at(age)
+      == (lessons.sum(one => one.returned[age]) * everything + made_up * assumed.chance_at(age))
+        / (held + made_up)
+  }
+
   spec back = copies_back(lessons)
   spec damaged = damaged_back(lessons)
-  claim result.damage_rate == (damaged * everything).ceil_div(max(back, 50))
+  claim result.damage_rate
+    == (damaged * everything + max(50 - back, 0) * assumed.damage_rate).ceil_div(max(back, 50))
+
+  // Returns that are known only from other titles come with those titles' damage.
+  claim if back == 0 { result.damage_rate >= assumed.damage_rate }
 
   // However few have come back, one damaged copy adds at most two percentage points.
-  claim result.damage_rate * 100 <= 2 * damaged * everything
+  claim (result.damage_rate - assumed.damage_rate) * 100 <= 2 * damaged * everything
 
   Timing {
-    chances: List.filled_by(oldest + 1, age => {
-      cautious_ratio(lessons.sum(one => one.returned[age]), lessons.sum(one => one.held[age]))
-    }),
-    damage_rate: damage.rate(pooled_returns(lessons), assumed_rate: 0),
-    sales_rate: cautious_ratio(
+    chances: List.filled_by(
+      oldest + 1,
+      age => made_up_ratio(
+        lessons.sum(one => one.returned[age]),
+        lessons.sum(one => one.held[age]),
+        least_sample,
+        assumed.return_chance(age),
+      ),
+    ),
+    damage_rate: damage.rate(pooled_returns(lessons), assumed.damage_rate),
+    sales_rate: made_up_ratio(
       lessons.sum(one => one.reported_sales),
       lessons.sum(one => one.reported_stock),
+      least_sample,
+      assumed: 0,
     ),
   }
 }
@@ -88,7 +108,7 @@ fn pooled_returns(lessons: [Lesson]) -> Returns {
 
 // Nothing is learned from other titles but their totals, so a Timing can't say which title had
 // what.
-pub proof fn only_totals_are_learned(these: [Lesson], those: [Lesson]) {
+pub proof fn only_totals_are_learned(these: [Lesson], those: [Lesson], assumed: Timing) {
   require every age in 0..=oldest {
     these.sum(one => one.held[age]) == those.sum(one => one.held[age])
       and these.sum(one => one.returned[age]) == those.sum(one => one.returned[age])
@@ -98,5 +118,7 @@ pub proof fn only_totals_are_learned(these: [Lesson], those: [Lesson]) {
   require these.sum(one => one.reported_stock) == those.sum(one => one.reported_stock)
   require these.sum(one => one.reported_sales) == those.sum(one => one.reported_sales)
 
-  claim if learn(these) returns first and learn(those) returns second { first == second }
+  claim if learn(these, assumed) returns first and learn(those, assumed) returns second {
+    first == second
+  }
 }

@@ -32,3 +32,14 @@ test "titles' returns are pooled before they're counted against 50, and the rate
 test "a shop can return more than it was thought to hold" {
   expect learn([seen(10, 10, 80)]).return_chance(10) == everything
 }
+
+test "only a sample of under 50 copies is made up, and never the sales rate" {
+  wider = learn([
+    Lesson { ..seen(10, 100, 50, damaged: 20), reported_stock: 90_000, reported_sales: 9000 },
+  ])
+  thin = learn([seen(10, 40, 10)], wider)
+  expect thin.return_chance(10) == 300_000 and thin.damage_rate == 320_000 and thin.sales_rate == 0
+
+  ample = learn([seen(10, 50, 0), seen(3, 100, 50)], wider)
+  expect ample.return_chance(10) == 0 and ample.damage_rate == 0
+}
