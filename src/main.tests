@@ -73,6 +73,8 @@ fn monday(weeks_ago: Int) -> Date {
   Date { year: 2027, month: 3, day: 1 }.plus_days(-7 * weeks_ago) else panic("it's recent")
 }
 
+fn days_ago(days: Int) -> Date { monday(0).plus_days(-days) else panic("it's recent") }
+
 // The same arguments give the same reference.
 fn move(
   title: Int,
@@ -260,6 +262,33 @@ test "shipments at the same time can't overdraw the warehouse" {
     statuses = tasks.map_index(4, i => move(title, "shipment", 40, shop.id, weeks_ago: i).status())
     expect statuses.sorted() == [201, 201, 409, 409]
     expect warehouse(title) == 20
+  })
+}
+
+// An entry whose reference is RN-1, whatever else it says.
+data Slip { kind: Text = "return", days_old: Int = 0, shop_id: Int?, copies: Int, damaged: Int = 0 }
+
+fn Slip.send(self, title: Int) -> Reply {
+  var body = json.object().put("reference", "RN-1").put("kind", @kind).put("copies", @copies)
+  if @shop_id is some(id) { body = body.put("shop_id", id) }
+  body = body.put("day", "{days_ago(@days_old)}").put("damaged", @damaged)
+  admin().post("/titles/{title}/movements", body.finish())
+}
+
+fn outcome(reply: Reply) -> Text {
+  if reply.status() == 201 { "201" } else { "{reply.status()} {reply.text_at("code")}" }
+}
+
+test "another entry with a used reference isn't taken for a repeat" {
+  with_server(() => {
+    (corner, station) = (add_shop("Corner"), add_shop("Station"))
+    title = stocked_title([corner, station], 10)
+    first = Slip { shop_id: corner.id, copies: 5 }
+    expect outcome(first.send(title)) == "201"
+    expect outcome(first.send(title)) == "409 already_recorded"
+    expect outcome(Slip { ..first, shop_id: station.id }.send(title)) == "409 reference_in_use"
+    expect outcome(Slip { ..first, damaged: 1 }.send(title)) == "409 reference_in_use"
+    expect warehouse(title) == 5 and holdings(title) == [5, 10]
   })
 }
 
@@ -1069,8 +1098,6 @@ test "a reprint that's on order isn't advised again, or counted twice as it arri
     expect trade.projection().text_at("advice") == "reprint"
   })
 }
-
-fn days_ago(days: Int) -> Date { monday(0).plus_days(-days) else panic("it's recent") }
 
 fn deliver(title: Int, copies: Int, on: Date) -> Reply {
   body = json.object().put("reference", "{copies} on {on}").put("kind", "delivery")
