@@ -292,6 +292,62 @@ test "another entry with a used reference isn't taken for a repeat" {
   })
 }
 
+// Each kind of entry, with two values for each field that it has.
+fn all_slips() -> List<Slip> {
+  var slips = List<Slip>()
+  for days_old in [0, 1] {
+    for copies in [1, 2] {
+      for kind in ["delivery", "damage"] {
+        slips.push(Slip { kind, days_old, shop_id: none, copies })
+      }
+
+      for shop_id in [1, 2] {
+        slips.push(Slip { kind: "shipment", days_old, shop_id, copies })
+        for damaged in [0, 1] { slips.push(Slip { days_old, shop_id, copies, damaged }) }
+      }
+    }
+  }
+
+  slips
+}
+
+type Pick = Int where 0 <= it < 32
+
+test "only the entry that's on record gets already_recorded, even if others come at once" (
+  rounds: [[Pick; 3]; 2],
+) {
+  with_server(() => {
+    title = stocked_title([add_shop("Corner"), add_shop("Station")], 10)
+    _ = move(title, "delivery", 10)
+    (slips, path) = (all_slips(), "/titles/{title}/movements")
+    for picks in rounds {
+      replies = tasks.map_index(3, at => slips[picks[at]].send(title))
+      winner = replies.find_where(reply => reply.status() == 201) else panic("one is recorded")
+      (recorded, id) = (slips[picks[winner]], replies[winner].int_at("id"))
+      for at, reply in replies {
+        if at != winner {
+          expect outcome(reply) == wanted_refusal(slips[picks[at]], recorded)
+        }
+      }
+
+      entries = admin().get(path).body
+      for slip in slips {
+        expect outcome(slip.send(title)) == wanted_refusal(slip, recorded)
+      }
+
+      expect admin().get(path).body == entries
+
+      // Only that entry changed the totals. Once it's voided, it's no longer on record.
+      expect admin().delete("{path}/{id}").status() == 204
+      expect warehouse(title) == 10 and holdings(title) == [10, 10]
+    }
+  })
+}
+
+fn wanted_refusal(sent: Slip, recorded: Slip) -> Text {
+  if sent == recorded { "409 already_recorded" } else { "409 reference_in_use" }
+}
+
 test "a movement that's sent again after a lost reply counts once" {
   with_server(() => {
     title = add_title(add_publisher("Alder"))
