@@ -25,6 +25,7 @@ REVIEWS.md has an example and an alternative for these, and lists some smaller o
 8. While fewer than 50 copies of my book are back, each damaged one raises its damage rate by at most
    two percentage points above the comparable titles' rate.
 9. A short week never lowers a sold-out shop's pace, except by making earlier weeks too old to count.
+10. I get `already_recorded` only when that very entry is on record.
 
 ## Other rules
 - Days are in UTC. A movement's day is from 2000-01-03 to today.

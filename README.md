@@ -47,7 +47,7 @@ ADMIN_TOKEN is the first of those. A list takes `limit`, and `after` with the la
 | `POST /titles` | | `publisher_id`, `isbn`, `name`, `category`, and `lead_weeks`, which is how long a reprint takes (1 to 52) |
 | `GET /titles`, `/titles/:id` | Its publisher | Includes the copies in the `warehouse` |
 | `PATCH /titles/:id` | Its publisher | `name`, `lead_weeks`, or for staff, `category` |
-| `POST /titles/:id/movements` | | `reference`, `day`, `copies` and `kind`: a `delivery` from the printer, a `shipment` or `return` with a `shop_id`, or `damage` in the warehouse. A return says how many of its copies are `damaged`. A title's references are unique |
+| `POST /titles/:id/movements` | | `reference`, `day`, `copies` and `kind`: a `delivery` from the printer, a `shipment` or `return` with a `shop_id`, or `damage` in the warehouse. A return says how many of its copies are `damaged`. A title's references are unique: the same kind, day, shop, copies and damaged count again get 409 with `already_recorded`, and anything else 409 with `reference_in_use` |
 | `GET /titles/:id/movements` | Its publisher | |
 | `DELETE /titles/:id/movements/:id` | | Voids a mistake, unless that would leave too few copies somewhere |
 | `GET`, `PUT`, `DELETE /shops/:id/reports/:monday` | That shop | A finished week's `sales`, each an `isbn` and `copies`. A title that's left out sold none |

@@ -23,7 +23,7 @@ pub fn add_routes(edit router: http.Router<Text>) {
 // The number of the paperwork. A title's movements can't share one, so none is recorded twice.
 type Reference = Text where 1 <= it.char_count() <= 100
 
-data NewMovement is Json {
+data NewMovement is Json, Row {
   reference: Reference,
   kind: Kind,
   day: Date,
@@ -65,10 +65,29 @@ fn record(staff: Staff<Text>, edit tx: Tx, id: Int, new: NewMovement) -> Created
     values ({id}, {new.reference}, {new.kind}, {new.day}, {new.shop_id}, {new.copies}, {new.damaged})
     on conflict (title_id, reference) where voided_at is null do nothing returning *
     """)
-    else fail error.conflict("that reference is already recorded", code: "already_recorded")
+    else fail refuse_used_reference(staff, edit tx, title, new)
 
   update_totals(staff, edit tx, title, entry, :record)
   Created(entry)
+}
+
+// A client may take already_recorded for success, so it's only for that very entry.
+fn refuse_used_reference(
+  staff: Staff<Text>,
+  edit tx: Tx,
+  title: LockedTitle,
+  new: NewMovement,
+) -> error.Error {
+  recorded = tx.one<NewMovement>("""
+    select * from {access.movements(staff)}
+    where title_id = {title.id} and reference = {new.reference} and voided_at is null
+    """)
+
+  if recorded == new {
+    error.conflict("that entry is already recorded", code: "already_recorded")
+  } else {
+    error.conflict("a different entry has that reference", code: "reference_in_use")
+  }
 }
 
 fn list(viewer: Viewer, edit tx: Tx, id: Int, paging: owned.Wanted<100>) -> Page<Entry> {
