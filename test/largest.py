@@ -55,8 +55,8 @@ def is_up():
 
 
 def fill():
-    """Title 1 goes to every shop each month, and one shop in four reports it each week. Shop 1 also
-    has five copies of every other title. Sending all this as requests would take minutes."""
+    """Title 1 is printed for every shop each month, and one shop in four reports it each week. Shop 1
+    also has five copies of every other title. Sending all this as requests would take minutes."""
     titles = ",".join(f"(1, '{isbn(n)}', 'Book {n}', 'crime', 52)" for n in range(1, TITLES + 1))
     start = f"date '{monday}' - 7 * {WEEKS}"
     sql(f"""
@@ -72,7 +72,7 @@ def fill():
           select title_id, shop_id, sum(copies), 0, case when shop_id % 4 = 0 then 2 * {WEEKS} else 0 end
           from movement group by 1, 2;
         insert into movement (title_id, reference, kind, day, copies, damaged)
-          select title_id, 'print', 'delivery', {start}, sum(shipped), 0 from balance group by 1;
+          select title_id, 'print ' || day, 'delivery', day, sum(copies), 0 from movement group by title_id, day;
         insert into report
           select id, {start} + 7 * week from shop, generate_series(0, {WEEKS - 1}) week where id % 4 = 0;
         insert into sale select 1, shop_id, week, 2 from report;
@@ -107,6 +107,11 @@ def check():
     assert call("GET", "/titles/1")["warehouse"] == 3
     call("DELETE", f"/titles/1/movements/{returned}")
     assert call("GET", "/titles/1")["warehouse"] == 0
+
+    # With a few copies in the warehouse, every shop's pace is worked out for every week.
+    first_day = monday - datetime.timedelta(7 * WEEKS)
+    call("POST", "/titles/1/movements", {"reference": "stray", "kind": "delivery", "copies": 5, "day": str(first_day)})
+    assert call("GET", "/titles/1/projection")["reprint_copies"] == projection["reprint_copies"] - 5
 
     # The database doesn't check this total, so the server has to.
     sql("update balance set sold = 1 where title_id = 5")
