@@ -1,14 +1,7 @@
 # Notes
 
 ## Open questions
-REVIEWS.md has an example and an alternative for these, and lists some smaller ones.
-- **How few titles may a rate be pooled from?** For now one is enough. The rates are then that title's
-  own, and if it has had under 50 copies back, its counts can be worked out from them.
-- **May a publisher tell how busy the others are?** Titles and movements are numbered across all
-  publishers, so the gaps in its own ids show how many were entered for the rest, though not whose or
-  what they were. Hiding that would change the API's ids, so it's allowed for now.
-- **Does rule 4 cover returns that are expected after the horizon?** For now it doesn't. A shop can be
-  asked for those copies, since asking is what brings them back in time.
+None.
 
 ## What must always hold
 1. A shop's estimated holding is never negative, and never more than its shipments less its returns
@@ -17,7 +10,8 @@ REVIEWS.md has an example and an alternative for these, and lists some smaller o
    titles its return was learned from.
 3. I'm told to reprint only when projected demand exceeds my warehouse stock and the usable returns
    that are expected in time, which is within the title's lead time and four weeks more.
-4. No shop is asked for copies that it needs itself, or that are already expected back.
+4. No shop is asked for copies that it needs itself, or that are already expected back within the
+   horizon.
 5. A publisher sees only its own books, and a shop only its own reports.
 6. Each shipment, return and sale counts once, even if it's sent twice or along with others, and the
    warehouse never ships copies that it doesn't have.
@@ -35,8 +29,10 @@ REVIEWS.md has an example and an alternative for these, and lists some smaller o
   its first shipment.
 - An entry that would have a shop sell or return more than it was shipped is refused, until staff
   record the missing shipment or correct the wrong entry.
-- Other publishers' titles teach return timing and damage, but only as pooled rates. No publisher is
-  shown another's titles or counts.
+- Other publishers' titles teach return timing and damage as pooled rates, and aren't named. A rate may
+  be pooled from one title, and if that has had under 50 copies back, its counts can be worked out.
+- Titles and movements are numbered across all publishers, so the gaps in a publisher's own ids show how
+  many were entered for the rest.
 - An import or a repair in SQL has to change movements and their totals in one transaction. The server
   won't start on an older database whose totals differ from its movements.
 - A warehouse's stock, and one shop's shipments of one title, are each at most 1,000,000,000 copies.
@@ -54,6 +50,11 @@ REVIEWS.md has an example and an alternative for these, and lists some smaller o
   weeks before the returns come, and `first_short_week` then shows when that begins.
 - A shop isn't asked for a surplus until five weeks after its latest shipment, and none is asked if
   there are no sales reports for the title or its comparables.
+- A shop can be asked for copies that are expected back after the horizon, since asking brings them in
+  time.
+- Returns are expected as a share of what a shop still holds. So some are expected this week even if it
+  has already sent some, and meeting an ask can lead to a smaller one.
+- A shop that returns all of its copies is expected to order again, at its earlier pace.
 - Whether a short week raises a pace is judged against the earlier weeks that are still among the last
   26. So a shop that sold all it got is remembered for 26 weeks from its last sale.
 - A title's shops are those that have been shipped it. Any report of theirs counts as one for the pace

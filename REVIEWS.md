@@ -23,6 +23,8 @@ one, which gave no 500, deadlock or wrong total. In most examples, a reprint tak
 Each of these follows a rule in README.md or NOTES.md, and SPEC.md doesn't settle it, so I left it.
 The worst are first.
 
+*The owner has since decided them all. Points 1 to 5 and 10 are mended, and the rest stay as they are.*
+
 1. **One stray copy hides a shortage.** A shop that sold 10 a week has been sold out for four weeks,
    and the advice is to reprint 190. If another shop sent back one sound copy five weeks ago, it's
    `wait` with `enough_stock`, since the warehouse wasn't empty. It could count as empty while it has

@@ -106,8 +106,7 @@ fn pooled_returns(lessons: [Lesson]) -> Returns {
   }
 }
 
-// Nothing is learned from other titles but their totals, so a Timing can't say which title had
-// what.
+// Nothing is learned from other titles but their totals. That hides nothing if there's just one.
 pub proof fn only_totals_are_learned(these: [Lesson], those: [Lesson], assumed: Timing) {
   require every age in 0..=oldest {
     these.sum(one => one.held[age]) == those.sum(one => one.held[age])
