@@ -68,15 +68,15 @@ ADMIN_TOKEN is the first of those. A list takes `limit`, and `after` with the la
   copies at some age, that sample is made up to 50 at the chance that titles from any category give.
   Those are the ones that would be used if the category had too few, so they can include its own. This
   is a guess: other categories may come back at other times, and 50 copies at an age outweigh them all.
-- **Damage.** Comparable titles' rate is their damaged returns over their returned copies, or over 50 if
-  they've had fewer back. A category's sample is then made up to 50 at the rate of the titles from any
-  category. Once it has 50 back, its own rate applies even to returns whose timing came from those.
-  With no comparable titles the rate is zero. The title's own rate counts every return that
-  isn't voided, whatever its day, and at once. With 50 or more copies back, it's the damaged ones over
-  all of them. With fewer, the sample is made up to 50 with copies that are damaged at the comparable
-  titles' rate, so one damaged copy turns 10% into 11.8%. The worse of the two rates is used, for
-  expected returns and for the size of an ask, and a doubtful fraction of a copy counts as damaged.
-  While few copies have come back, the rate is only a guess.
+- **Damage.** Comparable titles' rate is their damaged returns over their returned copies. With fewer
+  than 50 back, a category's sample is made up to 50 at the rate of those titles from any category, and
+  theirs is made up with sound copies. With no such titles it's zero. Once a category has 50 back, its
+  rate applies even to returns that were learned from other titles, whose damage may be worse.
+  The title's own rate counts every return that isn't voided, whatever its day, and at once. With 50 or
+  more copies back, it's the damaged ones over all of them. With fewer, the sample is made up to 50 with
+  copies that are damaged at the comparable titles' rate, so one damaged copy turns 10% into 11.8%. The
+  worse of the two rates is used, for expected returns and for the size of an ask, and a doubtful
+  fraction of a copy counts as damaged. While few copies have come back, the rate is only a guess.
 - **Demand.** Each shop keeps the pace of its latest four weeks that count, among the last 26, and orders
   what its shelf can't cover. Its pace falls by the share of its stock that it's expected to return.
   Demand is never below the pace of reorders, which is their average over the last four weeks.
@@ -115,13 +115,15 @@ reply's names and dates are only tested.
   new ones that are worked out for a movement, a void or a corrected report are too. A return adds only
   its undamaged copies to the warehouse. The arithmetic refuses only a total that would be impossible or
   over the limit.
-- **Damage (2, 7, 8).** Of the returns that are expected, no more count as usable than the damage rate
-  allows. That rate follows the rule above, over all of the title's returns that were read, so their
-  weeks make no difference. While fewer than 50 copies are back, each damaged one puts it at most two
-  percentage points above comparable titles' rate.
+- **Damage (2, 7, 8).** Of the returns that are expected, whichever titles they were learned from, no
+  more count as usable than the damage rate allows. That rate follows the rule above, over all of the
+  title's returns that were read, so their weeks make no difference. While fewer than 50 copies are
+  back, each damaged one puts it at most two percentage points above comparable titles' rate.
 - **Comparable titles.** A title's weeks of history are counted from its first shipment. The damage that
   it teaches is over every return from the week of a shop's first shipment to the last finished week.
-  Saving what titles teach, and choosing them, are only tested.
+  The chances of a return and the damage rate follow from the titles' totals, made up to 50 copies at
+  the rates that are given for that. Saving what titles teach, and choosing them and those rates, are
+  only tested.
 - **Advice (3).** A reprint is advised only when the reply's `demand_in_horizon` exceeds its `warehouse`
   and `usable_returns_in_horizon`, and is just enough for the worst week from the horizon's last on.
   Waiting is advised exactly when that last week doesn't close short, and its `reason` fits the figures.
@@ -129,14 +131,16 @@ reply's names and dates are only tested.
   preferred when it would do is only tested.
 - **The weekly figures (3).** The horizon's sums are of the reply's own weeks, and each `closing_stock`
   follows from the last. Each week's demand and returns follow from the shops' estimates and the learned
-  chances of a return. What goes into them is only tested: those chances, each shop's pace and weeks since
-  its last shipment, the pace of reorders, and what's left of a reprint on order.
+  chances of a return. What goes into them is only tested: the copies held and returned at each age,
+  each shop's pace and weeks since its last shipment, the pace of reorders, and what's left of a reprint
+  on order.
 - **Asks (4).** No shop is asked twice, or for no copies. What it's asked for leaves enough of its
   estimated holding for its estimated sales in the horizon, and for the returns that the same projection
   expects of it by then.
 - **Access (5).** Every route needs staff's role, except `/healthz` and those listed in src/main.stet,
   which need a token. Who gets that role, and which rows a caller reaches, are only tested. The rates that
-  are learned from comparable titles depend only on their totals, which hides nothing if there's just one.
+  are learned from comparable titles depend only on their totals, and on the rates that make up a thin
+  sample. That hides nothing if there's just one title.
 
 **Checked at run time.** The database refuses any write, from any program, that would overdraw the
 warehouse, use a reference twice, or leave a shop's totals with more returned and sold than shipped. It
@@ -149,12 +153,20 @@ holdings and projection get 500, and so does the page of `/projections` that has
 - **Who may see what (5).** Every route, including staff's and any new one, is tried as another party,
   in each role, and after an account is removed. A publisher's replies are the same, byte for byte,
   whether or not another has a new book, and for two sets of comparable titles with the same rates. A
-  shop's are the same whatever another reports. NOTES.md asks about what ids and counts give away.
+  shop's are the same whatever another reports. NOTES.md says what ids and rates give away.
 - **That each entry counts once (6),** against a plain list of entries, and with repeats, simultaneous
   writes, lost replies and crashes.
+- **That only a repeat gets `already_recorded` (10),** with entries that differ in each field, sent in
+  turn and at once.
+- **Shortages (9).** Both paces are compared with a slow model of the rules after each week of generated
+  histories, and a short week is added to others to see that no sold-out shop's pace falls. Just one
+  step is proved: adding a week that's marked as capped by a shortage doesn't lower a pace.
+- **A week's sample, and which deliveries count toward an order,** against the rules above, on generated
+  cases.
 - **The estimates.** In a simulated market where one shop in four reports, estimated stock is within 10%
   of the truth, and expected returns within 15%, on the low side. It hasn't been tried on real sales.
 - **Size.** test/largest.py, which needs psql, projects a title with three years in 2,000 shops, which
   takes about half a second. Ten years in 5,000 shops took four seconds and 500 MB, and recording one of
   its movements took 7 ms, or 25 ms once 93,000 of its returns had damage. If all 5,000 shops report a
-  sale every week, it needs over the limit of 1 GB, and gets 507.
+  sale every week, it needs over the limit of 1 GB, and gets 507. A warehouse that held from 1 to 19
+  copies for all ten years added half a second.
