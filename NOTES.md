@@ -10,8 +10,8 @@ None.
    titles its return was learned from.
 3. I'm told to reprint only when projected demand exceeds my warehouse stock and the usable returns
    that are expected in time, which is within the title's lead time and four weeks more.
-4. No shop is asked for copies that it needs itself, or that are already expected back within the
-   horizon.
+4. Whatever the fade, no shop is asked for copies that it would sell within the horizon at its unfaded
+   pace, or that are already expected back by then.
 5. A publisher sees only its own books, and a shop only its own reports.
 6. Each shipment, return and sale counts once, even if it's sent twice or along with others, and the
    warehouse never ships copies that it doesn't have.
@@ -20,6 +20,8 @@ None.
    two percentage points above the comparable titles' rate.
 9. A short week never lowers a sold-out shop's pace, except by making earlier weeks too old to count.
 10. I get `already_recorded` only when that very entry is on record.
+11. A short week that leaves a shop sold out never counts toward my book's fade.
+12. A fade that I set or try changes nothing but that title's projection.
 
 ## Other rules
 - Days are in UTC. A movement's day is from 2000-01-03 to today.
@@ -66,3 +68,5 @@ None.
   the week of that shop's first shipment.
 - A damage rate is rounded up to a millionth, so at a third, 59 of 90 expected returns are usable.
 - A publisher sees each shop's name and known sales for its own books.
+- A report that leaves a title out counts toward its fade, as a week with no sales.
+- An empty `fade_percent` gets 400. `GET /projections` ignores that option, whatever its value.
