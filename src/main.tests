@@ -1237,6 +1237,51 @@ test "a late reprint is expected for four more weeks" {
   })
 }
 
+// ## Fading sales
+
+// A title that one shop took in the week of its delivery. The shop has reported `sales` from that
+// week on, with no report where there's none.
+fn selling_title(delivered: Int, shipped: Int, sales: [Int?]) -> Int {
+  (title, shop) = (add_title(add_publisher("Alder")), add_shop("Corner"))
+  _ = move(title, "delivery", delivered, weeks_ago: sales.size)
+  expect move(title, "shipment", shipped, shop.id, sales.size).status() == 201
+  for at, sold in sales {
+    if sold is some(copies) {
+      expect report(shop, sales.size - at, [(title, copies)]).status() == 204
+    }
+  }
+
+  title
+}
+
+// After its first week, it sells a tenth less each week, and 3,900 in all.
+fn fading_title(delivered: Int, shipped: Int = 3900) -> Int {
+  selling_title(delivered, shipped, [461, 1000, 900, 810, 729])
+}
+
+fn measured_fade(title: Int) -> Int { projection_of(title).int_at("measured_fade_percent") }
+
+test "the measured fade follows a corrected or a withdrawn report at once" {
+  with_server(() => {
+    title = fading_title(4000)
+    expect measured_fade(title) == 10
+
+    path = "/shops/1/reports/{monday(1)}"
+    expect admin().put(path, `{"sales":[]}`).status() == 204
+    expect measured_fade(title) == 20
+    expect admin().delete(path).status() == 204
+    expect measured_fade(title) == 10
+  })
+}
+
+test "the fade is measured over the last 13 finished weeks" {
+  (busy_weeks_ago, percent) = each((13, 7), (14, 0))
+  with_server(() => {
+    sales = List.filled_by(15, at => some(if 15 - at == busy_weeks_ago { 20 } else { 10 }))
+    expect measured_fade(selling_title(900, 800, sales)) == percent
+  })
+}
+
 // ## What one party can learn of another
 // Each scene is played with a secret and without it, and then outsiders try every route in both.
 

@@ -1,6 +1,7 @@
 // Puts the estimate, the projection and the advice together for one title.
 import ./advice { Advice, OnOrder, ShopCopies, Situation }
 import ./damage
+import ./fade { Percent }
 import ./fractions { everything }
 import ./projection
 import ./replay { History, ShopEstimate }
@@ -14,7 +15,12 @@ const margin_weeks = 4
 // The projection goes on this far past the horizon, and a reprint should last that long.
 const later_weeks = 13
 
-pub data Outlook { shops: List<ShopEstimate>, situation: Situation, advice: Advice }
+pub data Outlook {
+  shops: List<ShopEstimate>,
+  measured_fade: Percent,
+  situation: Situation,
+  advice: Advice,
+}
 
 pub fn assess(
   history: History,
@@ -78,7 +84,12 @@ pub fn assess(
 
   weeks = projection.project(findings, learned, damage_rate, horizon + later_weeks)
   situation = Situation { warehouse, on_order, weeks, horizon, surpluses, damage_rate }
-  Outlook { shops: findings.shops, advice: advice.advise(situation), situation }
+  Outlook {
+    shops: findings.shops,
+    measured_fade: findings.pairs.measured(),
+    advice: advice.advise(situation),
+    situation,
+  }
 }
 
 // Two histories whose shops have returned the same copies give the same rate, in whichever weeks

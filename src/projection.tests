@@ -1,3 +1,4 @@
+import ./fade { Pairs }
 import ./holding { Holding }
 import ./stock { Balance }
 import ./timing { Lesson }
@@ -19,7 +20,13 @@ fn five_weeks(
   reorders: Thousandths = 0,
   damage: Share = 0,
 ) -> List<Forecast> {
-  findings = Findings { shops: copy shops, weekly_reorders: reorders, lesson: Lesson {} }
+  findings = Findings {
+    shops: copy shops,
+    weekly_reorders: reorders,
+    pairs: Pairs {},
+    lesson: Lesson {},
+  }
+
   project(findings, half_at_twelve(), damage, 5)
 }
 

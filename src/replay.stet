@@ -3,6 +3,7 @@
 import sql { Row }
 import ./calendar { Week }
 import ./damage { Returns }
+import ./fade { Pairs, ShopWeek }
 import ./fractions { Share, Thousandths, made_up_ratio, one_copy, portion }
 import ./holding { Holding }
 import ./pace { Figure, stale_weeks }
@@ -68,7 +69,12 @@ pub spec fn estimates_each(shops: [ShopHistory], estimates: [ShopEstimate]) -> B
   }
 }
 
-pub data Findings { shops: List<ShopEstimate>, weekly_reorders: Thousandths, lesson: Lesson }
+pub data Findings {
+  shops: List<ShopEstimate>,
+  weekly_reorders: Thousandths,
+  pairs: Pairs,
+  lesson: Lesson,
+}
 
 // One shop's stock, partway through the history.
 type Shelf {
@@ -313,8 +319,23 @@ pub fn replay(history: History, opening_rate: Share) -> Findings {
       at => shelves[at].estimate(history.shops[at], history.this_week),
     ),
     weekly_reorders: reorders.pace_before(history.this_week),
+    pairs: history.pairs(shelves),
     lesson,
   }
+}
+
+// The shelves must have every finished week's sales.
+fn History.pairs(self, shelves: [Shelf]) -> Pairs {
+  var pairs = Pairs {}
+  for at, shop in @shops {
+    sales = shelves[at].sales
+    first = @this_week - sales.size
+    pairs.add_shop(List.filled_by(sales.size, later => {
+      ShopWeek { sales: sales[later], is_reported: shop.reported.has(first + later) }
+    }))
+  }
+
+  pairs
 }
 
 fn Shelf.estimate(self, shop: ShopHistory, this_week: Week) -> ShopEstimate {

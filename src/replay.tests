@@ -410,3 +410,88 @@ test "with no reports, an empty warehouse doesn't lower the pace of reorders for
     expect unreported_reorders(story) >= before
   }
 }
+
+// ## The measured fade
+
+// README.md's rule for which pairs count, done slowly. Each shop has its own reported weeks.
+fn PlainDemand.pairs(self, reported: [List<Week>]) -> Pairs {
+  var counted = List<(Int, Int)>()
+  for shop in 0..2 {
+    first = @weeks.find_where(week => week.shipped[shop] > 0) else continue
+    for at in 1..@weeks.size {
+      counts = [at - 1, at].all(week => {
+        @weeks.size - week <= 13
+          and reported[shop].has(week)
+          and week > first
+          and not (@was_short[week] and @weeks[week].left[shop] < 1)
+      })
+
+      if counts {
+        counted.push((@weeks[at - 1].sold[shop], @weeks[at].sold[shop]))
+      }
+    }
+  }
+
+  Pairs {
+    count: counted.size,
+    earlier: counted.sum(pair => pair.0),
+    later: counted.sum(pair => pair.1),
+  }
+}
+
+test "after every week, the pairs agree with a plain reading of the rules" (spells: Spells) {
+  weeks = weeks_of(spells)
+  reported = List.filled_by(weeks.size, week => week)
+  var plain = PlainDemand { reported }
+  for week in weeks {
+    plain.add(week)
+    expect replay(history_of(plain.weeks, reported), 0).pairs == plain.pairs([reported, reported])
+  }
+}
+
+type Recent = Int where 1 <= it <= 15
+
+// The warehouse is never short in these, so it doesn't matter what's estimated of a missed week.
+test "a pair counts only if its own shop reported both weeks" (
+  spells: Spells,
+  missed_weeks_ago: [List<Recent>; 2],
+) {
+  var plain = PlainDemand { reported: [] }
+  for week in weeks_of(spells) { plain.add(PlainWeek { ..week, opening: 20, closing: 20 }) }
+
+  all = List.filled_by(plain.weeks.size, week => week)
+  reported = missed_weeks_ago.map(
+    missed => all.filter(week => not missed.any(ago => week == all.size - ago))
+  )
+  shops = List.filled_by(2, shop => {
+    activity = all.map(at => {
+      week = plain.weeks[at]
+      sold = if reported[shop].has(at) { week.sold[shop] } else { 0 }
+      (at, Activity { shipped: week.shipped[shop], sold })
+    })
+
+    shop_with(activity, reported[shop])
+  })
+
+  history = History { shops, warehouse_changes: Map.of_pairs([(-1, 20)]), this_week: all.size }
+  expect replay(history, 0).pairs == plain.pairs(reported)
+}
+
+type Steady = Int where 1 <= it <= 300
+
+test "a book that sells steadily until a shortage shows no fade" (
+  wanted: Steady,
+  supplied_weeks: Run,
+  trickles: List<Hundreds>,
+) {
+  // It sells all that it gets, which is all that's wanted until the warehouse is empty.
+  supplies = List.filled(supplied_weeks, Int(wanted)) + trickles.map(copies => min(copies, wanted))
+  activity = List.filled_by(supplies.size, week => {
+    (week, Activity { shipped: supplies[week], sold: supplies[week] })
+  })
+
+  shop = shop_with(activity, activity.map(((week, _)) => week))
+  warehouse_changes = Map.of_pairs([(-1, 20), (supplied_weeks - 1, -20)])
+  pairs = replay(History { shops: [shop], warehouse_changes, this_week: supplies.size }, 0).pairs
+  expect pairs.measured() == 0 and pairs.earlier == pairs.later
+}

@@ -129,6 +129,7 @@ data Projection is Json {
   estimated_in_shops: Int,
   learned_from: Basis,
   comparable_titles: Int,
+  measured_fade_percent: Int,
   weeks: List<ProjectedWeek>,
 }
 
@@ -262,6 +263,7 @@ fn projection_from(evidence: Evidence) -> Projection {
     estimated_in_shops: to_copies(assessed.shops.sum(shop => shop.holding.amount)),
     learned_from: comparables.basis,
     comparable_titles: comparables.count,
+    measured_fade_percent: assessed.measured_fade,
     weeks,
   }
 }
