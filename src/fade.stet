@@ -1,8 +1,14 @@
 // How fast a book's sales are falling, as a whole percent a week.
-import ./fractions { one_copy }
+import json { Json }
+import ./fractions { Thousandths, one_copy }
 import ./pace { Figure }
 
 pub type Percent = Int where 0 <= it <= 50
+
+// A pace after one more week of the fade.
+pub fn slowed(pace: Thousandths, fade: Percent) -> Thousandths { pace * (100 - fade) / 100 }
+
+// ## Measuring it
 
 // The fade is measured over this many of the latest finished weeks.
 const measured_weeks = 13
@@ -45,4 +51,16 @@ test "the measured fade is over at least 100 copies, rounded down, and from 0 to
   (earlier, later, percent) =
     each((0, 0, 0), (30, 24, 6), (100, 101, 0), (1000, 991, 0), (1000, 801, 19), (350, 250, 20))
   expect Pairs { count: 1, earlier, later }.measured() == percent
+}
+
+// ## Which is used
+
+pub type Source = sales | nothing
+pub Source is Json
+
+pub data Fade { percent: Percent, source: Source, measured: Percent }
+
+pub fn choose(pairs: Pairs) -> Fade {
+  measured = pairs.measured()
+  Fade { percent: measured, source: if pairs.count > 0 { :sales } else { :nothing }, measured }
 }

@@ -1282,6 +1282,50 @@ test "the fade is measured over the last 13 finished weeks" {
   })
 }
 
+fn expect_fade(reply: Reply, percent: Int, source: Str, measured: Int) {
+  expect reply.int_at("fade_percent") == percent and reply.text_at("fade_from") == source
+  expect reply.int_at("measured_fade_percent") == measured
+}
+
+test "a fading book needs a smaller reprint, even if its shop has stock through a shortage" {
+  (shipped, demand) = each((3900, 3626), (4000, 3526))
+  with_server(() => {
+    reply = projection_of(fading_title(4000, shipped))
+    expect_fade(reply, 10, "sales", measured: 10)
+    expect_reprint(reply, demand, copies: 6592)
+  })
+}
+
+test "sales that end with a shop's stock are a fade only if it could have had more" {
+  (delivered, percent, demand, copies) = each((450, 0, 600, 1900), (470, 20, 37, 29))
+  with_server(() => {
+    reply = projection_of(selling_title(delivered, 450, [100, 100, 100, 100, 50, 0, 0, 0]))
+    expect_fade(reply, percent, "sales", measured: percent)
+    expect_reprint(reply, demand, copies)
+  })
+}
+
+test "a few sales show only a little of their fade" {
+  with_server(() => {
+    reply = projection_of(selling_title(200, 100, [30, 12, 10, 8, 6]))
+    expect_fade(reply, 6, "sales", measured: 6)
+    expect reply.int_at("demand_in_horizon") == 10
+  })
+}
+
+test "rising sales give no fade" {
+  with_server(() => {
+    expect_fade(projection_of(selling_title(200, 100, [30, 6, 8, 10, 12])), 0, "sales", measured: 0)
+  })
+}
+
+test "a shop's first week, and weeks with a gap between them, make no pair" {
+  with_server(() => {
+    title = selling_title(200, 100, [30, 12, none, 8, none])
+    expect_fade(projection_of(title), 0, "nothing", measured: 0)
+  })
+}
+
 // ## What one party can learn of another
 // Each scene is played with a secret and without it, and then outsiders try every route in both.
 

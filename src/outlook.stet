@@ -1,7 +1,7 @@
 // Puts the estimate, the projection and the advice together for one title.
 import ./advice { Advice, OnOrder, ShopCopies, Situation }
 import ./damage
-import ./fade { Percent }
+import ./fade { Fade }
 import ./fractions { everything }
 import ./projection
 import ./replay { History, ShopEstimate }
@@ -15,12 +15,7 @@ const margin_weeks = 4
 // The projection goes on this far past the horizon, and a reprint should last that long.
 const later_weeks = 13
 
-pub data Outlook {
-  shops: List<ShopEstimate>,
-  measured_fade: Percent,
-  situation: Situation,
-  advice: Advice,
-}
+pub data Outlook { shops: List<ShopEstimate>, fade: Fade, situation: Situation, advice: Advice }
 
 pub fn assess(
   history: History,
@@ -32,11 +27,12 @@ pub fn assess(
   claim result.situation.warehouse == warehouse and result.situation.horizon == lead_weeks + 4
   claim result.situation.on_order == on_order and result.situation.weeks.size == lead_weeks + 4 + 13
   claim advice.fits(result.advice, result.situation)
-  claim projection.expects_demand(
-    result.situation.weeks,
-    replay.replay(history, learned.sales_rate),
-    learned,
-  )
+
+  // The demand, the returns and the asks all go by the one fade that's chosen.
+  spec found = replay.replay(history, learned.sales_rate)
+  spec percent = result.fade.percent
+  claim result.fade == fade.choose(found.pairs)
+  claim projection.expects_demand(result.situation.weeks, found, learned, percent)
   claim if result.advice is :reprint(_) {
     result.situation.weeks[..lead_weeks + 4].sum(week => week.demand)
       > warehouse
@@ -57,11 +53,12 @@ pub fn assess(
 
   // A shop is asked once, and only for copies that it won't sell and isn't expected to return.
   claim replay.estimates_each(history.shops, result.shops)
-  claim projection.expects_returns(result.situation.weeks, result.shops, learned)
+  claim projection.expects_returns(result.situation.weeks, result.shops, learned, percent)
   claim if result.advice is :ask_shops(asks) {
     every ask in asks {
       any shop in result.shops {
-        shop.id == ask.shop_id and projection.can_send(shop, ask.copies, learned, lead_weeks + 4)
+        shop.id == ask.shop_id
+          and projection.can_send(shop, ask.copies, learned, percent, lead_weeks + 4)
       }
     }
   }
@@ -72,6 +69,7 @@ pub fn assess(
 
   findings = replay.replay(history, learned.sales_rate)
   horizon = lead_weeks + margin_weeks
+  chosen = fade.choose(findings.pairs)
 
   // A fragile book shouldn't be judged by sturdier ones.
   damage_rate = max(learned.damage_rate, damage.rate(history.returns(), learned.damage_rate))
@@ -79,17 +77,15 @@ pub fn assess(
   // With no sign of how fast the title sells, any shop may have sold out.
   knows_sales = findings.lesson.reported_stock > 0 or learned.sales_rate > 0
   surpluses = findings.shops.filter(_ => knows_sales).map(shop => {
-    ShopCopies { shop_id: shop.id, copies: projection.surplus(shop, learned, horizon) }
+    ShopCopies {
+      shop_id: shop.id,
+      copies: projection.surplus(shop, learned, chosen.percent, horizon),
+    }
   })
 
-  weeks = projection.project(findings, learned, damage_rate, horizon + later_weeks)
+  weeks = projection.project(findings, learned, chosen.percent, damage_rate, horizon + later_weeks)
   situation = Situation { warehouse, on_order, weeks, horizon, surpluses, damage_rate }
-  Outlook {
-    shops: findings.shops,
-    measured_fade: findings.pairs.measured(),
-    advice: advice.advise(situation),
-    situation,
-  }
+  Outlook { shops: findings.shops, fade: chosen, advice: advice.advise(situation), situation }
 }
 
 // Two histories whose shops have returned the same copies give the same rate, in whichever weeks

@@ -1,4 +1,5 @@
 // Projects what shops will order from the warehouse, and send back to it, from this week on.
+import ./fade { Percent, slowed }
 import ./fractions { Share, Thousandths, everything, nearest_copy, one_copy, portion, to_copies }
 import ./pace
 import ./replay { Findings, ShopEstimate }
@@ -12,7 +13,7 @@ pub spec data Progress { left: Int, pace: Int, returned: Int }
 
 // README.md's rule for one shop. It doesn't depend on how far ahead a caller looks, so a surplus
 // and a projection expect the same returns.
-pub spec fn progress(shop: ShopEstimate, learned: Timing, weeks: Int) -> Progress {
+pub spec fn progress(shop: ShopEstimate, learned: Timing, fade: Percent, weeks: Int) -> Progress {
   claim result.left >= 0 and result.pace >= 0 and result.returned >= 0
   claim result.left + result.returned <= shop.holding.amount
 
@@ -20,39 +21,42 @@ pub spec fn progress(shop: ShopEstimate, learned: Timing, weeks: Int) -> Progres
     return Progress { left: shop.holding.amount, pace: shop.weekly_sales, returned: 0 }
   }
 
-  before = progress(shop, learned, weeks - 1)
-  unsold = max(before.left - before.pace, 0)
+  before = progress(shop, learned, fade, weeks - 1)
+  pace = before.pace * (100 - fade) / 100
+  unsold = max(before.left - pace, 0)
   chance = if unsold > 0 { learned.chance_at(shop.age + weeks - 1) } else { 0 }
   Progress {
     left: unsold - unsold * chance / everything,
-    pace: before.pace - before.pace * chance / everything,
+    pace: pace - pace * chance / everything,
     returned: before.returned + unsold * chance / everything,
   }
 }
 
-spec fn ordered_in(week: Int, shop: ShopEstimate, learned: Timing) -> Int {
-  max(progress(shop, learned, week).pace - progress(shop, learned, week).left, 0)
+spec fn ordered_in(week: Int, shop: ShopEstimate, learned: Timing, fade: Percent) -> Int {
+  before = progress(shop, learned, fade, week)
+  max(before.pace * (100 - fade) / 100 - before.left, 0)
 }
 
-// A shop keeps selling at its recent pace. It orders what its shelf can't cover, and returns some
-// of what's left.
-fn course(shop: ShopEstimate, learned: Timing, weeks: Size) -> Course {
+// A shop goes on from its recent pace, which falls by the fade as each week begins. It orders what
+// its shelf can't cover, and returns some of what's left.
+fn course(shop: ShopEstimate, learned: Timing, fade: Percent, weeks: Size) -> Course {
   claim result.orders.size == weeks and result.returns.size == weeks
   claim 0 <= result.returns.sum() <= shop.holding.amount
-  claim every week in 0..weeks { result.orders[week] == ordered_in(week, shop, learned) }
+  claim every week in 0..weeks { result.orders[week] == ordered_in(week, shop, learned, fade) }
   claim every end in 0..=weeks {
-    result.returns[..end].sum() == progress(shop, learned, end).returned
+    result.returns[..end].sum() == progress(shop, learned, fade, end).returned
   }
 
   var orders = List<Int>(), returns = List<Int>()
   var left: Int = shop.holding.amount, pace: Int = shop.weekly_sales
   for week in 0..weeks {
-    invariant left == progress(shop, learned, week).left
-      and pace == progress(shop, learned, week).pace
+    invariant left == progress(shop, learned, fade, week).left
+      and pace == progress(shop, learned, fade, week).pace
     invariant every end in 0..=week {
-      returns[..end].sum() == progress(shop, learned, end).returned
+      returns[..end].sum() == progress(shop, learned, fade, end).returned
     }
 
+    pace = slowed(pace, fade)
     from_shelf = min(left, pace)
     orders.push(pace - from_shelf)
     left -= from_shelf
@@ -68,26 +72,36 @@ fn course(shop: ShopEstimate, learned: Timing, weeks: Size) -> Course {
   Course { orders, returns }
 }
 
-// The shop's stock, less its own sales and the returns that are expected of it in that time.
-spec fn unneeded(shop: ShopEstimate, learned: Timing, weeks: Int) -> Int {
-  shop.holding.amount - shop.weekly_sales * weeks - progress(shop, learned, weeks).returned
+// The shop's stock, less its sales at its unfaded pace, and the returns that are expected of it in
+// that time with the fade.
+spec fn unneeded(shop: ShopEstimate, learned: Timing, fade: Percent, weeks: Int) -> Int {
+  shop.holding.amount - shop.weekly_sales * weeks - progress(shop, learned, fade, weeks).returned
 }
 
-pub spec fn can_send(shop: ShopEstimate, copies: Int, learned: Timing, weeks: Int) -> Bool {
-  copies >= 1 and shop.age >= 5 and copies * one_copy <= unneeded(shop, learned, weeks)
+pub spec fn can_send(
+  shop: ShopEstimate,
+  copies: Int,
+  learned: Timing,
+  fade: Percent,
+  weeks: Int,
+) -> Bool {
+  copies >= 1 and shop.age >= 5 and copies * one_copy <= unneeded(shop, learned, fade, weeks)
 }
 
-// The whole copies that a shop could send back, and still cover its own sales for `weeks`.
-pub fn surplus(shop: ShopEstimate, learned: Timing, weeks: Size) -> Int {
+// The whole copies that a shop could send back, and still cover its own sales for `weeks`, even if
+// they don't fade.
+pub fn surplus(shop: ShopEstimate, learned: Timing, fade: Percent, weeks: Size) -> Int {
   claim 0 <= result <= shop.holding.balance.unaccounted()
-  claim if result > 0 { can_send(shop, result, learned, weeks) }
+  claim if result > 0 { can_send(shop, result, learned, fade, weeks) }
 
-  claim if shop.age >= 5 { (result + 1) * one_copy > unneeded(shop, learned, weeks) }
+  claim if shop.age >= 5 {
+    (result + 1) * one_copy > unneeded(shop, learned, fade, weeks)
+  }
 
   // A shop that has just ordered copies wants them, whatever it's estimated to sell.
   if shop.age <= pace.recent_weeks { return 0 }
 
-  spoken_for = shop.weekly_sales * weeks + course(shop, learned, weeks).returns.sum()
+  spoken_for = shop.weekly_sales * weeks + course(shop, learned, fade, weeks).returns.sum()
   max(shop.holding.amount - spoken_for, 0) / one_copy
 }
 
@@ -103,65 +117,103 @@ pub spec fn excludes_damage(weeks: [Forecast], damage_rate: Share) -> Bool {
   }
 }
 
-pub spec fn expected_back(shops: [ShopEstimate], learned: Timing, weeks: Int) -> Int {
-  shops.sum(shop => progress(shop, learned, weeks).returned)
+pub spec fn expected_back(
+  shops: [ShopEstimate],
+  learned: Timing,
+  fade: Percent,
+  weeks: Int,
+) -> Int {
+  shops.sum(shop => progress(shop, learned, fade, weeks).returned)
 }
 
 // By each week, the returns are those that are expected of these shops, to the nearest copy.
-pub spec fn expects_returns(weeks: [Forecast], shops: [ShopEstimate], learned: Timing) -> Bool {
+pub spec fn expects_returns(
+  weeks: [Forecast],
+  shops: [ShopEstimate],
+  learned: Timing,
+  fade: Percent,
+) -> Bool {
   every end in 0..=weeks.size {
-    weeks[..end].sum(week => week.returns) == nearest_copy(expected_back(shops, learned, end))
+    weeks[..end].sum(week => week.returns) == nearest_copy(expected_back(shops, learned, fade, end))
   }
 }
 
-// In each week, it's what the shops' shelves can't cover, or the pace of reorders if that's more.
-spec fn demand_in(week: Int, findings: Findings, learned: Timing) -> Int {
-  max(findings.shops.sum(shop => ordered_in(week, shop, learned)), findings.weekly_reorders)
+// The pace of reorders, once it has faded for this many weeks.
+spec fn reorders_after(weeks: Int, pace: Int, fade: Percent) -> Int {
+  if weeks <= 0 { pace } else { reorders_after(weeks - 1, pace, fade) * (100 - fade) / 100 }
 }
 
-pub spec fn expects_demand(weeks: [Forecast], findings: Findings, learned: Timing) -> Bool {
+// In each week, it's what the shops' shelves can't cover, or the pace of reorders if that's more.
+spec fn demand_in(week: Int, findings: Findings, learned: Timing, fade: Percent) -> Int {
+  max(
+    findings.shops.sum(shop => ordered_in(week, shop, learned, fade)),
+    reorders_after(week + 1, findings.weekly_reorders, fade),
+  )
+}
+
+pub spec fn expects_demand(
+  weeks: [Forecast],
+  findings: Findings,
+  learned: Timing,
+  fade: Percent,
+) -> Bool {
   every end in 0..=weeks.size {
     weeks[..end].sum(week => week.demand)
-      == nearest_copy(range_list(0, end).sum(week => demand_in(week, findings, learned)))
+      == nearest_copy(range_list(0, end).sum(week => demand_in(week, findings, learned, fade)))
   }
 }
 
 pub fn project(
   findings: Findings,
   learned: Timing,
+  fade: Percent,
   damage_rate: Share,
   weeks: Size,
 ) -> List<Forecast> {
   claim result.size == weeks
   claim excludes_damage(result, damage_rate)
-  claim expects_returns(result, findings.shops, learned)
-  claim expects_demand(result, findings, learned)
+  claim expects_returns(result, findings.shops, learned, fade)
+  claim expects_demand(result, findings, learned, fade)
 
   var orders = List.filled(weeks, 0), returns = List.filled(weeks, 0)
   for at, shop in findings.shops {
     invariant every end in 0..=weeks {
-      returns[..end].sum() == expected_back(findings.shops[..at], learned, end)
+      returns[..end].sum() == expected_back(findings.shops[..at], learned, fade, end)
     }
 
     invariant every week in 0..weeks {
-      orders[week] == findings.shops[..at].sum(earlier => ordered_in(week, earlier, learned))
+      orders[week] == findings.shops[..at].sum(earlier => ordered_in(week, earlier, learned, fade))
     }
 
-    ahead = course(shop, learned, weeks)
+    ahead = course(shop, learned, fade, weeks)
     for week in 0..weeks {
       orders[week] += ahead.orders[week]
       returns[week] += ahead.returns[week]
     }
   }
 
-  // Shops that reorder before they run out go on doing so.
-  wanted = orders.map(amount => max(amount, findings.weekly_reorders))
-  prove every week in 0..weeks { wanted[week] == demand_in(week, findings, learned) }
+  // Shops that reorder before they run out go on doing so, as the book fades.
+  reorders = faded_reorders(findings.weekly_reorders, fade, weeks)
+  wanted = List.filled_by(weeks, week => max(orders[week], reorders[week]))
+  prove every week in 0..weeks { wanted[week] == demand_in(week, findings, learned, fade) }
   prove every end in 0..=weeks {
-    wanted[..end].sum() == range_list(0, end).sum(week => demand_in(week, findings, learned))
+    wanted[..end].sum() == range_list(0, end).sum(week => demand_in(week, findings, learned, fade))
   }
 
   with_damage(whole_copies(wanted), whole_copies(returns), damage_rate)
+}
+
+fn faded_reorders(opening: Thousandths, fade: Percent, weeks: Size) -> List<Int> {
+  claim result.size == weeks
+  claim every week in 0..weeks { result[week] == reorders_after(week + 1, opening, fade) }
+
+  var reorders = List<Int>(), pace = opening
+  for _ in 0..weeks {
+    pace = slowed(pace, fade)
+    reorders.push(pace)
+  }
+
+  reorders
 }
 
 // Rounds the running total, so that small weekly amounts still add up.

@@ -19,6 +19,7 @@ fn five_weeks(
   shops: [ShopEstimate],
   reorders: Thousandths = 0,
   damage: Share = 0,
+  fade: Percent = 0,
 ) -> List<Forecast> {
   findings = Findings {
     shops: copy shops,
@@ -27,7 +28,7 @@ fn five_weeks(
     lesson: Lesson {},
   }
 
-  project(findings, half_at_twelve(), damage, 5)
+  project(findings, half_at_twelve(), fade, damage, 5)
 }
 
 test "a shop orders once its shelf is empty, and another's stock doesn't help it" {
@@ -57,13 +58,52 @@ test "fractions of a copy add up, and doubtful copies count as damaged" {
 }
 
 test "a surplus leaves out the shop's own sales, and what's coming back anyway" {
-  expect surplus(shop_of(130, 10_000), half_at_twelve(), 5) == 30
-  expect surplus(shop_of(30, 10_000), half_at_twelve(), 5) == 0
-  expect surplus(shop_of(130, age: 4), half_at_twelve(), 5) == 0
-  expect surplus(shop_of(130, age: 5), half_at_twelve(), 5) == 130
+  expect surplus(shop_of(130, 10_000), half_at_twelve(), 0, 5) == 30
+  expect surplus(shop_of(30, 10_000), half_at_twelve(), 0, 5) == 0
+  expect surplus(shop_of(130, age: 4), half_at_twelve(), 0, 5) == 0
+  expect surplus(shop_of(130, age: 5), half_at_twelve(), 0, 5) == 130
 }
 
-test "no more comes back than shops hold" (shops: List<(u16, u16, u8)>, damage: Share) {
-  weeks = five_weeks(shops.map(((copies, sales, age)) => shop_of(copies, sales, age)), 0, damage)
+test "no more comes back than shops hold" (
+  shops: List<(u16, u16, u8)>,
+  damage: Share,
+  fade: Percent,
+) {
+  weeks =
+    five_weeks(shops.map(((copies, sales, age)) => shop_of(copies, sales, age)), 0, damage, fade)
   expect weeks.sum(week => week.returns) <= shops.sum(shop => Int(shop.0))
+}
+
+// ## With a fade
+
+test "a shop's pace and the pace of reorders fall from this week on" {
+  expect five_weeks([shop_of(0, 64_000)], fade: 50).map(week => week.demand) == [32, 16, 8, 4, 2]
+  expect five_weeks([], 64_000, fade: 50).map(week => week.demand) == [32, 16, 8, 4, 2]
+}
+
+test "a faded pace is rounded down each week, to a thousandth of a copy" {
+  expect course(shop_of(0, 15), half_at_twelve(), 10, 5).orders == [13, 11, 9, 8, 7]
+  expect faded_reorders(15, 10, 5) == [13, 11, 9, 8, 7]
+}
+
+test "a surplus leaves out the unfaded sales, and the returns that the fade adds" {
+  shop = shop_of(256, 16_000)
+  expect five_weeks([shop], fade: 50).map(week => week.returns) == [0, 0, 121, 0, 0]
+  expect surplus(shop, half_at_twelve(), 50, 5) == 256 - 5 * 16 - 121
+}
+
+test "a shop that meets an ask still has its expected returns and its unfaded sales" (
+  copies: u16,
+  sales: u16,
+  age: u8,
+  fade: Percent,
+) {
+  shop = shop_of(copies, Int(sales) * 100, age % 16)
+  asked = surplus(shop, half_at_twelve(), fade, 5)
+  returns = five_weeks([shop], fade: fade).sum(week => week.returns)
+
+  // The projection rounds its returns to the nearest copy.
+  if asked > 0 {
+    expect (copies - asked - returns) * one_copy + 500 >= 5 * shop.weekly_sales
+  }
 }

@@ -10,6 +10,7 @@ import server/verbs { Verbs }
 import ./access { Viewer }
 import ./advice { OnOrder, Reason, Situation }
 import ./calendar { Week }
+import ./fade
 import ./fractions { everything, nearest_copy, to_copies }
 import ./outlook
 import ./projection
@@ -129,7 +130,9 @@ data Projection is Json {
   estimated_in_shops: Int,
   learned_from: Basis,
   comparable_titles: Int,
-  measured_fade_percent: Int,
+  fade_percent: fade.Percent,
+  fade_from: fade.Source,
+  measured_fade_percent: fade.Percent,
   weeks: List<ProjectedWeek>,
 }
 
@@ -212,6 +215,8 @@ fn projection_from(evidence: Evidence) -> Projection {
     history, learned, evidence.title.warehouse, evidence.on_order, evidence.title.lead_weeks,
   )
   claim shows_forecasts(result.weeks, basis.situation)
+  claim result.fade_percent == basis.fade.percent and result.fade_from == basis.fade.source
+  claim result.measured_fade_percent == basis.fade.measured
 
   // What's asked for closes the gap, even after some of it has arrived damaged.
   spec sound = everything - basis.situation.damage_rate
@@ -227,7 +232,9 @@ fn projection_from(evidence: Evidence) -> Projection {
     every ask in asks {
       any shop in estimates {
         shop.id == ask.shop_id
-          and projection.can_send(shop, ask.copies, learned, result.horizon_weeks)
+          and projection.can_send(
+            shop, ask.copies, learned, result.fade_percent, result.horizon_weeks,
+          )
       }
     }
   }
@@ -263,7 +270,9 @@ fn projection_from(evidence: Evidence) -> Projection {
     estimated_in_shops: to_copies(assessed.shops.sum(shop => shop.holding.amount)),
     learned_from: comparables.basis,
     comparable_titles: comparables.count,
-    measured_fade_percent: assessed.measured_fade,
+    fade_percent: assessed.fade.percent,
+    fade_from: assessed.fade.source,
+    measured_fade_percent: assessed.fade.measured,
     weeks,
   }
 }
