@@ -1326,6 +1326,41 @@ test "a shop's first week, and weeks with a gap between them, make no pair" {
   })
 }
 
+fn try_fade(title: Int, percent: Str) -> Reply {
+  admin().get("/titles/{title}/projection?fade_percent={percent}")
+}
+
+test "a fade that's tried is used for just that reply, even if it's zero" {
+  with_server(() => {
+    title = fading_title(7900)
+    plain = projection_of(title)
+    expect plain.text_at("advice") == "wait" and plain.text_at("reason") == "enough_stock"
+
+    tried = try_fade(title, "0")
+    expect_fade(tried, 0, "query", measured: 10)
+    expect_reprint(tried, demand: 5159, copies: 12_335)
+
+    expect projection_of(title).body == plain.body
+    for query in ["", "?fade_percent=0", "?fade_percent=x"] {
+      expect admin().get("/projections{query}").json_at("items.0") == plain.body
+    }
+  })
+}
+
+test "with no fade, a fading book's pace is held" {
+  with_server(() => expect_reprint(try_fade(fading_title(4000), "0"), demand: 5159, copies: 16_235))
+}
+
+test "only a whole number from 0 to 50 can be tried" {
+  with_server(() => {
+    title = add_title(add_publisher("Alder"))
+    expect_fade(try_fade(title, "50"), 50, "query", measured: 0)
+    for percent in ["51", "-1", "2.5", "x", "", "10%25", "10&fade_percent=20"] {
+      expect try_fade(title, percent).status() == 400
+    }
+  })
+}
+
 // ## What one party can learn of another
 // Each scene is played with a secret and without it, and then outsiders try every route in both.
 

@@ -1,7 +1,7 @@
 // Puts the estimate, the projection and the advice together for one title.
 import ./advice { Advice, OnOrder, ShopCopies, Situation }
 import ./damage
-import ./fade { Fade }
+import ./fade { Fade, Overrides }
 import ./fractions { everything }
 import ./projection
 import ./replay { History, ShopEstimate }
@@ -23,6 +23,7 @@ pub fn assess(
   warehouse: Copies,
   on_order: OnOrder,
   lead_weeks: Size,
+  own_fade: Overrides = Overrides {},
 ) -> Outlook {
   claim result.situation.warehouse == warehouse and result.situation.horizon == lead_weeks + 4
   claim result.situation.on_order == on_order and result.situation.weeks.size == lead_weeks + 4 + 13
@@ -31,7 +32,7 @@ pub fn assess(
   // The demand, the returns and the asks all go by the one fade that's chosen.
   spec found = replay.replay(history, learned.sales_rate)
   spec percent = result.fade.percent
-  claim result.fade == fade.choose(found.pairs)
+  claim result.fade == fade.choose(own_fade, found.pairs)
   claim projection.expects_demand(result.situation.weeks, found, learned, percent)
   claim if result.advice is :reprint(_) {
     result.situation.weeks[..lead_weeks + 4].sum(week => week.demand)
@@ -69,7 +70,7 @@ pub fn assess(
 
   findings = replay.replay(history, learned.sales_rate)
   horizon = lead_weeks + margin_weeks
-  chosen = fade.choose(findings.pairs)
+  chosen = fade.choose(own_fade, findings.pairs)
 
   // A fragile book shouldn't be judged by sturdier ones.
   damage_rate = max(learned.damage_rate, damage.rate(history.returns(), learned.damage_rate))
@@ -97,6 +98,7 @@ pub proof fn days_of_returns_make_no_difference(
   warehouse: Copies,
   on_order: OnOrder,
   lead_weeks: Size,
+  own_fade: Overrides,
 ) {
   require one.shops.size == other.shops.size
   require every at, shop in one.shops {
@@ -104,8 +106,8 @@ pub proof fn days_of_returns_make_no_difference(
       and shop.damaged_back() == other.shops[at].damaged_back()
   }
 
-  claim if assess(one, learned, warehouse, on_order, lead_weeks) returns first
-      and assess(other, learned, warehouse, on_order, lead_weeks) returns second {
+  claim if assess(one, learned, warehouse, on_order, lead_weeks, own_fade) returns first
+      and assess(other, learned, warehouse, on_order, lead_weeks, own_fade) returns second {
     first.situation.damage_rate == second.situation.damage_rate
   }
 }

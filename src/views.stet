@@ -10,7 +10,7 @@ import server/verbs { Verbs }
 import ./access { Viewer }
 import ./advice { OnOrder, Reason, Situation }
 import ./calendar { Week }
-import ./fade
+import ./fade { Overrides }
 import ./fractions { everything, nearest_copy, to_copies }
 import ./outlook
 import ./projection
@@ -136,9 +136,13 @@ data Projection is Json {
   weeks: List<ProjectedWeek>,
 }
 
-fn show_projection(viewer: Viewer, request: http.Request, id: Int) -> Projection {
+// A fade to use for just this reply. An empty one is refused, like any other that isn't a figure.
+data Trial { fade_percent: fade.Percent? = none }
+Trial is http.Query { null_is_none = false }
+
+fn show_projection(viewer: Viewer, request: http.Request, id: Int, trial: Trial) -> Projection {
   evidence = load(viewer, id)
-  request.compute(() => projection_from(evidence))
+  request.compute(() => projection_from(evidence, trial))
 }
 
 fn list_projections(
@@ -148,7 +152,7 @@ fn list_projections(
 ) -> Page<Projection> {
   page = db.page<Title>(access.own_titles(viewer), "id", paging.page())
   Page {
-    items: page.items.map(title => show_projection(viewer, request, title.id.value)),
+    items: page.items.map(title => show_projection(viewer, request, title.id.value, Trial {})),
     next: page.next,
   }
 }
@@ -171,7 +175,7 @@ spec fn carries_stock(weeks: [ProjectedWeek], warehouse: Int) -> Bool {
   }
 }
 
-fn projection_from(evidence: Evidence) -> Projection {
+fn projection_from(evidence: Evidence, trial: Trial) -> Projection {
   claim result.title == evidence.title and carries_stock(result.weeks, result.title.warehouse)
   claim result.horizon_weeks == result.title.lead_weeks + 4
     and result.weeks.size == result.horizon_weeks + 13
@@ -212,7 +216,12 @@ fn projection_from(evidence: Evidence) -> Projection {
   spec learned = evidence.comparables.timing
   spec history = evidence.records.history()
   spec basis = outlook.assess(
-    history, learned, evidence.title.warehouse, evidence.on_order, evidence.title.lead_weeks,
+    history,
+    learned,
+    evidence.title.warehouse,
+    evidence.on_order,
+    evidence.title.lead_weeks,
+    Overrides { query: trial.fade_percent },
   )
   claim shows_forecasts(result.weeks, basis.situation)
   claim result.fade_percent == basis.fade.percent and result.fade_from == basis.fade.source
@@ -240,8 +249,15 @@ fn projection_from(evidence: Evidence) -> Projection {
   }
 
   Evidence { title, records: found, comparables, on_order } = evidence
-  assessed =
-    outlook.assess(found.history(), comparables.timing, title.warehouse, on_order, title.lead_weeks)
+  own_fade = Overrides { query: trial.fade_percent }
+  assessed = outlook.assess(
+    found.history(),
+    comparables.timing,
+    title.warehouse,
+    on_order,
+    title.lead_weeks,
+    own_fade,
+  )
   (situation, names) = (assessed.situation, found.shop_names())
   weeks = projected_weeks(situation, found.this_week)
 
