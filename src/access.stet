@@ -158,6 +158,9 @@ Sales is tables.Shared { name = "sale" }
 pub type Reprints {}
 Reprints is tables.Shared { name = "reprint" }
 
+pub type FadeSettings {}
+FadeSettings is tables.Shared { name = "fade_setting" }
+
 pub type Lessons {}
 Lessons is tables.Shared { name = "lesson" }
 
@@ -196,7 +199,7 @@ pub fn Reporter.titles(self) -> sql.Writable<Titles, sql.Everyone> {
 
 // ## One title's records
 
-// A title whose records the caller may read, and whose reprint it may order.
+// A title whose records the caller may read, whose reprint it may order, and whose fade it may set.
 pub check OpenTitle { pub id: Int }
 
 pub fn open_title(viewer: Viewer, edit tx: Tx, id: Int) -> OpenTitle {
@@ -217,6 +220,10 @@ pub fn OpenTitle.balances(self) -> sql.Rows<Balances> {
 
 pub fn OpenTitle.reprint(self) -> sql.Writable<Reprints, sql.Everyone> {
   Reprints.rows().restrict_to("title_id = {@id}")
+}
+
+pub fn OpenTitle.fade_setting(self) -> sql.Writable<FadeSettings, sql.Everyone> {
+  FadeSettings.rows().restrict_to("title_id = {@id}")
 }
 
 // The shops that have been shipped the title.

@@ -209,5 +209,13 @@ pub Migrations is db.Schema {
 
     // It's null for an order from before this step, which counts a delivery of any day.
     db.step("add_reprint_put_on", "alter table reprint add put_on date").ignorable(),
+    db.step(
+      "create_fade_setting",
+      """
+        create table fade_setting (
+          title_id bigint primary key references title,
+          percent bigint not null check (percent between 0 and 50))
+        """,
+    ).ignorable(),
   ]
 }

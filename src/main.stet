@@ -13,6 +13,7 @@ import ./access { Role }
 import ./accounts
 import ./catalog
 import ./database
+import ./fade_settings
 import ./movements
 import ./reports
 import ./reprints
@@ -33,6 +34,9 @@ const open_routes: List<Text> = [
   "GET /titles/:id/reprint",
   "PUT /titles/:id/reprint",
   "DELETE /titles/:id/reprint",
+  "GET /titles/:id/fade",
+  "PUT /titles/:id/fade",
+  "DELETE /titles/:id/fade",
   "GET /titles/:id/holdings",
   "GET /titles/:id/projection",
   "GET /projections",
@@ -51,6 +55,7 @@ fn add_routes(edit router: http.Router<Text>) {
   movements.add_routes(edit router)
   reports.add_routes(edit router)
   reprints.add_routes(edit router)
+  fade_settings.add_routes(edit router)
   views.add_routes(edit router)
   router.background(study.run)
   router.health("/healthz", () => true)

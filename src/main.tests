@@ -1361,6 +1361,71 @@ test "only a whole number from 0 to 50 can be tried" {
   })
 }
 
+// ## Setting a fade
+
+fn set_fade(client: TestClient, title: Int, percent: Int) -> Reply {
+  client.put("/titles/{title}/fade", json.object().put("percent", percent).finish())
+}
+
+test "staff or its publisher set a title's fade, until it's replaced or removed" {
+  with_server(() => {
+    alder = add_publisher("Alder")
+    title = add_title(alder)
+    path = "/titles/{title}/fade"
+    for client in [admin(), alder.client] {
+      expect client.get(path).status() == 404 and client.delete(path).status() == 404
+      for percent in [0, 50] {
+        expect set_fade(client, title, percent).status() == 204
+        expect client.get(path).body == "\{\"percent\":{percent}}"
+      }
+
+      expect client.delete(path).status() == 204
+    }
+
+    expect admin().get(path).status() == 404
+    expect set_fade(admin(), 99, 10).status() == 404
+  })
+}
+
+test "only a whole number from 0 to 50 can be set" {
+  with_server(() => {
+    title = add_title(add_publisher("Alder"))
+    path = "/titles/{title}/fade"
+    expect set_fade(admin(), title, 10).status() == 204
+    for percent in ["51", "-1", "2.5", "null", `"20"`] {
+      expect admin().put(path, "\{\"percent\":{percent}}").status() == 400
+    }
+
+    expect admin().put(path, `{}`).status() == 400
+    expect admin().get(path).int_at("percent") == 10
+  })
+}
+
+test "nobody else can see or change a title's fade" {
+  with_server(() => {
+    (alder, birch, shop) = (add_publisher("Alder"), add_publisher("Birch"), add_shop("Corner"))
+    title = add_title(alder)
+    path = "/titles/{title}/fade"
+    expect set_fade(alder.client, title, 10).status() == 204
+    for (client, status) in [(birch.client, 404), (shop.client, 403), (anonymous(), 401)] {
+      expect client.get(path).status() == status and client.delete(path).status() == status
+      expect set_fade(client, title, 20).status() == status
+    }
+
+    expect alder.client.get(path).int_at("percent") == 10
+  })
+}
+
+test "of fades that are set or removed at the same time, one counts" {
+  with_server(() => {
+    title = add_title(add_publisher("Alder"))
+    path = "/titles/{title}/fade"
+    expect tasks.map_index(3, at => set_fade(admin(), title, at + 1).status()) == [204, 204, 204]
+    expect 1 <= admin().get(path).int_at("percent") <= 3
+    expect tasks.map_index(3, _ => admin().delete(path).status()).sorted() == [204, 404, 404]
+  })
+}
+
 // ## What one party can learn of another
 // Each scene is played with a secret and without it, and then outsiders try every route in both.
 
@@ -1389,6 +1454,7 @@ test "a publisher can't tell that another has a new book, even in the same shop"
       expect move(title, "return", 90, trade.slow.id, weeks_ago: 2, damaged: 60).status() == 201
       expect report(trade.slow, 1, [(title, 70)]).status() == 204
       expect order_reprint(birch, title, 300, 1).status() == 204
+      expect set_fade(birch.client, title, 30).status() == 204
       birch.client.get("/titles/{title}")
     })
 
@@ -1454,7 +1520,7 @@ const shops_paths: Str = "/shops /shops/:shop_id/reports/:week"
 
 const publishers_paths: Text =
   "/projections /titles /titles/:id /titles/:id/movements /titles/:id/reprint"
-    + " /titles/:id/holdings /titles/:id/projection"
+    + " /titles/:id/fade /titles/:id/holdings /titles/:id/projection"
 
 // A publisher, and the one shop that stocks its book.
 fn set_up_customer(name: Str) -> Customer {
@@ -1472,6 +1538,7 @@ fn set_up_customer(name: Str) -> Customer {
   _ = shop.client.get(report_path(shop, 1))
   _ = shop.client.delete(report_path(shop, 2))
   _ = order_reprint(publisher, title, 100, 2)
+  _ = set_fade(publisher.client, title, 10)
 
   mistake = move(title, "delivery", 7).int_at("id")
   _ = admin().delete("/titles/{title}/movements/{mistake}")
@@ -1490,7 +1557,8 @@ fn set_up_customer(name: Str) -> Customer {
     staff_only: [
       "GET /* except /healthz {publishers_paths} {shops_paths}",
       "POST /*",
-      "PUT PATCH DELETE /* except /titles/:id /titles/:id/reprint /shops/:shop_id/reports/:week",
+      "PUT PATCH DELETE /* except /titles/:id /titles/:id/reprint /titles/:id/fade"
+        + " /shops/:shop_id/reports/:week",
     ],
     refused: [
       (shop.client, "/* except /healthz {shops_paths}"),
@@ -1502,6 +1570,7 @@ fn set_up_customer(name: Str) -> Customer {
       (people, "select id, publisher_id, isbn, category, warehouse from title"),
       ([publisher.client], "select * from sale"),
       ([shop.client], "select * from reprint"),
+      ([shop.client], "select * from fade_setting"),
     ],
     leavers: [spare, closed].map(
       one => (one.client, admin().new_request("DELETE", "/accounts/{one.account_id}", ""))
