@@ -55,16 +55,17 @@ test "the measured fade is over at least 100 copies, rounded down, and from 0 to
 
 // ## Which is used
 
-pub type Source = query | sales | nothing
+pub type Source = query | setting | sales | nothing
 pub Source is Json
 
 // The publisher's own figures, which overrule the measured fade.
-pub data Overrides { query: Percent? = none }
+pub data Overrides { query: Percent? = none, setting: Percent? = none }
 
 pub data Fade { percent: Percent, source: Source, measured: Percent }
 
 pub fn choose(own: Overrides, pairs: Pairs) -> Fade {
   measured = pairs.measured()
   if own.query is some(percent) { return Fade { percent, source: :query, measured } }
+  if own.setting is some(percent) { return Fade { percent, source: :setting, measured } }
   Fade { percent: measured, source: if pairs.count > 0 { :sales } else { :nothing }, measured }
 }

@@ -1426,6 +1426,121 @@ test "of fades that are set or removed at the same time, one counts" {
   })
 }
 
+test "a setting slows reorders, outlasts a restart, and gives way to a fade that's tried" {
+  with_server(() => {
+    title = reordered_title(add_shop("Silent"), 500, weeks_ago: 9)
+    (plain, held) = (projection_of(title), holdings(title))
+    expect_fade(plain, 0, "nothing", measured: 0)
+    expect_reprint(plain, demand: 600, copies: 1900)
+
+    expect set_fade(admin(), title, 10).status() == 204
+    faded = projection_of(title)
+    expect_fade(faded, 10, "setting", measured: 0)
+    expect_reprint(faded, demand: 422, copies: 778)
+    let_pass(1m)
+    expect projection_of(title).body == faded.body
+
+    tried = try_fade(title, "50")
+    expect_fade(tried, 50, "query", measured: 0)
+    expect_reprint(tried, demand: 98, copies: 100)
+    expect admin().get("/projections").json_at("items.0") == faded.body
+    expect holdings(title) == held
+
+    expect admin().delete("/titles/{title}/fade").status() == 204
+    expect projection_of(title).body == plain.body and holdings(title) == held
+  })
+}
+
+test "a setting of zero overrules the measured fade, which is still shown" {
+  with_server(() => {
+    title = fading_title(4000)
+    expect set_fade(admin(), title, 0).status() == 204
+    expect_fade(projection_of(title), 0, "setting", measured: 10)
+    expect_reprint(projection_of(title), demand: 5159, copies: 16_235)
+  })
+}
+
+// Like `empty_warehouse`, but the slow shop has sold 10 a week too.
+fn both_selling(overstock: Int) -> Trade {
+  trade = empty_warehouse(overstock)
+  for weeks_ago in 1..=8 {
+    expect report(trade.slow, weeks_ago, [(trade.title, 10)]).status() == 204
+  }
+
+  trade
+}
+
+test "a fade makes an ask smaller" {
+  with_server(() => {
+    trade = both_selling(overstock: 200)
+    expect trade.projection().json_at("ask") == `[{"shop_id":2,"name":"Slow","copies":60}]`
+
+    expect set_fade(trade.publisher.client, trade.title, 10).status() == 204
+    expect trade.projection().int_at("demand_in_horizon") == 42
+    expect trade.projection().json_at("ask") == `[{"shop_id":2,"name":"Slow","copies":42}]`
+  })
+}
+
+test "a shop isn't asked for copies that it could spare only if its sales faded" {
+  with_server(() => {
+    trade = both_selling(overstock: 170)
+    expect set_fade(trade.publisher.client, trade.title, 10).status() == 204
+    expect holdings(trade.title) == [0, 90]
+    expect_reprint(trade.projection(), demand: 42, copies: 78)
+  })
+}
+
+test "a fade leaves a shop more to return" {
+  with_server(() => {
+    title = selling_title(280, 280, List.filled(8, some(10)))
+    add_usual_comparables()
+    expect projection_of(title).int_at("weeks.2.usable_returns") == 76
+    expect projection_of(title).int_at("weeks.2.damaged_returns") == 9
+
+    expect set_fade(admin(), title, 50).status() == 204
+    expect projection_of(title).int_at("weeks.2.usable_returns") == 86
+    expect projection_of(title).int_at("weeks.2.damaged_returns") == 10
+  })
+}
+
+// All that can be seen of two titles, but for the first one's fade and projection.
+fn all_but_projection(title: Int, other: Int) -> List<Text> {
+  paths = ["/titles", "/titles/{other}/projection", "/titles/{other}/fade"]
+    + [title, other].flat_map(id => ["/titles/{id}/holdings", "/titles/{id}/movements"])
+  lessons = test_db.rows("select lesson::text from lesson order by title_id")
+  paths.map(path => admin().get(path).body) + lessons.map(row => row[0] else "null")
+}
+
+test "a fade that's set or tried changes no holding, no lesson and no other title" {
+  with_server(() => {
+    // The other title learns its sales and returns from this one, which has a silent shop.
+    title = selling_title(2000, 1000, List.filled_by(15, at => some(60 - 3 * at)))
+    (birch, silent) = (add_publisher("Birch"), add_shop("Silent"))
+    _ = move(title, "shipment", 1000, silent.id, weeks_ago: 15)
+    expect move(title, "return", 200, silent.id, weeks_ago: 5, damaged: 20).status() == 201
+    other = shipped_title(birch, silent, "crime", 500, weeks_ago: 8)
+    expect set_fade(birch.client, other, 5).status() == 204
+    let_pass(6m)
+    expect projection_of(other).int_at("usable_returns_in_horizon") > 0
+    before = all_but_projection(title, other)
+
+    expect set_fade(admin(), title, 50).status() == 204 and try_fade(title, "30").status() == 200
+    page = admin().get("/projections")
+    expect page.int_at("items.0.fade_percent") == 50 and page.int_at("items.1.fade_percent") == 5
+
+    // Withdrawing a report and sending it again has the title studied again.
+    path = "/shops/1/reports/{monday(1)}"
+    sales = admin().get(path).json_at("sales")
+    expect admin().delete(path).status() == 204
+    expect admin().put(path, "\{\"sales\":{sales}}").status() == 204
+    let_pass(6m)
+    expect all_but_projection(title, other) == before
+
+    expect admin().delete("/titles/{title}/fade").status() == 204
+    expect all_but_projection(title, other) == before
+  })
+}
+
 // ## What one party can learn of another
 // Each scene is played with a secret and without it, and then outsiders try every route in both.
 

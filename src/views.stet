@@ -11,6 +11,7 @@ import ./access { Viewer }
 import ./advice { OnOrder, Reason, Situation }
 import ./calendar { Week }
 import ./fade { Overrides }
+import ./fade_settings
 import ./fractions { everything, nearest_copy, to_copies }
 import ./outlook
 import ./projection
@@ -29,7 +30,13 @@ pub fn add_routes(edit router: http.Router<Text>) {
   })
 }
 
-data Evidence { title: Title, records: Records, comparables: Comparables, on_order: OnOrder }
+data Evidence {
+  title: Title,
+  records: Records,
+  comparables: Comparables,
+  on_order: OnOrder,
+  set_fade: fade.Percent?,
+}
 
 // This gives up its database connection before the long computation begins.
 fn load(viewer: Viewer, id: Int) -> Evidence {
@@ -41,6 +48,7 @@ fn load(viewer: Viewer, id: Int) -> Evidence {
       records: records.load(opened, edit tx, this_week),
       comparables: study.comparables(opened, edit tx),
       on_order: reprints.on_order(opened, edit tx, this_week),
+      set_fade: fade_settings.find(opened, edit tx),
     }
   })
 }
@@ -221,7 +229,7 @@ fn projection_from(evidence: Evidence, trial: Trial) -> Projection {
     evidence.title.warehouse,
     evidence.on_order,
     evidence.title.lead_weeks,
-    Overrides { query: trial.fade_percent },
+    Overrides { query: trial.fade_percent, setting: evidence.set_fade },
   )
   claim shows_forecasts(result.weeks, basis.situation)
   claim result.fade_percent == basis.fade.percent and result.fade_from == basis.fade.source
@@ -248,8 +256,8 @@ fn projection_from(evidence: Evidence, trial: Trial) -> Projection {
     }
   }
 
-  Evidence { title, records: found, comparables, on_order } = evidence
-  own_fade = Overrides { query: trial.fade_percent }
+  Evidence { title, records: found, comparables, on_order, set_fade } = evidence
+  own_fade = Overrides { query: trial.fade_percent, setting: set_fade }
   assessed = outlook.assess(
     found.history(),
     comparables.timing,
