@@ -24,26 +24,72 @@ const most_measured = 20
 pub data Pairs { count: Int = 0, earlier: Int = 0, later: Int = 0 }
   where @count >= 0 and @earlier >= 0 and @later >= 0
 
+pub fn Pairs.add(edit self, more: Pairs) {
+  self = Pairs {
+    count: @count + more.count,
+    earlier: @earlier + more.earlier,
+    later: @later + more.later,
+  }
+}
+
 // A shop's sales in a week are an estimate unless it reported them.
 pub data ShopWeek { sales: Figure, is_reported: Bool }
+
+fn ShopWeek.sold(self) -> Int { @sales.amount / one_copy }
 
 // What a shop could sell in a shortage says nothing about what its customers wanted.
 fn ShopWeek.counts(self) -> Bool { @is_reported and not @sales.is_capped }
 
-// Adds one shop's pairs. `weeks` ends with the last finished week, and has every week since the
-// shop's first shipment, or else more than are measured. So its first never counts.
-pub fn Pairs.add_shop(edit self, weeks: [ShopWeek]) {
-  for at in max(weeks.size - measured_weeks, 1) + 1..weeks.size {
-    if not (weeks[at - 1].counts() and weeks[at].counts()) { continue }
-    self = Pairs {
-      count: @count + 1,
-      earlier: @earlier + weeks[at - 1].sales.amount / one_copy,
-      later: @later + weeks[at].sales.amount / one_copy,
+// Whether the week at `at` and the one before it are a pair that counts, in README.md's words.
+spec fn ends_pair(weeks: [ShopWeek], at: Int) -> Bool {
+  1 <= at < weeks.size
+    and weeks.size - (at - 1) <= 13
+    and weeks[at - 1].is_reported
+    and weeks[at].is_reported
+    and at - 1 > 0
+    and not weeks[at - 1].sales.is_capped
+    and not weeks[at].sales.is_capped
+}
+
+type Back = Int where 0 <= it <= 1
+
+// The copies that were sold `back` weeks before the ends of the pairs in the first `end` weeks.
+spec fn sold_in_pairs(weeks: [ShopWeek], end: Int, back: Back) -> Int {
+  range_list(0, end)
+    .sum(at => if ends_pair(weeks, at) { weeks[at - back].sales.amount / 1000 } else { 0 })
+}
+
+// One shop's pairs. `weeks` ends with the last finished week, and has every week since the shop's
+// first shipment, or else more than are measured. So its first never counts.
+pub fn pairs_in(weeks: [ShopWeek]) -> Pairs {
+  claim result.count == range_list(0, weeks.size).count(at => ends_pair(weeks, at))
+  claim result.earlier == sold_in_pairs(weeks, weeks.size, 1)
+  claim result.later == sold_in_pairs(weeks, weeks.size, 0)
+
+  var pairs = Pairs {}
+  first = max(weeks.size - measured_weeks, 1)
+  for at, week in weeks {
+    if at > first and weeks[at - 1].counts() and week.counts() {
+      pairs.add(Pairs { count: 1, earlier: weeks[at - 1].sold(), later: week.sold() })
     }
   }
+
+  pairs
+}
+
+// However little a shop sold in the short weeks that sold it out, its pairs are the same.
+pub proof fn sold_out_weeks_make_no_difference(one: [ShopWeek], other: [ShopWeek]) {
+  require one.size == other.size
+  require every at, week in one {
+    week == other[at] or (week.sales.is_capped and other[at].sales.is_capped)
+  }
+
+  claim if pairs_in(one) returns first and pairs_in(other) returns second { first == second }
 }
 
 pub fn Pairs.measured(self) -> Percent {
+  claim result == min(max((100 * (@earlier - @later)).floor_div(max(@earlier, 100)), 0), 20)
+
   (100 * (@earlier - @later) / max(@earlier, least_sample)).clamp(0, most_measured)
 }
 

@@ -330,9 +330,11 @@ fn History.pairs(self, shelves: [Shelf]) -> Pairs {
   for at, shop in @shops {
     sales = shelves[at].sales
     first = @this_week - sales.size
-    pairs.add_shop(List.filled_by(sales.size, later => {
+    weeks = List.filled_by(sales.size, later => {
       ShopWeek { sales: sales[later], is_reported: shop.reported.has(first + later) }
-    }))
+    })
+
+    pairs.add(fade.pairs_in(weeks))
   }
 
   pairs

@@ -233,7 +233,18 @@ fn projection_from(evidence: Evidence, trial: Trial) -> Projection {
   )
   claim shows_forecasts(result.weeks, basis.situation)
   claim result.fade_percent == basis.fade.percent and result.fade_from == basis.fade.source
-  claim result.measured_fade_percent == basis.fade.measured
+
+  // The query's figure comes first, then the setting, and neither changes the measured fade.
+  spec pairs = replay.replay(history, learned.sales_rate).pairs
+  claim result.measured_fade_percent == pairs.measured()
+  claim match result.fade_from {
+    :query => trial.fade_percent == result.fade_percent
+    :setting => trial.fade_percent is none and evidence.set_fade == result.fade_percent
+    :sales | :nothing => trial.fade_percent is none
+      and evidence.set_fade is none
+      and result.fade_percent == result.measured_fade_percent
+      and (result.fade_from is :nothing) == (pairs.count == 0)
+  }
 
   // What's asked for closes the gap, even after some of it has arrived damaged.
   spec sound = everything - basis.situation.damage_rate
