@@ -94,6 +94,14 @@ def check():
     assert len(projection["weeks"]) == 52 + 4 + 13
     assert len(call("GET", "/projections")["items"]) == 10
 
+    # Its sales are steady, so only a fade that's set or tried makes the reprint smaller.
+    assert (projection["fade_percent"], projection["fade_from"]) == (0, "sales")
+    call("PUT", "/titles/1/fade", {"percent": 1})
+    faded = call("GET", "/titles/1/projection")
+    assert faded["fade_from"] == "setting" and faded["reprint_copies"] < projection["reprint_copies"]
+    assert call("GET", "/titles/1/projection?fade_percent=0")["weeks"] == projection["weeks"]
+    call("DELETE", "/titles/1/fade")
+
     path = f"/shops/1/reports/{monday - datetime.timedelta(7)}"
     for copies in [5, 3]:
         sales = [{"isbn": isbn(n), "copies": copies} for n in range(1, TITLES + 1)]
