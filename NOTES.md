@@ -56,7 +56,7 @@ None.
   time.
 - Returns are expected as a share of what a shop still holds. So some are expected this week even if it
   has already sent some, and meeting an ask can lead to a smaller one.
-- A shop that returns all of its copies is expected to order again, at its earlier pace.
+- A shop that returns all of its copies is expected to order again, at its earlier pace less the fade.
 - Whether a short week raises a pace is judged against the earlier weeks that are still among the last
   26. So a shop that sold all it got is remembered for 26 weeks from its last sale.
 - A title's shops are those that have been shipped it. Any report of theirs counts as one for the pace

@@ -52,9 +52,10 @@ ADMIN_TOKEN is the first of those. A list takes `limit`, and `after` with the la
 | `DELETE /titles/:id/movements/:id` | | Voids a mistake, unless that would leave too few copies somewhere |
 | `GET`, `PUT`, `DELETE /shops/:id/reports/:monday` | That shop | A finished week's `sales`, each an `isbn` and `copies`. A title that's left out sold none |
 | `GET`, `PUT`, `DELETE /titles/:id/reprint` | Its publisher | A reprint on order: the `copies` still to come, and `due_on`. `GET` shows them as they were put, and how many have been `delivered` since |
+| `GET`, `PUT`, `DELETE /titles/:id/fade` | Its publisher | Your own figure for the title's fade, a whole `percent` from 0 to 50. It lasts until it's replaced or removed |
 | `GET /titles/:id/holdings` | Its publisher | Each shop's totals and `estimated_holding` |
-| `GET /titles/:id/projection` | Its publisher | The `advice`, and `weeks` of demand, returns and closing stock, which is negative while orders wait |
-| `GET /projections` | Its publisher | The same for all of its books, ten at a time |
+| `GET /titles/:id/projection` | Its publisher | The `advice`, and `weeks` of demand, returns and closing stock, which is negative while orders wait. `?fade_percent=`, from 0 to 50, tries a fade and saves nothing |
+| `GET /projections` | Its publisher | The same for all of its books, ten at a time, each with its own fade |
 
 ## How it decides
 - **Holdings.** In a week that a shop didn't report, it's taken to have sold the same share of its stock
@@ -77,9 +78,24 @@ ADMIN_TOKEN is the first of those. A list takes `limit`, and `after` with the la
   copies that are damaged at the comparable titles' rate, so one damaged copy turns 10% into 11.8%. The
   worse of the two rates is used, for expected returns and for the size of an ask, and a doubtful
   fraction of a copy counts as damaged. While few copies have come back, the rate is only a guess.
-- **Demand.** Each shop keeps the pace of its latest four weeks that count, among the last 26, and orders
-  what its shelf can't cover. Its pace falls by the share of its stock that it's expected to return.
-  Demand is never below the pace of reorders, which is their average over the last four weeks.
+- **Demand.** Each shop starts at the pace of its latest four weeks that count, among the last 26, and
+  orders what its shelf can't cover. Its pace falls by the share of its stock that it's expected to
+  return. Demand is never below the pace of reorders, which starts at their average over the last four
+  weeks.
+- **The fade.** As each projected week begins, including this one, each shop's pace and the pace of
+  reorders fall by the fade, and are rounded down to a thousandth of a copy. It only looks ahead, so it
+  changes no holding, starting pace, short week or damage rate, and nothing that a title teaches. A
+  projection shows the `fade_percent` that it used, and `fade_from`: the `query` if that has one, or else
+  your `setting`, or else the measure, which is from `sales`, or from `nothing` if no pair counts. It
+  always shows the `measured_fade_percent` too, so that you can see when a setting is out of date.
+- **The measured fade.** A *pair* is two consecutive weeks at one shop. It counts if both are among the
+  last 13 finished weeks, were reported by that shop, and come after the week of its first shipment, and
+  neither is a short week after whose sales it had less than one copy left. Over all pairs, E is the
+  earlier weeks' sales and L the later weeks'. The fade is 100 × (E − L) / max(E, 100), rounded down, and
+  kept from 0 to 20. This is a guess: it can't tell a season from a decline, shows little while few
+  copies are reported, and never projects growth. A shop that runs out or sends the book back while the
+  warehouse isn't short looks like a decline too. If a shop has missed reports, whether it sold out goes
+  by its estimated stock.
 - **Shortages.** The warehouse is *short* in a week if it both began and ended it empty, or with fewer
   than 20 copies and less than a week's demand. That demand is the shops' paces added up, or the pace of
   reorders if that's more, as they stood before that week. If a shop has less than one copy left after
@@ -99,9 +115,10 @@ ADMIN_TOKEN is the first of those. A list takes `limit`, and `after` with the la
 - **Advice.** The horizon is the lead time and four weeks more. If the warehouse, usable returns and a
   reprint on order cover demand by then, it's `wait`, with a `reason`. Otherwise it's `ask_shops`, if at
   most 25 can spare the difference, allowing for damage. Otherwise it's `reprint`, with enough
-  `reprint_copies` for 13 weeks past the horizon.
+  `reprint_copies` for 13 weeks past the horizon. A shop can spare its holding, less the horizon's sales
+  at its *unfaded* pace, and less the returns that are expected of it by then with the fade.
 
-It knows nothing of seasons, prizes or a book's decline, and takes silent shops to be like the others.
+It knows nothing of seasons or prizes, and takes silent shops to be like the others.
 
 ## What's proved, and what's tested
 The numbers are those of the rules in NOTES.md.
@@ -130,13 +147,18 @@ reply's names and dates are only tested.
   An ask closes the gap after damage, if all of the expected returns come as well. That an ask is
   preferred when it would do is only tested.
 - **The weekly figures (3).** The horizon's sums are of the reply's own weeks, and each `closing_stock`
-  follows from the last. Each week's demand and returns follow from the shops' estimates and the learned
-  chances of a return. What goes into them is only tested: the copies held and returned at each age,
-  each shop's pace and weeks since its last shipment, the pace of reorders, and what's left of a reprint
-  on order.
-- **Asks (4).** No shop is asked twice, or for no copies. What it's asked for leaves enough of its
-  estimated holding for its estimated sales in the horizon, and for the returns that the same projection
-  expects of it by then.
+  follows from the last. Each week's demand and returns follow from the shops' estimates, the learned
+  chances of a return and the `fade_percent` that's shown. What goes into them is only tested: the
+  copies held and returned at each age, each shop's starting pace and weeks since its last shipment, the
+  starting pace of reorders, and what's left of a reprint on order.
+- **Asks (4).** No shop is asked twice, or for no copies. Whatever the fade, what it's asked for leaves
+  enough of its estimated holding for the horizon's sales at its unfaded pace, and for the returns that
+  the same projection expects of it by then.
+- **The fade (11).** The query's figure is used first, then the setting, and then the measure, and
+  `fade_from` says which. The measured fade follows from E and L by the rule above, whichever is used.
+  Given one shop's weeks, just the pairs that the rule names count, and the sales of a week that's marked
+  as short and sold out make no difference. Listing and marking those weeks, and adding up the shops'
+  pairs, are only tested.
 - **Access (5).** Every route needs staff's role, except `/healthz` and those listed in src/main.stet,
   which need a token. Who gets that role, and which rows a caller reaches, are only tested. The rates that
   are learned from comparable titles depend only on their totals, and on the rates that make up a thin
@@ -161,6 +183,11 @@ holdings and projection get 500, and so does the page of `/projections` that has
 - **Shortages (9).** Both paces are compared with a slow model of the rules after each week of generated
   histories, and a short week is added to others to see that no sold-out shop's pace falls. Just one
   step is proved: adding a week that's marked as capped by a shortage doesn't lower a pace.
+- **Which weeks count toward the fade (11).** All shops' pairs are compared with a slow model on generated
+  histories, some with shortages and some with missed reports. A book that sells steadily until a
+  shortage shows no fade.
+- **That a fade changes nothing else (12).** Holdings, movements, what a title teaches and another title's
+  projection are compared before and after one is set, tried and removed.
 - **A week's sample, and which deliveries count toward an order,** against the rules above, on generated
   cases.
 - **The estimates.** In a simulated market where one shop in four reports, estimated stock is within 10%
