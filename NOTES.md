@@ -10,8 +10,8 @@ None.
    titles its return was learned from.
 3. I'm told to reprint only when projected demand exceeds my warehouse stock and the usable returns
    that are expected in time, which is within the title's lead time and four weeks more.
-4. Whatever the fade, no shop is asked for copies that it would sell within the horizon at its unfaded
-   pace, or that are already expected back by then.
+4. Whatever the fade or the carton, no shop is asked for copies that it would sell within the horizon at
+   its unfaded pace, or that are already expected back by then.
 5. A publisher sees only its own books, and a shop only its own reports.
 6. Each shipment, return and sale counts once, even if it's sent twice or along with others, and the
    warehouse never ships copies that it doesn't have.
@@ -22,6 +22,11 @@ None.
 10. I get `already_recorded` only when that very entry is on record.
 11. A short week that leaves a shop sold out never counts toward my book's fade.
 12. A fade that I set or try changes nothing but that title's projection.
+13. Every reprint that's advised, and every ask, is a whole number of cartons.
+14. Rounding to cartons never leaves me short, and adds less than one carton to a reprint, or to the
+    total that's asked for.
+15. With a carton of 1, the advice is to the copy. Holdings, the weekly figures, and when and why I'm
+    told to wait are the same with any carton.
 
 ## Other rules
 - Days are in UTC. A movement's day is from 2000-01-03 to today.
@@ -70,3 +75,7 @@ None.
 - A publisher sees each shop's name and known sales for its own books.
 - A report that leaves a title out counts toward its fade, as a week with no sales.
 - An empty `fade_percent` gets 400. `GET /projections` ignores that option, whatever its value.
+- A shop is asked only for the whole cartons that it can spare, because of rule 4, and shops' loose copies
+  aren't pooled. If 25 shops' cartons can't close the gap, the advice is to reprint. So with a gap of 60,
+  a shop that can spare 70 is asked for 60 with a carton of 1, but a carton of 24 gives a reprint.
+- Shops are asked in order of the copies that they can spare, loose ones included, and then of their ids.
