@@ -217,5 +217,12 @@ pub Migrations is db.Schema {
           percent bigint not null check (percent between 0 and 50))
         """,
     ).ignorable(),
+    db.step(
+      "add_title_carton_copies",
+      """
+        alter table title
+          add carton_copies bigint not null default 1 check (carton_copies between 1 and 1000)
+        """,
+    ).ignorable(),
   ]
 }

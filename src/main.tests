@@ -1541,6 +1541,107 @@ test "a fade that's set or tried changes no holding, no lesson and no other titl
   })
 }
 
+// ## Cartons
+
+// `copies` is JSON, so that it can be malformed.
+fn post_packed_title(publisher: Party, copies: Str) -> Reply {
+  admin().post(
+    "/titles",
+    """
+      \{"publisher_id":{publisher.id},"isbn":"{isbn_of(1)}","name":"A Book","category":"crime",
+      "lead_weeks":2,"carton_copies":{copies}}
+      """,
+  )
+}
+
+fn set_carton(client: TestClient, title: Int, copies: Int) -> Reply {
+  client.patch("/titles/{title}", json.object().put("carton_copies", copies).finish())
+}
+
+// Checks each place where the first title is shown.
+fn expect_carton(copies: Int) {
+  expect admin().get("/titles").int_at("items.0.carton_copies") == copies
+  expect admin().get("/titles/1").int_at("carton_copies") == copies
+  expect projection_of(1).int_at("title.carton_copies") == copies
+  expect admin().get("/projections").int_at("items.0.title.carton_copies") == copies
+}
+
+test "a title's carton is 1 if it was never given" {
+  with_server(() => {
+    added = post_title(add_publisher("Alder"), isbn_of(1), "A Book", "crime")
+    expect added.int_at("carton_copies") == 1
+    expect_carton(1)
+  })
+}
+
+test "a title from before cartons has a carton of 1, until it's changed" {
+  test_db.run(main, database.Migrations.steps[..25], inserts: [imported_title], () => {
+    expect_carton(1)
+    expect set_carton(admin(), 1, 24).status() == 200
+    expect_carton(24)
+  })
+}
+
+test "a carton is shown wherever its title is, and outlasts a new name and a restart" {
+  with_server(() => {
+    expect post_packed_title(add_publisher("Alder"), "24").int_at("carton_copies") == 24
+    expect_carton(24)
+    expect admin().patch("/titles/1", named("Low Tide")).int_at("carton_copies") == 24
+    expect_carton(24)
+    let_pass(1m)
+    expect_carton(24)
+  })
+}
+
+test "a carton is a whole number from 1 to 1,000, and anything else changes nothing" {
+  with_server(() => {
+    (alder, refused) = (add_publisher("Alder"), ["0", "1001", "-1", "2.5", "null", `"24"`])
+    for copies in refused { expect post_packed_title(alder, copies).status() == 400 }
+    expect admin().get("/titles").int_at("items.size") == 0
+
+    added = post_packed_title(alder, "1000")
+    expect added.status() == 201
+    for copies in refused {
+      changes = "\{\"name\":\"Low Tide\",\"carton_copies\":{copies}}"
+      expect admin().patch("/titles/1", changes).status() == 400
+    }
+
+    expect admin().get("/titles/1").body == added.body
+  })
+}
+
+test "only staff and a title's publisher change its carton" {
+  with_server(() => {
+    (alder, birch, shop) = (add_publisher("Alder"), add_publisher("Birch"), add_shop("Corner"))
+    title = add_title(alder)
+    for (client, copies) in [(admin(), 12), (alder.client, 24)] {
+      reply = set_carton(client, title, copies)
+      expect reply.status() == 200 and reply.int_at("carton_copies") == copies
+    }
+
+    for (client, status) in [(birch.client, 404), (shop.client, 403), (anonymous(), 401)] {
+      expect set_carton(client, title, 6).status() == status
+    }
+
+    expect_carton(24)
+  })
+}
+
+test "a new carton, a new name and a delivery at the same time all count" {
+  with_server(() => {
+    title = add_title(add_publisher("Alder"))
+    statuses = tasks.map_index(3, at => match at {
+      0 => set_carton(admin(), title, 24).status()
+      1 => admin().patch("/titles/{title}", named("Low Tide")).status()
+      else => move(title, "delivery", 7).status()
+    })
+
+    expect statuses == [200, 200, 201] and warehouse(title) == 7
+    expect admin().get("/titles/{title}").text_at("name") == "Low Tide"
+    expect_carton(24)
+  })
+}
+
 // ## What one party can learn of another
 // Each scene is played with a secret and without it, and then outsiders try every route in both.
 
@@ -1658,7 +1759,7 @@ fn set_up_customer(name: Str) -> Customer {
   mistake = move(title, "delivery", 7).int_at("id")
   _ = admin().delete("/titles/{title}/movements/{mistake}")
   _ = move(title, "damage", 1)
-  _ = publisher.client.patch("/titles/{title}", `{"lead_weeks":3}`)
+  _ = publisher.client.patch("/titles/{title}", `{"lead_weeks":3,"carton_copies":12}`)
   (spare, closed) = (
     add_account("publisher", "{name}'s editor", publisher.id),
     add_account("shop", "{name}'s clerk", shop.id),
@@ -1684,6 +1785,7 @@ fn set_up_customer(name: Str) -> Customer {
       (people, "select * from movement"),
       (people, "select id, publisher_id, isbn, category, warehouse from title"),
       ([publisher.client], "select * from sale"),
+      ([shop.client], "select id, carton_copies from title"),
       ([shop.client], "select * from reprint"),
       ([shop.client], "select * from fade_setting"),
     ],

@@ -7,6 +7,9 @@ pub const max_copies = 1_000_000_000
 pub type Copies = Int where 0 <= it <= max_copies
 pub type Quantity = Copies where it >= 1
 
+// How many copies of a title are packed in one carton.
+pub type CartonCopies = Int where 1 <= it <= 1000
+
 // One shop's totals for one title. `returned` includes the damaged copies.
 pub data Balance is Row { shipped: Copies, returned: Copies, sold: Copies }
   where @returned + @sold <= @shipped

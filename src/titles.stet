@@ -10,7 +10,7 @@ import server/verbs { Verbs }
 import ./access { Titles, Viewer }
 import ./catalog { Name }
 import ./isbn { Isbn }
-import ./stock { Copies }
+import ./stock { CartonCopies, Copies }
 
 pub fn add_routes(edit router: http.Router<Text>) {
   router.change("POST /titles", add_title)
@@ -36,6 +36,7 @@ pub data Title is Json, Row {
   name: Text,
   category: Text,
   lead_weeks: LeadWeeks,
+  carton_copies: CartonCopies = 1,
   warehouse: Copies,
 }
 
@@ -45,6 +46,7 @@ data NewTitle is Json {
   name: Name,
   category: Category,
   lead_weeks: LeadWeeks,
+  carton_copies: CartonCopies = 1,
 }
 
 fn add_title(staff: Staff<Text>, edit tx: Tx, new: NewTitle) -> Created<Title> {
@@ -52,8 +54,10 @@ fn add_title(staff: Staff<Text>, edit tx: Tx, new: NewTitle) -> Created<Title> {
     tx.one<Int>("select id from {access.publishers(staff)} where id = {new.publisher_id}")
   )
   added = tx.execute_one<Title>("""
-    insert into {access.titles(staff)} (publisher_id, isbn, name, category, lead_weeks)
-    values ({publisher_id}, {new.isbn}, {new.name}, {new.category}, {new.lead_weeks})
+    insert into {access.titles(staff)}
+      (publisher_id, isbn, name, category, lead_weeks, carton_copies)
+    values
+      ({publisher_id}, {new.isbn}, {new.name}, {new.category}, {new.lead_weeks}, {new.carton_copies})
     on conflict (isbn) do nothing returning *
     """)
   Created(added else fail error.conflict("a title has that ISBN", code: "isbn_taken"))
@@ -68,7 +72,13 @@ fn show_title(viewer: Viewer, edit tx: Tx, id: Int) -> Title {
   error.found(tx.find<Title>(access.own_titles(viewer), id))
 }
 
-data Changes { name: Name? = none, category: Category? = none, lead_weeks: LeadWeeks? = none }
+data Changes {
+  name: Name? = none,
+  category: Category? = none,
+  lead_weeks: LeadWeeks? = none,
+  carton_copies: CartonCopies? = none,
+}
+
 Changes is Json { null_is_none = false }
 
 fn change_title(viewer: Viewer, edit tx: Tx, id: Int, changes: Changes) -> Title {
@@ -82,6 +92,7 @@ fn change_title(viewer: Viewer, edit tx: Tx, id: Int, changes: Changes) -> Title
   if changes.name is some(name) { after.name = name }
   if changes.category is some(category) { after.category = category }
   if changes.lead_weeks is some(weeks) { after.lead_weeks = weeks }
+  if changes.carton_copies is some(copies) { after.carton_copies = copies }
   tx.save(titles, before, after)
   after
 }
