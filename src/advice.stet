@@ -2,7 +2,7 @@
 import json { Json }
 import ./fractions { Share, everything }
 import ./projection { Forecast }
-import ./stock { Copies }
+import ./stock { CartonCopies, Copies }
 
 pub data ShopCopies { shop_id: Int, copies: Size }
 
@@ -16,6 +16,7 @@ pub data Situation {
   horizon: Size,  // Copies are in time if they come in this many weeks.
   surpluses: List<ShopCopies>,
   damage_rate: Share,
+  carton_copies: CartonCopies,
 } where @horizon <= @weeks.size
 
 pub type Reason = enough_stock | returns_will_refill | reprint_on_order
@@ -62,13 +63,14 @@ pub spec fn fits(advice: Advice, situation: Situation) -> Bool {
       and at_horizon * everything
           + asks.sum(ask => ask.copies) * (everything - situation.damage_rate)
         >= 0
-    :reprint(copies) => at_horizon < 0 and situation.is_worst_shortage(copies)
+    :reprint(copies) => at_horizon < 0 and situation.is_worst_shortage_in_cartons(copies)
   }
 }
 
-spec fn Situation.is_worst_shortage(self, copies: Int) -> Bool {
-  (every count in @horizon..=@weeks.size { @closing_stock(count) + copies >= 0 })
-    and any count in @horizon..=@weeks.size { @closing_stock(count) + copies == 0 }
+spec fn Situation.is_worst_shortage_in_cartons(self, copies: Int) -> Bool {
+  copies % @carton_copies == 0
+    and (every count in @horizon..=@weeks.size { @closing_stock(count) + copies >= 0 })
+    and any count in @horizon..=@weeks.size { @closing_stock(count) + copies < @carton_copies }
 }
 
 pub fn advise(situation: Situation) -> Advice {
@@ -101,13 +103,13 @@ pub fn advise(situation: Situation) -> Advice {
     return :ask_shops(asks)
   }
 
-  // Enough for the worst week ahead, and no more, since later returns may refill the warehouse.
+  // The fewest cartons for the worst week ahead, since later returns may refill the warehouse.
   var copies = shortfall
   for count in situation.horizon..=situation.weeks.size {
     copies = max(copies, -situation.stock_after(count))
   }
 
-  :reprint(copies)
+  :reprint(copies.round_up(situation.carton_copies))
 }
 
 fn Situation.reason_to_wait(self) -> Reason {

@@ -12,6 +12,7 @@ fn wanting(warehouse: Copies, returns: [(Int, Int)] = [], surpluses: [Int] = [])
       copies: surpluses[at],
     }),
     damage_rate: 0,
+    carton_copies: 1,
   }
 }
 
@@ -65,4 +66,17 @@ test "shops are asked, once each, whenever they can cover the gap" (warehouse: u
     :reprint(_) => expect spare.sum(copies => Int(copies)) + warehouse < 300
     :wait(_) => panic("the warehouse has under 300")
   }
+}
+
+// ## Cartons
+
+fn advise_in(carton_copies: CartonCopies, situation: Situation) -> Advice {
+  advise(Situation { ..situation, carton_copies })
+}
+
+test "a reprint is rounded up to whole cartons, and loose copies count as stock" {
+  expect advise_in(24, wanting(280)) == :reprint(120)
+  expect advise_in(24, wanting(279)) == :reprint(144)
+  expect advise_in(1000, wanting(299)) == :reprint(1000)
+  expect advise_in(1000, wanting(300)) == :wait(:enough_stock)
 }

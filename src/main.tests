@@ -1642,6 +1642,43 @@ test "a new carton, a new name and a delivery at the same time all count" {
   })
 }
 
+// Changes the title's carton, and then projects it.
+fn in_cartons_of(copies: Int, title: Int) -> Reply {
+  expect set_carton(admin(), title, copies).status() == 200
+  projection_of(title)
+}
+
+test "a reprint is of whole cartons, after any copies that are on order" {
+  with_server(() => {
+    title = selling_title(800, 800, List.filled(8, some(100)))
+    for (carton, copies) in [(1, 1900), (20, 1900), (24, 1920), (1000, 2000)] {
+      expect_reprint(in_cartons_of(carton, title), demand: 600, copies)
+    }
+
+    order = json.object().put("copies", 110).put("due_on", "{monday(-1)}").finish()
+    expect admin().put("/titles/{title}/reprint", order).status() == 204
+    expect_reprint(in_cartons_of(1, title), demand: 600, copies: 1790)
+    expect_reprint(in_cartons_of(24, title), demand: 600, copies: 1800)
+  })
+}
+
+test "loose copies count as stock, and can be delivered" {
+  with_server(() => {
+    title = selling_title(140, 80, List.filled(8, some(10)))
+    reply = in_cartons_of(24, title)
+    expect reply.text_at("advice") == "wait" and reply.text_at("reason") == "enough_stock"
+    expect move(title, "delivery", 7).status() == 201 and warehouse(title) == 67
+  })
+}
+
+test "a warehouse that's one copy short needs a reprint, in whole cartons" {
+  with_server(() => {
+    title = selling_title(139, 80, List.filled(8, some(10)))
+    expect_reprint(in_cartons_of(1, title), demand: 60, copies: 131)
+    expect_reprint(in_cartons_of(24, title), demand: 60, copies: 144)
+  })
+}
+
 // ## What one party can learn of another
 // Each scene is played with a secret and without it, and then outsiders try every route in both.
 

@@ -5,7 +5,7 @@ import ./fade { Fade, Overrides }
 import ./fractions { everything }
 import ./projection
 import ./replay { History, ShopEstimate }
-import ./stock { Copies }
+import ./stock { CartonCopies, Copies }
 import ./timing { Timing }
 
 // The horizon is this much longer than a reprint takes, so that one is advised before it's too
@@ -23,10 +23,12 @@ pub fn assess(
   warehouse: Copies,
   on_order: OnOrder,
   lead_weeks: Size,
+  carton_copies: CartonCopies,
   own_fade: Overrides = Overrides {},
 ) -> Outlook {
   claim result.situation.warehouse == warehouse and result.situation.horizon == lead_weeks + 4
   claim result.situation.on_order == on_order and result.situation.weeks.size == lead_weeks + 4 + 13
+  claim result.situation.carton_copies == carton_copies
   claim advice.fits(result.advice, result.situation)
 
   // The demand, the returns and the asks all go by the one fade that's chosen.
@@ -85,7 +87,16 @@ pub fn assess(
   })
 
   weeks = projection.project(findings, learned, chosen.percent, damage_rate, horizon + later_weeks)
-  situation = Situation { warehouse, on_order, weeks, horizon, surpluses, damage_rate }
+  situation = Situation {
+    warehouse,
+    on_order,
+    weeks,
+    horizon,
+    surpluses,
+    damage_rate,
+    carton_copies,
+  }
+
   Outlook { shops: findings.shops, fade: chosen, advice: advice.advise(situation), situation }
 }
 
@@ -98,6 +109,7 @@ pub proof fn days_of_returns_make_no_difference(
   warehouse: Copies,
   on_order: OnOrder,
   lead_weeks: Size,
+  carton: CartonCopies,
   own_fade: Overrides,
 ) {
   require one.shops.size == other.shops.size
@@ -106,8 +118,8 @@ pub proof fn days_of_returns_make_no_difference(
       and shop.damaged_back() == other.shops[at].damaged_back()
   }
 
-  claim if assess(one, learned, warehouse, on_order, lead_weeks, own_fade) returns first
-      and assess(other, learned, warehouse, on_order, lead_weeks, own_fade) returns second {
+  claim if assess(one, learned, warehouse, on_order, lead_weeks, carton, own_fade) returns first
+      and assess(other, learned, warehouse, on_order, lead_weeks, carton, own_fade) returns second {
     first.situation.damage_rate == second.situation.damage_rate
   }
 }

@@ -74,7 +74,7 @@ test "the estimates come close to a market in which most shops are silent" {
   }))
 
   truth = market(seed, this_week: 14, later: 10)
-  assessed = assess(truth.history, learned, 0, OnOrder {}, lead_weeks: 6)
+  assessed = assess(truth.history, learned, 0, OnOrder {}, lead_weeks: 6, carton_copies: 1)
   in_shops = to_copies(assessed.shops.sum(shop => shop.holding.amount))
   usable = assessed.situation.weeks[..10].sum(week => week.returns - week.damaged)
   expect is_within(10, in_shops, truth.true_stock)
@@ -106,7 +106,7 @@ fn damage_rate_after(parcels: [Parcel], learned: Timing) -> Int {
     ShopHistory { id, balance, activity, reported: Set() }
   })
 
-  assess(History { shops, this_week: 5 }, learned, 0, OnOrder {}, 2).situation.damage_rate
+  assess(History { shops, this_week: 5 }, learned, 0, OnOrder {}, 2, 1).situation.damage_rate
 }
 
 test "the days of a title's returns make no difference to its damage rate" (

@@ -204,10 +204,14 @@ fn projection_from(evidence: Evidence, trial: Trial) -> Projection {
   claim (result.advice is :ask_shops) == (result.ask is not none)
   claim (result.advice is :reprint) == (result.reprint_copies is not none)
   claim if result.ask is some(asks) { at_horizon + asks.sum(ask => ask.copies) >= 0 }
+
+  // A reprint is the fewest whole cartons that leave no week short, from the horizon's last on.
+  spec carton = result.title.carton_copies
   claim if result.reprint_copies is some(copies) {
     later = result.weeks[result.horizon_weeks - 1..]
-    (every week in later { week.closing_stock + copies >= 0 })
-      and any week in later { week.closing_stock + copies == 0 }
+    copies % carton == 0
+      and (every week in later { week.closing_stock + copies >= 0 })
+      and any week in later { week.closing_stock + copies < carton }
   }
 
   claim if result.reason is some(reason) {
@@ -229,6 +233,7 @@ fn projection_from(evidence: Evidence, trial: Trial) -> Projection {
     evidence.title.warehouse,
     evidence.on_order,
     evidence.title.lead_weeks,
+    evidence.title.carton_copies,
     Overrides { query: trial.fade_percent, setting: evidence.set_fade },
   )
   claim shows_forecasts(result.weeks, basis.situation)
@@ -275,6 +280,7 @@ fn projection_from(evidence: Evidence, trial: Trial) -> Projection {
     title.warehouse,
     on_order,
     title.lead_weeks,
+    title.carton_copies,
     own_fade,
   )
   (situation, names) = (assessed.situation, found.shop_names())
