@@ -60,11 +60,16 @@ pub spec fn fits(advice: Advice, situation: Situation) -> Bool {
       at_horizon >= 0 and situation.warehouse < demand <= supply_in_time(situation)
     :wait(:reprint_on_order) => at_horizon >= 0 and demand > supply_in_time(situation)
     :ask_shops(asks) => at_horizon < 0
-      and at_horizon * everything
-          + asks.sum(ask => ask.copies) * (everything - situation.damage_rate)
-        >= 0
+      and (every ask in asks { ask.copies % situation.carton_copies == 0 })
+      and situation.just_closes_gap(asks.sum(ask => ask.copies))
     :reprint(copies) => at_horizon < 0 and situation.is_worst_shortage_in_cartons(copies)
   }
+}
+
+// This many copies close the gap after damage, and a carton fewer wouldn't.
+spec fn Situation.just_closes_gap(self, copies: Int) -> Bool {
+  sound = everything - @damage_rate
+  (copies - @carton_copies) * sound < -@closing_stock(@horizon) * everything <= copies * sound
 }
 
 spec fn Situation.is_worst_shortage_in_cartons(self, copies: Int) -> Bool {
@@ -99,7 +104,7 @@ pub fn advise(situation: Situation) -> Advice {
 
   // Some of the copies that are asked for will arrive damaged too.
   if shortfall.mul_div(everything, everything - situation.damage_rate, :ceiling) is some(wanted)
-      and gather(situation.surpluses, wanted) is some(asks) {
+      and gather(situation.surpluses, wanted, situation.carton_copies) is some(asks) {
     return :ask_shops(asks)
   }
 
@@ -133,23 +138,27 @@ pub spec fn can_spare(surpluses: [ShopCopies], asks: [ShopCopies]) -> Bool {
 // Chasing a few copies from each of hundreds of shops isn't a practical alternative to a reprint.
 const max_asks = 25
 
-// Takes from the largest surpluses first. Returns none if they aren't enough.
-fn gather(surpluses: [ShopCopies], wanted: Int) -> List<ShopCopies>? {
+// Takes whole cartons from the largest surpluses first. Returns none if they aren't enough.
+fn gather(surpluses: [ShopCopies], wanted: Int, carton_copies: CartonCopies) -> List<ShopCopies>? {
   require wanted > 0
   claim if result is some(asks) {
-    asks.sum(ask => ask.copies) == wanted and asks.size <= 25 and can_spare(surpluses, asks)
+    wanted <= asks.sum(ask => ask.copies) < wanted + carton_copies
+      and (every ask in asks { ask.copies % carton_copies == 0 })
+      and asks.size <= 25
+      and can_spare(surpluses, asks)
   }
 
   ranked = surpluses.sorted_by(one => (-one.copies, one.shop_id))
-  var asks = List<ShopCopies>(), remaining = wanted
+  var asks = List<ShopCopies>(), cartons_left = wanted.ceil_div(carton_copies)
   for at, surplus in ranked.first_items(max_asks) {
     invariant asks.size == at and every i in 0..at { asks[i].shop_id == ranked[i].shop_id }
 
-    if surplus.copies == 0 { break }
-    copies = min(surplus.copies, remaining)
-    asks.push(ShopCopies { shop_id: surplus.shop_id, copies })
-    remaining -= copies
-    if remaining == 0 { return asks }
+    // Loose copies stay, since filling their carton would take some that the shop can't spare.
+    cartons = min(surplus.copies / carton_copies, cartons_left)
+    if cartons == 0 { break }
+    asks.push(ShopCopies { shop_id: surplus.shop_id, copies: cartons * carton_copies })
+    cartons_left -= cartons
+    if cartons_left == 0 { return asks }
   }
 
   none

@@ -80,3 +80,29 @@ test "a reprint is rounded up to whole cartons, and loose copies count as stock"
   expect advise_in(1000, wanting(299)) == :reprint(1000)
   expect advise_in(1000, wanting(300)) == :wait(:enough_stock)
 }
+
+// Each ask is a shop's id and its copies.
+fn asking(asks: [(Int, Size)]) -> Advice {
+  :ask_shops(asks.map(((shop_id, copies)) => ShopCopies { shop_id, copies }))
+}
+
+test "a shop is asked only for the whole cartons that it can spare" {
+  expect advise_in(24, wanting(240, surpluses: [72])) == asking([(0, 72)])
+  expect advise_in(24, wanting(240, surpluses: [71, 24])) == asking([(0, 48), (1, 24)])
+  expect advise_in(24, wanting(240, surpluses: [71, 23, 23])) == :reprint(168)
+}
+
+test "shops are in order of their spare copies, even if they have as many cartons" {
+  expect advise_in(24, wanting(240, surpluses: [48, 50, 50])) == asking([(1, 48), (2, 24)])
+}
+
+test "damage is allowed for before an ask is rounded" {
+  fragile = Situation { ..wanting(290, surpluses: [500]), damage_rate: 500_000 }
+  expect advise_in(24, fragile) == asking([(0, 24)])
+}
+
+test "at most 25 shops are asked for cartons" {
+  expect advise_in(4, wanting(200, surpluses: List.filled(99, 7)))
+    == asking(List.filled_by(25, shop => (shop, 4)))
+  expect advise_in(4, wanting(199, surpluses: List.filled(99, 7))) == :reprint(204)
+}

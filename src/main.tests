@@ -1679,6 +1679,63 @@ test "a warehouse that's one copy short needs a reprint, in whole cartons" {
   })
 }
 
+fn expect_asks(reply: Reply, asks: [(Str, Int)]) {
+  expect reply.text_at("advice") == "ask_shops" and reply.int_at("ask.size") == asks.size
+  for at, (name, copies) in asks {
+    expect reply.text_at("ask.{at}.name") == name and reply.int_at("ask.{at}.copies") == copies
+  }
+}
+
+test "a shop is asked for whole cartons, in the list of projections and with a fade too" {
+  with_server(() => {
+    title = empty_warehouse(overstock: 200).title
+    for (carton, copies) in [(1, 60), (20, 60), (24, 72)] {
+      expect_asks(in_cartons_of(carton, title), [("Slow", copies)])
+    }
+
+    expect admin().get("/projections").json_at("items.0") == projection_of(title).body
+    expect try_fade(title, "10").int_at("demand_in_horizon") == 42
+    expect_asks(try_fade(title, "10"), [("Slow", 48)])
+  })
+}
+
+test "a second shop is asked for the cartons that the first can't spare" {
+  with_server(() => {
+    (publisher, busy) = (add_publisher("Alder"), add_shop("Busy"))
+    (title, south, north) = (add_title(publisher), add_shop("South"), add_shop("North"))
+    _ = move(title, "delivery", 168, weeks_ago: 8)
+    for (shop, shipped, sales) in [(busy, 80, 10), (north, 48, 0), (south, 40, 0)] {
+      expect move(title, "shipment", shipped, shop.id, weeks_ago: 8).status() == 201
+      for weeks_ago in 1..=8 {
+        expect report(shop, weeks_ago, [(title, sales)]).status() == 204
+      }
+    }
+
+    for (carton, copies) in [(1, 12), (12, 12), (24, 24)] {
+      expect_asks(in_cartons_of(carton, title), [("North", 48), ("South", copies)])
+    }
+  })
+}
+
+test "an ask in cartons closes the gap after damage" {
+  with_server(() => {
+    trade = empty_warehouse(overstock: 250)
+    _ = trade.send_back(50, damaged: 10, weeks_ago: 0)
+    for (carton, copies) in [(1, 25), (5, 25), (24, 48)] {
+      expect_asks(in_cartons_of(carton, trade.title), [("Slow", copies)])
+    }
+  })
+}
+
+test "a reprint is advised if a shop would have to fill a carton with copies that it will sell" {
+  with_server(() => {
+    title = both_selling(overstock: 210).title
+    expect holdings(title) == [0, 130]  // It will sell 60 of those within the horizon.
+    expect_asks(in_cartons_of(1, title), [("Slow", 60)])
+    expect_reprint(in_cartons_of(24, title), demand: 60, copies: 264)
+  })
+}
+
 // ## What one party can learn of another
 // Each scene is played with a secret and without it, and then outsiders try every route in both.
 

@@ -257,6 +257,12 @@ fn projection_from(evidence: Evidence, trial: Trial) -> Projection {
     at_horizon * everything + asks.sum(ask => ask.copies) * sound >= 0
   }
 
+  // Each ask is of whole cartons, and a carton fewer wouldn't close the gap.
+  claim if result.ask is some(asks) {
+    (every ask in asks { ask.copies % carton == 0 })
+      and at_horizon * everything + (asks.sum(ask => ask.copies) - carton) * sound < 0
+  }
+
   // A shop is asked once, for part of its own surplus, going by the estimate that holdings show.
   spec estimates = replay.replay(history, learned.sales_rate).shops
   claim result.estimated_in_shops == nearest_copy(estimates.sum(shop => shop.holding.amount))
