@@ -106,3 +106,42 @@ test "at most 25 shops are asked for cartons" {
     == asking(List.filled_by(25, shop => (shop, 4)))
   expect advise_in(4, wanting(199, surpluses: List.filled(99, 7))) == :reprint(204)
 }
+
+// The rules for cartons, taken one carton at a time, for `wanting` with no returns.
+fn plain_advice(warehouse: u8, spare: [Int], damage_rate: Share, carton: CartonCopies) -> Advice {
+  gap = 300 - Int(warehouse)
+  var left = copy spare, asked = Map<Int, Size>()
+  shops = List.filled_by(spare.size, shop => shop).sorted_by(shop => -spare[shop])
+  for shop in shops.first_items(25) {
+    while left[shop] >= carton {
+      left[shop] -= carton
+      asked.get_or_insert(shop, 0) += carton
+      if asked.values().sum() * (everything - damage_rate) >= gap * everything {
+        return asking(asked.map((id, copies) => (id, copies)))
+      }
+    }
+  }
+
+  var printed = 0
+  while warehouse + printed < 400 { printed += carton }
+  :reprint(printed)
+}
+
+type Few = Int where 0 <= it <= 30
+
+// Small surpluses make ties, and call for more than 25 shops.
+test "the advice agrees with a plain model, with any carton" (
+  warehouse: u8,
+  large: [u8; 3],
+  small: [Few; 30],
+  damage_rate: Share,
+  any_carton: CartonCopies,
+) {
+  for count in 0..=3 {
+    spare = small.map(copies => Int(copies)) + large[..count].map(copies => Int(copies))
+    situation = Situation { ..wanting(warehouse, surpluses: spare), damage_rate }
+    for carton in [1, 2, 5, 12, 24, any_carton] {
+      expect advise_in(carton, situation) == plain_advice(warehouse, spare, damage_rate, carton)
+    }
+  }
+}

@@ -1736,6 +1736,17 @@ test "a reprint is advised if a shop would have to fill a carton with copies tha
   })
 }
 
+test "a carton changes no holding, no weekly figure and no reason to wait" {
+  with_server(() => {
+    trade = empty_warehouse(overstock: 200)
+    add_usual_comparables()
+    (plain, held) = (trade.projection(), holdings(trade.title))
+    packed = in_cartons_of(1000, trade.title)
+    expect packed.text_at("reason") == "returns_will_refill" and holdings(trade.title) == held
+    expect packed.body == plain.body.replace(`"carton_copies":1,`, `"carton_copies":1000,`)
+  })
+}
+
 // ## What one party can learn of another
 // Each scene is played with a secret and without it, and then outsiders try every route in both.
 
