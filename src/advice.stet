@@ -105,13 +105,24 @@ pub fn advise(situation: Situation) -> Advice {
   // Some of the copies that are asked for will arrive damaged too.
   if shortfall.mul_div(everything, everything - situation.damage_rate, :ceiling) is some(wanted)
       and gather(situation.surpluses, wanted, situation.carton_copies) is some(asks) {
+    prove situation.just_closes_gap(asks.sum(ask => ask.copies))
     return :ask_shops(asks)
   }
 
   // The fewest cartons for the worst week ahead, since later returns may refill the warehouse.
   var copies = shortfall
   for count in situation.horizon..=situation.weeks.size {
+    invariant every done in situation.horizon..count { situation.closing_stock(done) + copies >= 0 }
+
     copies = max(copies, -situation.stock_after(count))
+  }
+
+  prove every count in situation.horizon..=situation.weeks.size {
+    situation.closing_stock(count) + copies >= 0
+  }
+
+  prove any count in situation.horizon..=situation.weeks.size {
+    situation.closing_stock(count) + copies == 0
   }
 
   :reprint(copies.round_up(situation.carton_copies))
@@ -152,6 +163,10 @@ fn gather(surpluses: [ShopCopies], wanted: Int, carton_copies: CartonCopies) -> 
   var asks = List<ShopCopies>(), cartons_left = wanted.ceil_div(carton_copies)
   for at, surplus in ranked.first_items(max_asks) {
     invariant asks.size == at and every i in 0..at { asks[i].shop_id == ranked[i].shop_id }
+    invariant cartons_left > 0
+      and asks.sum(ask => ask.copies) + cartons_left * carton_copies
+        == wanted.ceil_div(carton_copies) * carton_copies
+    invariant every ask in asks { ask.copies % carton_copies == 0 }
 
     // Loose copies stay, since filling their carton would take some that the shop can't spare.
     cartons = min(surplus.copies / carton_copies, cartons_left)
