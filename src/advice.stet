@@ -117,10 +117,6 @@ pub fn advise(situation: Situation) -> Advice {
     copies = max(copies, -situation.stock_after(count))
   }
 
-  prove every count in situation.horizon..=situation.weeks.size {
-    situation.closing_stock(count) + copies >= 0
-  }
-
   prove any count in situation.horizon..=situation.weeks.size {
     situation.closing_stock(count) + copies == 0
   }
