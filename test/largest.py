@@ -102,6 +102,14 @@ def check():
     assert call("GET", "/titles/1/projection?fade_percent=0")["weeks"] == projection["weeks"]
     call("DELETE", "/titles/1/fade")
 
+    call("PATCH", "/titles/1", {"carton_copies": 1000})
+    packed = call("GET", "/titles/1/projection")
+    assert packed["reprint_copies"] % 1000 == 0
+    assert 0 <= packed["reprint_copies"] - projection["reprint_copies"] < 1000
+    assert packed["weeks"] == projection["weeks"]
+    assert call("GET", "/projections")["items"][0] == packed
+    call("PATCH", "/titles/1", {"carton_copies": 1})
+
     path = f"/shops/1/reports/{monday - datetime.timedelta(7)}"
     for copies in [5, 3]:
         sales = [{"isbn": isbn(n), "copies": copies} for n in range(1, TITLES + 1)]
