@@ -44,9 +44,9 @@ ADMIN_TOKEN is the first of those. A list takes `limit`, and `after` with the la
 | `GET`, `POST /publishers` | | `name` |
 | `POST /shops` | | `name` |
 | `GET /shops` | A shop sees itself | |
-| `POST /titles` | | `publisher_id`, `isbn`, `name`, `category`, and `lead_weeks`, which is how long a reprint takes (1 to 52) |
-| `GET /titles`, `/titles/:id` | Its publisher | Includes the copies in the `warehouse` |
-| `PATCH /titles/:id` | Its publisher | `name`, `lead_weeks`, or for staff, `category` |
+| `POST /titles` | | `publisher_id`, `isbn`, `name`, `category`, and `lead_weeks`, which is how long a reprint takes (1 to 52). `carton_copies` is how many copies a carton holds, from 1 to 1,000, and is 1 if it's left out |
+| `GET /titles`, `/titles/:id` | Its publisher | Includes `carton_copies`, and the copies in the `warehouse` |
+| `PATCH /titles/:id` | Its publisher | `name`, `lead_weeks`, `carton_copies`, or for staff, `category` |
 | `POST /titles/:id/movements` | | `reference`, `day`, `copies` and `kind`: a `delivery` from the printer, a `shipment` or `return` with a `shop_id`, or `damage` in the warehouse. A return says how many of its copies are `damaged`. A title's references are unique: the same kind, day, shop, copies and damaged count again get 409 with `already_recorded`, and anything else 409 with `reference_in_use` |
 | `GET /titles/:id/movements` | Its publisher | |
 | `DELETE /titles/:id/movements/:id` | | Voids a mistake, unless that would leave too few copies somewhere |
@@ -114,9 +114,13 @@ ADMIN_TOKEN is the first of those. A list takes `limit`, and `after` with the la
   that was saved with no such day counts a later entry whatever its day, until it's put again.
 - **Advice.** The horizon is the lead time and four weeks more. If the warehouse, usable returns and a
   reprint on order cover demand by then, it's `wait`, with a `reason`. Otherwise it's `ask_shops`, if at
-  most 25 can spare the difference, allowing for damage. Otherwise it's `reprint`, with enough
-  `reprint_copies` for 13 weeks past the horizon. A shop can spare its holding, less the horizon's sales
-  at its *unfaded* pace, and less the returns that are expected of it by then with the fade.
+  most 25 can spare the difference in whole cartons, allowing for damage. Otherwise it's `reprint`, with
+  enough `reprint_copies` for 13 weeks past the horizon. A shop can spare its holding, less the horizon's
+  sales at its *unfaded* pace, and less the returns that are expected of it by then with the fade.
+- **Cartons.** A reprint is rounded up to whole cartons, and so is the total that's asked for, after
+  allowing for damage. Both are shown as copies. What a shop can spare is rounded down, so a larger
+  carton can turn an ask into a reprint. Movements, reports and a reprint on order may be of any number
+  of copies, and loose copies count as stock.
 
 It knows nothing of seasons or prizes, and takes silent shops to be like the others.
 
@@ -142,7 +146,7 @@ reply's names and dates are only tested.
   the rates that are given for that. Saving what titles teach, and choosing them and those rates, are
   only tested.
 - **Advice (3).** A reprint is advised only when the reply's `demand_in_horizon` exceeds its `warehouse`
-  and `usable_returns_in_horizon`, and is just enough for the worst week from the horizon's last on.
+  and `usable_returns_in_horizon`, and is enough for the worst week from the horizon's last on.
   Waiting is advised exactly when that last week doesn't close short, and its `reason` fits the figures.
   An ask closes the gap after damage, if all of the expected returns come as well. That an ask is
   preferred when it would do is only tested.
@@ -151,9 +155,12 @@ reply's names and dates are only tested.
   chances of a return and the `fade_percent` that's shown. What goes into them is only tested: the
   copies held and returned at each age, each shop's starting pace and weeks since its last shipment, the
   starting pace of reorders, and what's left of a reprint on order.
-- **Asks (4).** No shop is asked twice, or for no copies. Whatever the fade, what it's asked for leaves
-  enough of its estimated holding for the horizon's sales at its unfaded pace, and for the returns that
-  the same projection expects of it by then.
+- **Asks (4).** No shop is asked twice, or for no copies. Whatever the fade or the carton, what it's
+  asked for leaves enough of its estimated holding for the horizon's sales at its unfaded pace, and for
+  the returns that the same projection expects of it by then.
+- **Cartons (13, 14).** A reprint, and each ask, is a whole number of the cartons that the reply's title
+  shows. With a carton fewer, the reprint wouldn't cover that worst week, and the asks wouldn't close the
+  gap after damage. Which shops are asked, and how the cartons are shared among them, are only tested.
 - **The fade (11).** The query's figure is used first, then the setting, and then the measure, and
   `fade_from` says which. The measured fade follows from E and L by the rule above, whichever is used.
   Given one shop's weeks, just the pairs that the rule names count, and the sales of a week that's marked
@@ -188,6 +195,9 @@ holdings and projection get 500, and so does the page of `/projections` that has
   shortage shows no fade.
 - **That a fade changes nothing else (12).** Holdings, movements, what a title teaches and another title's
   projection are compared before and after one is set, tried and removed.
+- **Which shops are asked for cartons, and when a reprint is advised instead (15),** against a slow model
+  that takes one carton at a time, with a carton of 1 and with others. A title's holdings and its advice
+  to wait, with the weekly figures, are compared before and after its carton is changed.
 - **A week's sample, and which deliveries count toward an order,** against the rules above, on generated
   cases.
 - **The estimates.** In a simulated market where one shop in four reports, estimated stock is within 10%
