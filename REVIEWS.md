@@ -1,5 +1,61 @@
 # Reviews
 
+## 2027-01-09, of fdf44f4
+**I found no bug.** I read the code and its claims, and ran the built server on Postgres.
+- 240 random titles, with misdated and voided entries, corrected reports, comparable titles, fades,
+  cartons and reprints on order, all matched a separate model that I wrote after reading the code.
+- Odd cartons, fades, text, dates and paging gave no 500. Strangers and other parties were refused.
+- I raced 5,600 requests across two servers, and killed and restarted one. There was no 500, lost
+  entry or wrong total. Forty reports of 2,000 lines, sent at once, were all saved in 9 s.
+- Three titles whose studies fail didn't hold up the other 1,997. A page of six titles, each with ten
+  years in 5,000 shops, took 13 s. I didn't try ten, which could come near the time limit of 30 s.
+
+### For the owner to decide
+Each of these follows a rule in README.md or NOTES.md, but could cost a publisher sales or a printing.
+The worst are first, and I've left out what the last review's list settled. A reprint takes two weeks.
+The warehouse is empty, and shops report every week, unless it says otherwise.
+
+1. **One missed report, or one unsold copy, hides a shortage.** Twelve weeks ago a shop was shipped 80.
+   It sold 10 a week, and has been sold out for four weeks, so the advice is to reprint 190. If just
+   its second week's report is missing, it's estimated to have a copy left. Its empty weeks then count,
+   demand is 0, and the advice is `wait` with `enough_stock`. It's the same if it was shipped 81, and
+   one copy was lost or stolen. Then one empty week is enough to cut the reprint from 189 to 57.
+2. **Returns that were learned from damaged copies can all count as usable.** README.md allows this,
+   but rule 2 in NOTES.md reads as if it didn't. Three titles in another category each had 800 of 1,000
+   back after 17 weeks, all damaged. My category's three are 14 weeks old. My book is 15 weeks old, with
+   one shop sold out at 10 a week and another holding 200, and the advice is to reprint 190. Once one
+   of my category's titles has had 50 sound copies back, at two weeks old, 160 usable returns are
+   expected, going by the other category alone. The advice is `wait` with `returns_will_refill`.
+3. **One small shop sets the fade for the whole trade.** A silent shop has reordered 1,000 a week, and
+   the warehouse has 3,000. The only shop that reports sold 5 in each of the last four weeks, and the
+   advice is to reprint 16,000. If it sold 25, 25, 5 and 5, which is more, the fade is 20% for all
+   shops, and the advice is `wait` with `enough_stock`.
+4. **A shortage wears down silent shops' paces.** Twenty shops were each shipped 80. One reports, and
+   sold 10 a week until it had none. The advice is then to reprint 2,860. After four more weeks of
+   shortage it's 1,477, and after eight, 504. The others' estimated stock dwindles, but stays over a
+   copy, so their falling sales count. With one reporting shop in four, the reprint holds steady.
+5. **One good week looks like a steep fade, 13 weeks later.** A shop has sold 100 a week for 16 weeks
+   and has none left. The warehouse has 300, and the advice is to reprint 1,600. If it sold 400 in one
+   of those weeks, as at a signing, that's unchanged when the week is 12 or 14 weeks ago. When it's 13
+   weeks ago, the fade is 20%, and the advice is `wait` with `enough_stock`.
+6. **Less than a carton of loose copies hides a shortage.** A book comes in cartons of 24. A shop that
+   sold 120 a week has been sold out for four weeks. With 19 copies in the warehouse, the advice is to
+   reprint 2,280. With 20 or 23, demand is 0, and it's `wait` with `enough_stock`. This is the known
+   limit of 20, but a warehouse that ships whole cartons may often be left with that many.
+7. **The advice can change each Monday, until the reports are in.** Busy was shipped 80 and has sold 10
+   a week, Slow has sold none of 200, and the warehouse has 40. Slow is asked for 20. Until Busy's
+   report for last week comes, demand is 35 or 36 and not 60, and the advice is `wait` with
+   `enough_stock`. Nothing in the reply says that reports are missing.
+8. **One empty report makes a shortage be forgotten.** A silent shop reordered 100 a week until the
+   warehouse ran out, four weeks ago, and the advice is to reprint 1,900. If a shop that has one copy
+   sent one report 20 weeks ago, before the book was out, it's `wait` with `enough_stock`.
+9. **A large order that's due a day after the horizon brings a second reprint.** A sold-out shop sold
+   100 a week, and 5,000 are on order. If they're due on the horizon's last day, the advice is `wait`.
+   A day later, it's to reprint 600.
+10. **A carton can turn an ask into a reprint.** The gap is 60, and a shop has 70 and has never sold
+    one. With a carton of 1 it's asked for 60, and with 24 the advice is to reprint 192. It's the same
+    if ten such shops have 23 each. The reply doesn't say that loose copies would have done.
+
 ## 2027-01-09, of 9aad0b1
 I read the code and its claims against SPEC.md, and ran the built server on Postgres. I tried odd
 text, dates and paging, misdated and corrected entries, each gap that README.md or NOTES.md names,
