@@ -127,49 +127,52 @@ It knows nothing of seasons or prizes, and takes silent shops to be like the oth
 ## What's proved, and what's tested
 The numbers are those of the rules in NOTES.md.
 
-**Proved,** for every call that returns. The proofs about a reply begin with the rows that were read,
-and end with the record that's sent. The SQL, filing its rows by shop and week, the JSON, and a
-reply's names and dates are only tested.
-- **Holdings (1).** A shop's estimated holding is from zero to the shipments less the returns and known
-  sales that are shown beside it. Where it falls in that range is only tested.
-- **Totals (1, 2, 6).** If the warehouse's count and a shop's totals are the sums of their entries, the
-  new ones that are worked out for a movement, a void or a corrected report are too. A return adds only
-  its undamaged copies to the warehouse. The arithmetic refuses only a total that would be impossible or
-  over the limit.
-- **Damage (2, 7, 8).** Of the returns that are expected, whichever titles they were learned from, no
-  more count as usable than the damage rate allows. That rate follows the rule above, over all of the
-  title's returns that were read, so their weeks make no difference. While fewer than 50 copies are
-  back, each damaged one puts it at most two percentage points above comparable titles' rate.
-- **Comparable titles.** A title's weeks of history are counted from its first shipment. The damage that
-  it teaches is over every return from the week of a shop's first shipment to the last finished week.
-  The chances of a return and the damage rate follow from the titles' totals, made up to 50 copies at
-  the rates that are given for that. Saving what titles teach, and choosing them and those rates, are
-  only tested.
-- **Advice (3).** A reprint is advised only when the reply's `demand_in_horizon` exceeds its `warehouse`
-  and `usable_returns_in_horizon`, and is enough for the worst week from the horizon's last on.
-  Waiting is advised exactly when that last week doesn't close short, and its `reason` fits the figures.
-  An ask closes the gap after damage, if all of the expected returns come as well. That an ask is
-  preferred when it would do is only tested.
-- **The weekly figures (3).** The horizon's sums are of the reply's own weeks, and each `closing_stock`
-  follows from the last. Each week's demand and returns follow from the shops' estimates, the learned
-  chances of a return and the `fade_percent` that's shown. What goes into them is only tested: the
-  copies held and returned at each age, each shop's starting pace and weeks since its last shipment, the
-  starting pace of reorders, and what's left of a reprint on order.
-- **Asks (4).** No shop is asked twice, or for no copies. Whatever the fade or the carton, what it's
-  asked for leaves enough of its estimated holding for the horizon's sales at its unfaded pace, and for
-  the returns that the same projection expects of it by then.
-- **Cartons (13, 14).** A reprint, and each ask, is a whole number of the cartons that the reply's title
-  shows. With a carton fewer, the reprint wouldn't cover that worst week, and the asks wouldn't close the
-  gap after damage. Which shops are asked, and how the cartons are shared among them, are only tested.
-- **The fade (11).** The query's figure is used first, then the setting, and then the measure, and
-  `fade_from` says which. The measured fade follows from E and L by the rule above, whichever is used.
-  Given one shop's weeks, just the pairs that the rule names count, and the sales of a week that's marked
-  as short and sold out make no difference. Listing and marking those weeks, and adding up the shops'
+**Proved.** These hold for every answer that's given, though a request can still fail. The proofs cover
+the calculations, and not the SQL that reads and saves the records, sorting those by shop and week, or a
+reply's JSON, names and dates. Those are only tested.
+
+The advice is proved to follow from the estimates, and not that the estimates are right. These are only
+tested: where a shop's holding falls within its limits, its starting pace, the weeks since its last
+shipment, the starting pace of reorders, the copies that comparable titles held and returned at each
+age, and how much of a reprint is still to come, and when.
+- **Holdings (1).** A shop's estimated holding is never negative, and never more than its shipments less
+  its returns and known sales, as they're shown beside it.
+- **Totals (1, 2, 6).** If the warehouse's count and a shop's totals match their entries, they still do
+  after a movement, a void or a corrected report. A return adds only its undamaged copies to the
+  warehouse. A total is refused only if it would be impossible or over the limit.
+- **Damage (2, 7, 8).** Expected returns count as usable only after the damage rate is taken off. That
+  rate follows the rule above, and counts each of the title's returns, whatever its day. While fewer than
+  50 copies are back, each damaged one puts it at most two percentage points above comparable titles'
+  rate. This is less than rule 2: one rate applies to all expected returns, and it can be lower than that
+  of the titles from which they were learned.
+- **Comparable titles.** A title's age is counted from its first shipment. The damage that it teaches
+  counts each shop's returns, from the week of that shop's first shipment to the last finished week. The
+  chances of a return and the damage rate are worked out from the chosen titles' totals, made up to 50
+  copies if there are fewer. Which titles are chosen, which rates make up the 50, and saving what a title
+  teaches are only tested.
+- **Advice (3).** You're told to wait exactly when the horizon's last week doesn't end short, and the
+  `reason` fits the figures. A reprint is advised only when `demand_in_horizon` is more than the
+  `warehouse` and `usable_returns_in_horizon` together. It's enough for the horizon's last week and the
+  13 after it. An ask is enough for the horizon's last week, after damage, but only if all of the
+  expected returns still come too. With any advice, earlier weeks may be short.
+- **The weekly figures (3).** Each week's demand and returns follow the rules above, from the estimates
+  and the `fade_percent` that's shown. Each `closing_stock` follows from the one before, and the
+  horizon's totals are the sums of its weeks.
+- **Asks (4).** No shop is asked twice, or for no copies. Whatever the fade or the carton, an ask leaves
+  the shop's estimated holding enough for the horizon's sales at its unfaded pace, and for the returns
+  that are expected of it by then.
+- **Cartons (13, 14).** A reprint, and each ask, is a whole number of the title's cartons. With one carton
+  fewer, the reprint, or the asks together, wouldn't be enough. Which shops are asked, how many cartons
+  each is asked for, and that you're told to ask and not to reprint when that would do, are only tested.
+- **The fade (11).** A figure that you try comes first, then your setting, and then the measured fade, and
+  `fade_from` says which was used. The measured fade follows the formula above. At each shop, just the
+  pairs that the rule names count, so its sales in a short week that left it sold out make no difference.
+  Finding which of its weeks were reported, or were short and left it sold out, and adding up all shops'
   pairs, are only tested.
-- **Access (5).** Every route needs staff's role, except `/healthz` and those listed in src/main.stet,
-  which need a token. Who gets that role, and which rows a caller reaches, are only tested. The rates that
-  are learned from comparable titles depend only on their totals, and on the rates that make up a thin
-  sample. That hides nothing if there's just one title.
+- **Access (5).** Every route is for staff alone, except `/healthz`, and those in the `open_routes` list
+  in src/main.stet, which need a token. Who counts as staff, and that a publisher or a shop sees only its
+  own records, are only tested. The rates that are learned from other titles depend only on their pooled
+  totals, and on the rates that make up the 50. That hides nothing if there's just one such title.
 
 **Checked at run time.** The database refuses any write, from any program, that would overdraw the
 warehouse, use a reference twice, or leave a shop's totals with more returned and sold than shipped. It
