@@ -1,5 +1,65 @@
 # Reviews
 
+## 2027-01-09, of 6fe1a06
+**I found one bug.** The code is as it was for the last review, so I looked where that didn't. I ran
+the built server on Postgres.
+- I compared what a title teaches with the holdings that are shown for it, and tried ordinary trade
+  events: advance copies, replacements, a special order, and restocking after a reprint.
+- I upgraded a database from the first release (fede5b4), with that build still running, and then dumped
+  and restored it. Nothing was lost, and the database still refused a wrong total.
+- I cut the database's connections 125 times during 3,000 writes, and retried each 503. Each counted once.
+- An `Idempotency-Key` gave nobody another party's reply, and didn't work for a removed account.
+- After reports on 10,000 titles in 200 shops, all of them had been studied in six minutes. Of forty
+  such reports at once, seven got 503, none was half saved, and a delivery waited 24 s.
+
+### Bugs
+1. **Titles with no sales reports teach too few returns, which brings a needless reprint.** All of these
+   titles are in one category, and no shop reports unless it says so.
+   - *Input.* One title was shipped 1,000 copies 13 weeks ago, and its shop reported 100 sold that week.
+     So the other titles are taken to sell 10% of their stock a week. Three of them were each shipped
+     10,000 to another shop 18 weeks ago, and `/holdings` shows 1,501 left of each. Record a return of
+     those 1,501 for each, dated last week, and let them be studied. My book has a lead time of 2 weeks
+     and an empty warehouse. One shop was shipped 10,000 of it 17 weeks ago, and another 200 in each of
+     the last five finished weeks, so demand in the horizon is 1,200.
+   - *The right answer* is `wait` with `returns_will_refill`, and 1,449 usable returns. README.md says
+     that comparable titles show "what share of shops' stock comes back", and that with no reports, that
+     stock sells at comparable titles' rate. By the service's own estimate, all of the stock came back
+     at this age. It does give that answer if the three titles' shop reports the very sales that had
+     been estimated for it, which changes no holding.
+   - *The program* expects 218 returns, and advises a reprint of 3,899. It learns that 15% comes back, as
+     if none of the 10,000 had been sold, and then takes 15% of what my shop has left after its sales.
+
+   It also turned `wait` into `reprint` for a book whose own shops all report. A comment in
+   src/study.stet suggests that the shortcut was chosen, but neither README.md nor NOTES.md mentions it.
+
+### For the owner to decide
+Each of these follows a rule in README.md or NOTES.md, and the worst are first. The last review's ten
+are still open too. A reprint takes two weeks, and shops report every week, unless it says otherwise.
+
+1. **Any large second shipment is taken for weekly demand, even if shops report that it's unsold.**
+   - *Advance copies.* Ten shops were each shipped 500 three weeks ago, which emptied the warehouse, and
+     each sells 5 a week. The advice is `wait`. If one of each shop's copies went three weeks before the
+     rest, it's to reprint 23,703, with 4,850 unsold in shops.
+   - *Replacements.* A shop was shipped 1,000 and sells 5 a week, and the warehouse has 1,500. Two weeks
+     ago it returned 900 damaged, and was sent 900 more. `wait` becomes a reprint of 3,675.
+   - *Restocking after a reprint.* A sold-out shop sold 100 a week, and the advice was to reprint 1,900.
+     They came last week, and the shop took 1,500 and sold 100. The advice is to reprint 6,725 more.
+2. **One extra copy hides all of a shop's coming returns.** Comparable titles had 800 of 1,000 back after
+   17 weeks. Slow has had 1,000 unsold for 15 weeks, and Busy is sold out at 100 a week. The advice is
+   `wait` with `returns_will_refill`. If Slow is sent one copy this week, as for a customer's order, all
+   of its stock counts as new. No returns are expected in time, and the advice is to reprint 1,700.
+3. **A shop can be asked for copies to fill its own orders.** The only shop never reports, and ordered 100
+   a week for 20 weeks, until the warehouse ran out. Comparable titles sell 2% of their stock a week. Four
+   weeks after its last shipment, the advice is to reprint 1,900. After five, it's to ask that same shop
+   for 600, since it's estimated to hold 1,502, although its reorders are the whole demand.
+4. **A delivery on a Sunday makes the whole week count as supplied.** A shop that sold 100 a week has been
+   sold out for four weeks, and 500 copies have just reached the empty warehouse. If they came this
+   Monday, the advice is to reprint 1,400. If they came the day before, the shop's empty week counts,
+   demand is 450 and not 600, and the advice is `wait` with `enough_stock`.
+5. **A full page of the largest titles never loads.** With ten titles that each have ten years in 5,000
+   shops, a quarter of which report, `GET /projections` got 504 after 30 s on both tries. Each title alone
+   takes about 4 s, and `?limit=5` took 19 s.
+
 ## 2027-01-09, of fdf44f4
 **I found no bug.** I read the code and its claims, and ran the built server on Postgres.
 - 240 random titles, with misdated and voided entries, corrected reports, comparable titles, fades,
