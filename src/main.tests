@@ -997,6 +997,79 @@ test "reorders aren't remembered if a shop reported in the last 26 weeks, even b
   })
 }
 
+// ## Reorders
+
+// The copies are delivered on the day that they're shipped, so they leave the warehouse as it was.
+fn supply(title: Int, shop: Party, copies: Int, weeks_ago: Int) {
+  expect move(title, "delivery", copies, weeks_ago: weeks_ago, serial: shop.id).status() == 201
+  expect move(title, "shipment", copies, shop.id, weeks_ago).status() == 201
+}
+
+// The shop reports each of these weeks, of which the last is last week.
+fn report_weeks(shop: Party, title: Int, sales: [Int]) {
+  for at, copies in sales {
+    expect report(shop, sales.size - at, [(title, copies)]).status() == 204
+  }
+}
+
+test "a first order that follows an advance copy isn't weekly demand" {
+  with_server(() => {
+    title = add_title(add_publisher("Alder"))
+    for number in 0..10 {
+      shop = add_shop("Shop {number}")
+      supply(title, shop, 1, weeks_ago: 6)
+      supply(title, shop, 499, weeks_ago: 3)
+      report_weeks(shop, title, [0, 0, 0, 5, 5, 5])
+    }
+
+    expect_no_demand(projection_of(title))
+  })
+}
+
+test "replacing damaged copies isn't weekly demand" {
+  with_server(() => {
+    title = selling_title(2500, 1000, List.filled(8, some(5)))
+    expect move(title, "return", 900, 1, weeks_ago: 2, damaged: 900).status() == 201
+    expect move(title, "shipment", 900, 1, weeks_ago: 2).status() == 201
+    expect_no_demand(projection_of(title))
+  })
+}
+
+test "restocking after a reprint isn't weekly demand" {
+  with_server(() => {
+    (title, shop) = (add_title(add_publisher("Alder")), add_shop("Corner"))
+    supply(title, shop, 800, weeks_ago: 12)
+    expect move(title, "delivery", 1900, weeks_ago: 1).status() == 201
+    expect move(title, "shipment", 1500, shop.id, weeks_ago: 1).status() == 201
+    report_weeks(shop, title, List.filled(8, 100) + [0, 0, 0, 100])
+    expect_no_demand(projection_of(title))
+  })
+}
+
+test "a silent shop's reorders are on top of what a reporting shop's shelf can't cover" {
+  with_server(() => {
+    title = reordered_title(add_shop("Silent"), 500, weeks_ago: 5)
+    busy = add_shop("Busy")
+    supply(title, busy, 80, weeks_ago: 8)
+    report_weeks(busy, title, List.filled(8, 10))
+    expect_reprint(projection_of(title), demand: 660, copies: 2090)
+  })
+}
+
+test "a shop reports if it has reported any of the last four finished weeks" {
+  with_server(() => {
+    (title, shop) = (add_title(add_publisher("Alder")), add_shop("Corner"))
+    supply(title, shop, 1000, weeks_ago: 8)
+    supply(title, shop, 400, weeks_ago: 2)
+    expect report(shop, 4, []).status() == 204
+    expect_no_demand(projection_of(title))
+
+    expect shop.client.delete(report_path(shop, 4)).status() == 204
+    expect report(shop, 5, []).status() == 204
+    expect_reprint(projection_of(title), demand: 600, copies: 1900)
+  })
+}
+
 // ## The damage rate
 
 // Half of a shop's stock comes back after ten weeks, and a tenth of that is damaged.
