@@ -120,3 +120,50 @@ test "the days of a title's returns make no difference to its damage rate" (
   redated = List.filled_by(parcels.size, at => Parcel { ..parcels[at], week: other_weeks[at] })
   expect damage_rate_after(redated, learned) == damage_rate_after(parcels, learned)
 }
+
+// ## Demand
+
+type Stocking = Int where 1 <= it <= 400
+type Lately = Int where 0 <= it <= 8
+data Account { shipments: [(Lately, Stocking); 3], reports: List<(Lately, Few)> }
+type Accounts = List<Account> where it.size <= 4
+
+// It's now week 8. The shop's first shipment is in week 0, and covers all that it reports.
+fn Account.history(self, id: Int) -> ShopHistory {
+  sales = Map.of_pairs(@reports.filter(((week, _)) => week < 8))
+  var activity = Map.of_pairs([(0, Activity { shipped: 1 + sales.values().sum() })])
+  for (week, copies) in @shipments { activity.get_or_insert(week, Activity {}).shipped += copies }
+  for week, copies in sales { activity.get_or_insert(week, Activity {}).sold = copies }
+
+  shipped = activity.values().sum(week => week.shipped)
+  balance = Balance { shipped, returned: 0, sold: sales.values().sum() }
+  ShopHistory { id, balance, activity, reported: Set.of(sales.keys().map(week => Int(week))) }
+}
+
+// What the shop's shelf can't cover in a week, counting from this one, with no fade and no returns.
+fn uncovered(shop: ShopEstimate, week: Int) -> Int {
+  max(shop.weekly_sales - max(shop.holding.amount - shop.weekly_sales * week, 0), 0)
+}
+
+test "whatever it's shipped, a shop that reports adds only what its shelf can't cover" (
+  accounts: Accounts,
+) {
+  shops = List.filled_by(accounts.size, id => accounts[id].history(id))
+  history = History { shops, warehouse_changes: Map.of_pairs([(-1, 20)]), this_week: 8 }
+  assessed = assess(history, timing.learn([]), 20, OnOrder {}, 2, 1, Overrides { query: 0 })
+
+  last_four = [4, 5, 6, 7]
+  reporting =
+    assessed.shops.filter(shop => last_four.any(week => shops[shop.id].reported.has(week)))
+  others = assessed.shops.filter(shop => not reporting.has(shop))
+  reordered = others.sum(shop => {
+    last_four.sum(week => shops[shop.id].activity.get(week)?.shipped else 0)
+  })
+
+  var wanted = 0
+  for week in 0..assessed.situation.weeks.size {
+    wanted += reporting.sum(shop => uncovered(shop, week))
+    wanted += max(others.sum(shop => uncovered(shop, week)), reordered * 1000 / 4)
+    expect assessed.situation.weeks[..week + 1].sum(one => one.demand) == to_copies(wanted)
+  }
+}

@@ -115,6 +115,19 @@ test "a warehouse is short only with under 20 copies, and less than a week's dem
   expect weekly_sales(slower, [(-3, 10)], 6) == 0
 }
 
+test "a shop's reorders make a week short only if it hadn't reported the four before that one" {
+  every_week = List.filled_by(10, week => week)
+  emptied = shop_with([(0, Activity { shipped: 10, sold: 10 })], every_week)
+  stuck = ShopHistory { ..sent(1000), reported: Set.of(every_week) }
+
+  // The warehouse's 15 copies are more than the shops' paces, and less than these reorders.
+  (reported, pace) = each((9, 5_000), (1, 0))
+  regular = shop_with(every_week.map(week => (week, Activity { shipped: 100 })), [reported])
+  warehouse_changes = Map.of_pairs([(-1, 15)])
+  history = History { shops: [emptied, stuck, regular], warehouse_changes, this_week: 10 }
+  expect replay(history, 0).shops[0].weekly_sales == pace
+}
+
 test "a shop that sold all it got through a long shortage is remembered from its last sale" {
   weeks = List.filled_by(25, week => (week, Activity { shipped: 10, sold: 10 }))
   shop = shop_with(weeks, List.filled_by(60, week => week))
@@ -271,15 +284,15 @@ fn weeks_of(spells: [Spell]) -> List<PlainWeek> {
   weeks
 }
 
-// Both shops have reported the same weeks.
-fn history_of(weeks: [PlainWeek], reported: [Week]) -> History {
+// Each shop has its own reported weeks.
+fn history_of(weeks: [PlainWeek], reported: [List<Week>]) -> History {
   numbers = List.filled_by(weeks.size, at => at)
   shops = List.filled_by(2, shop => {
     activity = numbers.map(at => {
       (at, Activity { shipped: weeks[at].shipped[shop], sold: weeks[at].sold[shop] })
     })
 
-    shop_with(activity, reported)
+    shop_with(activity, reported[shop])
   })
 
   changes = Map.of(numbers, at => (at, weeks[at].closing - weeks[at].opening))
@@ -287,7 +300,11 @@ fn history_of(weeks: [PlainWeek], reported: [Week]) -> History {
 }
 
 // README.md's rules for demand, done slowly. Its paces are as they stand after the weeks so far.
-data PlainDemand { reported: List<Week>, weeks: List<PlainWeek> = [], was_short: List<Bool> = [] }
+data PlainDemand {
+  reported: List<List<Week>>,
+  weeks: List<PlainWeek> = [],
+  was_short: List<Bool> = [],
+}
 
 fn average_of_latest(copies: [Int]) -> Int {
   latest = copies.last_items(4)
@@ -306,14 +323,19 @@ fn PlainDemand.shop_pace(self, shop: Int) -> Int {
   average_of_latest(counted)
 }
 
+fn PlainDemand.has_reported(self, shop: Int, of_last: Int) -> Bool {
+  @reported[shop].any(week => @weeks.size - of_last <= week < @weeks.size)
+}
+
 fn PlainDemand.reordered_in(self, at: Int) -> Int {
   [0, 1]
+    .filter(shop => not @has_reported(shop, of_last: 4))
     .filter(shop => @weeks[..at].any(week => week.shipped[shop] > 0))
     .sum(shop => @weeks[at].shipped[shop])
 }
 
 fn PlainDemand.reorder_pace(self) -> Int {
-  has_reports = @reported.any(week => @weeks.size - 26 <= week < @weeks.size)
+  has_reports = [0, 1].any(shop => @has_reported(shop, of_last: 26))
   var counted = List<Int>()
   for at in max(@weeks.size - 26, 0)..@weeks.size {
     with_it = counted + [@reordered_in(at)]
@@ -332,7 +354,7 @@ fn PlainDemand.add(edit self, week: PlainWeek) {
   @weeks.push(week)
 }
 
-fn expect_plain_paces(weeks: [PlainWeek], reported: [Week]) {
+fn expect_plain_paces(weeks: [PlainWeek], reported: [List<Week>]) {
   var plain = PlainDemand { reported: copy reported }
   for week in weeks {
     plain.add(week)
@@ -344,7 +366,7 @@ fn expect_plain_paces(weeks: [PlainWeek], reported: [Week]) {
 
 test "after every week, the paces agree with a plain reading of the rules" (spells: Spells) {
   weeks = weeks_of(spells)
-  expect_plain_paces(weeks, List.filled_by(weeks.size, week => week))
+  expect_plain_paces(weeks, List.filled(2, List.filled_by(weeks.size, week => week)))
 }
 
 type AnyWeek = Int where -30 <= it <= 60
@@ -357,9 +379,12 @@ fn weeks_without_sales(spells: [Spell]) -> List<PlainWeek> {
 
 test "with few reports or none, the paces agree with a plain reading of the rules" (
   spells: Spells,
-  reported: RareReports,
+  reported: [RareReports; 2],
 ) {
-  expect_plain_paces(weeks_without_sales(spells), reported)
+  expect_plain_paces(
+    weeks_without_sales(spells),
+    reported.map(weeks => weeks.map(week => Int(week))),
+  )
 }
 
 // These histories have silent shops, returns and wrong days, and no week in them is too old.
@@ -395,7 +420,7 @@ test "a short week never lowers a sold-out shop's pace" (
 type BriefSpells = List<Spell> where it.size <= 2
 
 fn unreported_reorders(spells: [Spell]) -> Thousandths {
-  replay(history_of(weeks_without_sales(spells), []), 0).weekly_reorders
+  replay(history_of(weeks_without_sales(spells), [[], []]), 0).weekly_reorders
 }
 
 test "with no reports, an empty warehouse doesn't lower the pace of reorders for 26 weeks" (
@@ -413,15 +438,15 @@ test "with no reports, an empty warehouse doesn't lower the pace of reorders for
 
 // ## The measured fade
 
-// README.md's rule for which pairs count, done slowly. Each shop has its own reported weeks.
-fn PlainDemand.pairs(self, reported: [List<Week>]) -> Pairs {
+// README.md's rule for which pairs count, done slowly.
+fn PlainDemand.pairs(self) -> Pairs {
   var counted = List<(Int, Int)>()
   for shop in 0..2 {
     first = @weeks.find_where(week => week.shipped[shop] > 0) else continue
     for at in 1..@weeks.size {
       counts = [at - 1, at].all(week => {
         @weeks.size - week <= 13
-          and reported[shop].has(week)
+          and @reported[shop].has(week)
           and week > first
           and not (@was_short[week] and @weeks[week].left[shop] < 1)
       })
@@ -441,11 +466,11 @@ fn PlainDemand.pairs(self, reported: [List<Week>]) -> Pairs {
 
 test "after every week, the pairs agree with a plain reading of the rules" (spells: Spells) {
   weeks = weeks_of(spells)
-  reported = List.filled_by(weeks.size, week => week)
+  reported = List.filled(2, List.filled_by(weeks.size, week => week))
   var plain = PlainDemand { reported }
   for week in weeks {
     plain.add(week)
-    expect replay(history_of(plain.weeks, reported), 0).pairs == plain.pairs([reported, reported])
+    expect replay(history_of(plain.weeks, reported), 0).pairs == plain.pairs()
   }
 }
 
@@ -456,13 +481,14 @@ test "a pair counts only if its own shop reported both weeks" (
   spells: Spells,
   missed_weeks_ago: [List<Recent>; 2],
 ) {
-  var plain = PlainDemand { reported: [] }
-  for week in weeks_of(spells) { plain.add(PlainWeek { ..week, opening: 20, closing: 20 }) }
-
-  all = List.filled_by(plain.weeks.size, week => week)
+  weeks = weeks_of(spells)
+  all = List.filled_by(weeks.size, week => week)
   reported = missed_weeks_ago.map(
     missed => all.filter(week => not missed.any(ago => week == all.size - ago))
   )
+  var plain = PlainDemand { reported }
+  for week in weeks { plain.add(PlainWeek { ..week, opening: 20, closing: 20 }) }
+
   shops = List.filled_by(2, shop => {
     activity = all.map(at => {
       week = plain.weeks[at]
@@ -474,7 +500,7 @@ test "a pair counts only if its own shop reported both weeks" (
   })
 
   history = History { shops, warehouse_changes: Map.of_pairs([(-1, 20)]), this_week: all.size }
-  expect replay(history, 0).pairs == plain.pairs(reported)
+  expect replay(history, 0).pairs == plain.pairs()
 }
 
 type Steady = Int where 1 <= it <= 300
