@@ -27,6 +27,7 @@ None.
     total that's asked for.
 15. With a carton of 1, the advice is to the copy. Holdings, the weekly figures, and when and why I'm
     told to wait are the same with any carton.
+16. A shop that reports adds to demand only what its shelf can't cover.
 
 ## Other rules
 - Days are in UTC. A movement's day is from 2000-01-03 to today.
@@ -64,8 +65,9 @@ None.
 - A shop that returns all of its copies is expected to order again, at its earlier pace less the fade.
 - Whether a short week raises a pace is judged against the earlier weeks that are still among the last
   26. So a shop that sold all it got is remembered for 26 weeks from its last sale.
-- A title's shops are those that have been shipped it. Any report of theirs counts as one for the pace
-  of reorders, even if it leaves the title out, or is for a week before they had it.
+- A title's shops are those that have been shipped it. Any report of theirs counts, for whether that
+  shop reports and for the pace of reorders, even if it leaves the title out, or is for a week before
+  they had it.
 - A shop's first week of shipments isn't counted as a reorder.
 - A sales rate that's learned from under 50 of comparable titles' copies is scaled down. So is a chance
   of a return that's learned from under 50 copies of titles from any category.

@@ -80,8 +80,11 @@ ADMIN_TOKEN is the first of those. A list takes `limit`, and `after` with the la
   fraction of a copy counts as damaged. While few copies have come back, the rate is only a guess.
 - **Demand.** Each shop starts at the pace of its latest four weeks that count, among the last 26, and
   orders what its shelf can't cover. Its pace falls by the share of its stock that it's expected to
-  return. Demand is never below the pace of reorders, which starts at their average over the last four
-  weeks.
+  return. A shop *reports* if it has reported any of the last four finished weeks. The *pace of reorders*
+  starts at the other shops' average over the last four weeks. A week's demand is what reporting shops'
+  shelves can't cover, plus the greater of what the others' can't cover and the pace of reorders. This is
+  a guess: a silent shop's one large order still looks like weekly demand, and a shop that reports is
+  taken to empty its shelf before it orders.
 - **The fade.** As each projected week begins, including this one, each shop's pace and the pace of
   reorders fall by the fade, and are rounded down to a thousandth of a copy. It only looks ahead, so it
   changes no holding, starting pace, short week or damage rate, and nothing that a title teaches. A
@@ -98,10 +101,10 @@ ADMIN_TOKEN is the first of those. A list takes `limit`, and `after` with the la
   by its estimated stock.
 - **Shortages.** The warehouse is *short* in a week if it both began and ended it empty, or with fewer
   than 20 copies and less than a week's demand. That demand is the shops' paces added up, or the pace of
-  reorders if that's more, as they stood before that week. If a shop has less than one copy left after
-  a short week's sales, that week counts toward its pace only if it would raise it. This is a guess: a
-  book that shops have let go can look short while a few copies are left, for up to 26 weeks, and 20
-  copies hide a shortage however many are wanted.
+  reorders if that's more, as they stood before that week, so the four weeks before it say which shops
+  report. If a shop has less than one copy left after a short week's sales, that week counts toward its
+  pace only if it would raise it. This is a guess: a book that shops have let go can look short while a
+  few copies are left, for up to 26 weeks, and 20 copies hide a shortage however many are wanted.
 - **Shortages with no reports.** If none of a title's shops has reported any of the last 26 finished
   weeks, a short week counts toward the pace of reorders only if it would raise it. That pace is then a
   quarter of the reorders in the latest four weeks that count, among those 26. This is a guess too:

@@ -35,7 +35,7 @@ pub fn assess(
   spec found = replay.replay(history, learned.sales_rate)
   spec percent = result.fade.percent
   claim result.fade == fade.choose(own_fade, found.pairs)
-  claim projection.expects_demand(result.situation.weeks, found, learned, percent)
+  claim projection.expects_demand(result.situation.weeks, found.shops, learned, percent)
   claim if result.advice is :reprint(_) {
     result.situation.weeks[..lead_weeks + 4].sum(week => week.demand)
       > warehouse
@@ -86,7 +86,8 @@ pub fn assess(
     }
   })
 
-  weeks = projection.project(findings, learned, chosen.percent, damage_rate, horizon + later_weeks)
+  weeks =
+    projection.project(findings.shops, learned, chosen.percent, damage_rate, horizon + later_weeks)
   situation = Situation {
     warehouse,
     on_order,

@@ -19,7 +19,8 @@ pub const quiet_weeks = Pace { ..no_weeks, weeks: recent_weeks }
 
 pub fn Pace.weekly(self) -> Thousandths { @latest.sum() / max(@weeks, 1) }
 
-pub fn Pace.add(edit self, figure: Figure) {
+// Returns whether the week counts.
+pub fn Pace.add(edit self, figure: Figure) -> Bool {
   // A shortage never makes demand look lower.
   claim if figure.is_capped { @weekly() >= (old self).weekly() }
 
@@ -28,5 +29,7 @@ pub fn Pace.add(edit self, figure: Figure) {
     weeks: min(@weeks + 1, recent_weeks),
   }
 
-  if not figure.is_capped or with_it.weekly() > @weekly() { self = with_it }
+  counts = not figure.is_capped or with_it.weekly() > @weekly()
+  if counts { self = with_it }
+  counts
 }

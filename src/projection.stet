@@ -2,7 +2,7 @@
 import ./fade { Percent, slowed }
 import ./fractions { Share, Thousandths, everything, nearest_copy, one_copy, portion, to_copies }
 import ./pace
-import ./replay { Findings, ShopEstimate }
+import ./replay { ShopEstimate }
 import ./timing { Timing }
 
 // One shop's coming weeks.
@@ -143,28 +143,53 @@ spec fn reorders_after(weeks: Int, pace: Int, fade: Percent) -> Int {
   if weeks <= 0 { pace } else { reorders_after(weeks - 1, pace, fade) * (100 - fade) / 100 }
 }
 
-// In each week, it's what the shops' shelves can't cover, or the pace of reorders if that's more.
-spec fn demand_in(week: Int, findings: Findings, learned: Timing, fade: Percent) -> Int {
-  max(
-    findings.shops.sum(shop => ordered_in(week, shop, learned, fade)),
-    reorders_after(week + 1, findings.weekly_reorders, fade),
-  )
+// What the shelves can't cover in a week, at the shops that report, or at those that don't.
+spec fn ordered_by(
+  reports: Bool,
+  week: Int,
+  shops: [ShopEstimate],
+  learned: Timing,
+  fade: Percent,
+) -> Int {
+  shops.sum(shop => if shop.reports == reports { ordered_in(week, shop, learned, fade) } else { 0 })
+}
+
+// The pace of reorders stands in for the orders of shops that don't report, if it's more.
+spec fn demand_in(week: Int, shops: [ShopEstimate], learned: Timing, fade: Percent) -> Int {
+  reorders = reorders_after(week + 1, shops.sum(shop => shop.weekly_reorders), fade)
+  ordered_by(true, week, shops, learned, fade)
+    + max(ordered_by(false, week, shops, learned, fade), reorders)
+}
+
+// Whatever it was shipped, and whatever the other shops do.
+pub proof fn reporting_shop_adds_only_what_its_shelf_lacks(
+  shop: ShopEstimate,
+  earlier: [ShopEstimate],
+  later: [ShopEstimate],
+  week: Int,
+  learned: Timing,
+  fade: Percent,
+) {
+  require shop.reports
+
+  claim demand_in(week, earlier + [shop] + later, learned, fade)
+    == demand_in(week, earlier + later, learned, fade) + ordered_in(week, shop, learned, fade)
 }
 
 pub spec fn expects_demand(
   weeks: [Forecast],
-  findings: Findings,
+  shops: [ShopEstimate],
   learned: Timing,
   fade: Percent,
 ) -> Bool {
   every end in 0..=weeks.size {
     weeks[..end].sum(week => week.demand)
-      == nearest_copy(range_list(0, end).sum(week => demand_in(week, findings, learned, fade)))
+      == nearest_copy(range_list(0, end).sum(week => demand_in(week, shops, learned, fade)))
   }
 }
 
 pub fn project(
-  findings: Findings,
+  shops: [ShopEstimate],
   learned: Timing,
   fade: Percent,
   damage_rate: Share,
@@ -172,32 +197,36 @@ pub fn project(
 ) -> List<Forecast> {
   claim result.size == weeks
   claim excludes_damage(result, damage_rate)
-  claim expects_returns(result, findings.shops, learned, fade)
-  claim expects_demand(result, findings, learned, fade)
+  claim expects_returns(result, shops, learned, fade)
+  claim expects_demand(result, shops, learned, fade)
 
-  var orders = List.filled(weeks, 0), returns = List.filled(weeks, 0)
-  for at, shop in findings.shops {
+  var reporting_orders = List.filled(weeks, 0), other_orders = List.filled(weeks, 0)
+  var returns = List.filled(weeks, 0)
+  for at, shop in shops {
     invariant every end in 0..=weeks {
-      returns[..end].sum() == expected_back(findings.shops[..at], learned, fade, end)
+      returns[..end].sum() == expected_back(shops[..at], learned, fade, end)
     }
 
     invariant every week in 0..weeks {
-      orders[week] == findings.shops[..at].sum(earlier => ordered_in(week, earlier, learned, fade))
+      reporting_orders[week] == ordered_by(true, week, shops[..at], learned, fade)
+        and other_orders[week] == ordered_by(false, week, shops[..at], learned, fade)
     }
 
     ahead = course(shop, learned, fade, weeks)
+    edit orders = if shop.reports { reporting_orders } else { other_orders }
     for week in 0..weeks {
       orders[week] += ahead.orders[week]
       returns[week] += ahead.returns[week]
     }
   }
 
-  // Shops that reorder before they run out go on doing so, as the book fades.
-  reorders = faded_reorders(findings.weekly_reorders, fade, weeks)
-  wanted = List.filled_by(weeks, week => max(orders[week], reorders[week]))
-  prove every week in 0..weeks { wanted[week] == demand_in(week, findings, learned, fade) }
+  // Silent shops that reorder before they run out go on doing so, as the book fades.
+  reorders = faded_reorders(shops.sum(shop => shop.weekly_reorders), fade, weeks)
+  wanted =
+    List.filled_by(weeks, week => reporting_orders[week] + max(other_orders[week], reorders[week]))
+  prove every week in 0..weeks { wanted[week] == demand_in(week, shops, learned, fade) }
   prove every end in 0..=weeks {
-    wanted[..end].sum() == range_list(0, end).sum(week => demand_in(week, findings, learned, fade))
+    wanted[..end].sum() == range_list(0, end).sum(week => demand_in(week, shops, learned, fade))
   }
 
   with_damage(whole_copies(wanted), whole_copies(returns), damage_rate)

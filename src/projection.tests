@@ -1,11 +1,10 @@
-import ./fade { Pairs }
 import ./holding { Holding }
 import ./stock { Balance }
 import ./timing { Lesson }
 
 fn shop_of(copies: Int, weekly_sales: Thousandths = 0, age: Size = 10) -> ShopEstimate {
   holding = Holding(Balance { shipped: copies, returned: 0, sold: 0 }, 0)
-  ShopEstimate { id: 1, holding, weekly_sales, age }
+  ShopEstimate { id: 1, holding, weekly_sales, age, reports: false, weekly_reorders: 0 }
 }
 
 // Shops return half of their stock twelve weeks after it's shipped.
@@ -21,14 +20,8 @@ fn five_weeks(
   damage: Share = 0,
   fade: Percent = 0,
 ) -> List<Forecast> {
-  findings = Findings {
-    shops: copy shops,
-    weekly_reorders: reorders,
-    pairs: Pairs {},
-    lesson: Lesson {},
-  }
-
-  project(findings, half_at_twelve(), fade, damage, 5)
+  reorderer = ShopEstimate { ..shop_of(0), weekly_reorders: reorders }
+  project(shops + [reorderer], half_at_twelve(), fade, damage, 5)
 }
 
 test "a shop orders once its shelf is empty, and another's stock doesn't help it" {
@@ -38,6 +31,11 @@ test "a shop orders once its shelf is empty, and another's stock doesn't help it
 
 test "demand is at least the recent reorders" {
   expect five_weeks([shop_of(25, 10_000)], 7_000).map(week => week.demand) == [7, 7, 7, 10, 10]
+}
+
+test "reorders don't stand in for the orders of a shop that reports" {
+  shop = ShopEstimate { ..shop_of(25, 10_000), reports: true }
+  expect five_weeks([shop], 7_000).map(week => week.demand) == [7, 7, 12, 17, 17]
 }
 
 test "each shop returns what it hasn't sold, at its own age" {

@@ -6,7 +6,7 @@ import ./damage { Returns }
 import ./fade { Pairs, ShopWeek }
 import ./fractions { Share, Thousandths, made_up_ratio, one_copy, portion }
 import ./holding { Holding }
-import ./pace { Figure, stale_weeks }
+import ./pace { Figure, recent_weeks, stale_weeks }
 import ./stock { Balance, Copies }
 import ./timing { Lesson }
 
@@ -40,6 +40,15 @@ fn ShopHistory.adds_up(self) -> Bool {
     and @balance.sold == weeks.sum(week => week.sold)
 }
 
+// Whether the shop counts as one that reports, as that week begins.
+fn ShopHistory.reports_at(self, week: Week) -> Bool {
+  for earlier in week - recent_weeks..week {
+    if @reported.has(earlier) { return true }
+  }
+
+  false
+}
+
 // These are for claims, and mustn't call `returns`, or they'd share its mistakes.
 pub spec fn History.copies_back(self) -> Int { @shops.sum(shop => shop.balance.returned) }
 pub spec fn History.damaged_back(self) -> Int { @shops.sum(shop => shop.damaged_back()) }
@@ -60,7 +69,9 @@ pub data ShopEstimate {
   holding: Holding,
   weekly_sales: Thousandths,
   age: Size,  // Weeks since its latest shipment.
-}
+  reports: Bool,
+  weekly_reorders: Thousandths,  // Its part of the pace of reorders.
+} where not @reports or @weekly_reorders == 0
 
 // Each shop has one estimate, which is bounded by its own totals.
 pub spec fn estimates_each(shops: [ShopHistory], estimates: [ShopEstimate]) -> Bool {
@@ -69,17 +80,13 @@ pub spec fn estimates_each(shops: [ShopHistory], estimates: [ShopEstimate]) -> B
   }
 }
 
-pub data Findings {
-  shops: List<ShopEstimate>,
-  weekly_reorders: Thousandths,
-  pairs: Pairs,
-  lesson: Lesson,
-}
+pub data Findings { shops: List<ShopEstimate>, pairs: Pairs, lesson: Lesson }
 
 // One shop's stock, partway through the history.
 type Shelf {
   unaccounted: Int = 0,  // This is negative while a sale or a return is dated before its shipment.
   unreported_sales: Thousandths = 0,
+  first_shipped: Week? = none,
   last_shipped: Week? = none,
   activity: Activity = Activity {},
   has_reported: Bool = false,
@@ -101,7 +108,10 @@ fn Shelf.begin_week(edit self, shop: ShopHistory, week: Week) {
   @activity = shop.activity.get(week) else Activity {}
   @has_reported = shop.reported.has(week)
   @unaccounted += @activity.shipped
-  if @activity.shipped > 0 { @last_shipped = week }
+  if @activity.shipped > 0 {
+    @first_shipped = @first_shipped else week
+    @last_shipped = week
+  }
 }
 
 // If more copies leave than the shop was thought to have, its earlier sales were overestimated.
@@ -133,7 +143,7 @@ fn Shelf.note_sales(edit self, sold: Thousandths, is_short: Bool) {
 // This starts afresh each time, since a week that didn't count may once those before it are stale.
 fn Shelf.weekly_sales(self) -> Thousandths {
   var sales = pace.no_weeks
-  for figure in @sales { sales.add(figure) }
+  for figure in @sales { _ = sales.add(figure) }
   sales.weekly()
 }
 
@@ -200,19 +210,34 @@ fn History.reorders(self) -> Reorders {
 }
 
 // With no reports, reorders are the only sign of demand, so they have to outlast a shortage.
-fn Reorders.pace_before(self, end: Week) -> Thousandths {
+fn Reorders.window_before(self, end: Week) -> Window {
   start = end - stale_weeks
   has_reports = @reported_weeks.any(week => start <= week < end)
-  var reordered = pace.quiet_weeks
+  var reordered = pace.quiet_weeks, counted = List<Week>()
   for week in start..end {
-    reordered.add(Figure {
+    figure = Figure {
       amount: (@copies.get(week) else 0) * one_copy,
       is_capped: not has_reports and @short_weeks.has(week),
-    })
+    }
+
+    if reordered.add(figure) { counted.push(week) }
   }
 
-  reordered.weekly()
+  Window { weeks: counted.last_items(recent_weeks), end }
 }
+
+// The weeks that give the pace of reorders, as the week `end` begins.
+data Window { weeks: List<Week>, end: Week }
+
+// A shop's reports show what it needs, so its shipments aren't taken as a sign of that.
+fn Shelf.weekly_reorders(self, shop: ShopHistory, window: Window) -> Thousandths {
+  if shop.reports_at(window.end) { return 0 }
+  first = @first_shipped else return 0
+  copies = window.weeks.sum(week => if week > first { shop.shipped_in(week) } else { 0 })
+  copies * one_copy / recent_weeks
+}
+
+fn ShopHistory.shipped_in(self, week: Week) -> Copies { @activity.get(week)?.shipped else 0 }
 
 // With this many copies, the warehouse isn't short, however many are wanted.
 const ample_copies = 20
@@ -228,7 +253,12 @@ fn History.was_short(self, week: Week, shelves: [Shelf], reorders: Reorders) -> 
   most = max(at_start, at_start + (@warehouse_changes.get(week) else 0))
   if most <= 0 { return true }
   if most >= ample_copies { return false }
-  most * one_copy < max(shelves.sum(shelf => shelf.weekly_sales()), reorders.pace_before(week))
+  if most * one_copy < shelves.sum(shelf => shelf.weekly_sales()) { return true }
+
+  window = reorders.window_before(week)
+  var reordered = 0
+  for at, shop in @shops { reordered += shelves[at].weekly_reorders(shop, window) }
+  most * one_copy < reordered
 }
 
 spec fn ShopHistory.was_shipped_before(self, end: Int) -> Bool {
@@ -243,6 +273,9 @@ spec fn ShopHistory.taught_in(self, week: Int) -> Activity {
 // `opening_rate` is the share of their stock that shops sell each week, until one reports.
 pub fn replay(history: History, opening_rate: Share) -> Findings {
   claim estimates_each(history.shops, result.shops)
+  claim every at, shop in history.shops {
+    result.shops[at].reports == any ago in 1..=4 { shop.reported.has(history.this_week - ago) }
+  }
 
   // The lesson has every return from a shop's first shipment to the last finished week.
   spec finished = range_list(history.first_week(), history.this_week)
@@ -313,12 +346,9 @@ pub fn replay(history: History, opening_rate: Share) -> Findings {
     shelf.remove(shelf.activity.returned)
   }
 
+  window = reorders.window_before(history.this_week)
   Findings {
-    shops: List.filled_by(
-      shelves.size,
-      at => shelves[at].estimate(history.shops[at], history.this_week),
-    ),
-    weekly_reorders: reorders.pace_before(history.this_week),
+    shops: List.filled_by(shelves.size, at => shelves[at].estimate(history.shops[at], window)),
     pairs: history.pairs(shelves),
     lesson,
   }
@@ -340,11 +370,14 @@ fn History.pairs(self, shelves: [Shelf]) -> Pairs {
   pairs
 }
 
-fn Shelf.estimate(self, shop: ShopHistory, this_week: Week) -> ShopEstimate {
+fn Shelf.estimate(self, shop: ShopHistory, window: Window) -> ShopEstimate {
+  this_week = window.end
   ShopEstimate {
     id: shop.id,
     holding: Holding(shop.balance, @unreported_sales),
     weekly_sales: @weekly_sales(),
     age: if @last_shipped is some(week) { this_week - week } else { 0 },
+    reports: shop.reports_at(this_week),
+    weekly_reorders: @weekly_reorders(shop, window),
   }
 }

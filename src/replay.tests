@@ -136,12 +136,14 @@ test "a shop that sold all it got through a long shortage is remembered from its
   expect weekly_sales(shop, [(-3, stray)], 51) == 0
 }
 
+fn Findings.reorder_pace(self) -> Thousandths { @shops.sum(shop => shop.weekly_reorders) }
+
 test "the pace of reorders leaves out first orders, old ones and the unfinished week" {
   regular = shop_with([0, 5, 6, 9, 10].map(week => (week, Activity { shipped: 10 })))
   newcomer = shop_with([(8, Activity { shipped: 500 })])
   warehouse_changes = Map.of_pairs([(-3, 500)])
   findings = replay(History { shops: [regular, newcomer], warehouse_changes, this_week: 10 }, 0)
-  expect findings.weekly_reorders == 5_000
+  expect findings.reorder_pace() == 5_000
   expect findings.shops.map(shop => shop.age) == [0, 2]
 }
 
@@ -360,7 +362,7 @@ fn expect_plain_paces(weeks: [PlainWeek], reported: [List<Week>]) {
     plain.add(week)
     found = replay(history_of(plain.weeks, reported), 0)
     expect found.shops.map(shop => shop.weekly_sales) == [plain.shop_pace(0), plain.shop_pace(1)]
-    expect found.weekly_reorders == plain.reorder_pace()
+    expect found.reorder_pace() == plain.reorder_pace()
   }
 }
 
@@ -397,7 +399,7 @@ test "a short week never lowers a sold-out shop's pace" (
   var shops = all.map(dealings => shop_from(dealings))
   warehouse_changes = Map.of_pairs([(7, Int(stray))])
   before = replay(History { shops, warehouse_changes, this_week: 8 }, rate)
-  demand = max(before.shops.sum(shop => shop.weekly_sales), before.weekly_reorders)
+  demand = max(before.shops.sum(shop => shop.weekly_sales), before.reorder_pace())
   if stray > 0 and (stray >= 20 or stray * one_copy >= demand) { return }
 
   // In the next week, each shop that reports is shipped a few more copies, and sells all it has.
@@ -420,7 +422,7 @@ test "a short week never lowers a sold-out shop's pace" (
 type BriefSpells = List<Spell> where it.size <= 2
 
 fn unreported_reorders(spells: [Spell]) -> Thousandths {
-  replay(history_of(weeks_without_sales(spells), [[], []]), 0).weekly_reorders
+  replay(history_of(weeks_without_sales(spells), [[], []]), 0).reorder_pace()
 }
 
 test "with no reports, an empty warehouse doesn't lower the pace of reorders for 26 weeks" (
