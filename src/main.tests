@@ -1070,6 +1070,86 @@ test "a shop reports if it has reported any of the last four finished weeks" {
   })
 }
 
+// ## The age of a shop's stock
+
+// Adds another publisher's titles, with a shop that took 1,000 of each and has reported no sales.
+fn unsold_titles(category: Str, count: Int, weeks_ago: Int) -> (Party, List<Int>) {
+  name = "{category}, {weeks_ago} weeks ago"
+  (publisher, shop) = (add_publisher(name), add_shop(name))
+  titles = List.filled_by(count, _ => shipped_title(publisher, shop, category, 1000, weeks_ago))
+  report_weeks(shop, titles[0], List.filled(weeks_ago, 0))
+  (shop, titles)
+}
+
+// Of each of these, 800 came back after 17 weeks.
+fn returned_titles(category: Str, count: Int, damaged: Int = 0) -> (Party, List<Int>) {
+  (shop, titles) = unsold_titles(category, count, weeks_ago: 30)
+  for title in titles {
+    expect move(title, "return", 800, shop.id, weeks_ago: 13, damaged: damaged).status() == 201
+  }
+
+  (shop, titles)
+}
+
+// The busy shop has just sold out at this pace. The slow one has had its copies for 15 weeks.
+fn overdue_trade(weekly_sales: Int, overstock: Int) -> Trade {
+  (publisher, busy, slow) = (add_publisher("Alder"), add_shop("Busy"), add_shop("Slow"))
+  title = add_title(publisher)
+  supply(title, busy, 8 * weekly_sales, weeks_ago: 8)
+  report_weeks(busy, title, List.filled(8, weekly_sales))
+  supply(title, slow, overstock, weeks_ago: 15)
+  report_weeks(slow, title, List.filled(15, 0))
+  Trade { publisher, busy, slow, title }
+}
+
+fn expect_refill(reply: Reply, usable: Int) {
+  expect reply.int_at("usable_returns_in_horizon") == usable
+  expect reply.text_at("advice") == "wait" and reply.text_at("reason") == "returns_will_refill"
+}
+
+// Projects a book whose slow shop holds 1,000, and is shipped more last week and this week.
+fn topped_up(last_week: Int, this_week: Int) -> Reply {
+  _ = returned_titles("crime", 3)
+  trade = overdue_trade(weekly_sales: 100, overstock: 1000)
+  if last_week > 0 { supply(trade.title, trade.slow, last_week, weeks_ago: 1) }
+  if this_week > 0 { supply(trade.title, trade.slow, this_week, weeks_ago: 0) }
+  let_pass(6m)
+  trade.projection()
+}
+
+test "a few extra copies don't hide a shop's coming returns" {
+  (last_week, this_week, usable) = each((0, 0, 800), (0, 1, 801), (0, 99, 879), (60, 45, 884))
+  with_server(() => expect_refill(topped_up(last_week, this_week), usable))
+}
+
+test "extra copies that come to a tenth of a shop's stock make it new" {
+  (last_week, this_week) = each((0, 100), (60, 46))
+  with_server(() => {
+    reply = topped_up(last_week, this_week)
+    expect reply.int_at("usable_returns_in_horizon") == 0
+    expect_reprint(reply, demand: 600, copies: 1700)
+  })
+}
+
+test "an extra copy doesn't change the age at which a title teaches its returns" {
+  with_server(() => {
+    (shop, titles) = returned_titles("crime", 3)
+    for title in titles { supply(title, shop, 1, weeks_ago: 20) }
+    trade = overdue_trade(weekly_sales: 100, overstock: 1000)
+    let_pass(6m)
+    expect_refill(trade.projection(), usable: 799)
+  })
+}
+
+test "a shop isn't asked until five weeks after a shipment of any size" {
+  (weeks_ago, advice) = each((0, "reprint"), (4, "reprint"), (5, "ask_shops"))
+  with_server(() => {
+    trade = empty_warehouse(overstock: 200)
+    supply(trade.title, trade.slow, 1, weeks_ago)
+    expect trade.projection().text_at("advice") == advice
+  })
+}
+
 // ## The damage rate
 
 // Half of a shop's stock comes back after ten weeks, and a tenth of that is damaged.
