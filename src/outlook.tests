@@ -167,3 +167,36 @@ test "whatever it's shipped, a shop that reports adds only what its shelf can't 
     expect assessed.situation.weeks[..week + 1].sum(one => one.demand) == to_copies(wanted)
   }
 }
+
+// ## The age of a shop's stock
+
+// The returns that are expected by each week, from a shop that was shipped these and sold none.
+fn returns_after(shipments: [(Int, Int)], learned: Timing) -> List<Int> {
+  var activity = Map<Int, Activity>()
+  for (week, copies) in shipments { activity.get_or_insert(week, Activity {}).shipped += copies }
+
+  balance = Balance { shipped: shipments.sum(((_, copies)) => copies), returned: 0, sold: 0 }
+  history = History {
+    shops: [ShopHistory { id: 0, balance, activity, reported: Set() }],
+    this_week: 8,
+  }
+
+  weeks = assess(history, learned, 0, OnOrder {}, 2, 1).situation.weeks
+  List.filled_by(weeks.size, end => weeks[..end + 1].sum(week => week.returns))
+}
+
+test "extra copies that come to under a tenth of a shop's stock put off none of its returns" (
+  extras: [(Lately, Few); 3],
+  more: Stocking,
+  returns_in: Few,
+) {
+  var lesson = timing.Lesson {}
+  lesson.observe(8 + returns_in % 19, 100_000, 80, 0)
+  learned = timing.learn([lesson])
+
+  first = (0, 10 * extras.sum(((_, copies)) => copies) + more)
+  without = returns_after([first], learned)
+  with_extras =
+    returns_after([first] + extras.map(((week, copies)) => (Int(week), Int(copies))), learned)
+  for week, copies in without { expect with_extras[week] >= copies }
+}

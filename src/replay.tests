@@ -253,6 +253,61 @@ test "weeks with no reports leave the rate as it was, whatever the shops hold" (
     == left
 }
 
+// ## The age of a shop's stock
+
+// One week at a shop. It sells and returns no more than it has, and reports only if it has `sold`.
+data Turn { shipped: Few, is_bulk: Bool, sold: Few?, returned: Few }
+type Turns = List<Turn> where it.size <= 12
+
+fn shop_after(turns: [Turn]) -> ShopHistory {
+  var weeks = List<(Week, Activity)>(), reported = List<Week>(), left = 0
+  for week, turn in turns {
+    shipped = turn.shipped * if turn.is_bulk { 20 } else { 1 }
+    sold = min(turn.sold else 0, left + shipped)
+    returned = min(turn.returned, left + shipped - sold)
+    left += shipped - sold - returned
+    weeks.push((week, Activity { shipped, sold, returned }))
+    if turn.sold is not none { reported.push(week) }
+  }
+
+  shop_with(weeks, reported)
+}
+
+// README.md's rule, done slowly. `held` is the shop's holding as each week began.
+fn plain_age(shipped: [Int], held: [Thousandths], week: Week) -> Int? {
+  var new_in = try shipped[..week + 1].find_where(copies => copies > 0)
+  for later in new_in + 1..=week {
+    since = shipped[new_in + 1..later + 1].sum()
+    if shipped[later] > 0 and since * 1000 * 10 >= held[later] { new_in = later }
+  }
+
+  week - new_in
+}
+
+test "after any shipments, a stock's age and the ages that it teaches follow the rule" (
+  turns: Turns,
+  opening: Few,
+) {
+  rate = ratio(opening, 200)
+  found = List.filled_by(turns.size + 1, week => {
+    replay(History { shops: [shop_after(turns[..week])], this_week: week }, rate)
+  })
+
+  held = found.map(one => one.shops[0].holding.amount)
+  shipped = shop_after(turns).activity.values().map(week => Int(week.shipped))
+  var taught = Lesson {}
+  for week in 0..turns.size {
+    age = plain_age(shipped, held, week) else continue
+    so_far = shop_after(turns[..week + 1])
+    expect replay(History { shops: [so_far], this_week: week }, rate).shops[0].age == age
+
+    returned = (so_far.activity.get(week) else panic("it has every week")).returned
+    taught.observe(age, held[week + 1] + returned * one_copy, returned, 0)
+    lesson = found[week + 1].lesson
+    expect lesson.held == taught.held and lesson.returned == taught.returned
+  }
+}
+
 // ## Shortages
 
 type Stocked = Int where 0 <= it <= 22
