@@ -56,8 +56,8 @@ None.
   week, and after four weeks, not at all.
 - The horizon counts this week as a whole one. Advice can be `wait` although orders go unfilled for some
   weeks before the returns come, and `first_short_week` then shows when that begins.
-- A shop isn't asked for a surplus until five weeks after its latest shipment, and none is asked if
-  there are no sales reports for the title or its comparables.
+- A shop isn't asked for a surplus until five weeks after its latest shipment, of any size, and none is
+  asked if there are no sales reports for the title or its comparables.
 - A shop can be asked for copies that are expected back after the horizon, since asking brings them in
   time.
 - Returns are expected as a share of what a shop still holds. So some are expected this week even if it

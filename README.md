@@ -63,8 +63,12 @@ ADMIN_TOKEN is the first of those. A list takes `limit`, and `after` with the la
   A week's sample is made up, at the earlier rate, to a fifth of all shops' estimated stock before that
   week's sales, but to at least 20 copies and at most 200. This is a guess: a real rush that only small
   shops report shows late, and 200 copies speak for a trade of any size.
-- **Returns.** Comparable titles show what share of shops' stock comes back in each week after a
-  shipment. They're up to 50 others in the category with 13 weeks of history, or if there aren't three,
+- **Age.** A shop's stock is new in the week of its first shipment. It's new again in a week with a
+  shipment, once all of its shipments since it was last new come to at least a tenth of its estimated
+  holding before that week's. Its age counts from then. This is a guess: all of a shop's stock has one
+  age, so a tenth more still puts off the return of the rest, and fewer are taken to go back with it.
+- **Returns.** Comparable titles show what share of shops' stock comes back in a week, at each age of
+  that stock. They're up to 50 others in the category with 13 weeks of history, or if there aren't three,
   from any category. With none, no returns are expected. If the category's titles held fewer than 50
   copies at some age, that sample is made up to 50 at the chance that titles from any category give.
   Those are the ones that would be used if the category had too few, so they can include its own. This

@@ -85,7 +85,9 @@ pub spec fn can_send(
   fade: Percent,
   weeks: Int,
 ) -> Bool {
-  copies >= 1 and shop.age >= 5 and copies * one_copy <= unneeded(shop, learned, fade, weeks)
+  copies >= 1
+    and shop.weeks_since_shipment >= 5
+    and copies * one_copy <= unneeded(shop, learned, fade, weeks)
 }
 
 // The whole copies that a shop could send back, and still cover its own sales for `weeks`, even if
@@ -94,12 +96,12 @@ pub fn surplus(shop: ShopEstimate, learned: Timing, fade: Percent, weeks: Size) 
   claim 0 <= result <= shop.holding.balance.unaccounted()
   claim if result > 0 { can_send(shop, result, learned, fade, weeks) }
 
-  claim if shop.age >= 5 {
+  claim if shop.weeks_since_shipment >= 5 {
     (result + 1) * one_copy > unneeded(shop, learned, fade, weeks)
   }
 
   // A shop that has just ordered copies wants them, whatever it's estimated to sell.
-  if shop.age <= pace.recent_weeks { return 0 }
+  if shop.weeks_since_shipment <= pace.recent_weeks { return 0 }
 
   spoken_for = shop.weekly_sales * weeks + course(shop, learned, fade, weeks).returns.sum()
   max(shop.holding.amount - spoken_for, 0) / one_copy

@@ -4,7 +4,15 @@ import ./timing { Lesson }
 
 fn shop_of(copies: Int, weekly_sales: Thousandths = 0, age: Size = 10) -> ShopEstimate {
   holding = Holding(Balance { shipped: copies, returned: 0, sold: 0 }, 0)
-  ShopEstimate { id: 1, holding, weekly_sales, age, reports: false, weekly_reorders: 0 }
+  ShopEstimate {
+    id: 1,
+    holding,
+    weekly_sales,
+    age,
+    weeks_since_shipment: age,
+    reports: false,
+    weekly_reorders: 0,
+  }
 }
 
 // Shops return half of their stock twelve weeks after it's shipped.

@@ -68,7 +68,8 @@ pub data ShopEstimate {
   id: Int,
   holding: Holding,
   weekly_sales: Thousandths,
-  age: Size,  // Weeks since its latest shipment.
+  age: Size,  // Weeks since its stock was last new.
+  weeks_since_shipment: Size,
   reports: Bool,
   weekly_reorders: Thousandths,  // Its part of the pace of reorders.
 } where not @reports or @weekly_reorders == 0
@@ -82,12 +83,25 @@ pub spec fn estimates_each(shops: [ShopHistory], estimates: [ShopEstimate]) -> B
 
 pub data Findings { shops: List<ShopEstimate>, pairs: Pairs, lesson: Lesson }
 
+// The weeks of a shop's shipments so far, and the copies that it's had since its stock was new.
+data Shipments { first: Week, latest: Week, new_in: Week, added: Int = 0 }
+
+// A few extra copies don't put off the return of the rest. So the stock is new again only once they
+// come to a tenth of what the shop `held` before this shipment.
+fn Shipments.add(edit self, week: Week, copies: Copies, held: Thousandths) {
+  @latest = week
+  @added += copies
+  if @added * one_copy * 10 >= held {
+    @new_in = week
+    @added = 0
+  }
+}
+
 // One shop's stock, partway through the history.
 type Shelf {
   unaccounted: Int = 0,  // This is negative while a sale or a return is dated before its shipment.
   unreported_sales: Thousandths = 0,
-  first_shipped: Week? = none,
-  last_shipped: Week? = none,
+  shipments: Shipments? = none,
   activity: Activity = Activity {},
   has_reported: Bool = false,
   sales: Deque<Figure> = Deque(),  // For each week since its first shipment that isn't stale.
@@ -97,20 +111,22 @@ fn Shelf.stock(self) -> Thousandths { max(@unaccounted, 0) * one_copy - @unrepor
 
 spec fn Shelf.has_begun(self, shop: ShopHistory, week: Week) -> Bool {
   @activity == (shop.activity.get(week) else Activity {})
-    and (@last_shipped is not none) == shop.was_shipped_before(week + 1)
+    and (@shipments is not none) == shop.was_shipped_before(week + 1)
 }
 
 fn Shelf.begin_week(edit self, shop: ShopHistory, week: Week) {
-  claim if (old @last_shipped is not none) == shop.was_shipped_before(week) {
-    @has_begun(shop, week)
-  }
+  claim if (old @shipments is not none) == shop.was_shipped_before(week) { @has_begun(shop, week) }
 
   @activity = shop.activity.get(week) else Activity {}
   @has_reported = shop.reported.has(week)
+  if @activity.shipped == 0 { return }
+
+  held = @stock()
   @unaccounted += @activity.shipped
-  if @activity.shipped > 0 {
-    @first_shipped = @first_shipped else week
-    @last_shipped = week
+  if edit @shipments is some(shipments) {
+    shipments.add(week, @activity.shipped, held)
+  } else {
+    @shipments = Shipments { first: week, latest: week, new_in: week }
   }
 }
 
@@ -135,7 +151,7 @@ fn Shelf.sell(edit self, rate: Share) -> Thousandths {
 // A shelf that the week's sales emptied shows all of the demand only if the shop could have ordered
 // more.
 fn Shelf.note_sales(edit self, sold: Thousandths, is_short: Bool) {
-  if @last_shipped is none { return }
+  if @shipments is none { return }
   if @sales.size == stale_weeks { @sales.pop_front() }
   @sales.push_back(Figure { amount: sold, is_capped: is_short and @stock() < one_copy })
 }
@@ -148,8 +164,8 @@ fn Shelf.weekly_sales(self) -> Thousandths {
 }
 
 fn Shelf.take_returns(edit self, week: Week, edit lesson: Lesson) {
-  if @last_shipped is some(shipped) {
-    lesson.observe(week - shipped, @stock(), @activity.returned, @activity.damaged)
+  if @shipments is some(shipments) {
+    lesson.observe(week - shipments.new_in, @stock(), @activity.returned, @activity.damaged)
   }
 
   @remove(@activity.returned)
@@ -232,7 +248,7 @@ data Window { weeks: List<Week>, end: Week }
 // A shop's reports show what it needs, so its shipments aren't taken as a sign of that.
 fn Shelf.weekly_reorders(self, shop: ShopHistory, window: Window) -> Thousandths {
   if shop.reports_at(window.end) { return 0 }
-  first = @first_shipped else return 0
+  first = @shipments?.first else return 0
   copies = window.weeks.sum(week => if week > first { shop.shipped_in(week) } else { 0 })
   copies * one_copy / recent_weeks
 }
@@ -295,7 +311,7 @@ pub fn replay(history: History, opening_rate: Share) -> Findings {
 
     invariant shelves.size == history.shops.size
     invariant every i, shop in history.shops {
-      (shelves[i].last_shipped is not none) == shop.was_shipped_before(week)
+      (shelves[i].shipments is not none) == shop.was_shipped_before(week)
     }
 
     invariant lesson.returned.sum()
@@ -308,7 +324,7 @@ pub fn replay(history: History, opening_rate: Share) -> Findings {
     for at, shop in history.shops {
       invariant shelves.size == history.shops.size
       invariant every i in at..shelves.size {
-        (shelves[i].last_shipped is not none) == history.shops[i].was_shipped_before(week)
+        (shelves[i].shipments is not none) == history.shops[i].was_shipped_before(week)
       }
 
       invariant every i in 0..at { shelves[i].has_begun(history.shops[i], week) }
@@ -318,7 +334,7 @@ pub fn replay(history: History, opening_rate: Share) -> Findings {
 
     sample = sample_of(shelves)
     rate = sample.sales_rate(shelves.sum(shelf => shelf.stock()), rate)
-    if shelves.any(shelf => shelf.last_shipped is not none) { lesson.weeks += 1 }
+    if shelves.any(shelf => shelf.shipments is not none) { lesson.weeks += 1 }
     lesson.reported_stock += sample.stock
     lesson.reported_sales += sample.sold
 
@@ -376,7 +392,8 @@ fn Shelf.estimate(self, shop: ShopHistory, window: Window) -> ShopEstimate {
     id: shop.id,
     holding: Holding(shop.balance, @unreported_sales),
     weekly_sales: @weekly_sales(),
-    age: if @last_shipped is some(week) { this_week - week } else { 0 },
+    age: this_week - (@shipments?.new_in else this_week),
+    weeks_since_shipment: this_week - (@shipments?.latest else this_week),
     reports: shop.reports_at(this_week),
     weekly_reorders: @weekly_reorders(shop, window),
   }

@@ -61,7 +61,7 @@ test "a return that's dated before its shipment still counts" {
   expect holdings([muddled], 3, opening_rate: 500_000) == [5]
 }
 
-test "a return is dated from the shop's latest shipment, and set against what was left to sell" {
+test "a return is dated from when the stock was last new, and set against what was left to sell" {
   shop = shop_with(
     [
       (0, Activity { shipped: 100, sold: 50 }),

@@ -1,5 +1,5 @@
-// Learns when copies come back. A shop's stock is as old as its latest shipment of that title, and
-// at each age, the chance of a return is the copies that came back then over those that were held.
+// Learns when copies come back. A shop's stock has an age, in weeks since it was last new, and at
+// each age, the chance of a return is the copies that came back then over those that were held.
 // A young title therefore says nothing about ages that it hasn't reached.
 import sql { Row }
 import ./damage { Returns }
