@@ -1150,6 +1150,34 @@ test "a shop isn't asked until five weeks after a shipment of any size" {
   })
 }
 
+// ## What titles with no reports teach
+
+// Adds a title whose only report is of its first week's sales, out of 1,000, and has it studied.
+fn teach_sales_rate(sold: Int) {
+  shop = add_shop("Reporter")
+  title = shipped_title(add_publisher("Birch"), shop, "crime", 1000, weeks_ago: 13)
+  expect report(shop, 13, [(title, sold)]).status() == 204
+  let_pass(6m)
+}
+
+test "titles that had all of their estimated stock back teach that it all comes back" {
+  with_server(() => {
+    teach_sales_rate(sold: 100)
+    (cedar, shop) = (add_publisher("Cedar"), add_shop("Corner"))
+    for _ in 0..3 {
+      other = shipped_title(cedar, shop, "crime", 10_000, weeks_ago: 18)
+      expect holdings(other) == [1501]
+      expect move(other, "return", 1501, shop.id, weeks_ago: 1).status() == 201
+    }
+
+    (title, regular) = (shipped_title(cedar, shop, "crime", 10_000, 17), add_shop("Regular"))
+    for weeks_ago in 1..=5 { supply(title, regular, 200, weeks_ago) }
+    let_pass(6m)
+    expect projection_of(title).int_at("demand_in_horizon") == 1200
+    expect_refill(projection_of(title), usable: 1449)
+  })
+}
+
 // ## The damage rate
 
 // Half of a shop's stock comes back after ten weeks, and a tenth of that is damaged.
