@@ -1178,6 +1178,42 @@ test "titles that had all of their estimated stock back teach that it all comes 
   })
 }
 
+type Sold = Int where 0 <= it <= 200
+type Lately = Int where 1 <= it <= 6
+
+// A shop that took its copies six weeks ago. It has returned a few, and may have reported one week.
+data Stockist { sold: (Lately, Few)?, returned: (Lately, Few) }
+
+fn Stockist.add(self, title: Int, name: Str) {
+  shop = add_shop(name)
+  supply(title, shop, 500, weeks_ago: 6)
+  expect move(title, "return", @returned.1 + 1, shop.id, @returned.0).status() == 201
+  if @sold is some((weeks_ago, copies)) {
+    expect report(shop, weeks_ago, [(title, copies)]).status() == 204
+  }
+}
+
+test "a title teaches by the stock that its holdings show, and only its own sales rate" (
+  shops: [Stockist; 2],
+  others_sold: Sold,
+) {
+  with_server(() => {
+    title = add_title(add_publisher("Alder"))
+    for at, shop in shops { shop.add(title, "Shop {at}") }
+    let_pass(6m)
+    taught_sales: Sql = "select reported_stock, reported_sales from lesson where title_id = 1"
+    before = test_db.rows(taught_sales)
+
+    // The rate has a week to reach the lesson, by when its last finished week is its seventh.
+    teach_sales_rate(others_sold)
+    let_pass(day * 7)
+    shown = admin().get("/titles/{title}/holdings").int_at("estimated_total")
+    expect test_db.rows("select (held[7] + 500) / 1000 from lesson where title_id = 1")
+      == [[some("{shown}")]]
+    expect test_db.rows(taught_sales) == before
+  })
+}
+
 // ## The damage rate
 
 // Half of a shop's stock comes back after ten weeks, and a tenth of that is damaged.
