@@ -51,7 +51,10 @@ None.
   may not add up exactly to their total.
 - What a title teaches is worked out within about five minutes of its being added, by the API or in
   SQL, and of a change to its movements or sales by the API. Anything else, such as a report that it
-  sold none, counts within a week. Its own holdings and advice follow any change at once.
+  sold none, or a change in comparable titles' sales rate, counts within a week. Its own holdings and
+  advice follow any change at once.
+- The sales rate that a title teaches goes by its own records alone, as if none of its copies sold until
+  a shop reported.
 - A title has one reprint on order at a time, due within two years. If it's late, it's expected this
   week, and after four weeks, not at all.
 - The horizon counts this week as a whole one. Advice can be `wait` although orders go unfilled for some

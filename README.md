@@ -68,11 +68,12 @@ ADMIN_TOKEN is the first of those. A list takes `limit`, and `after` with the la
   holding before that week's. Its age counts from then. This is a guess: all of a shop's stock has one
   age, so a tenth more still puts off the return of the rest, and fewer are taken to go back with it.
 - **Returns.** Comparable titles show what share of shops' stock comes back in a week, at each age of
-  that stock. They're up to 50 others in the category with 13 weeks of history, or if there aren't three,
-  from any category. With none, no returns are expected. If the category's titles held fewer than 50
-  copies at some age, that sample is made up to 50 at the chance that titles from any category give.
-  Those are the ones that would be used if the category had too few, so they can include its own. This
-  is a guess: other categories may come back at other times, and 50 copies at an age outweigh them all.
+  that stock, which is estimated just as their own holdings are. They're up to 50 others in the category
+  with 13 weeks of history, or if there aren't three, from any category. With none, no returns are
+  expected. If the category's titles held fewer than 50 copies at some age, that sample is made up to 50
+  at the chance that titles from any category give. Those are the ones that would be used if the category
+  had too few, so they can include its own. This is a guess: other categories may come back at other
+  times, and 50 copies at an age outweigh them all.
 - **Damage.** Comparable titles' rate is their damaged returns over their returned copies. With fewer
   than 50 back, a category's sample is made up to 50 at the rate of those titles from any category, and
   theirs is made up with sound copies. With no such titles it's zero. Once a category has 50 back, its

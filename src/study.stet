@@ -9,8 +9,9 @@ import server/jobs
 import server/jobs_sql
 import ./access { OpenTitle, Titles }
 import ./calendar
+import ./fractions { Share }
 import ./records
-import ./replay
+import ./replay { History }
 import ./timing { Lesson, Timing }
 
 // A title is studied this soon after a change, so that a burst of entries is studied once.
@@ -49,11 +50,26 @@ fn begin(edit tx: Tx, title: Due, _was_cut_short: Bool) -> Int? {
 }
 
 fn study(id: Int) -> Lesson {
-  found = db.snapshot(tx => records.load(access.open_for_job(id), edit tx, calendar.this_week()))
+  title = access.open_for_job(id)
+  (found, others) = db.snapshot(tx => {
+    (records.load(title, edit tx, calendar.this_week()), comparables(title, edit tx))
+  })
 
-  // No opening rate is borrowed from other titles, so lessons don't depend on each other.
-  cores.compute(() => replay.replay(found.history(), 0).lesson)
+  cores.compute(() => lesson_from(found.history(), others.timing.sales_rate))
     else fail error.unavailable("the server is busy or stopping")
+}
+
+// Returns are set against the stock that holdings show, which starts selling at comparable titles'
+// rate. The sales that are taught borrow no rate, or titles' rates would feed on each other.
+fn lesson_from(history: History, sales_rate: Share) -> Lesson {
+  alone = replay.replay(history, 0).lesson
+  if sales_rate == 0 { return alone }
+
+  Lesson {
+    ..replay.replay(history, sales_rate).lesson,
+    reported_stock: alone.reported_stock,
+    reported_sales: alone.reported_sales,
+  }
 }
 
 fn save(edit tx: Tx, found: Due?, lesson: Lesson) {
