@@ -1299,6 +1299,34 @@ test "damage counts at once, whatever its day, until it's voided" {
   })
 }
 
+// At the age of this book's slow stock, only poetry has been seen, and it all came back damaged.
+fn trade_that_learns_from_damage() -> Trade {
+  _ = returned_titles("poetry", 3, damaged: 800)
+  (shop, young) = unsold_titles("crime", 3, weeks_ago: 14)
+  expect move(young[0], "return", 50, shop.id, weeks_ago: 12).status() == 201
+  overdue_trade(weekly_sales: 10, overstock: 200)
+}
+
+test "returns that were learned from another category come with its damage" {
+  with_server(() => {
+    trade = trade_that_learns_from_damage()
+    let_pass(6m)
+    reply = trade.projection()
+    expect reply.int_at("usable_returns_in_horizon") == 3
+    expect reply.int_at("weeks.2.damaged_returns") == 157
+    expect_reprint(reply, demand: 60, copies: 187)
+  })
+}
+
+test "a category that has seen those returns for itself keeps its own damage rate" {
+  with_server(() => {
+    trade = trade_that_learns_from_damage()
+    _ = returned_titles("crime", 1)
+    let_pass(6m)
+    expect_refill(trade.projection(), usable: 160)
+  })
+}
+
 type Few = Int where 0 <= it <= 40
 type WeeksAgo = Int where 0 <= it <= 10
 
