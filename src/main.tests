@@ -835,6 +835,13 @@ fn plain_rates(titles: [Precedent], assumed: (Int, Int)) -> (Int, Int) {
   )
 }
 
+// Whether the category's sample is made up at an age at which some title had copies back.
+fn borrows_returns(similar: [Precedent], all: [Precedent]) -> Bool {
+  held_early = similar.sum(title => title.kept + title.back())
+  held_late = similar.filter(title => not title.is_young).sum(title => title.kept + title.back())
+  all.any(title => title.back() > 0 and (if title.is_young { held_early } else { held_late }) < 50)
+}
+
 test "what a category has seen too little of is made up from all titles" (
   similar: [Precedent; 3],
   others: Precedents,
@@ -846,7 +853,9 @@ test "what a category has seen too little of is made up from all titles" (
     for one in others { one.add(alder, shop, "poetry") }
     let_pass(6m)
 
-    (chance, damage) = plain_rates(similar, assumed: plain_rates(others + similar, (0, 0)))
+    of_any = plain_rates(others + similar, assumed: (0, 0))
+    (chance, pooled) = plain_rates(similar, assumed: of_any)
+    damage = if borrows_returns(similar, others + similar) { max(pooled, of_any.1) } else { pooled }
     reply = projection_of(title)
     usable = reply.int_at("weeks.0.usable_returns")
     expect usable + reply.int_at("weeks.0.damaged_returns") == chance

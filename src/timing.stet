@@ -70,6 +70,11 @@ pub fn learn(lessons: [Lesson], assumed: Timing = no_returns) -> Timing {
 
   // Returns that are known only from other titles come with those titles' damage.
   claim if back == 0 { result.damage_rate >= assumed.damage_rate }
+  claim every age in 0..=52 {
+    if result.chance_at(age) > chance_shown(lessons, age) {
+      result.damage_rate >= assumed.damage_rate
+    }
+  }
 
   // However few have come back, one damaged copy adds at most two percentage points.
   claim (result.damage_rate - assumed.damage_rate) * 100 <= 2 * damaged * everything
@@ -92,6 +97,14 @@ pub fn learn(lessons: [Lesson], assumed: Timing = no_returns) -> Timing {
       assumed: 0,
     ),
   }
+}
+
+// The chance of a return that the lessons would give if nothing were assumed.
+spec fn chance_shown(lessons: [Lesson], age: Int) -> Int {
+  require 0 <= age <= 52
+
+  lessons.sum(one => one.returned[age]) * everything
+    / max(lessons.sum(one => one.held[age]), 50_000)
 }
 
 spec fn copies_back(lessons: [Lesson]) -> Int { lessons.sum(one => one.returned.sum()) / 1000 }
