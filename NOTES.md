@@ -28,6 +28,8 @@ None.
 15. With a carton of 1, the advice is to the copy. Holdings, the weekly figures, and when and why I'm
     told to wait are the same with any carton.
 16. A shop that reports adds to demand only what its shelf can't cover.
+17. Returns that are learned from titles of any category are expected with at least those titles'
+    damage rate.
 
 ## Other rules
 - Days are in UTC. A movement's day is from 2000-01-03 to today.

@@ -76,8 +76,10 @@ ADMIN_TOKEN is the first of those. A list takes `limit`, and `after` with the la
   times, and 50 copies at an age outweigh them all.
 - **Damage.** Comparable titles' rate is their damaged returns over their returned copies. With fewer
   than 50 back, a category's sample is made up to 50 at the rate of those titles from any category, and
-  theirs is made up with sound copies. With no such titles it's zero. Once a category has 50 back, its
-  rate applies even to returns that were learned from other titles, whose damage may be worse.
+  theirs is made up with sound copies. With no such titles it's zero. If the category's sample of stock is
+  made up at any age at which those titles give a chance of a return, the worse of its rate and theirs
+  is used. This is a guess: one rate covers every age, so another category's damage can count against
+  all of a book's returns, even if the age that was made up is one that its shops won't reach.
   The title's own rate counts every return that isn't voided, whatever its day, and at once. With 50 or
   more copies back, it's the damaged ones over all of them. With fewer, the sample is made up to 50 with
   copies that are damaged at the comparable titles' rate, so one damaged copy turns 10% into 11.8%. The

@@ -65,8 +65,13 @@ pub fn learn(lessons: [Lesson], assumed: Timing = no_returns) -> Timing {
 
   spec back = copies_back(lessons)
   spec damaged = damaged_back(lessons)
-  claim result.damage_rate
-    == (damaged * everything + max(50 - back, 0) * assumed.damage_rate).ceil_div(max(back, 50))
+  spec pooled =
+    (damaged * everything + max(50 - back, 0) * assumed.damage_rate).ceil_div(max(back, 50))
+  spec borrows = any age in 0..=52 {
+    lessons.sum(one => one.held[age]) < 50_000 and assumed.chance_at(age) > 0
+  }
+
+  claim result.damage_rate == if borrows { max(pooled, assumed.damage_rate) } else { pooled }
 
   // Returns that are known only from other titles come with those titles' damage.
   claim if back == 0 { result.damage_rate >= assumed.damage_rate }
@@ -79,6 +84,9 @@ pub fn learn(lessons: [Lesson], assumed: Timing = no_returns) -> Timing {
   // However few have come back, one damaged copy adds at most two percentage points.
   claim (result.damage_rate - assumed.damage_rate) * 100 <= 2 * damaged * everything
 
+  var damage_rate = damage.rate(pooled_returns(lessons), assumed.damage_rate)
+  if borrows_returns(lessons, assumed) { damage_rate = max(damage_rate, assumed.damage_rate) }
+
   Timing {
     chances: List.filled_by(
       oldest + 1,
@@ -89,7 +97,7 @@ pub fn learn(lessons: [Lesson], assumed: Timing = no_returns) -> Timing {
         assumed.return_chance(age),
       ),
     ),
-    damage_rate: damage.rate(pooled_returns(lessons), assumed.damage_rate),
+    damage_rate,
     sales_rate: made_up_ratio(
       lessons.sum(one => one.reported_sales),
       lessons.sum(one => one.reported_stock),
@@ -97,6 +105,17 @@ pub fn learn(lessons: [Lesson], assumed: Timing = no_returns) -> Timing {
       assumed: 0,
     ),
   }
+}
+
+// Whether the lessons' sample is made up at any age at which `assumed` expects returns.
+fn borrows_returns(lessons: [Lesson], assumed: Timing) -> Bool {
+  for age in 0..=oldest {
+    if lessons.sum(one => one.held[age]) < least_sample and assumed.return_chance(age) > 0 {
+      return true
+    }
+  }
+
+  false
 }
 
 // The chance of a return that the lessons would give if nothing were assumed.

@@ -38,8 +38,17 @@ test "only a sample of under 50 copies is made up, and never the sales rate" {
     Lesson { ..seen(10, 100, 50, damaged: 20), reported_stock: 90_000, reported_sales: 9000 },
   ])
   thin = learn([seen(10, 40, 10)], wider)
-  expect thin.return_chance(10) == 300_000 and thin.damage_rate == 320_000 and thin.sales_rate == 0
+  expect thin.return_chance(10) == 300_000 and thin.damage_rate == 400_000 and thin.sales_rate == 0
 
   ample = learn([seen(10, 50, 0), seen(3, 100, 50)], wider)
   expect ample.return_chance(10) == 0 and ample.damage_rate == 0
+}
+
+test "borrowed returns have the worse damage rate, and only a made-up age with returns borrows" {
+  wider = learn([seen(10, 100, 50, damaged: 20)])
+  (held, damaged, rate) = each((49, 5, 400_000), (49, 30, 600_000), (50, 5, 100_000))
+  expect learn([seen(10, held, 0), seen(3, 100, 50, damaged)], wider).damage_rate == rate
+
+  // Too few copies back are still made up at the wider rate.
+  expect learn([seen(10, 50, 10)], wider).damage_rate == 320_000
 }
