@@ -1223,6 +1223,20 @@ test "a title teaches by the stock that its holdings show, and only its own sale
   })
 }
 
+// ## Asking shops that reorder
+
+test "a shop isn't asked for copies to fill its own orders, but another shop is" {
+  with_server(() => {
+    teach_sales_rate(sold: 20)
+    (title, regular) = (add_title(add_publisher("Alder")), add_shop("Regular"))
+    for weeks_ago in 5..25 { supply(title, regular, 100, weeks_ago) }
+    expect_reprint(projection_of(title), demand: 600, copies: 1900)
+
+    supply(title, add_shop("Overstocked"), 2000, weeks_ago: 24)
+    expect_asks(projection_of(title), [("Overstocked", 600)])
+  })
+}
+
 // ## The damage rate
 
 // Half of a shop's stock comes back after ten weeks, and a tenth of that is damaged.
