@@ -54,7 +54,8 @@ pub fn assess(
   claim if back < 50 { (rate - theirs) * 100 <= 2 * damaged * everything }
   claim projection.excludes_damage(result.situation.weeks, rate)
 
-  // A shop is asked once, and only for copies that it won't sell and isn't expected to return.
+  // A shop is asked once, and only for copies that it won't sell and isn't expected to return. None
+  // of the demand is its own reorders.
   claim replay.estimates_each(history.shops, result.shops)
   claim projection.expects_returns(result.situation.weeks, result.shops, learned, percent)
   claim if result.advice is :ask_shops(asks) {

@@ -87,6 +87,7 @@ pub spec fn can_send(
 ) -> Bool {
   copies >= 1
     and shop.weeks_since_shipment >= 5
+    and shop.weekly_reorders == 0
     and copies * one_copy <= unneeded(shop, learned, fade, weeks)
 }
 

@@ -384,27 +384,32 @@ fn PlainDemand.has_reported(self, shop: Int, of_last: Int) -> Bool {
   @reported[shop].any(week => @weeks.size - of_last <= week < @weeks.size)
 }
 
-fn PlainDemand.reordered_in(self, at: Int) -> Int {
-  [0, 1]
+fn PlainDemand.reordered_in(self, at: Int, shops: [Int]) -> Int {
+  shops
     .filter(shop => not @has_reported(shop, of_last: 4))
     .filter(shop => @weeks[..at].any(week => week.shipped[shop] > 0))
     .sum(shop => @weeks[at].shipped[shop])
 }
 
-fn PlainDemand.reorder_pace(self) -> Int {
+fn PlainDemand.reordered_in_latest(self, weeks: [Int], shops: [Int]) -> Int {
+  weeks.last_items(4).sum(at => @reordered_in(at, shops))
+}
+
+// These shops' part of the pace of reorders. Which weeks count goes by both shops.
+fn PlainDemand.reorder_pace(self, shops: [Int]) -> Int {
   has_reports = [0, 1].any(shop => @has_reported(shop, of_last: 26))
   var counted = List<Int>()
   for at in max(@weeks.size - 26, 0)..@weeks.size {
-    with_it = counted + [@reordered_in(at)]
-    raises = with_it.last_items(4).sum() > counted.last_items(4).sum()
+    with_it = counted + [at]
+    raises = @reordered_in_latest(with_it, [0, 1]) > @reordered_in_latest(counted, [0, 1])
     if raises or not @was_short[at] or has_reports { counted = with_it }
   }
 
-  counted.last_items(4).sum() * 1000 / 4
+  @reordered_in_latest(counted, shops) * 1000 / 4
 }
 
 fn PlainDemand.add(edit self, week: PlainWeek) {
-  demand = max(@shop_pace(0) + @shop_pace(1), @reorder_pace())
+  demand = max(@shop_pace(0) + @shop_pace(1), @reorder_pace([0, 1]))
   @was_short.push(
     [week.opening, week.closing].all(held => held == 0 or (held < 20 and held * 1000 < demand))
   )
@@ -417,7 +422,8 @@ fn expect_plain_paces(weeks: [PlainWeek], reported: [List<Week>]) {
     plain.add(week)
     found = replay(history_of(plain.weeks, reported), 0)
     expect found.shops.map(shop => shop.weekly_sales) == [plain.shop_pace(0), plain.shop_pace(1)]
-    expect found.reorder_pace() == plain.reorder_pace()
+    expect found.shops.map(shop => shop.weekly_reorders)
+      == [plain.reorder_pace([0]), plain.reorder_pace([1])]
   }
 }
 
