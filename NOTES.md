@@ -30,6 +30,7 @@ None.
 16. A shop that reports adds to demand only what its shelf can't cover.
 17. Returns that are learned from titles of any category are expected with at least those titles'
     damage rate.
+18. No shop is asked for copies while its own reorders count as demand.
 
 ## Other rules
 - Days are in UTC. A movement's day is from 2000-01-03 to today.

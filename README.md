@@ -126,7 +126,8 @@ ADMIN_TOKEN is the first of those. A list takes `limit`, and `after` with the la
   reprint on order cover demand by then, it's `wait`, with a `reason`. Otherwise it's `ask_shops`, if at
   most 25 can spare the difference in whole cartons, allowing for damage. Otherwise it's `reprint`, with
   enough `reprint_copies` for 13 weeks past the horizon. A shop can spare its holding, less the horizon's
-  sales at its *unfaded* pace, and less the returns that are expected of it by then with the fade.
+  sales at its *unfaded* pace, and less the returns that are expected of it by then with the fade. It
+  isn't asked while any of its own reorders are in the four weeks that give the pace of reorders.
 - **Cartons.** A reprint is rounded up to whole cartons, and so is the total that's asked for, after
   allowing for damage. Both are shown as copies. What a shop can spare is rounded down, so a larger
   carton can turn an ask into a reprint. Movements, reports and a reprint on order may be of any number

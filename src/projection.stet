@@ -97,12 +97,15 @@ pub fn surplus(shop: ShopEstimate, learned: Timing, fade: Percent, weeks: Size) 
   claim 0 <= result <= shop.holding.balance.unaccounted()
   claim if result > 0 { can_send(shop, result, learned, fade, weeks) }
 
-  claim if shop.weeks_since_shipment >= 5 {
+  claim if shop.weeks_since_shipment >= 5 and shop.weekly_reorders == 0 {
     (result + 1) * one_copy > unneeded(shop, learned, fade, weeks)
   }
 
   // A shop that has just ordered copies wants them, whatever it's estimated to sell.
   if shop.weeks_since_shipment <= pace.recent_weeks { return 0 }
+
+  // Its copies can't fill its own orders, which a shortage keeps in the demand for longer.
+  if shop.weekly_reorders > 0 { return 0 }
 
   spoken_for = shop.weekly_sales * weeks + course(shop, learned, fade, weeks).returns.sum()
   max(shop.holding.amount - spoken_for, 0) / one_copy
