@@ -224,5 +224,9 @@ pub Migrations is db.Schema {
           add carton_copies bigint not null default 1 check (carton_copies between 1 and 1000)
         """,
     ).ignorable(),
+
+    // Saved lessons dated stock from any shipment, and borrowed no sales rate.
+    db.step("study_titles_again", "update title set study_at = now() where study_at > now()")
+      .ignorable(),
   ]
 }

@@ -2331,6 +2331,23 @@ test "a title that's imported in SQL teaches others, even if an older build left
   })
 }
 
+test "what an older build learned from a title is worked out again at once" {
+  studied: Sql = "update title set study_at = '2027-03-07'"
+  lesson: Sql = """
+    insert into lesson values (1, 17, array_fill(0, array[53]), array_fill(0, array[53]), 0, 0, 0)
+    """
+
+  test_db.run(
+    main,
+    database.Migrations.steps[..26],
+    inserts: [imported_title, studied, lesson],
+    () => {
+      wait(10s)
+      expect test_db.rows("select held[1] from lesson") == [[some("10000")]]
+    },
+  )
+}
+
 const saved_order: Sql = """
   with
     owner as (insert into publisher (name) values ('Alder')),
