@@ -227,6 +227,8 @@ fn History.reorders(self) -> Reorders {
 
 // With no reports, reorders are the only sign of demand, so they have to outlast a shortage.
 fn Reorders.window_before(self, end: Week) -> Window {
+  claim result.end == end
+
   start = end - stale_weeks
   has_reports = @reported_weeks.any(week => start <= week < end)
   var reordered = pace.quiet_weeks, counted = List<Week>()
@@ -290,7 +292,8 @@ spec fn ShopHistory.taught_in(self, week: Int) -> Activity {
 pub fn replay(history: History, opening_rate: Share) -> Findings {
   claim estimates_each(history.shops, result.shops)
   claim every at, shop in history.shops {
-    result.shops[at].reports == any ago in 1..=4 { shop.reported.has(history.this_week - ago) }
+    result.shops[at].reports
+      == any week in history.this_week - 4..history.this_week { shop.reported.has(week) }
   }
 
   // The lesson has every return from a shop's first shipment to the last finished week.

@@ -67,11 +67,8 @@ pub fn learn(lessons: [Lesson], assumed: Timing = no_returns) -> Timing {
   spec damaged = damaged_back(lessons)
   spec pooled =
     (damaged * everything + max(50 - back, 0) * assumed.damage_rate).ceil_div(max(back, 50))
-  spec borrows = any age in 0..=52 {
-    lessons.sum(one => one.held[age]) < 50_000 and assumed.chance_at(age) > 0
-  }
-
-  claim result.damage_rate == if borrows { max(pooled, assumed.damage_rate) } else { pooled }
+  claim result.damage_rate
+    == if makes_up_returns(lessons, assumed) { max(pooled, assumed.damage_rate) } else { pooled }
 
   // Returns that are known only from other titles come with those titles' damage.
   claim if back == 0 { result.damage_rate >= assumed.damage_rate }
@@ -108,8 +105,20 @@ pub fn learn(lessons: [Lesson], assumed: Timing = no_returns) -> Timing {
 }
 
 // Whether the lessons' sample is made up at any age at which `assumed` expects returns.
+spec fn makes_up_returns(lessons: [Lesson], assumed: Timing) -> Bool {
+  any age in 0..=52 {
+    lessons.sum(one => one.held[age]) < 50_000 and assumed.chance_at(age) > 0
+  }
+}
+
 fn borrows_returns(lessons: [Lesson], assumed: Timing) -> Bool {
-  for age in 0..=oldest {
+  claim result == makes_up_returns(lessons, assumed)
+
+  for age in 0..oldest + 1 {
+    invariant every younger in 0..age {
+      lessons.sum(one => one.held[younger]) >= 50_000 or assumed.chance_at(younger) == 0
+    }
+
     if lessons.sum(one => one.held[age]) < least_sample and assumed.return_chance(age) > 0 {
       return true
     }
