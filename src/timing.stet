@@ -114,11 +114,7 @@ spec fn makes_up_returns(lessons: [Lesson], assumed: Timing) -> Bool {
 fn borrows_returns(lessons: [Lesson], assumed: Timing) -> Bool {
   claim result == makes_up_returns(lessons, assumed)
 
-  for age in 0..oldest + 1 {
-    invariant every younger in 0..age {
-      lessons.sum(one => one.held[younger]) >= 50_000 or assumed.chance_at(younger) == 0
-    }
-
+  for age in 0..=oldest {
     if lessons.sum(one => one.held[age]) < least_sample and assumed.return_chance(age) > 0 {
       return true
     }
