@@ -82,6 +82,16 @@ def fill():
     """)
 
 
+def study_again(first, last):
+    began = time.monotonic()
+    sql(f"""
+        delete from lesson where title_id between {first} and {last};
+        update title set study_at = now() where id between {first} and {last};
+    """)
+    wait_for("the studies", lambda: sql("select count(*) from lesson") == "4")
+    print(f"studying titles {first} to {last}: {time.monotonic() - began:.3f} s")
+
+
 def check():
     wait_for("the studies", lambda: sql("select count(*) from lesson") == "4")
 
@@ -115,6 +125,11 @@ def check():
         sales = [{"isbn": isbn(n), "copies": copies} for n in range(1, TITLES + 1)]
         call("PUT", path, {"sales": sales})
         assert call("GET", path)["sales"] == sales
+
+    # Once its comparable titles have a sales rate, the bestseller's study goes through its history twice.
+    study_again(2, 4)
+    assert sql("select min(reported_sales) from lesson where title_id > 1") == "3000"
+    study_again(1, 1)
     call("DELETE", path)
     assert sql("select sum(sold) from balance where shop_id = 1") == "0"
 
