@@ -1,7 +1,14 @@
 # Notes
 
 ## Open questions
-None.
+1. Should a short week's demand be added up as a projected week's is? I've kept it as the greater of all
+   shops' paces and the pace of reorders, which leaves out shops that report. Adding reporting shops'
+   paces to the rest would make a few more weeks short, if the warehouse has under 20 copies.
+2. Does rule 7 allow for an effect that goes through other titles? The day of my book's return bears on
+   the sales rate that it teaches, and so on the stock that silent comparable titles held. If that takes
+   the category's sample across 50 copies at some age, their damage rate can change, and mine follows it.
+   I've read rule 7 as holding for a given rate of theirs, since what a title teaches is saved once, for
+   every book that learns from it.
 
 ## What must always hold
 1. A shop's estimated holding is never negative, and never more than its shipments less its returns

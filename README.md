@@ -66,7 +66,8 @@ ADMIN_TOKEN is the first of those. A list takes `limit`, and `after` with the la
 - **Age.** A shop's stock is new in the week of its first shipment. It's new again in a week with a
   shipment, once all of its shipments since it was last new come to at least a tenth of its estimated
   holding before that week's. Its age counts from then. This is a guess: all of a shop's stock has one
-  age, so a tenth more still puts off the return of the rest, and fewer are taken to go back with it.
+  age. So shipping it a tenth more still hides its coming returns, and a smaller shipment is expected
+  back along with the old stock.
 - **Returns.** Comparable titles show what share of shops' stock comes back in a week, at each age of
   that stock, which is estimated just as their own holdings are. They're up to 50 others in the category
   with 13 weeks of history, or if there aren't three, from any category. With none, no returns are
@@ -133,7 +134,21 @@ ADMIN_TOKEN is the first of those. A list takes `limit`, and `after` with the la
   carton can turn an ask into a reprint. Movements, reports and a reprint on order may be of any number
   of copies, and loose copies count as stock.
 
-It knows nothing of seasons or prizes, and takes silent shops to be like the others.
+## Other limits
+- **One lost copy or one missed report can hide a shortage.** Either can leave a sold-out shop with an
+  estimated copy. Its empty weeks then count, its pace falls to nothing, and the advice can be `wait`.
+- A long shortage wears down silent shops' paces if few shops report, since their estimated stock
+  dwindles without running out.
+- A delivery on a Sunday makes that whole week count as supplied. And a warehouse that ships whole
+  cartons may be left with 20 loose copies, and so never look short.
+- The advice can change each Monday until last week's reports are in, and doesn't say which are missing.
+- One small shop can set the fade for all, if no other reports. One very good week looks like a steep
+  fade when it's the oldest of the 13.
+- A reprint on order that's due a day after the horizon doesn't stop another from being advised.
+- A reply doesn't say when shops' loose copies would have saved a reprint.
+- A page of `/projections` has 30 seconds. Ten titles that each have ten years in 5,000 shops get 504,
+  so ask for fewer, as with `?limit=5`.
+- It knows nothing of seasons or prizes, and takes silent shops to be like the others.
 
 ## What's proved, and what's tested
 The numbers are those of the rules in NOTES.md.
@@ -143,35 +158,38 @@ the calculations, and not the SQL that reads and saves the records, sorting thos
 reply's JSON, names and dates. Those are only tested.
 
 The advice is proved to follow from the estimates, and not that the estimates are right. These are only
-tested: where a shop's holding falls within its limits, its starting pace, the weeks since its last
-shipment, the starting pace of reorders, the copies that comparable titles held and returned at each
-age, and how much of a reprint is still to come, and when.
+tested: where a shop's holding falls within its limits, its starting pace, its stock's age, the weeks since
+its last shipment, its part of the starting pace of reorders, the copies that comparable titles held and
+returned at each age, and how much of a reprint is still to come, and when.
 - **Holdings (1).** A shop's estimated holding is never negative, and never more than its shipments less
   its returns and known sales, as they're shown beside it.
 - **Totals (1, 2, 6).** If the warehouse's count and a shop's totals match their entries, they still do
   after a movement, a void or a corrected report. A return adds only its undamaged copies to the
   warehouse. A total is refused only if it would be impossible or over the limit.
-- **Damage (2, 7, 8).** Expected returns count as usable only after the damage rate is taken off. That
+- **Damage (2, 7, 8, 17).** Expected returns count as usable only after the damage rate is taken off. That
   rate follows the rule above, and counts each of the title's returns, whatever its day. While fewer than
   50 copies are back, each damaged one puts it at most two percentage points above comparable titles'
-  rate. This is less than rule 2: one rate applies to all expected returns, and it can be lower than that
-  of the titles from which they were learned.
+  rate. It's never below their rate, and if other titles raised the chance of a return at any age, it's
+  never below those titles' either. This is less than rule 2: each rate is pooled over titles and ages,
+  so it can be lower than that of the one title whose returns came at some age.
 - **Comparable titles.** A title's age is counted from its first shipment. The damage that it teaches
   counts each shop's returns, from the week of that shop's first shipment to the last finished week. The
   chances of a return and the damage rate are worked out from the chosen titles' totals, made up to 50
-  copies if there are fewer. Which titles are chosen, which rates make up the 50, and saving what a title
-  teaches are only tested.
+  copies if there are fewer. Which titles are chosen, which rates make up the 50, which sales rate a
+  study borrows, and saving what a title teaches are only tested.
 - **Advice (3).** You're told to wait exactly when the horizon's last week doesn't end short, and the
   `reason` fits the figures. A reprint is advised only when `demand_in_horizon` is more than the
   `warehouse` and `usable_returns_in_horizon` together. It's enough for the horizon's last week and the
   13 after it. An ask is enough for the horizon's last week, after damage, but only if all of the
   expected returns still come too. With any advice, earlier weeks may be short.
-- **The weekly figures (3).** Each week's demand and returns follow the rules above, from the estimates
+- **The weekly figures (3, 16).** Each week's demand and returns follow the rules above, from the estimates
   and the `fade_percent` that's shown. Each `closing_stock` follows from the one before, and the
-  horizon's totals are the sums of its weeks.
-- **Asks (4).** No shop is asked twice, or for no copies. Whatever the fade or the carton, an ask leaves
+  horizon's totals are the sums of its weeks. A shop that has reported any of the last four finished
+  weeks adds to a week's demand just what its estimated shelf can't cover. That it has no part in the pace
+  of reorders is checked whenever an estimate is made.
+- **Asks (4, 18).** No shop is asked twice, or for no copies. Whatever the fade or the carton, an ask leaves
   the shop's estimated holding enough for the horizon's sales at its unfaded pace, and for the returns
-  that are expected of it by then.
+  that are expected of it by then. No shop that's asked has a part in the pace of reorders.
 - **Cartons (13, 14).** A reprint, and each ask, is a whole number of the title's cartons. With one carton
   fewer, the reprint, or the asks together, wouldn't be enough. Which shops are asked, how many cartons
   each is asked for, and that you're told to ask and not to reprint when that would do, are only tested.
@@ -204,6 +222,12 @@ holdings and projection get 500, and so does the page of `/projections` that has
 - **Shortages (9).** Both paces are compared with a slow model of the rules after each week of generated
   histories, and a short week is added to others to see that no sold-out shop's pace falls. Just one
   step is proved: adding a week that's marked as capped by a shortage doesn't lower a pace.
+- **Whose reorders count (16, 18).** That model gives each shop's part of the pace of reorders. Each
+  week's demand is also worked out again for generated shops, with any shipments and reports.
+- **A stock's age,** and the ages that a title teaches, against a slow model on generated shipments. Extra
+  copies that come to under a tenth of an unsold stock put off none of its returns.
+- **What a title teaches** goes by the stock that its holdings show, a week after comparable titles' sales
+  rate changes, and its own sales rate stays the same. That's tried on generated shops and rates.
 - **Which weeks count toward the fade (11).** All shops' pairs are compared with a slow model on generated
   histories, some with shortages and some with missed reports. A book that sells steadily until a
   shortage shows no fade.
@@ -220,4 +244,5 @@ holdings and projection get 500, and so does the page of `/projections` that has
   takes about half a second. Ten years in 5,000 shops took four seconds and 500 MB, and recording one of
   its movements took 7 ms, or 25 ms once 93,000 of its returns had damage. If all 5,000 shops report a
   sale every week, it needs over the limit of 1 GB, and gets 507. A warehouse that held from 1 to 19
-  copies for all ten years added half a second.
+  copies for all ten years added half a second, and studying that title then took 3 s of the 10 s of
+  processor time that a study may use.

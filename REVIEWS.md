@@ -36,6 +36,8 @@ the built server on Postgres.
 Each of these follows a rule in README.md or NOTES.md, and the worst are first. The last review's ten
 are still open too. A reprint takes two weeks, and shops report every week, unless it says otherwise.
 
+*The owner has since decided them all. The bug and points 1 to 3 are mended, and the rest stay as they are.*
+
 1. **Any large second shipment is taken for weekly demand, even if shops report that it's unsold.**
    - *Advance copies.* Ten shops were each shipped 500 three weeks ago, which emptied the warehouse, and
      each sells 5 a week. The advice is `wait`. If one of each shop's copies went three weeks before the
@@ -74,6 +76,8 @@ are still open too. A reprint takes two weeks, and shops report every week, unle
 Each of these follows a rule in README.md or NOTES.md, but could cost a publisher sales or a printing.
 The worst are first, and I've left out what the last review's list settled. A reprint takes two weeks.
 The warehouse is empty, and shops report every week, unless it says otherwise.
+
+*The owner has since decided them all. Point 2 is mended, and the rest stay as they are.*
 
 1. **One missed report, or one unsold copy, hides a shortage.** Twelve weeks ago a shop was shipped 80.
    It sold 10 a week, and has been sold out for four weeks, so the advice is to reprint 190. If just
