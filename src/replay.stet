@@ -203,9 +203,9 @@ fn History.first_week(self) -> Week {
   @shops.filter_map(shop => shop.activity.keys().min()).min() else @this_week
 }
 
-// The copies that shops ordered again in each week, and what decides whether that week counts.
+// What decides which weeks count toward the pace of reorders.
 type Reorders {
-  copies: Map<Week, Int>,
+  copies: Map<Week, Int>,          // Ordered again by all of the shops, even those that report.
   reported_weeks: Set<Week>,       // By any of the shops.
   short_weeks: Set<Week> = Set(),  // So far in the history.
 }
@@ -225,6 +225,9 @@ fn History.reorders(self) -> Reorders {
   Reorders { copies, reported_weeks }
 }
 
+// The weeks that give the pace of reorders, as the week `end` begins.
+data Window { weeks: List<Week>, end: Week }
+
 // With no reports, reorders are the only sign of demand, so they have to outlast a shortage.
 fn Reorders.window_before(self, end: Week) -> Window {
   claim result.end == end
@@ -243,9 +246,6 @@ fn Reorders.window_before(self, end: Week) -> Window {
 
   Window { weeks: counted.last_items(recent_weeks), end }
 }
-
-// The weeks that give the pace of reorders, as the week `end` begins.
-data Window { weeks: List<Week>, end: Week }
 
 // A shop's reports show what it needs, so its shipments aren't taken as a sign of that.
 fn Shelf.weekly_reorders(self, shop: ShopHistory, window: Window) -> Thousandths {
