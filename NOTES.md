@@ -1,43 +1,29 @@
 # Notes
 
-## Open questions
-1. Should a short week's demand be added up as a projected week's is? I've kept it as the greater of all
-   shops' paces and the pace of reorders, which leaves out shops that report. Adding reporting shops'
-   paces to the rest would make a few more weeks short, if the warehouse has under 20 copies.
-2. Does rule 7 allow for an effect that goes through other titles? The day of my book's return bears on
-   the sales rate that it teaches, and so on the stock that silent comparable titles held. If that takes
-   the category's sample across 50 copies at some age, their damage rate can change, and mine follows it.
-   I've read rule 7 as holding for a given rate of theirs, since what a title teaches is saved once, for
-   every book that learns from it.
-
 ## What must always hold
 1. A shop's estimated holding is never negative, and never more than its shipments less its returns
    and known sales.
-2. A damaged copy never counts as supply, whether it's back already or only expected, and whichever
-   titles its return was learned from.
+2. A damaged copy never counts as supply, whether it's back already or only expected. Returns that are
+   learned from titles of any category are expected with at least those titles' damage rate.
 3. I'm told to reprint only when projected demand exceeds my warehouse stock and the usable returns
    that are expected in time, which is within the title's lead time and four weeks more.
 4. Whatever the fade or the carton, no shop is asked for copies that it would sell within the horizon at
-   its unfaded pace, or that are already expected back by then.
+   its unfaded pace, or that are already expected back by then. Nor is it asked for any while its own
+   reorders count as demand.
 5. A publisher sees only its own books, and a shop only its own reports.
 6. Each shipment, return and sale counts once, even if it's sent twice or along with others, and the
    warehouse never ships copies that it doesn't have.
-7. The day on which a return of my book is dated makes no difference to its own damage rate.
+7. For a given damage rate of comparable titles, the day on which a return of my book is dated makes no
+   difference to its damage rate.
 8. While fewer than 50 copies of my book are back, each damaged one raises its damage rate by at most
    two percentage points above the comparable titles' rate.
 9. A short week never lowers a sold-out shop's pace, except by making earlier weeks too old to count.
 10. I get `already_recorded` only when that very entry is on record.
 11. A short week that leaves a shop sold out never counts toward my book's fade.
 12. A fade that I set or try changes nothing but that title's projection.
-13. Every reprint that's advised, and every ask, is a whole number of cartons.
-14. Rounding to cartons never leaves me short, and adds less than one carton to a reprint, or to the
-    total that's asked for.
-15. With a carton of 1, the advice is to the copy. Holdings, the weekly figures, and when and why I'm
-    told to wait are the same with any carton.
-16. A shop that reports adds to demand only what its shelf can't cover.
-17. Returns that are learned from titles of any category are expected with at least those titles'
-    damage rate.
-18. No shop is asked for copies while its own reorders count as demand.
+13. Every reprint that's advised, and every ask, is a whole number of cartons. The rounding never leaves
+    me short, and adds less than one carton to a reprint, or to the total that's asked for.
+14. A shop that reports adds to demand only what its shelf can't cover.
 
 ## Other rules
 - Days are in UTC. A movement's day is from 2000-01-03 to today.
@@ -71,16 +57,14 @@
   weeks before the returns come, and `first_short_week` then shows when that begins.
 - A shop isn't asked for a surplus until five weeks after its latest shipment, of any size, and none is
   asked if there are no sales reports for the title or its comparables.
-- A shop can be asked for copies that are expected back after the horizon, since asking brings them in
-  time.
 - Returns are expected as a share of what a shop still holds. So some are expected this week even if it
   has already sent some, and meeting an ask can lead to a smaller one.
 - A shop that returns all of its copies is expected to order again, at its earlier pace less the fade.
 - Whether a short week raises a pace is judged against the earlier weeks that are still among the last
   26. So a shop that sold all it got is remembered for 26 weeks from its last sale.
 - A title's shops are those that have been shipped it. Any report of theirs counts, for whether that
-  shop reports and for the pace of reorders, even if it leaves the title out, or is for a week before
-  they had it.
+  shop reports and for the pace of reorders, even if it's for a week before they had the title. One that
+  leaves the title out is a week with no sales, for the fade too.
 - A shop's first week of shipments isn't counted as a reorder.
 - A sales rate that's learned from under 50 of comparable titles' copies is scaled down. So is a chance
   of a return that's learned from under 50 copies of titles from any category.
@@ -88,9 +72,5 @@
   the week of that shop's first shipment.
 - A damage rate is rounded up to a millionth, so at a third, 59 of 90 expected returns are usable.
 - A publisher sees each shop's name and known sales for its own books.
-- A report that leaves a title out counts toward its fade, as a week with no sales.
 - An empty `fade_percent` gets 400. `GET /projections` ignores that option, whatever its value.
-- A shop is asked only for the whole cartons that it can spare, because of rule 4, and shops' loose copies
-  aren't pooled. If 25 shops' cartons can't close the gap, the advice is to reprint. So with a gap of 60,
-  a shop that can spare 70 is asked for 60 with a carton of 1, but a carton of 24 gives a reprint.
 - Shops are asked in order of the copies that they can spare, loose ones included, and then of their ids.

@@ -81,6 +81,9 @@ ADMIN_TOKEN is the first of those. A list takes `limit`, and `after` with the la
   made up at any age at which those titles give a chance of a return, the worse of its rate and theirs
   is used. This is a guess: one rate covers every age, so another category's damage can count against
   all of a book's returns, even if the age that was made up is one that its shops won't reach.
+  Borrowing a rate also lets the day of your book's return matter. That day bears on the sales rate that
+  the book teaches, and so on the stock that silent comparable titles held. In a category that held about
+  50 copies at one age, redating one return took a book's usable returns from 5 to 55.
   The title's own rate counts every return that isn't voided, whatever its day, and at once. With 50 or
   more copies back, it's the damaged ones over all of them. With fewer, the sample is made up to 50 with
   copies that are damaged at the comparable titles' rate, so one damaged copy turns 10% into 11.8%. The
@@ -131,8 +134,9 @@ ADMIN_TOKEN is the first of those. A list takes `limit`, and `after` with the la
   isn't asked while any of its own reorders are in the four weeks that give the pace of reorders.
 - **Cartons.** A reprint is rounded up to whole cartons, and so is the total that's asked for, after
   allowing for damage. Both are shown as copies. What a shop can spare is rounded down, so a larger
-  carton can turn an ask into a reprint. Movements, reports and a reprint on order may be of any number
-  of copies, and loose copies count as stock.
+  carton can turn an ask into a reprint, and shops' loose copies aren't pooled. Movements, reports and a
+  reprint on order may be of any number of copies, and loose copies count as stock. A carton changes no
+  holding, no weekly figure and no advice to wait.
 
 ## Other limits
 - **One lost copy or one missed report can hide a shortage.** Either can leave a sold-out shop with an
@@ -166,7 +170,7 @@ returned at each age, and how much of a reprint is still to come, and when.
 - **Totals (1, 2, 6).** If the warehouse's count and a shop's totals match their entries, they still do
   after a movement, a void or a corrected report. A return adds only its undamaged copies to the
   warehouse. A total is refused only if it would be impossible or over the limit.
-- **Damage (2, 7, 8, 17).** Expected returns count as usable only after the damage rate is taken off. That
+- **Damage (2, 7, 8).** Expected returns count as usable only after the damage rate is taken off. That
   rate follows the rule above, and counts each of the title's returns, whatever its day. While fewer than
   50 copies are back, each damaged one puts it at most two percentage points above comparable titles'
   rate. It's never below their rate, and if other titles raised the chance of a return at any age, it's
@@ -182,15 +186,15 @@ returned at each age, and how much of a reprint is still to come, and when.
   `warehouse` and `usable_returns_in_horizon` together. It's enough for the horizon's last week and the
   13 after it. An ask is enough for the horizon's last week, after damage, but only if all of the
   expected returns still come too. With any advice, earlier weeks may be short.
-- **The weekly figures (3, 16).** Each week's demand and returns follow the rules above, from the estimates
+- **The weekly figures (3, 14).** Each week's demand and returns follow the rules above, from the estimates
   and the `fade_percent` that's shown. Each `closing_stock` follows from the one before, and the
   horizon's totals are the sums of its weeks. A shop that has reported any of the last four finished
   weeks adds to a week's demand just what its estimated shelf can't cover. That it has no part in the pace
   of reorders is checked whenever an estimate is made.
-- **Asks (4, 18).** No shop is asked twice, or for no copies. Whatever the fade or the carton, an ask leaves
+- **Asks (4).** No shop is asked twice, or for no copies. Whatever the fade or the carton, an ask leaves
   the shop's estimated holding enough for the horizon's sales at its unfaded pace, and for the returns
   that are expected of it by then. No shop that's asked has a part in the pace of reorders.
-- **Cartons (13, 14).** A reprint, and each ask, is a whole number of the title's cartons. With one carton
+- **Cartons (13).** A reprint, and each ask, is a whole number of the title's cartons. With one carton
   fewer, the reprint, or the asks together, wouldn't be enough. Which shops are asked, how many cartons
   each is asked for, and that you're told to ask and not to reprint when that would do, are only tested.
 - **The fade (11).** A figure that you try comes first, then your setting, and then the measured fade, and
@@ -222,7 +226,7 @@ holdings and projection get 500, and so does the page of `/projections` that has
 - **Shortages (9).** Both paces are compared with a slow model of the rules after each week of generated
   histories, and a short week is added to others to see that no sold-out shop's pace falls. Just one
   step is proved: adding a week that's marked as capped by a shortage doesn't lower a pace.
-- **Whose reorders count (16, 18).** That model gives each shop's part of the pace of reorders. Each
+- **Whose reorders count (4, 14).** That model gives each shop's part of the pace of reorders. Each
   week's demand is also worked out again for generated shops, with any shipments and reports.
 - **A stock's age,** and the ages that a title teaches, against a slow model on generated shipments. Extra
   copies that come to under a tenth of an unsold stock put off none of its returns.
@@ -233,7 +237,7 @@ holdings and projection get 500, and so does the page of `/projections` that has
   shortage shows no fade.
 - **That a fade changes nothing else (12).** Holdings, movements, what a title teaches and another title's
   projection are compared before and after one is set, tried and removed.
-- **Which shops are asked for cartons, and when a reprint is advised instead (15),** against a slow model
+- **Which shops are asked for cartons, and when a reprint is advised instead (13),** against a slow model
   that takes one carton at a time, with a carton of 1 and with others. A title's holdings and its advice
   to wait, with the weekly figures, are compared before and after its carton is changed.
 - **A week's sample, and which deliveries count toward an order,** against the rules above, on generated
