@@ -1,111 +1,29 @@
 // These tests run the real server beside an empty database, on a simulated network and clock.
 // Each begins on Monday 2027-03-01.
-import json
 import keys { FakeKeys }
 import sql
 import tasks
-import time { Date }
 import server/access_test { Customer }
 import server/db { Schema }
 import server/request_search
 import server/scenarios { Reply, TestClient, anonymous, as_user, day, kill, start, wait }
 import server/test_db
 import server/two_worlds
+import ./scenes/helpers/requests {
+  Party, Slip, add_account, add_publisher, add_shop, add_title, admin, admin_token, days_ago,
+  deliver, delivered, holdings, isbn_of, let_pass, monday, move, named, order_reprint, post_title,
+  projection_of, report, report_path, set_carton, set_fade, try_fade, void, wait_for_studies,
+  warehouse, with_token,
+}
 import ./stock
 
 with scenarios
-
-const admin_token: Str = "the admin's token for tests"
 
 // The test database accepts any client, so its password is empty.
 with Keys, KeyChecks =
   FakeKeys.with_keys([("DATABASE_URL", "".bytes), ("ADMIN_TOKEN", admin_token.bytes)])
 
 fn with_server(scene: fn()) { test_db.run(main, database.Migrations.steps, scene) }
-
-fn with_token(name: Str, token: Str) -> TestClient {
-  as_user(name).with_header("authorization", "Bearer {token}")
-}
-
-fn admin() -> TestClient { with_token("admin", admin_token) }
-
-fn named(name: Str) -> Text { json.object().put("name", name).finish() }
-
-// A publisher or a shop, and someone who's signed in for it.
-data Party { id: Int, account_id: Int, client: TestClient }
-
-fn add_party(role: Str, name: Str) -> Party {
-  add_account(role, name, admin().post("/{role}s", named(name)).int_at("id"))
-}
-
-fn add_account(role: Str, name: Str, id: Int) -> Party {
-  account = json.object().put("name", name).put("role", role).put("{role}_id", id).finish()
-  account_id = admin().post("/accounts", account).int_at("id")
-  token = admin().post("/accounts/{account_id}/token", "").text_at("token")
-  Party { id, account_id, client: with_token(name, token) }
-}
-
-fn add_publisher(name: Str) -> Party { add_party("publisher", name) }
-fn add_shop(name: Str) -> Party { add_party("shop", name) }
-
-// The ISBN that `add_title` gives the nth title.
-fn isbn_of(n: Int) -> Text {
-  start = "978{n.zero_pad(9)}"
-  var sum = 0
-  for at, byte in start.bytes {
-    sum += Int(byte - '0') * if at % 2 == 0 { 1 } else { 3 }
-  }
-
-  "{start}{(10 - sum % 10) % 10}"
-}
-
-fn post_title(publisher: Party, number: Str, name: Str, category: Str) -> Reply {
-  title = json.object().put("publisher_id", publisher.id).put("isbn", number).put("name", name)
-  admin().post("/titles", title.put("category", category).put("lead_weeks", 2).finish())
-}
-
-fn add_title(publisher: Party, name: Str = "A Book", category: Str = "crime") -> Int {
-  number = isbn_of(admin().get("/titles").int_at("items.size") + 1)
-  post_title(publisher, number, name, category).int_at("id")
-}
-
-fn monday(weeks_ago: Int) -> Date {
-  Date { year: 2027, month: 3, day: 1 }.plus_days(-7 * weeks_ago) else panic("it's recent")
-}
-
-fn days_ago(days: Int) -> Date { monday(0).plus_days(-days) else panic("it's recent") }
-
-// The same arguments give the same reference.
-fn move(
-  title: Int,
-  kind: Str,
-  copies: Int,
-  shop_id: Int? = none,
-  weeks_ago: Int = 0,
-  damaged: Int = 0,
-  serial: Int = 0,
-) -> Reply {
-  reference = "{kind} {copies} {shop_id else 0} {weeks_ago} {serial}"
-  var body = json.object().put("reference", reference).put("kind", kind).put("copies", copies)
-  if shop_id is some(id) { body = body.put("shop_id", id) }
-  body = body.put("day", "{monday(weeks_ago)}").put("damaged", damaged)
-  admin().post("/titles/{title}/movements", body.finish())
-}
-
-fn warehouse(title: Int) -> Int { admin().get("/titles/{title}").int_at("warehouse") }
-
-fn report_path(shop: Party, weeks_ago: Int) -> Text {
-  "/shops/{shop.id}/reports/{monday(weeks_ago)}"
-}
-
-// Each sale is a title's id and its copies.
-fn report(shop: Party, weeks_ago: Int, sales: [(Int, Int)]) -> Reply {
-  lines = sales.map(((title, copies)) => {
-    json.object().put("isbn", isbn_of(title)).put("copies", copies).finish()
-  })
-
-  shop.client.put(report_path(shop, weeks_ago), "\{\"sales\":[{lines.join(",")}]}")
-}
 
 // ## Accounts and the catalog
 
@@ -241,14 +159,13 @@ test "a movement that makes no sense is refused" {
 test "a movement can be voided once, unless later ones depend on it" {
   with_server(() => {
     (title, shop) = (add_title(add_publisher("Alder")), add_shop("Corner"))
-    path = "/titles/{title}/movements"
     delivery = move(title, "delivery", 100).int_at("id")
     shipment = move(title, "shipment", 60, shop.id).int_at("id")
     returned = move(title, "return", 20, shop.id, damaged: 5).int_at("id")
-    expect admin().delete("{path}/{delivery}").text_at("code") == "warehouse_is_short"
-    expect admin().delete("{path}/{shipment}").text_at("code") == "more_than_shipped"
-    expect admin().delete("{path}/{returned}").status() == 204
-    expect admin().delete("{path}/{returned}").status() == 404
+    expect void(title, delivery).text_at("code") == "warehouse_is_short"
+    expect void(title, shipment).text_at("code") == "more_than_shipped"
+    expect void(title, returned).status() == 204
+    expect void(title, returned).status() == 404
     expect warehouse(title) == 40
     expect move(title, "return", 20, shop.id).status() == 201
     expect warehouse(title) == 60
@@ -265,16 +182,6 @@ test "shipments at the same time can't overdraw the warehouse" {
   })
 }
 
-// An entry whose reference is RN-1, whatever else it says.
-data Slip { kind: Text = "return", days_old: Int = 0, shop_id: Int?, copies: Int, damaged: Int = 0 }
-
-fn Slip.send(self, title: Int) -> Reply {
-  var body = json.object().put("reference", "RN-1").put("kind", @kind).put("copies", @copies)
-  if @shop_id is some(id) { body = body.put("shop_id", id) }
-  body = body.put("day", "{days_ago(@days_old)}").put("damaged", @damaged)
-  admin().post("/titles/{title}/movements", body.finish())
-}
-
 fn outcome(reply: Reply) -> Text {
   if reply.status() == 201 { "201" } else { "{reply.status()} {reply.text_at("code")}" }
 }
@@ -283,7 +190,15 @@ test "another entry with a used reference isn't taken for a repeat" {
   with_server(() => {
     (corner, station) = (add_shop("Corner"), add_shop("Station"))
     title = stocked_title([corner, station], 10)
-    first = Slip { shop_id: corner.id, copies: 5 }
+    first = Slip {
+      reference: "RN-1",
+      kind: "return",
+      day: days_ago(0),
+      copies: 5,
+      shop_id: corner.id,
+      damaged: 0,
+    }
+
     expect outcome(first.send(title)) == "201"
     expect outcome(first.send(title)) == "409 already_recorded"
     expect outcome(Slip { ..first, shop_id: station.id }.send(title)) == "409 reference_in_use"
@@ -292,18 +207,18 @@ test "another entry with a used reference isn't taken for a repeat" {
   })
 }
 
-// Each kind of entry, with two values for each field that it has.
+// Each kind of entry, with one reference, and two values for each other field that it has.
 fn all_slips() -> List<Slip> {
   var slips = List<Slip>()
-  for days_old in [0, 1] {
+  for dated in [days_ago(0), days_ago(1)] {
     for copies in [1, 2] {
-      for kind in ["delivery", "damage"] {
-        slips.push(Slip { kind, days_old, shop_id: none, copies })
-      }
-
+      slip = Slip { reference: "RN-1", kind: "delivery", day: dated, copies, damaged: 0 }
+      for kind in ["delivery", "damage"] { slips.push(Slip { ..slip, kind }) }
       for shop_id in [1, 2] {
-        slips.push(Slip { kind: "shipment", days_old, shop_id, copies })
-        for damaged in [0, 1] { slips.push(Slip { days_old, shop_id, copies, damaged }) }
+        slips.push(Slip { ..slip, kind: "shipment", shop_id })
+        for damaged in [0, 1] {
+          slips.push(Slip { ..slip, kind: "return", shop_id, damaged })
+        }
       }
     }
   }
@@ -338,7 +253,7 @@ test "only the entry that's on record gets already_recorded, even if others come
       expect admin().get(path).body == entries
 
       // Only that entry changed the totals. Once it's voided, it's no longer on record.
-      expect admin().delete("{path}/{id}").status() == 204
+      expect void(title, id).status() == 204
       expect warehouse(title) == 10 and holdings(title) == [10, 10]
     }
   })
@@ -447,11 +362,6 @@ test "versions of one report at the same time count once" {
 
 // ## Holdings
 
-fn holdings(title: Int) -> List<Int> {
-  reply = admin().get("/titles/{title}/holdings")
-  List.filled_by(reply.int_at("shops.size"), at => reply.int_at("shops.{at}.estimated_holding"))
-}
-
 test "a silent shop's holding follows the reports, and their corrections" {
   with_server(() => {
     (corner, station) = (add_shop("Corner"), add_shop("Station"))
@@ -470,7 +380,7 @@ test "a silent shop's holding follows the reports, and their corrections" {
     expect reply.json_at("shops.1")
       == `{"shop_id":2,"name":"Station","shipped":100,"returned":10,"known_sales":0,"estimated_holding":30}`
 
-    _ = admin().delete("/titles/{title}/movements/{returned}")
+    _ = void(title, returned)
     _ = report(corner, 3, [])
     expect holdings(title) == [80, 80]
   })
@@ -481,7 +391,7 @@ test "a shop whose only shipment was voided holds nothing" {
     shop = add_shop("Corner")
     title = stocked_title([shop], 10)
     _ = report(shop, 1, [])
-    expect admin().delete("/titles/{title}/movements/2").status() == 204
+    expect void(title, 2).status() == 204
     expect holdings(title) == []
   })
 }
@@ -546,7 +456,7 @@ fn Ledger.take_step(edit self, step: Step, shops: [Party]) {
     :void(pick) => {
       if @moved.is_empty() { return }
       (id, one) = wanted.moved.remove(pick % @moved.size)
-      reply = admin().delete("/titles/{one.title + 1}/movements/{id}")
+      reply = void(one.title + 1, id)
       expect reply.status() == if wanted.is_possible() { 204 } else { 409 }
     }
     :send(new) => {
@@ -620,8 +530,8 @@ test "copies of one return, or of its void, at the same time count once" {
     expect warehouse(title) == 52 and holdings(title) == [7]
 
     recorded = replies.first_where(reply => reply.status() == 201) else panic("one was recorded")
-    path = "/titles/{title}/movements/{recorded.int_at("id")}"
-    expect tasks.map_index(3, _ => admin().delete(path).status()).sorted() == [204, 404, 404]
+    id = recorded.int_at("id")
+    expect tasks.map_index(3, _ => void(title, id).status()).sorted() == [204, 404, 404]
     expect warehouse(title) == 50 and holdings(title) == [10]
   })
 }
@@ -642,18 +552,10 @@ test "a return, a report and a void count once, whatever fails before they're se
 fn send_three(shop: Party, title: Int, mistake: Int) {
   _ = move(title, "return", 3, shop.id, damaged: 1)
   _ = report(shop, 1, [(title, 2)])
-  _ = admin().delete("/titles/{title}/movements/{mistake}")
+  _ = void(title, mistake)
 }
 
 // ## Learning from comparable titles
-
-// Time passes quickest while the server is off.
-fn let_pass(time: Duration) {
-  kill()
-  wait(time)
-  start([])
-  wait(10s)
-}
 
 test "a title with no reports sells as other titles have, once they've been studied" {
   with_server(() => {
@@ -665,11 +567,11 @@ test "a title with no reports sells as other titles have, once they've been stud
     _ = move(newer, "shipment", 100, station.id, weeks_ago: 2)
     expect holdings(newer) == [100]
 
-    let_pass(6m)
+    wait_for_studies()
     expect holdings(newer) == [25]
 
     _ = report(corner, 13, [(older, 10)])
-    let_pass(6m)
+    wait_for_studies()
     expect holdings(newer) == [81]
   })
 }
@@ -677,7 +579,7 @@ test "a title with no reports sells as other titles have, once they've been stud
 test "a title is studied again each week, even if nothing changed" {
   with_server(() => {
     _ = stocked_title([add_shop("Corner")], 100)
-    let_pass(6m)
+    wait_for_studies()
     expect test_db.rows("select weeks from lesson") == [[some("4")]]
     let_pass(day * 7)
     expect test_db.rows("select weeks from lesson") == [[some("5")]]
@@ -728,7 +630,7 @@ fn add_comparables(category: Str, count: Int, age: Int, damaged: Int = 0) {
     expect move(title, "return", 50, shop.id, 30 - age, damaged).status() == 201
   }
 
-  let_pass(6m)
+  wait_for_studies()
 }
 
 test "a reprint is advised when shops have too little to send back" {
@@ -851,7 +753,7 @@ test "what a category has seen too little of is made up from all titles" (
     title = shipped_title(alder, shop, "crime", 1_000_000, weeks_ago: 16)
     for one in similar { one.add(alder, shop, "crime") }
     for one in others { one.add(alder, shop, "poetry") }
-    let_pass(6m)
+    wait_for_studies()
 
     of_any = plain_rates(others + similar, assumed: (0, 0))
     (chance, pooled) = plain_rates(similar, assumed: of_any)
@@ -870,7 +772,7 @@ test "a sale that's dated before its shipment doesn't sell out the silent shops"
     title = stocked_title([corner, station], 100)
     expect report(corner, weeks_ago, [(title, 20)]).status() == 204
     expect holdings(title) == [80, 100]
-    expect admin().get("/titles/{title}/projection").text_at("advice") == "wait"
+    expect projection_of(title).text_at("advice") == "wait"
   })
 }
 
@@ -891,7 +793,7 @@ test "a report for the wrong year doesn't make a new title comparable" {
   with_server(() => {
     (trade, shop) = (empty_warehouse(overstock: 200), add_shop("Corner"))
     expect report(shop, 56, [(stocked_title([shop], 100), 1)]).status() == 204
-    let_pass(6m)
+    wait_for_studies()
     expect trade.projection().text_at("learned_from") == "nothing"
   })
 }
@@ -903,7 +805,7 @@ test "no shop is asked for a surplus if nothing is known of any sales" {
     _ = move(title, "delivery", 1040, weeks_ago: 9)
     for shop in [corner, station] { _ = move(title, "shipment", 500, shop.id, weeks_ago: 9) }
     _ = move(title, "shipment", 40, corner.id, weeks_ago: 1)
-    reply = admin().get("/titles/{title}/projection")
+    reply = projection_of(title)
     expect reply.text_at("advice") == "reprint" and reply.int_at("demand_in_horizon") == 60
   })
 }
@@ -970,8 +872,6 @@ fn reordered_title(shop: Party, delivered: Int, weeks_ago: Int) -> Int {
 
   title
 }
-
-fn projection_of(title: Int) -> Reply { admin().get("/titles/{title}/projection") }
 
 fn expect_no_demand(reply: Reply) {
   expect reply.int_at("demand_in_horizon") == 0
@@ -1122,7 +1022,7 @@ fn topped_up(last_week: Int, this_week: Int) -> Reply {
   trade = overdue_trade(weekly_sales: 100, overstock: 1000)
   if last_week > 0 { supply(trade.title, trade.slow, last_week, weeks_ago: 1) }
   if this_week > 0 { supply(trade.title, trade.slow, this_week, weeks_ago: 0) }
-  let_pass(6m)
+  wait_for_studies()
   trade.projection()
 }
 
@@ -1145,7 +1045,7 @@ test "an extra copy doesn't change the age at which a title teaches its returns"
     (shop, titles) = returned_titles("crime", 3)
     for title in titles { supply(title, shop, 1, weeks_ago: 20) }
     trade = overdue_trade(weekly_sales: 100, overstock: 1000)
-    let_pass(6m)
+    wait_for_studies()
     expect_refill(trade.projection(), usable: 799)
   })
 }
@@ -1166,7 +1066,7 @@ fn teach_sales_rate(sold: Int) {
   shop = add_shop("Reporter")
   title = shipped_title(add_publisher("Birch"), shop, "crime", 1000, weeks_ago: 13)
   expect report(shop, 13, [(title, sold)]).status() == 204
-  let_pass(6m)
+  wait_for_studies()
 }
 
 test "titles that had all of their estimated stock back teach that it all comes back" {
@@ -1181,7 +1081,7 @@ test "titles that had all of their estimated stock back teach that it all comes 
 
     (title, regular) = (shipped_title(cedar, shop, "crime", 10_000, 17), add_shop("Regular"))
     for weeks_ago in 1..=5 { supply(title, regular, 200, weeks_ago) }
-    let_pass(6m)
+    wait_for_studies()
     expect projection_of(title).int_at("demand_in_horizon") == 1200
     expect_refill(projection_of(title), usable: 1449)
   })
@@ -1209,7 +1109,7 @@ test "a title teaches by the stock that its holdings show, and only its own sale
   with_server(() => {
     title = add_title(add_publisher("Alder"))
     for at, shop in shops { shop.add(title, "Shop {at}") }
-    let_pass(6m)
+    wait_for_studies()
     taught_sales: Sql = "select reported_stock, reported_sales from lesson where title_id = 1"
     before = test_db.rows(taught_sales)
 
@@ -1274,7 +1174,7 @@ test "comparable titles' one damaged return only makes an ask a little larger" {
     (birch, shop) = (add_publisher("Birch"), add_shop("Other"))
     others = List.filled_by(3, _ => older_title(birch, shop, "crime"))
     expect move(others[0], "return", 1, shop.id, weeks_ago: 29, damaged: 1).status() == 201
-    let_pass(6m)
+    wait_for_studies()
     reply = trade.projection()
     expect reply.int_at("comparable_titles") == 3 and reply.text_at("advice") == "ask_shops"
 
@@ -1316,7 +1216,7 @@ test "damage counts at once, whatever its day, until it's voided" {
     expect reply.int_at("usable_returns_in_horizon") == 0
     expect reply.text_at("advice") == "reprint" and reply.int_at("reprint_copies") == 190
 
-    expect admin().delete("/titles/{trade.title}/movements/{returned}").status() == 204
+    expect void(trade.title, returned).status() == 204
     after = trade.projection()
     expect after.int_at("usable_returns_in_horizon") == 112 and after.text_at("advice") == "wait"
   })
@@ -1333,7 +1233,7 @@ fn trade_that_learns_from_damage() -> Trade {
 test "returns that were learned from another category come with its damage" {
   with_server(() => {
     trade = trade_that_learns_from_damage()
-    let_pass(6m)
+    wait_for_studies()
     reply = trade.projection()
     expect reply.int_at("usable_returns_in_horizon") == 3
     expect reply.int_at("weeks.2.damaged_returns") == 157
@@ -1345,7 +1245,7 @@ test "a category that has seen those returns for itself keeps its own damage rat
   with_server(() => {
     trade = trade_that_learns_from_damage()
     _ = returned_titles("crime", 1)
-    let_pass(6m)
+    wait_for_studies()
     expect_refill(trade.projection(), usable: 160)
   })
 }
@@ -1386,7 +1286,7 @@ test "each projection has the damage rate of the returns so far" (parcels: Parce
       copies = parcel.sound + parcel.damaged
       id = move(trade.title, "return", copies, shop, parcel.weeks_ago, parcel.damaged, at)
         .int_at("id")
-      if parcel.is_voided { _ = admin().delete("/titles/{trade.title}/movements/{id}") }
+      if parcel.is_voided { _ = void(trade.title, id) }
 
       reply = trade.projection()
       usable = reply.int_at("weeks.2.usable_returns")
@@ -1399,15 +1299,10 @@ test "each projection has the damage rate of the returns so far" (parcels: Parce
 
 // ## Reprints on order
 
-fn order_reprint(publisher: Party, title: Int, copies: Int, weeks_ahead: Int) -> Reply {
-  order = json.object().put("copies", copies).put("due_on", "{monday(-weeks_ahead)}").finish()
-  publisher.client.put("/titles/{title}/reprint", order)
-}
-
 test "a reprint that's on order isn't advised again, or counted twice as it arrives" {
   with_server(() => {
     trade = empty_warehouse(overstock: 1)
-    expect order_reprint(trade.publisher, trade.title, 190, 2).status() == 204
+    expect order_reprint(trade.publisher.client, trade.title, 190, monday(-2)).status() == 204
     expect trade.projection().text_at("reason") == "reprint_on_order"
     expect trade.projection().int_at("weeks.2.reprint_due") == 190
 
@@ -1415,20 +1310,13 @@ test "a reprint that's on order isn't advised again, or counted twice as it arri
     expect trade.projection().int_at("weeks.2.reprint_due") == 40
     expect trade.projection().int_at("weeks.18.closing_stock") == 0
 
-    path = "/titles/{trade.title}"
-    _ = admin().delete("{path}/movements/{delivery}")
-    expect trade.publisher.client.get("{path}/reprint").int_at("delivered") == 0
-    expect trade.publisher.client.delete("{path}/reprint").status() == 204
+    path = "/titles/{trade.title}/reprint"
+    _ = void(trade.title, delivery)
+    expect trade.publisher.client.get(path).int_at("delivered") == 0
+    expect trade.publisher.client.delete(path).status() == 204
     expect trade.projection().text_at("advice") == "reprint"
   })
 }
-
-fn deliver(title: Int, copies: Int, on: Date) -> Reply {
-  body = json.object().put("reference", "{copies} on {on}").put("kind", "delivery")
-  admin().post("/titles/{title}/movements", body.put("copies", copies).put("day", "{on}").finish())
-}
-
-fn delivered(title: Int) -> Int { admin().get("/titles/{title}/reprint").int_at("delivered") }
 
 test "correcting an old delivery doesn't use up a reprint on order" {
   with_server(() => {
@@ -1440,10 +1328,10 @@ test "correcting an old delivery doesn't use up a reprint on order" {
       expect report(busy, weeks_ago, [(title, 10)]).status() == 204
     }
 
-    expect order_reprint(alder, title, 100, 1).status() == 204
+    expect order_reprint(alder.client, title, 100, monday(-1)).status() == 204
 
     expect move(title, "delivery", 80, weeks_ago: 9).status() == 201
-    expect admin().delete("/titles/{title}/movements/{misdated}").status() == 204
+    expect void(title, misdated).status() == 204
     expect delivered(title) == 0
     reply = projection_of(title)
     expect reply.text_at("advice") == "wait" and reply.text_at("reason") == "reprint_on_order"
@@ -1469,8 +1357,7 @@ test "an order counts just the later deliveries that could be its own" (steps: O
     for at, step in [OrderStep.put] + steps {
       match step {
         :put => {
-          order = `{"copies":100,"due_on":"2028-01-03"}`
-          expect admin().put("/titles/{title}/reprint", order).status() == 204
+          expect order_reprint(admin(), title, 100, monday(-44)).status() == 204
           put_on = today
           since_put.clear()
         }
@@ -1479,7 +1366,7 @@ test "an order counts just the later deliveries that could be its own" (steps: O
           since_put.push(Delivery { id, copies: 1 << at, day: today - age })
         }
         :void_latest => if since_put.pop() is some(latest) {
-          expect admin().delete("/titles/{title}/movements/{latest.id}").status() == 204
+          expect void(title, latest.id).status() == 204
         }
         :pass(days) => {
           let_pass(day * days)
@@ -1496,8 +1383,8 @@ test "an order counts just the later deliveries that could be its own" (steps: O
 test "a late reprint is expected for four more weeks" {
   with_server(() => {
     trade = empty_warehouse(overstock: 1)
-    expect order_reprint(trade.publisher, trade.title, 190, -1).status() == 400
-    expect order_reprint(trade.publisher, trade.title, 190, 0).status() == 204
+    expect order_reprint(trade.publisher.client, trade.title, 190, monday(1)).status() == 400
+    expect order_reprint(trade.publisher.client, trade.title, 190, monday(0)).status() == 204
     let_pass(day * 34)
     expect trade.projection().int_at("weeks.0.reprint_due") == 190
     let_pass(day)
@@ -1594,10 +1481,6 @@ test "a shop's first week, and weeks with a gap between them, make no pair" {
   })
 }
 
-fn try_fade(title: Int, percent: Str) -> Reply {
-  admin().get("/titles/{title}/projection?fade_percent={percent}")
-}
-
 test "a fade that's tried is used for just that reply, even if it's zero" {
   with_server(() => {
     title = fading_title(7900)
@@ -1630,10 +1513,6 @@ test "only a whole number from 0 to 50 can be tried" {
 }
 
 // ## Setting a fade
-
-fn set_fade(client: TestClient, title: Int, percent: Int) -> Reply {
-  client.put("/titles/{title}/fade", json.object().put("percent", percent).finish())
-}
 
 test "staff or its publisher set a title's fade, until it's replaced or removed" {
   with_server(() => {
@@ -1788,7 +1667,7 @@ test "a fade that's set or tried changes no holding, no lesson and no other titl
     expect move(title, "return", 200, silent.id, weeks_ago: 5, damaged: 20).status() == 201
     other = shipped_title(birch, silent, "crime", 500, weeks_ago: 8)
     expect set_fade(birch.client, other, 5).status() == 204
-    let_pass(6m)
+    wait_for_studies()
     expect projection_of(other).int_at("usable_returns_in_horizon") > 0
     before = all_but_projection(title, other)
 
@@ -1801,7 +1680,7 @@ test "a fade that's set or tried changes no holding, no lesson and no other titl
     sales = admin().get(path).json_at("sales")
     expect admin().delete(path).status() == 204
     expect admin().put(path, "\{\"sales\":{sales}}").status() == 204
-    let_pass(6m)
+    wait_for_studies()
     expect all_but_projection(title, other) == before
 
     expect admin().delete("/titles/{title}/fade").status() == 204
@@ -1820,10 +1699,6 @@ fn post_packed_title(publisher: Party, copies: Str) -> Reply {
       "lead_weeks":2,"carton_copies":{copies}}
       """,
   )
-}
-
-fn set_carton(client: TestClient, title: Int, copies: Int) -> Reply {
-  client.patch("/titles/{title}", json.object().put("carton_copies", copies).finish())
 }
 
 // Checks each place where the first title is shown.
@@ -1923,8 +1798,7 @@ test "a reprint is of whole cartons, after any copies that are on order" {
       expect_reprint(in_cartons_of(carton, title), demand: 600, copies)
     }
 
-    order = json.object().put("copies", 110).put("due_on", "{monday(-1)}").finish()
-    expect admin().put("/titles/{title}/reprint", order).status() == 204
+    expect order_reprint(admin(), title, 110, monday(-1)).status() == 204
     expect_reprint(in_cartons_of(1, title), demand: 600, copies: 1790)
     expect_reprint(in_cartons_of(24, title), demand: 600, copies: 1800)
   })
@@ -2034,7 +1908,7 @@ test "a publisher can't tell that another has a new book, even in the same shop"
   set_time_limit(5m)
   two_worlds.run(with_server, worlds => {
     trade = brief_trade()
-    _ = order_reprint(trade.publisher, trade.title, 20, 2)
+    _ = order_reprint(trade.publisher.client, trade.title, 20, monday(-2))
     birch = add_publisher("Birch")
     _ = worlds.secretly(owner: birch.client, outsiders: [trade.publisher.client], () => {
       title = add_title(birch, "Unannounced")
@@ -2042,12 +1916,12 @@ test "a publisher can't tell that another has a new book, even in the same shop"
       _ = move(title, "shipment", 400, trade.slow.id, weeks_ago: 12)
       expect move(title, "return", 90, trade.slow.id, weeks_ago: 2, damaged: 60).status() == 201
       expect report(trade.slow, 1, [(title, 70)]).status() == 204
-      expect order_reprint(birch, title, 300, 1).status() == 204
+      expect order_reprint(birch.client, title, 300, monday(-1)).status() == 204
       expect set_fade(birch.client, title, 30).status() == 204
       birch.client.get("/titles/{title}")
     })
 
-    let_pass(6m)
+    wait_for_studies()
     expect trade.projection().text_at("advice") == "ask_shops"
   })
 }
@@ -2078,7 +1952,7 @@ test "a publisher can't tell apart other titles' records that pool to the same r
       () => add_history(birch, trade.busy, [(900, 20, 20), (600, 580, 0), (500, 400, 80)]),
     )
 
-    let_pass(6m)
+    wait_for_studies()
     expect trade.projection().int_at("weeks.2.usable_returns") == 90
   })
 }
@@ -2126,11 +2000,11 @@ fn set_up_customer(name: Str) -> Customer {
   for weeks_ago in [1, 2] { _ = report(shop, weeks_ago, [(title, 5)]) }
   _ = shop.client.get(report_path(shop, 1))
   _ = shop.client.delete(report_path(shop, 2))
-  _ = order_reprint(publisher, title, 100, 2)
+  _ = order_reprint(publisher.client, title, 100, monday(-2))
   _ = set_fade(publisher.client, title, 10)
 
   mistake = move(title, "delivery", 7).int_at("id")
-  _ = admin().delete("/titles/{title}/movements/{mistake}")
+  _ = void(title, mistake)
   _ = move(title, "damage", 1)
   _ = publisher.client.patch("/titles/{title}", `{"lead_weeks":3,"carton_copies":12}`)
   (spare, closed) = (
@@ -2204,8 +2078,8 @@ test "a publisher can't see or change another's reprint" {
   with_server(() => {
     (alder, birch) = (add_publisher("Alder"), add_publisher("Birch"))
     title = add_title(alder)
-    expect order_reprint(alder, title, 100, 2).status() == 204
-    expect order_reprint(birch, title, 1, 2).status() == 404
+    expect order_reprint(alder.client, title, 100, monday(-2)).status() == 204
+    expect order_reprint(birch.client, title, 1, monday(-2)).status() == 404
     expect birch.client.get("/titles/{title}/reprint").status() == 404
     expect birch.client.delete("/titles/{title}/reprint").status() == 404
     expect alder.client.get("/titles/{title}/reprint").int_at("copies") == 100
@@ -2326,8 +2200,8 @@ test "a title that's imported in SQL teaches others, even if an older build left
   steps = each(18, database.Migrations.steps.size)
   test_db.run(main, database.Migrations.steps[..steps], inserts: [imported_title], () => {
     title = add_title(add_publisher("Birch"))
-    let_pass(6m)
-    expect admin().get("/titles/{title}/projection").int_at("comparable_titles") == 1
+    wait_for_studies()
+    expect projection_of(title).int_at("comparable_titles") == 1
   })
 }
 
@@ -2361,7 +2235,7 @@ test "an order that an older build saved counts a delivery of any day, until it'
     expect deliver(1, 5, days_ago(400)).status() == 201
     expect delivered(1) == 5
 
-    expect admin().put("/titles/1/reprint", `{"copies":95,"due_on":"2027-03-08"}`).status() == 204
+    expect order_reprint(admin(), 1, 95, monday(-1)).status() == 204
     expect deliver(1, 6, days_ago(15)).status() == 201
     expect delivered(1) == 0
   })
