@@ -15,6 +15,9 @@ import ./scenes/helpers/requests {
   projection_of, report, report_path, set_carton, set_fade, try_fade, void, wait_for_studies,
   warehouse, with_token,
 }
+import ./scenes/helpers/setups {
+  reordered_title, report_weeks, selling_title, steady, stocked_title, supply,
+}
 import ./stock
 
 with scenarios
@@ -273,13 +276,6 @@ test "a movement that's sent again after a lost reply counts once" {
 }
 
 // ## Sales reports
-
-fn stocked_title(shops: [Party], copies: Int) -> Int {
-  title = add_title(add_publisher("Publisher of {copies}"))
-  _ = move(title, "delivery", copies * shops.size, weeks_ago: 4)
-  for shop in shops { _ = move(title, "shipment", copies, shop.id, weeks_ago: 4) }
-  title
-}
 
 fn sold_totals() -> List<Text> {
   test_db.rows("select sold from balance order by title_id, shop_id").map(row => row[0] else "null")
@@ -609,24 +605,11 @@ fn empty_warehouse(overstock: Int) -> Trade {
 
 fn Trade.projection(self) -> Reply { @publisher.client.get("/titles/{@title}/projection") }
 
-// A title whose whole printing went to the shop.
-fn shipped_title(publisher: Party, shop: Party, category: Str, copies: Int, weeks_ago: Int) -> Int {
-  title = add_title(publisher, category: category)
-  _ = move(title, "delivery", copies, weeks_ago: weeks_ago)
-  expect move(title, "shipment", copies, shop.id, weeks_ago).status() == 201
-  title
-}
-
-// A title of which 100 copies went to the shop 30 weeks ago.
-fn older_title(publisher: Party, shop: Party, category: Str) -> Int {
-  shipped_title(publisher, shop, category, 100, weeks_ago: 30)
-}
-
 // Adds another publisher's titles, of which half of the copies came back at this age.
 fn add_comparables(category: Str, count: Int, age: Int, damaged: Int = 0) {
   (publisher, shop) = (add_publisher("Publisher of {category}"), add_shop("Shop for {category}"))
   for _ in 0..count {
-    title = older_title(publisher, shop, category)
+    title = stocked_title([shop], 100, weeks_ago: 30, category, publisher)
     expect move(title, "return", 50, shop.id, 30 - age, damaged).status() == 201
   }
 
@@ -697,8 +680,11 @@ test "young titles in the category don't hide the later returns that others show
   (damaged, usable) = each((5, 90), (50, 0))
   with_server(() => {
     (alder, shop) = (add_publisher("Alder"), add_shop("Corner"))
-    title = shipped_title(alder, shop, "crime", 200, weeks_ago: 15)
-    for _ in 0..3 { _ = shipped_title(alder, shop, "crime", 100, weeks_ago: 13) }
+    title = stocked_title([shop], 200, weeks_ago: 15, publisher: alder)
+    for _ in 0..3 {
+      _ = stocked_title([shop], 100, weeks_ago: 13, publisher: alder)
+    }
+
     add_comparables("poetry", 3, age: 16, damaged: damaged)
     reply = projection_of(title)
     expect reply.int_at("weeks.1.usable_returns") == usable
@@ -720,7 +706,7 @@ fn Precedent.back(self) -> Int { @sound + @damaged }
 
 fn Precedent.add(self, publisher: Party, shop: Party, category: Str) {
   (weeks_ago, age) = if @is_young { (13, 5) } else { (30, 16) }
-  title = shipped_title(publisher, shop, category, @kept + @back(), weeks_ago)
+  title = stocked_title([shop], @kept + @back(), weeks_ago, category, publisher)
   if @back() > 0 {
     _ = move(title, "return", @back(), shop.id, weeks_ago - age, @damaged)
   }
@@ -750,7 +736,7 @@ test "what a category has seen too little of is made up from all titles" (
 ) {
   with_server(() => {
     (alder, shop) = (add_publisher("Alder"), add_shop("Corner"))
-    title = shipped_title(alder, shop, "crime", 1_000_000, weeks_ago: 16)
+    title = stocked_title([shop], 1_000_000, weeks_ago: 16, publisher: alder)
     for one in similar { one.add(alder, shop, "crime") }
     for one in others { one.add(alder, shop, "poetry") }
     wait_for_studies()
@@ -779,10 +765,8 @@ test "a sale that's dated before its shipment doesn't sell out the silent shops"
 test "one small shop that sells out doesn't sell out a large silent one" {
   with_server(() => {
     (small, silent) = (add_shop("Small"), add_shop("Silent"))
-    title = add_title(add_publisher("Alder"))
-    _ = move(title, "delivery", 1020, weeks_ago: 1)
-    _ = move(title, "shipment", 20, small.id, weeks_ago: 1)
-    _ = move(title, "shipment", 1000, silent.id, weeks_ago: 1)
+    title = stocked_title([small], 20, weeks_ago: 1)
+    supply(title, silent, 1000, weeks_ago: 1)
     expect report(small, 1, [(title, 20)]).status() == 204
     expect holdings(title) == [0, 900]
     expect_reprint(projection_of(title), demand: 120, copies: 1380)
@@ -862,17 +846,6 @@ test "a stray copy that a sold-out shop gets and sells doesn't slow its pace" {
   })
 }
 
-// The shop is shipped 100 copies in the week of the delivery, and in each of the next four.
-fn reordered_title(shop: Party, delivered: Int, weeks_ago: Int) -> Int {
-  title = add_title(add_publisher("Alder"))
-  _ = move(title, "delivery", delivered, weeks_ago: weeks_ago)
-  for later in 0..5 {
-    expect move(title, "shipment", 100, shop.id, weeks_ago - later).status() == 201
-  }
-
-  title
-}
-
 fn expect_no_demand(reply: Reply) {
   expect reply.int_at("demand_in_horizon") == 0
   expect reply.text_at("advice") == "wait" and reply.text_at("reason") == "enough_stock"
@@ -908,19 +881,6 @@ test "reorders aren't remembered if a shop reported in the last 26 weeks, even b
 
 // ## Reorders
 
-// The copies are delivered on the day that they're shipped, so they leave the warehouse as it was.
-fn supply(title: Int, shop: Party, copies: Int, weeks_ago: Int) {
-  expect move(title, "delivery", copies, weeks_ago: weeks_ago, serial: shop.id).status() == 201
-  expect move(title, "shipment", copies, shop.id, weeks_ago).status() == 201
-}
-
-// The shop reports each of these weeks, of which the last is last week.
-fn report_weeks(shop: Party, title: Int, sales: [Int]) {
-  for at, copies in sales {
-    expect report(shop, sales.size - at, [(title, copies)]).status() == 204
-  }
-}
-
 test "a first order that follows an advance copy isn't weekly demand" {
   with_server(() => {
     title = add_title(add_publisher("Alder"))
@@ -937,7 +897,7 @@ test "a first order that follows an advance copy isn't weekly demand" {
 
 test "replacing damaged copies isn't weekly demand" {
   with_server(() => {
-    title = selling_title(2500, 1000, List.filled(8, some(5)))
+    title = selling_title(2500, 1000, steady(5, weeks: 8))
     expect move(title, "return", 900, 1, weeks_ago: 2, damaged: 900).status() == 201
     expect move(title, "shipment", 900, 1, weeks_ago: 2).status() == 201
     expect_no_demand(projection_of(title))
@@ -946,11 +906,11 @@ test "replacing damaged copies isn't weekly demand" {
 
 test "restocking after a reprint isn't weekly demand" {
   with_server(() => {
-    (title, shop) = (add_title(add_publisher("Alder")), add_shop("Corner"))
-    supply(title, shop, 800, weeks_ago: 12)
+    shop = add_shop("Corner")
+    title = stocked_title([shop], 800, weeks_ago: 12)
     expect move(title, "delivery", 1900, weeks_ago: 1).status() == 201
     expect move(title, "shipment", 1500, shop.id, weeks_ago: 1).status() == 201
-    report_weeks(shop, title, List.filled(8, 100) + [0, 0, 0, 100])
+    report_weeks(shop, title, steady(100, weeks: 8) + [0, 0, 0, 100])
     expect_no_demand(projection_of(title))
   })
 }
@@ -960,15 +920,15 @@ test "a silent shop's reorders are on top of what a reporting shop's shelf can't
     title = reordered_title(add_shop("Silent"), 500, weeks_ago: 5)
     busy = add_shop("Busy")
     supply(title, busy, 80, weeks_ago: 8)
-    report_weeks(busy, title, List.filled(8, 10))
+    report_weeks(busy, title, steady(10, weeks: 8))
     expect_reprint(projection_of(title), demand: 660, copies: 2090)
   })
 }
 
 test "a shop reports if it has reported any of the last four finished weeks" {
   with_server(() => {
-    (title, shop) = (add_title(add_publisher("Alder")), add_shop("Corner"))
-    supply(title, shop, 1000, weeks_ago: 8)
+    shop = add_shop("Corner")
+    title = stocked_title([shop], 1000, weeks_ago: 8)
     supply(title, shop, 400, weeks_ago: 2)
     expect report(shop, 4, []).status() == 204
     expect_no_demand(projection_of(title))
@@ -985,8 +945,8 @@ test "a shop reports if it has reported any of the last four finished weeks" {
 fn unsold_titles(category: Str, count: Int, weeks_ago: Int) -> (Party, List<Int>) {
   name = "{category}, {weeks_ago} weeks ago"
   (publisher, shop) = (add_publisher(name), add_shop(name))
-  titles = List.filled_by(count, _ => shipped_title(publisher, shop, category, 1000, weeks_ago))
-  report_weeks(shop, titles[0], List.filled(weeks_ago, 0))
+  titles = List.filled_by(count, _ => stocked_title([shop], 1000, weeks_ago, category, publisher))
+  report_weeks(shop, titles[0], steady(0, weeks: weeks_ago))
   (shop, titles)
 }
 
@@ -1005,9 +965,9 @@ fn overdue_trade(weekly_sales: Int, overstock: Int) -> Trade {
   (publisher, busy, slow) = (add_publisher("Alder"), add_shop("Busy"), add_shop("Slow"))
   title = add_title(publisher)
   supply(title, busy, 8 * weekly_sales, weeks_ago: 8)
-  report_weeks(busy, title, List.filled(8, weekly_sales))
+  report_weeks(busy, title, steady(weekly_sales, weeks: 8))
   supply(title, slow, overstock, weeks_ago: 15)
-  report_weeks(slow, title, List.filled(15, 0))
+  report_weeks(slow, title, steady(0, weeks: 15))
   Trade { publisher, busy, slow, title }
 }
 
@@ -1064,7 +1024,7 @@ test "a shop isn't asked until five weeks after a shipment of any size" {
 // Adds a title whose only report is of its first week's sales, out of 1,000, and has it studied.
 fn teach_sales_rate(sold: Int) {
   shop = add_shop("Reporter")
-  title = shipped_title(add_publisher("Birch"), shop, "crime", 1000, weeks_ago: 13)
+  title = stocked_title([shop], 1000, weeks_ago: 13)
   expect report(shop, 13, [(title, sold)]).status() == 204
   wait_for_studies()
 }
@@ -1074,12 +1034,13 @@ test "titles that had all of their estimated stock back teach that it all comes 
     teach_sales_rate(sold: 100)
     (cedar, shop) = (add_publisher("Cedar"), add_shop("Corner"))
     for _ in 0..3 {
-      other = shipped_title(cedar, shop, "crime", 10_000, weeks_ago: 18)
+      other = stocked_title([shop], 10_000, weeks_ago: 18, publisher: cedar)
       expect holdings(other) == [1501]
       expect move(other, "return", 1501, shop.id, weeks_ago: 1).status() == 201
     }
 
-    (title, regular) = (shipped_title(cedar, shop, "crime", 10_000, 17), add_shop("Regular"))
+    (title, regular) =
+      (stocked_title([shop], 10_000, weeks_ago: 17, publisher: cedar), add_shop("Regular"))
     for weeks_ago in 1..=5 { supply(title, regular, 200, weeks_ago) }
     wait_for_studies()
     expect projection_of(title).int_at("demand_in_horizon") == 1200
@@ -1172,7 +1133,7 @@ test "comparable titles' one damaged return only makes an ask a little larger" {
   with_server(() => {
     trade = empty_warehouse(overstock: 200)
     (birch, shop) = (add_publisher("Birch"), add_shop("Other"))
-    others = List.filled_by(3, _ => older_title(birch, shop, "crime"))
+    others = List.filled_by(3, _ => stocked_title([shop], 100, weeks_ago: 30, publisher: birch))
     expect move(others[0], "return", 1, shop.id, weeks_ago: 29, damaged: 1).status() == 201
     wait_for_studies()
     reply = trade.projection()
@@ -1277,8 +1238,7 @@ test "each projection has the damage rate of the returns so far" (parcels: Parce
     // Millions are expected back, so that the projection shows the rate to a millionth.
     trade = empty_warehouse(overstock: 9_000_000)
     other = add_shop("Other")
-    _ = move(trade.title, "delivery", 300, weeks_ago: 3)
-    _ = move(trade.title, "shipment", 300, other.id, weeks_ago: 3)
+    supply(trade.title, other, 300, weeks_ago: 3)
     add_usual_comparables()
 
     for at, parcel in parcels {
@@ -1324,10 +1284,7 @@ test "correcting an old delivery doesn't use up a reprint on order" {
     title = add_title(alder)
     misdated = move(title, "delivery", 80, weeks_ago: 8).int_at("id")
     _ = move(title, "shipment", 80, busy.id, weeks_ago: 8)
-    for weeks_ago in 1..=8 {
-      expect report(busy, weeks_ago, [(title, 10)]).status() == 204
-    }
-
+    report_weeks(busy, title, steady(10, weeks: 8))
     expect order_reprint(alder.client, title, 100, monday(-1)).status() == 204
 
     expect move(title, "delivery", 80, weeks_ago: 9).status() == 201
@@ -1393,21 +1350,6 @@ test "a late reprint is expected for four more weeks" {
 }
 
 // ## Fading sales
-
-// A title that one shop took in the week of its delivery. The shop has reported `sales` from that
-// week on, with no report where there's none.
-fn selling_title(delivered: Int, shipped: Int, sales: [Int?]) -> Int {
-  (title, shop) = (add_title(add_publisher("Alder")), add_shop("Corner"))
-  _ = move(title, "delivery", delivered, weeks_ago: sales.size)
-  expect move(title, "shipment", shipped, shop.id, sales.size).status() == 201
-  for at, sold in sales {
-    if sold is some(copies) {
-      expect report(shop, sales.size - at, [(title, copies)]).status() == 204
-    }
-  }
-
-  title
-}
 
 // After its first week, it sells a tenth less each week, and 3,900 in all.
 fn fading_title(delivered: Int, shipped: Int = 3900) -> Int {
@@ -1639,7 +1581,7 @@ test "a shop isn't asked for copies that it could spare only if its sales faded"
 
 test "a fade leaves a shop more to return" {
   with_server(() => {
-    title = selling_title(280, 280, List.filled(8, some(10)))
+    title = selling_title(280, 280, steady(10, weeks: 8))
     add_usual_comparables()
     expect projection_of(title).int_at("weeks.2.usable_returns") == 76
     expect projection_of(title).int_at("weeks.2.damaged_returns") == 9
@@ -1665,7 +1607,7 @@ test "a fade that's set or tried changes no holding, no lesson and no other titl
     (birch, silent) = (add_publisher("Birch"), add_shop("Silent"))
     _ = move(title, "shipment", 1000, silent.id, weeks_ago: 15)
     expect move(title, "return", 200, silent.id, weeks_ago: 5, damaged: 20).status() == 201
-    other = shipped_title(birch, silent, "crime", 500, weeks_ago: 8)
+    other = stocked_title([silent], 500, weeks_ago: 8, publisher: birch)
     expect set_fade(birch.client, other, 5).status() == 204
     wait_for_studies()
     expect projection_of(other).int_at("usable_returns_in_horizon") > 0
@@ -1793,7 +1735,7 @@ fn in_cartons_of(copies: Int, title: Int) -> Reply {
 
 test "a reprint is of whole cartons, after any copies that are on order" {
   with_server(() => {
-    title = selling_title(800, 800, List.filled(8, some(100)))
+    title = selling_title(800, 800, steady(100, weeks: 8))
     for (carton, copies) in [(1, 1900), (20, 1900), (24, 1920), (1000, 2000)] {
       expect_reprint(in_cartons_of(carton, title), demand: 600, copies)
     }
@@ -1806,7 +1748,7 @@ test "a reprint is of whole cartons, after any copies that are on order" {
 
 test "loose copies count as stock, and can be delivered" {
   with_server(() => {
-    title = selling_title(140, 80, List.filled(8, some(10)))
+    title = selling_title(140, 80, steady(10, weeks: 8))
     reply = in_cartons_of(24, title)
     expect reply.text_at("advice") == "wait" and reply.text_at("reason") == "enough_stock"
     expect move(title, "delivery", 7).status() == 201 and warehouse(title) == 67
@@ -1815,7 +1757,7 @@ test "loose copies count as stock, and can be delivered" {
 
 test "a warehouse that's one copy short needs a reprint, in whole cartons" {
   with_server(() => {
-    title = selling_title(139, 80, List.filled(8, some(10)))
+    title = selling_title(139, 80, steady(10, weeks: 8))
     expect_reprint(in_cartons_of(1, title), demand: 60, copies: 131)
     expect_reprint(in_cartons_of(24, title), demand: 60, copies: 144)
   })
@@ -1845,12 +1787,9 @@ test "a second shop is asked for the cartons that the first can't spare" {
   with_server(() => {
     (publisher, busy) = (add_publisher("Alder"), add_shop("Busy"))
     (title, south, north) = (add_title(publisher), add_shop("South"), add_shop("North"))
-    _ = move(title, "delivery", 168, weeks_ago: 8)
     for (shop, shipped, sales) in [(busy, 80, 10), (north, 48, 0), (south, 40, 0)] {
-      expect move(title, "shipment", shipped, shop.id, weeks_ago: 8).status() == 201
-      for weeks_ago in 1..=8 {
-        expect report(shop, weeks_ago, [(title, sales)]).status() == 204
-      }
+      supply(title, shop, shipped, weeks_ago: 8)
+      report_weeks(shop, title, steady(sales, weeks: 8))
     }
 
     for (carton, copies) in [(1, 12), (12, 12), (24, 24)] {
@@ -1930,8 +1869,7 @@ test "a publisher can't tell that another has a new book, even in the same shop"
 fn add_history(publisher: Party, shop: Party, titles: [(Int, Int, Int)]) -> Reply {
   for (shipped, returned, damaged) in titles {
     title = add_title(publisher, "A run of {shipped}")
-    _ = move(title, "delivery", shipped, weeks_ago: 30)
-    _ = move(title, "shipment", shipped, shop.id, weeks_ago: 30)
+    supply(title, shop, shipped, weeks_ago: 30)
     expect move(title, "return", returned, shop.id, 20, damaged).status() == 201
   }
 
@@ -1994,8 +1932,7 @@ fn set_up_customer(name: Str) -> Customer {
 
   (publisher, shop) = (add_publisher(name), add_shop("{name}'s shop"))
   title = add_title(publisher, "{name}'s book")
-  _ = move(title, "delivery", 30, weeks_ago: 8)
-  _ = move(title, "shipment", 30, shop.id, weeks_ago: 8)
+  supply(title, shop, 30, weeks_ago: 8)
   _ = move(title, "return", 4, shop.id, weeks_ago: 2, damaged: 1)
   for weeks_ago in [1, 2] { _ = report(shop, weeks_ago, [(title, 5)]) }
   _ = shop.client.get(report_path(shop, 1))

@@ -1,0 +1,65 @@
+// The records that scenes start from.
+import ./requests {
+  Party, add_publisher, add_shop, add_title, admin, deliver, monday, move, report,
+}
+
+// ## A title in shops
+
+// The copies are delivered on the day that they're shipped, so they leave the warehouse as it was.
+pub fn supply(title: Int, shop: Party, copies: Int, weeks_ago: Int) {
+  expect move(title, "delivery", copies, weeks_ago: weeks_ago, serial: shop.id).status() == 201
+  expect move(title, "shipment", copies, shop.id, weeks_ago).status() == 201
+}
+
+// The shop reports these weeks, of which the last is last week. It sends no report for a none.
+pub fn report_weeks(shop: Party, title: Int, sales: [Int?]) {
+  for at, sold in sales {
+    if sold is some(copies) {
+      expect report(shop, sales.size - at, [(title, copies)]).status() == 204
+    }
+  }
+}
+
+// The same sales in each of these weeks.
+pub fn steady(copies: Int, weeks: Size) -> List<Int?> { List.filled(weeks, some(copies)) }
+
+// A title of which each shop was supplied these copies. By default it has a publisher of its own.
+pub fn stocked_title(
+  shops: [Party],
+  copies: Int,
+  weeks_ago: Int = 4,
+  category: Str = "crime",
+  publisher: Party? = none,
+) -> Int {
+  title = add_title(publisher else another_publisher(), category: category)
+  for shop in shops { supply(title, shop, copies, weeks_ago) }
+  title
+}
+
+fn another_publisher() -> Party {
+  add_publisher("Publisher {admin().get("/publishers").int_at("items.size") + 1}")
+}
+
+// A title that one shop has reported on since the week of its shipment. The warehouse has the rest
+// of the copies that were `delivered`.
+pub fn selling_title(delivered: Int, shipped: Int, sales: [Int?]) -> Int {
+  shop = add_shop("Corner")
+  title = stocked_title([shop], shipped, weeks_ago: sales.size)
+  if delivered > shipped {
+    expect deliver(title, delivered - shipped, monday(sales.size)).status() == 201
+  }
+
+  report_weeks(shop, title, sales)
+  title
+}
+
+// The shop is shipped 100 copies in the week of the delivery, and in each of the next four.
+pub fn reordered_title(shop: Party, delivered: Int, weeks_ago: Int) -> Int {
+  title = add_title(add_publisher("Alder"))
+  _ = move(title, "delivery", delivered, weeks_ago: weeks_ago)
+  for later in 0..5 {
+    expect move(title, "shipment", 100, shop.id, weeks_ago - later).status() == 201
+  }
+
+  title
+}
