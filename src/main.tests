@@ -16,7 +16,8 @@ import ./scenes/helpers/requests {
   warehouse, with_token,
 }
 import ./scenes/helpers/setups {
-  reordered_title, report_weeks, selling_title, steady, stocked_title, supply,
+  Outlet, Trade, both_selling, empty_warehouse, sold_out, trade_of, unsold, reordered_title,
+  report_weeks, selling_title, steady, stocked_title, supply,
 }
 import ./stock
 
@@ -584,27 +585,6 @@ test "a title is studied again each week, even if nothing changed" {
 
 // ## Projections
 
-data Trade { publisher: Party, busy: Party, slow: Party, title: Int }
-
-// The warehouse is empty. Eight weeks ago it sent 80 copies to a busy shop, which has sold 10 a
-// week and has none left, and `overstock` to a slow one, which has sold none. A reprint takes two
-// weeks.
-fn empty_warehouse(overstock: Int) -> Trade {
-  (publisher, busy, slow) = (add_publisher("Alder"), add_shop("Busy"), add_shop("Slow"))
-  title = add_title(publisher)
-  _ = move(title, "delivery", 80 + overstock, weeks_ago: 8)
-  _ = move(title, "shipment", 80, busy.id, weeks_ago: 8)
-  _ = move(title, "shipment", overstock, slow.id, weeks_ago: 8)
-  for weeks_ago in 1..=8 {
-    expect report(busy, weeks_ago, [(title, 10)]).status() == 204
-    expect report(slow, weeks_ago, []).status() == 204
-  }
-
-  Trade { publisher, busy, slow, title }
-}
-
-fn Trade.projection(self) -> Reply { @publisher.client.get("/titles/{@title}/projection") }
-
 // Adds another publisher's titles, of which half of the copies came back at this age.
 fn add_comparables(category: Str, count: Int, age: Int, damaged: Int = 0) {
   (publisher, shop) = (add_publisher("Publisher of {category}"), add_shop("Shop for {category}"))
@@ -653,7 +633,7 @@ test "returns that arrive damaged don't prevent a reprint" {
 test "a title's own damage counts when it's worse than other titles'" {
   with_server(() => {
     trade = empty_warehouse(overstock: 250)
-    _ = move(trade.title, "return", 50, trade.slow.id, weeks_ago: 1, damaged: 50)
+    _ = trade.send_back(50, damaged: 50)
     add_comparables("crime", 3, age: 10)
     reply = trade.projection()
     expect reply.text_at("advice") == "reprint" and reply.int_at("weeks.2.damaged_returns") == 100
@@ -814,18 +794,10 @@ test "a publisher pages through its own projections" {
 // The busy shop sold 10 a week, and has had none for four weeks. The warehouse's only copy came
 // back from the slow shop five weeks ago.
 fn one_stray_copy() -> Trade {
-  (publisher, busy, slow) = (add_publisher("Alder"), add_shop("Busy"), add_shop("Slow"))
-  title = add_title(publisher)
-  _ = move(title, "delivery", 81, weeks_ago: 12)
-  _ = move(title, "shipment", 80, busy.id, weeks_ago: 12)
-  _ = move(title, "shipment", 1, slow.id, weeks_ago: 12)
-  _ = move(title, "return", 1, slow.id, weeks_ago: 5)
-  for weeks_ago in 1..=12 {
-    expect report(busy, weeks_ago, [(title, if weeks_ago > 4 { 10 } else { 0 })]).status() == 204
-    expect report(slow, weeks_ago, []).status() == 204
-  }
-
-  Trade { publisher, busy, slow, title }
+  busy = Outlet { shipped: 80, weeks_ago: 12, sales: steady(10, weeks: 8) + steady(0, weeks: 4) }
+  trade = trade_of(busy, unsold(1, weeks_ago: 12))
+  _ = trade.send_back(1, damaged: 0, weeks_ago: 5)
+  trade
 }
 
 fn expect_reprint(reply: Reply, demand: Int, copies: Int) {
@@ -960,17 +932,6 @@ fn returned_titles(category: Str, count: Int, damaged: Int = 0) -> (Party, List<
   (shop, titles)
 }
 
-// The busy shop has just sold out at this pace. The slow one has had its copies for 15 weeks.
-fn overdue_trade(weekly_sales: Int, overstock: Int) -> Trade {
-  (publisher, busy, slow) = (add_publisher("Alder"), add_shop("Busy"), add_shop("Slow"))
-  title = add_title(publisher)
-  supply(title, busy, 8 * weekly_sales, weeks_ago: 8)
-  report_weeks(busy, title, steady(weekly_sales, weeks: 8))
-  supply(title, slow, overstock, weeks_ago: 15)
-  report_weeks(slow, title, steady(0, weeks: 15))
-  Trade { publisher, busy, slow, title }
-}
-
 fn expect_refill(reply: Reply, usable: Int) {
   expect reply.int_at("usable_returns_in_horizon") == usable
   expect reply.text_at("advice") == "wait" and reply.text_at("reason") == "returns_will_refill"
@@ -979,7 +940,7 @@ fn expect_refill(reply: Reply, usable: Int) {
 // Projects a book whose slow shop holds 1,000, and is shipped more last week and this week.
 fn topped_up(last_week: Int, this_week: Int) -> Reply {
   _ = returned_titles("crime", 3)
-  trade = overdue_trade(weekly_sales: 100, overstock: 1000)
+  trade = trade_of(sold_out(100), unsold(1000, weeks_ago: 15))
   if last_week > 0 { supply(trade.title, trade.slow, last_week, weeks_ago: 1) }
   if this_week > 0 { supply(trade.title, trade.slow, this_week, weeks_ago: 0) }
   wait_for_studies()
@@ -1004,7 +965,7 @@ test "an extra copy doesn't change the age at which a title teaches its returns"
   with_server(() => {
     (shop, titles) = returned_titles("crime", 3)
     for title in titles { supply(title, shop, 1, weeks_ago: 20) }
-    trade = overdue_trade(weekly_sales: 100, overstock: 1000)
+    trade = trade_of(sold_out(100), unsold(1000, weeks_ago: 15))
     wait_for_studies()
     expect_refill(trade.projection(), usable: 799)
   })
@@ -1103,11 +1064,6 @@ test "a shop isn't asked for copies to fill its own orders, but another shop is"
 // Half of a shop's stock comes back after ten weeks, and a tenth of that is damaged.
 fn add_usual_comparables() { add_comparables("crime", 3, age: 10, damaged: 5) }
 
-// The slow shop sends copies back. Returns the movement's id.
-fn Trade.send_back(self, copies: Int, damaged: Int, weeks_ago: Int = 1) -> Int {
-  move(@title, "return", copies, @slow.id, weeks_ago, damaged).int_at("id")
-}
-
 test "a first return that's damaged doesn't write off those that are expected" {
   with_server(() => {
     trade = empty_warehouse(overstock: 201)
@@ -1188,7 +1144,7 @@ fn trade_that_learns_from_damage() -> Trade {
   _ = returned_titles("poetry", 3, damaged: 800)
   (shop, young) = unsold_titles("crime", 3, weeks_ago: 14)
   expect move(young[0], "return", 50, shop.id, weeks_ago: 12).status() == 201
-  overdue_trade(weekly_sales: 10, overstock: 200)
+  trade_of(sold_out(10), unsold(200, weeks_ago: 15))
 }
 
 test "returns that were learned from another category come with its damage" {
@@ -1549,16 +1505,6 @@ test "a setting of zero overrules the measured fade, which is still shown" {
   })
 }
 
-// Like `empty_warehouse`, but the slow shop has sold 10 a week too.
-fn both_selling(overstock: Int) -> Trade {
-  trade = empty_warehouse(overstock)
-  for weeks_ago in 1..=8 {
-    expect report(trade.slow, weeks_ago, [(trade.title, 10)]).status() == 204
-  }
-
-  trade
-}
-
 test "a fade makes an ask smaller" {
   with_server(() => {
     trade = both_selling(overstock: 200)
@@ -1833,14 +1779,7 @@ test "a carton changes no holding, no weekly figure and no reason to wait" {
 
 // Like `empty_warehouse`, in few requests, since outsiders try every id and word that a scene has.
 fn brief_trade() -> Trade {
-  (publisher, busy, slow) = (add_publisher("Alder"), add_shop("Busy"), add_shop("Slow"))
-  title = add_title(publisher)
-  _ = move(title, "delivery", 240, weeks_ago: 8)
-  _ = move(title, "shipment", 40, busy.id, weeks_ago: 8)
-  _ = move(title, "shipment", 200, slow.id, weeks_ago: 8)
-  _ = report(busy, 1, [(title, 40)])
-  _ = report(slow, 1, [])
-  Trade { publisher, busy, slow, title }
+  trade_of(Outlet { shipped: 40, sales: [40] }, Outlet { shipped: 200, sales: [0] })
 }
 
 test "a publisher can't tell that another has a new book, even in the same shop" {

@@ -1,4 +1,5 @@
 // The records that scenes start from.
+import server/scenarios { Reply }
 import ./requests {
   Party, add_publisher, add_shop, add_title, admin, deliver, monday, move, report,
 }
@@ -62,4 +63,51 @@ pub fn reordered_title(shop: Party, delivered: Int, weeks_ago: Int) -> Int {
   }
 
   title
+}
+
+// ## A title in a busy shop and a slow one
+
+pub data Trade { publisher: Party, busy: Party, slow: Party, title: Int }
+
+// A shop's only shipment, and the sales that it has reported, up to last week's.
+pub data Outlet { shipped: Int, weeks_ago: Int = 8, sales: List<Int?> }
+
+// The two shops took the whole printing, so the warehouse is empty.
+pub fn trade_of(busy: Outlet, slow: Outlet) -> Trade {
+  publisher = add_publisher("Alder")
+  title = add_title(publisher)
+  Trade { publisher, busy: busy.add("Busy", title), slow: slow.add("Slow", title), title }
+}
+
+fn Outlet.add(self, name: Str, title: Int) -> Party {
+  shop = add_shop(name)
+  supply(title, shop, @shipped, @weeks_ago)
+  report_weeks(shop, title, @sales)
+  shop
+}
+
+// A shop that has just sold its last copy, after eight weeks at this pace.
+pub fn sold_out(weekly_sales: Int) -> Outlet {
+  Outlet { shipped: 8 * weekly_sales, sales: steady(weekly_sales, weeks: 8) }
+}
+
+// A shop that has reported every week since its shipment, and has sold none.
+pub fn unsold(shipped: Int, weeks_ago: Size = 8) -> Outlet {
+  Outlet { shipped, weeks_ago, sales: steady(0, weeks: weeks_ago) }
+}
+
+// The usual trade, in which the busy shop wants 60 copies within the horizon.
+pub fn empty_warehouse(overstock: Int) -> Trade { trade_of(sold_out(10), unsold(overstock)) }
+
+// Like `empty_warehouse`, but the slow shop has sold 10 a week too.
+pub fn both_selling(overstock: Int) -> Trade {
+  trade_of(sold_out(10), Outlet { shipped: overstock, sales: steady(10, weeks: 8) })
+}
+
+// The projection, as the publisher sees it.
+pub fn Trade.projection(self) -> Reply { @publisher.client.get("/titles/{@title}/projection") }
+
+// The slow shop sends copies back. Returns the movement's id.
+pub fn Trade.send_back(self, copies: Int, damaged: Int, weeks_ago: Int = 1) -> Int {
+  move(@title, "return", copies, @slow.id, weeks_ago, damaged).int_at("id")
 }
