@@ -16,8 +16,9 @@ import ./scenes/helpers/requests {
   warehouse, with_token,
 }
 import ./scenes/helpers/setups {
-  Outlet, Trade, both_selling, empty_warehouse, sold_out, trade_of, unsold, reordered_title,
-  report_weeks, selling_title, steady, stocked_title, supply,
+  add_comparables, add_half_returned, add_mostly_returned, add_sales_rate, add_unsold,
+  add_usual_comparables, Outlet, Trade, both_selling, empty_warehouse, sold_out, trade_of, unsold,
+  reordered_title, report_weeks, selling_title, steady, stocked_title, supply,
 }
 import ./stock
 
@@ -585,17 +586,6 @@ test "a title is studied again each week, even if nothing changed" {
 
 // ## Projections
 
-// Adds another publisher's titles, of which half of the copies came back at this age.
-fn add_comparables(category: Str, count: Int, age: Int, damaged: Int = 0) {
-  (publisher, shop) = (add_publisher("Publisher of {category}"), add_shop("Shop for {category}"))
-  for _ in 0..count {
-    title = stocked_title([shop], 100, weeks_ago: 30, category, publisher)
-    expect move(title, "return", 50, shop.id, 30 - age, damaged).status() == 201
-  }
-
-  wait_for_studies()
-}
-
 test "a reprint is advised when shops have too little to send back" {
   with_server(() => {
     reply = empty_warehouse(overstock: 59).projection()
@@ -612,7 +602,8 @@ test "a shop with a surplus is asked for it, until returns are expected anyway" 
     expect trade.projection().text_at("advice") == "ask_shops"
     expect trade.projection().json_at("ask") == `[{"shop_id":2,"name":"Slow","copies":60}]`
 
-    add_comparables("crime", 3, age: 10, damaged: 5)
+    add_usual_comparables()
+    wait_for_studies()
     reply = trade.projection()
     expect reply.text_at("advice") == "wait" and reply.text_at("reason") == "returns_will_refill"
     expect reply.text_at("first_short_week") == "2027-03-01"
@@ -624,7 +615,8 @@ test "a shop with a surplus is asked for it, until returns are expected anyway" 
 test "returns that arrive damaged don't prevent a reprint" {
   with_server(() => {
     trade = empty_warehouse(overstock: 200)
-    add_comparables("crime", 3, age: 10, damaged: 40)
+    add_half_returned("crime", 3, age: 10, damaged: 40)
+    wait_for_studies()
     reply = trade.projection()
     expect reply.text_at("advice") == "reprint" and reply.int_at("usable_returns_in_horizon") == 20
   })
@@ -634,7 +626,8 @@ test "a title's own damage counts when it's worse than other titles'" {
   with_server(() => {
     trade = empty_warehouse(overstock: 250)
     _ = trade.send_back(50, damaged: 50)
-    add_comparables("crime", 3, age: 10)
+    add_half_returned("crime", 3, age: 10)
+    wait_for_studies()
     reply = trade.projection()
     expect reply.text_at("advice") == "reprint" and reply.int_at("weeks.2.damaged_returns") == 100
   })
@@ -643,12 +636,14 @@ test "a title's own damage counts when it's worse than other titles'" {
 test "timing comes from the title's category, once that has enough titles" {
   with_server(() => {
     trade = empty_warehouse(overstock: 200)
-    add_comparables("poetry", 2, age: 10)
+    add_half_returned("poetry", 2, age: 10)
+    wait_for_studies()
     expect trade.projection().text_at("learned_from") == "all_titles"
     expect trade.projection().int_at("usable_returns_in_horizon") == 100
 
     // These come back in the first week past the horizon.
-    add_comparables("crime", 3, age: 14)
+    add_half_returned("crime", 3, age: 14)
+    wait_for_studies()
     reply = trade.projection()
     expect reply.text_at("learned_from") == "category" and reply.int_at("comparable_titles") == 3
     expect reply.int_at("usable_returns_in_horizon") == 0
@@ -665,7 +660,8 @@ test "young titles in the category don't hide the later returns that others show
       _ = stocked_title([shop], 100, weeks_ago: 13, publisher: alder)
     }
 
-    add_comparables("poetry", 3, age: 16, damaged: damaged)
+    add_half_returned("poetry", 3, age: 16, damaged: damaged)
+    wait_for_studies()
     reply = projection_of(title)
     expect reply.int_at("weeks.1.usable_returns") == usable
     expect reply.int_at("weeks.1.damaged_returns") == 100 - usable
@@ -913,25 +909,6 @@ test "a shop reports if it has reported any of the last four finished weeks" {
 
 // ## The age of a shop's stock
 
-// Adds another publisher's titles, with a shop that took 1,000 of each and has reported no sales.
-fn unsold_titles(category: Str, count: Int, weeks_ago: Int) -> (Party, List<Int>) {
-  name = "{category}, {weeks_ago} weeks ago"
-  (publisher, shop) = (add_publisher(name), add_shop(name))
-  titles = List.filled_by(count, _ => stocked_title([shop], 1000, weeks_ago, category, publisher))
-  report_weeks(shop, titles[0], steady(0, weeks: weeks_ago))
-  (shop, titles)
-}
-
-// Of each of these, 800 came back after 17 weeks.
-fn returned_titles(category: Str, count: Int, damaged: Int = 0) -> (Party, List<Int>) {
-  (shop, titles) = unsold_titles(category, count, weeks_ago: 30)
-  for title in titles {
-    expect move(title, "return", 800, shop.id, weeks_ago: 13, damaged: damaged).status() == 201
-  }
-
-  (shop, titles)
-}
-
 fn expect_refill(reply: Reply, usable: Int) {
   expect reply.int_at("usable_returns_in_horizon") == usable
   expect reply.text_at("advice") == "wait" and reply.text_at("reason") == "returns_will_refill"
@@ -939,7 +916,7 @@ fn expect_refill(reply: Reply, usable: Int) {
 
 // Projects a book whose slow shop holds 1,000, and is shipped more last week and this week.
 fn topped_up(last_week: Int, this_week: Int) -> Reply {
-  _ = returned_titles("crime", 3)
+  _ = add_mostly_returned("crime", 3)
   trade = trade_of(sold_out(100), unsold(1000, weeks_ago: 15))
   if last_week > 0 { supply(trade.title, trade.slow, last_week, weeks_ago: 1) }
   if this_week > 0 { supply(trade.title, trade.slow, this_week, weeks_ago: 0) }
@@ -963,8 +940,8 @@ test "extra copies that come to a tenth of a shop's stock make it new" {
 
 test "an extra copy doesn't change the age at which a title teaches its returns" {
   with_server(() => {
-    (shop, titles) = returned_titles("crime", 3)
-    for title in titles { supply(title, shop, 1, weeks_ago: 20) }
+    others = add_mostly_returned("crime", 3)
+    for title in others.titles { supply(title, others.shop, 1, weeks_ago: 20) }
     trade = trade_of(sold_out(100), unsold(1000, weeks_ago: 15))
     wait_for_studies()
     expect_refill(trade.projection(), usable: 799)
@@ -982,17 +959,10 @@ test "a shop isn't asked until five weeks after a shipment of any size" {
 
 // ## What titles with no reports teach
 
-// Adds a title whose only report is of its first week's sales, out of 1,000, and has it studied.
-fn teach_sales_rate(sold: Int) {
-  shop = add_shop("Reporter")
-  title = stocked_title([shop], 1000, weeks_ago: 13)
-  expect report(shop, 13, [(title, sold)]).status() == 204
-  wait_for_studies()
-}
-
 test "titles that had all of their estimated stock back teach that it all comes back" {
   with_server(() => {
-    teach_sales_rate(sold: 100)
+    add_sales_rate(sold: 100)
+    wait_for_studies()
     (cedar, shop) = (add_publisher("Cedar"), add_shop("Corner"))
     for _ in 0..3 {
       other = stocked_title([shop], 10_000, weeks_ago: 18, publisher: cedar)
@@ -1036,7 +1006,8 @@ test "a title teaches by the stock that its holdings show, and only its own sale
     before = test_db.rows(taught_sales)
 
     // The rate has a week to reach the lesson, by when its last finished week is its seventh.
-    teach_sales_rate(others_sold)
+    add_sales_rate(others_sold)
+    wait_for_studies()
     let_pass(day * 7)
     shown = admin().get("/titles/{title}/holdings").int_at("estimated_total")
     expect test_db.rows("select (held[7] + 500) / 1000 from lesson where title_id = 1")
@@ -1049,7 +1020,8 @@ test "a title teaches by the stock that its holdings show, and only its own sale
 
 test "a shop isn't asked for copies to fill its own orders, but another shop is" {
   with_server(() => {
-    teach_sales_rate(sold: 20)
+    add_sales_rate(sold: 20)
+    wait_for_studies()
     (title, regular) = (add_title(add_publisher("Alder")), add_shop("Regular"))
     for weeks_ago in 5..25 { supply(title, regular, 100, weeks_ago) }
     expect_reprint(projection_of(title), demand: 600, copies: 1900)
@@ -1061,13 +1033,11 @@ test "a shop isn't asked for copies to fill its own orders, but another shop is"
 
 // ## The damage rate
 
-// Half of a shop's stock comes back after ten weeks, and a tenth of that is damaged.
-fn add_usual_comparables() { add_comparables("crime", 3, age: 10, damaged: 5) }
-
 test "a first return that's damaged doesn't write off those that are expected" {
   with_server(() => {
     trade = empty_warehouse(overstock: 201)
     add_usual_comparables()
+    wait_for_studies()
     _ = trade.send_back(1, damaged: 1)
     reply = trade.projection()
     expect reply.text_at("advice") == "wait" and reply.text_at("reason") == "returns_will_refill"
@@ -1088,9 +1058,9 @@ test "a first return that's damaged only makes an ask a little larger" {
 test "comparable titles' one damaged return only makes an ask a little larger" {
   with_server(() => {
     trade = empty_warehouse(overstock: 200)
-    (birch, shop) = (add_publisher("Birch"), add_shop("Other"))
-    others = List.filled_by(3, _ => stocked_title([shop], 100, weeks_ago: 30, publisher: birch))
-    expect move(others[0], "return", 1, shop.id, weeks_ago: 29, damaged: 1).status() == 201
+    others = add_comparables("crime", 3, 100, weeks_ago: 30)
+    expect move(others.titles[0], "return", 1, others.shop.id, weeks_ago: 29, damaged: 1).status()
+      == 201
     wait_for_studies()
     reply = trade.projection()
     expect reply.int_at("comparable_titles") == 3 and reply.text_at("advice") == "ask_shops"
@@ -1104,6 +1074,7 @@ test "25 damaged copies count for half, and comparable titles for the rest" {
   with_server(() => {
     trade = empty_warehouse(overstock: 225)
     add_usual_comparables()
+    wait_for_studies()
     _ = trade.send_back(25, damaged: 25)
     reply = trade.projection()
     expect reply.int_at("usable_returns_in_horizon") == 45
@@ -1116,6 +1087,7 @@ test "a sound return doesn't take the rate below comparable titles'" {
   with_server(() => {
     trade = empty_warehouse(overstock: 201)
     add_usual_comparables()
+    wait_for_studies()
     _ = trade.send_back(1, damaged: 0)
     reply = trade.projection()
     expect reply.int_at("title.warehouse") == 1
@@ -1128,6 +1100,7 @@ test "damage counts at once, whatever its day, until it's voided" {
   with_server(() => {
     trade = empty_warehouse(overstock: 250)
     add_usual_comparables()
+    wait_for_studies()
     returned = trade.send_back(50, damaged: 50, weeks_ago: weeks_ago)
     reply = trade.projection()
     expect reply.int_at("usable_returns_in_horizon") == 0
@@ -1141,9 +1114,9 @@ test "damage counts at once, whatever its day, until it's voided" {
 
 // At the age of this book's slow stock, only poetry has been seen, and it all came back damaged.
 fn trade_that_learns_from_damage() -> Trade {
-  _ = returned_titles("poetry", 3, damaged: 800)
-  (shop, young) = unsold_titles("crime", 3, weeks_ago: 14)
-  expect move(young[0], "return", 50, shop.id, weeks_ago: 12).status() == 201
+  _ = add_mostly_returned("poetry", 3, damaged: 800)
+  young = add_unsold("crime", 3, weeks_ago: 14)
+  expect move(young.titles[0], "return", 50, young.shop.id, weeks_ago: 12).status() == 201
   trade_of(sold_out(10), unsold(200, weeks_ago: 15))
 }
 
@@ -1161,7 +1134,7 @@ test "returns that were learned from another category come with its damage" {
 test "a category that has seen those returns for itself keeps its own damage rate" {
   with_server(() => {
     trade = trade_that_learns_from_damage()
-    _ = returned_titles("crime", 1)
+    _ = add_mostly_returned("crime", 1)
     wait_for_studies()
     expect_refill(trade.projection(), usable: 160)
   })
@@ -1196,6 +1169,7 @@ test "each projection has the damage rate of the returns so far" (parcels: Parce
     other = add_shop("Other")
     supply(trade.title, other, 300, weeks_ago: 3)
     add_usual_comparables()
+    wait_for_studies()
 
     for at, parcel in parcels {
       shop = if parcel.is_from_slow { trade.slow.id } else { other.id }
@@ -1529,6 +1503,7 @@ test "a fade leaves a shop more to return" {
   with_server(() => {
     title = selling_title(280, 280, steady(10, weeks: 8))
     add_usual_comparables()
+    wait_for_studies()
     expect projection_of(title).int_at("weeks.2.usable_returns") == 76
     expect projection_of(title).int_at("weeks.2.damaged_returns") == 9
 
@@ -1767,6 +1742,7 @@ test "a carton changes no holding, no weekly figure and no reason to wait" {
   with_server(() => {
     trade = empty_warehouse(overstock: 200)
     add_usual_comparables()
+    wait_for_studies()
     (plain, held) = (trade.projection(), holdings(trade.title))
     packed = in_cartons_of(1000, trade.title)
     expect packed.text_at("reason") == "returns_will_refill" and holdings(trade.title) == held

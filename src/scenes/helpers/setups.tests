@@ -111,3 +111,51 @@ pub fn Trade.projection(self) -> Reply { @publisher.client.get("/titles/{@title}
 pub fn Trade.send_back(self, copies: Int, damaged: Int, weeks_ago: Int = 1) -> Int {
   move(@title, "return", copies, @slow.id, weeks_ago, damaged).int_at("id")
 }
+
+// ## Comparable titles
+// These are other publishers'. They count once a test has called `wait_for_studies`.
+
+// Titles of one category, and the one shop that took them.
+pub data Comparables { shop: Party, titles: List<Int> }
+
+pub fn add_comparables(category: Str, count: Int, copies: Int, weeks_ago: Int) -> Comparables {
+  publisher = another_publisher()
+  shop = add_shop("Shop for publisher {publisher.id}")
+  titles = List.filled_by(count, _ => stocked_title([shop], copies, weeks_ago, category, publisher))
+  Comparables { shop, titles }
+}
+
+// The shop sends back this many of each title.
+pub fn Comparables.send_back(self, copies: Int, weeks_ago: Int, damaged: Int = 0) {
+  for title in @titles {
+    expect move(title, "return", copies, @shop.id, weeks_ago, damaged).status() == 201
+  }
+}
+
+// Of 100 copies of each, 50 came back at this age. The shop has never reported.
+pub fn add_half_returned(category: Str, count: Int, age: Int, damaged: Int = 0) {
+  add_comparables(category, count, 100, weeks_ago: 30).send_back(50, 30 - age, damaged)
+}
+
+// Half of a shop's stock comes back after ten weeks, and a tenth of that is damaged.
+pub fn add_usual_comparables() { add_half_returned("crime", 3, age: 10, damaged: 5) }
+
+// The shop took 1,000 of each, and has reported every week that it sold none.
+pub fn add_unsold(category: Str, count: Int, weeks_ago: Size) -> Comparables {
+  added = add_comparables(category, count, 1000, weeks_ago)
+  report_weeks(added.shop, added.titles[0], steady(0, weeks: weeks_ago))
+  added
+}
+
+// Of 1,000 unsold copies of each, 800 came back after 17 weeks.
+pub fn add_mostly_returned(category: Str, count: Int, damaged: Int = 0) -> Comparables {
+  added = add_unsold(category, count, weeks_ago: 30)
+  added.send_back(800, weeks_ago: 13, damaged: damaged)
+  added
+}
+
+// A title whose only report is of its first week's sales, out of 1,000.
+pub fn add_sales_rate(sold: Int) {
+  added = add_comparables("crime", 1, 1000, weeks_ago: 13)
+  expect report(added.shop, 13, [(added.titles[0], sold)]).status() == 204
+}
