@@ -9,6 +9,10 @@ import server/request_search
 import server/scenarios { Reply, TestClient, anonymous, as_user, day, kill, start, wait }
 import server/test_db
 import server/two_worlds
+import ./scenes/helpers/checks {
+  expect_asks, expect_fade, expect_learned_from, expect_no_demand, expect_refill, expect_reprint,
+  expect_returns, expect_wait, usable_returns,
+}
 import ./scenes/helpers/requests {
   Party, Slip, add_account, add_publisher, add_shop, add_title, admin, admin_token, days_ago,
   deliver, delivered, holdings, isbn_of, let_pass, monday, move, named, order_reprint, post_title,
@@ -589,9 +593,9 @@ test "a title is studied again each week, even if nothing changed" {
 test "a reprint is advised when shops have too little to send back" {
   with_server(() => {
     reply = empty_warehouse(overstock: 59).projection()
-    expect reply.text_at("advice") == "reprint" and reply.int_at("reprint_copies") == 190
-    expect reply.int_at("horizon_weeks") == 6 and reply.int_at("demand_in_horizon") == 60
-    expect reply.text_at("learned_from") == "nothing" and reply.int_at("estimated_in_shops") == 59
+    expect_reprint(reply, demand: 60, copies: 190)
+    expect_learned_from(reply, "nothing", titles: 0)
+    expect reply.int_at("horizon_weeks") == 6 and reply.int_at("estimated_in_shops") == 59
     expect reply.int_at("weeks.size") == 19 and reply.int_at("weeks.18.closing_stock") == -190
   })
 }
@@ -599,13 +603,12 @@ test "a reprint is advised when shops have too little to send back" {
 test "a shop with a surplus is asked for it, until returns are expected anyway" {
   with_server(() => {
     trade = empty_warehouse(overstock: 200)
-    expect trade.projection().text_at("advice") == "ask_shops"
-    expect trade.projection().json_at("ask") == `[{"shop_id":2,"name":"Slow","copies":60}]`
+    expect_asks(trade.projection(), [(trade.slow, 60)])
 
     add_usual_comparables()
     wait_for_studies()
     reply = trade.projection()
-    expect reply.text_at("advice") == "wait" and reply.text_at("reason") == "returns_will_refill"
+    expect_wait(reply, "returns_will_refill")
     expect reply.text_at("first_short_week") == "2027-03-01"
     expect reply.json_at("weeks.2")
       == `{"week":"2027-03-15","demand":10,"usable_returns":90,"damaged_returns":10,"reprint_due":0,"closing_stock":60}`
@@ -618,7 +621,7 @@ test "returns that arrive damaged don't prevent a reprint" {
     add_half_returned("crime", 3, age: 10, damaged: 40)
     wait_for_studies()
     reply = trade.projection()
-    expect reply.text_at("advice") == "reprint" and reply.int_at("usable_returns_in_horizon") == 20
+    expect reply.text_at("advice") == "reprint" and usable_returns(reply) == 20
   })
 }
 
@@ -638,15 +641,15 @@ test "timing comes from the title's category, once that has enough titles" {
     trade = empty_warehouse(overstock: 200)
     add_half_returned("poetry", 2, age: 10)
     wait_for_studies()
-    expect trade.projection().text_at("learned_from") == "all_titles"
-    expect trade.projection().int_at("usable_returns_in_horizon") == 100
+    expect_learned_from(trade.projection(), "all_titles", titles: 2)
+    expect usable_returns(trade.projection()) == 100
 
     // These come back in the first week past the horizon.
     add_half_returned("crime", 3, age: 14)
     wait_for_studies()
     reply = trade.projection()
-    expect reply.text_at("learned_from") == "category" and reply.int_at("comparable_titles") == 3
-    expect reply.int_at("usable_returns_in_horizon") == 0
+    expect_learned_from(reply, "category", titles: 3)
+    expect usable_returns(reply) == 0
     expect reply.int_at("weeks.6.usable_returns") == 100
   })
 }
@@ -663,9 +666,8 @@ test "young titles in the category don't hide the later returns that others show
     add_half_returned("poetry", 3, age: 16, damaged: damaged)
     wait_for_studies()
     reply = projection_of(title)
-    expect reply.int_at("weeks.1.usable_returns") == usable
-    expect reply.int_at("weeks.1.damaged_returns") == 100 - usable
-    expect reply.text_at("learned_from") == "category" and reply.int_at("comparable_titles") == 3
+    expect_returns(reply, week: 1, usable, damaged: 100 - usable)
+    expect_learned_from(reply, "category", titles: 3)
   })
 }
 
@@ -754,7 +756,7 @@ test "a report for the wrong year doesn't make a new title comparable" {
     (trade, shop) = (empty_warehouse(overstock: 200), add_shop("Corner"))
     expect report(shop, 56, [(stocked_title([shop], 100), 1)]).status() == 204
     wait_for_studies()
-    expect trade.projection().text_at("learned_from") == "nothing"
+    expect_learned_from(trade.projection(), "nothing", titles: 0)
   })
 }
 
@@ -796,11 +798,6 @@ fn one_stray_copy() -> Trade {
   trade
 }
 
-fn expect_reprint(reply: Reply, demand: Int, copies: Int) {
-  expect reply.int_at("demand_in_horizon") == demand
-  expect reply.text_at("advice") == "reprint" and reply.int_at("reprint_copies") == copies
-}
-
 test "a stray copy in the warehouse doesn't hide a shortage" {
   with_server(() => expect_reprint(one_stray_copy().projection(), demand: 60, copies: 189))
 }
@@ -812,11 +809,6 @@ test "a stray copy that a sold-out shop gets and sells doesn't slow its pace" {
     expect report(trade.busy, 2, [(trade.title, 1)]).status() == 204
     expect_reprint(trade.projection(), demand: 60, copies: 190)
   })
-}
-
-fn expect_no_demand(reply: Reply) {
-  expect reply.int_at("demand_in_horizon") == 0
-  expect reply.text_at("advice") == "wait" and reply.text_at("reason") == "enough_stock"
 }
 
 test "with no sales reports, reorders are remembered through a shortage" {
@@ -909,11 +901,6 @@ test "a shop reports if it has reported any of the last four finished weeks" {
 
 // ## The age of a shop's stock
 
-fn expect_refill(reply: Reply, usable: Int) {
-  expect reply.int_at("usable_returns_in_horizon") == usable
-  expect reply.text_at("advice") == "wait" and reply.text_at("reason") == "returns_will_refill"
-}
-
 // Projects a book whose slow shop holds 1,000, and is shipped more last week and this week.
 fn topped_up(last_week: Int, this_week: Int) -> Reply {
   _ = add_mostly_returned("crime", 3)
@@ -933,7 +920,7 @@ test "extra copies that come to a tenth of a shop's stock make it new" {
   (last_week, this_week) = each((0, 100), (60, 46))
   with_server(() => {
     reply = topped_up(last_week, this_week)
-    expect reply.int_at("usable_returns_in_horizon") == 0
+    expect usable_returns(reply) == 0
     expect_reprint(reply, demand: 600, copies: 1700)
   })
 }
@@ -1026,8 +1013,9 @@ test "a shop isn't asked for copies to fill its own orders, but another shop is"
     for weeks_ago in 5..25 { supply(title, regular, 100, weeks_ago) }
     expect_reprint(projection_of(title), demand: 600, copies: 1900)
 
-    supply(title, add_shop("Overstocked"), 2000, weeks_ago: 24)
-    expect_asks(projection_of(title), [("Overstocked", 600)])
+    overstocked = add_shop("Overstocked")
+    supply(title, overstocked, 2000, weeks_ago: 24)
+    expect_asks(projection_of(title), [(overstocked, 600)])
   })
 }
 
@@ -1040,9 +1028,8 @@ test "a first return that's damaged doesn't write off those that are expected" {
     wait_for_studies()
     _ = trade.send_back(1, damaged: 1)
     reply = trade.projection()
-    expect reply.text_at("advice") == "wait" and reply.text_at("reason") == "returns_will_refill"
-    expect reply.int_at("weeks.2.usable_returns") == 88
-    expect reply.int_at("weeks.2.damaged_returns") == 12
+    expect_wait(reply, "returns_will_refill")
+    expect_returns(reply, week: 2, usable: 88, damaged: 12)
   })
 }
 
@@ -1050,8 +1037,7 @@ test "a first return that's damaged only makes an ask a little larger" {
   with_server(() => {
     trade = empty_warehouse(overstock: 201)
     _ = trade.send_back(1, damaged: 1)
-    expect trade.projection().text_at("advice") == "ask_shops"
-    expect trade.projection().json_at("ask") == `[{"shop_id":2,"name":"Slow","copies":62}]`
+    expect_asks(trade.projection(), [(trade.slow, 62)])
   })
 }
 
@@ -1063,10 +1049,10 @@ test "comparable titles' one damaged return only makes an ask a little larger" {
       == 201
     wait_for_studies()
     reply = trade.projection()
-    expect reply.int_at("comparable_titles") == 3 and reply.text_at("advice") == "ask_shops"
+    expect_learned_from(reply, "category", titles: 3)
 
     // All titles' rate is 2%, and the category's sample is made up at that, to 3.96%.
-    expect reply.json_at("ask") == `[{"shop_id":2,"name":"Slow","copies":63}]`
+    expect_asks(reply, [(trade.slow, 63)])
   })
 }
 
@@ -1077,9 +1063,8 @@ test "25 damaged copies count for half, and comparable titles for the rest" {
     wait_for_studies()
     _ = trade.send_back(25, damaged: 25)
     reply = trade.projection()
-    expect reply.int_at("usable_returns_in_horizon") == 45
-    expect reply.text_at("advice") == "ask_shops"
-    expect reply.json_at("ask") == `[{"shop_id":2,"name":"Slow","copies":34}]`
+    expect usable_returns(reply) == 45
+    expect_asks(reply, [(trade.slow, 34)])
   })
 }
 
@@ -1091,7 +1076,7 @@ test "a sound return doesn't take the rate below comparable titles'" {
     _ = trade.send_back(1, damaged: 0)
     reply = trade.projection()
     expect reply.int_at("title.warehouse") == 1
-    expect reply.int_at("usable_returns_in_horizon") == 90 and reply.text_at("advice") == "wait"
+    expect_refill(reply, usable: 90)
   })
 }
 
@@ -1103,12 +1088,11 @@ test "damage counts at once, whatever its day, until it's voided" {
     wait_for_studies()
     returned = trade.send_back(50, damaged: 50, weeks_ago: weeks_ago)
     reply = trade.projection()
-    expect reply.int_at("usable_returns_in_horizon") == 0
-    expect reply.text_at("advice") == "reprint" and reply.int_at("reprint_copies") == 190
+    expect usable_returns(reply) == 0
+    expect_reprint(reply, demand: 60, copies: 190)
 
     expect void(trade.title, returned).status() == 204
-    after = trade.projection()
-    expect after.int_at("usable_returns_in_horizon") == 112 and after.text_at("advice") == "wait"
+    expect_refill(trade.projection(), usable: 112)
   })
 }
 
@@ -1125,7 +1109,7 @@ test "returns that were learned from another category come with its damage" {
     trade = trade_that_learns_from_damage()
     wait_for_studies()
     reply = trade.projection()
-    expect reply.int_at("usable_returns_in_horizon") == 3
+    expect usable_returns(reply) == 3
     expect reply.int_at("weeks.2.damaged_returns") == 157
     expect_reprint(reply, demand: 60, copies: 187)
   })
@@ -1193,7 +1177,7 @@ test "a reprint that's on order isn't advised again, or counted twice as it arri
   with_server(() => {
     trade = empty_warehouse(overstock: 1)
     expect order_reprint(trade.publisher.client, trade.title, 190, monday(-2)).status() == 204
-    expect trade.projection().text_at("reason") == "reprint_on_order"
+    expect_wait(trade.projection(), "reprint_on_order")
     expect trade.projection().int_at("weeks.2.reprint_due") == 190
 
     delivery = move(trade.title, "delivery", 150).int_at("id")
@@ -1220,8 +1204,7 @@ test "correcting an old delivery doesn't use up a reprint on order" {
     expect move(title, "delivery", 80, weeks_ago: 9).status() == 201
     expect void(title, misdated).status() == 204
     expect delivered(title) == 0
-    reply = projection_of(title)
-    expect reply.text_at("advice") == "wait" and reply.text_at("reason") == "reprint_on_order"
+    expect_wait(projection_of(title), "reprint_on_order")
 
     expect deliver(title, 5, days_ago(15)).status() == 201
     expect deliver(title, 30, days_ago(14)).status() == 201
@@ -1309,11 +1292,6 @@ test "the fade is measured over the last 13 finished weeks" {
   })
 }
 
-fn expect_fade(reply: Reply, percent: Int, source: Str, measured: Int) {
-  expect reply.int_at("fade_percent") == percent and reply.text_at("fade_from") == source
-  expect reply.int_at("measured_fade_percent") == measured
-}
-
 test "a fading book needs a smaller reprint, even if its shop has stock through a shortage" {
   (shipped, demand) = each((3900, 3626), (4000, 3526))
   with_server(() => {
@@ -1357,7 +1335,7 @@ test "a fade that's tried is used for just that reply, even if it's zero" {
   with_server(() => {
     title = fading_title(7900)
     plain = projection_of(title)
-    expect plain.text_at("advice") == "wait" and plain.text_at("reason") == "enough_stock"
+    expect_wait(plain, "enough_stock")
 
     tried = try_fade(title, "0")
     expect_fade(tried, 0, "query", measured: 10)
@@ -1482,11 +1460,11 @@ test "a setting of zero overrules the measured fade, which is still shown" {
 test "a fade makes an ask smaller" {
   with_server(() => {
     trade = both_selling(overstock: 200)
-    expect trade.projection().json_at("ask") == `[{"shop_id":2,"name":"Slow","copies":60}]`
+    expect_asks(trade.projection(), [(trade.slow, 60)])
 
     expect set_fade(trade.publisher.client, trade.title, 10).status() == 204
     expect trade.projection().int_at("demand_in_horizon") == 42
-    expect trade.projection().json_at("ask") == `[{"shop_id":2,"name":"Slow","copies":42}]`
+    expect_asks(trade.projection(), [(trade.slow, 42)])
   })
 }
 
@@ -1504,12 +1482,10 @@ test "a fade leaves a shop more to return" {
     title = selling_title(280, 280, steady(10, weeks: 8))
     add_usual_comparables()
     wait_for_studies()
-    expect projection_of(title).int_at("weeks.2.usable_returns") == 76
-    expect projection_of(title).int_at("weeks.2.damaged_returns") == 9
+    expect_returns(projection_of(title), week: 2, usable: 76, damaged: 9)
 
     expect set_fade(admin(), title, 50).status() == 204
-    expect projection_of(title).int_at("weeks.2.usable_returns") == 86
-    expect projection_of(title).int_at("weeks.2.damaged_returns") == 10
+    expect_returns(projection_of(title), week: 2, usable: 86, damaged: 10)
   })
 }
 
@@ -1531,7 +1507,7 @@ test "a fade that's set or tried changes no holding, no lesson and no other titl
     other = stocked_title([silent], 500, weeks_ago: 8, publisher: birch)
     expect set_fade(birch.client, other, 5).status() == 204
     wait_for_studies()
-    expect projection_of(other).int_at("usable_returns_in_horizon") > 0
+    expect usable_returns(projection_of(other)) > 0
     before = all_but_projection(title, other)
 
     expect set_fade(admin(), title, 50).status() == 204 and try_fade(title, "30").status() == 200
@@ -1670,8 +1646,7 @@ test "a reprint is of whole cartons, after any copies that are on order" {
 test "loose copies count as stock, and can be delivered" {
   with_server(() => {
     title = selling_title(140, 80, steady(10, weeks: 8))
-    reply = in_cartons_of(24, title)
-    expect reply.text_at("advice") == "wait" and reply.text_at("reason") == "enough_stock"
+    expect_wait(in_cartons_of(24, title), "enough_stock")
     expect move(title, "delivery", 7).status() == 201 and warehouse(title) == 67
   })
 }
@@ -1684,23 +1659,16 @@ test "a warehouse that's one copy short needs a reprint, in whole cartons" {
   })
 }
 
-fn expect_asks(reply: Reply, asks: [(Str, Int)]) {
-  expect reply.text_at("advice") == "ask_shops" and reply.int_at("ask.size") == asks.size
-  for at, (name, copies) in asks {
-    expect reply.text_at("ask.{at}.name") == name and reply.int_at("ask.{at}.copies") == copies
-  }
-}
-
 test "a shop is asked for whole cartons, in the list of projections and with a fade too" {
   with_server(() => {
-    title = empty_warehouse(overstock: 200).title
+    Trade { title, slow, .. } = empty_warehouse(overstock: 200)
     for (carton, copies) in [(1, 60), (20, 60), (24, 72)] {
-      expect_asks(in_cartons_of(carton, title), [("Slow", copies)])
+      expect_asks(in_cartons_of(carton, title), [(slow, copies)])
     }
 
     expect admin().get("/projections").json_at("items.0") == projection_of(title).body
     expect try_fade(title, "10").int_at("demand_in_horizon") == 42
-    expect_asks(try_fade(title, "10"), [("Slow", 48)])
+    expect_asks(try_fade(title, "10"), [(slow, 48)])
   })
 }
 
@@ -1714,7 +1682,7 @@ test "a second shop is asked for the cartons that the first can't spare" {
     }
 
     for (carton, copies) in [(1, 12), (12, 12), (24, 24)] {
-      expect_asks(in_cartons_of(carton, title), [("North", 48), ("South", copies)])
+      expect_asks(in_cartons_of(carton, title), [(north, 48), (south, copies)])
     }
   })
 }
@@ -1724,16 +1692,16 @@ test "an ask in cartons closes the gap after damage" {
     trade = empty_warehouse(overstock: 250)
     _ = trade.send_back(50, damaged: 10, weeks_ago: 0)
     for (carton, copies) in [(1, 25), (5, 25), (24, 48)] {
-      expect_asks(in_cartons_of(carton, trade.title), [("Slow", copies)])
+      expect_asks(in_cartons_of(carton, trade.title), [(trade.slow, copies)])
     }
   })
 }
 
 test "a reprint is advised if a shop would have to fill a carton with copies that it will sell" {
   with_server(() => {
-    title = both_selling(overstock: 210).title
+    Trade { title, slow, .. } = both_selling(overstock: 210)
     expect holdings(title) == [0, 130]  // It will sell 60 of those within the horizon.
-    expect_asks(in_cartons_of(1, title), [("Slow", 60)])
+    expect_asks(in_cartons_of(1, title), [(slow, 60)])
     expect_reprint(in_cartons_of(24, title), demand: 60, copies: 264)
   })
 }

@@ -36,7 +36,7 @@ pub fn admin() -> TestClient { with_token("admin", admin_token) }
 pub fn named(name: Str) -> Text { json.object().put("name", name).finish() }
 
 // A publisher or a shop, and someone who's signed in for it.
-pub data Party { id: Int, account_id: Int, client: TestClient }
+pub data Party { id: Int, name: Text, account_id: Int, client: TestClient }
 
 pub fn add_publisher(name: Str) -> Party { add_party("publisher", name) }
 pub fn add_shop(name: Str) -> Party { add_party("shop", name) }
@@ -49,7 +49,7 @@ pub fn add_account(role: Str, name: Str, id: Int) -> Party {
   account = json.object().put("name", name).put("role", role).put("{role}_id", id).finish()
   account_id = admin().post("/accounts", account).int_at("id")
   token = admin().post("/accounts/{account_id}/token", "").text_at("token")
-  Party { id, account_id, client: with_token(name, token) }
+  Party { id, name, account_id, client: with_token(name, token) }
 }
 
 // ## Titles
