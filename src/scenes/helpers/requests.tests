@@ -2,6 +2,7 @@
 import json { Json }
 import time { Date }
 import server/scenarios { Reply, TestClient, as_user, kill, start, wait }
+import server/test_db
 
 // ## Time
 
@@ -146,6 +147,11 @@ pub fn report(shop: Party, weeks_ago: Int, sales: [(Int, Int)]) -> Reply {
   })
 
   shop.client.put(report_path(shop, weeks_ago), "\{\"sales\":[{lines.join(",")}]}")
+}
+
+// Each shop's known sales of each title, as they're saved.
+pub fn sold_totals() -> List<Text> {
+  test_db.rows("select sold from balance order by title_id, shop_id").map(row => row[0] else "null")
 }
 
 // ## Estimates
