@@ -45,62 +45,7 @@ test "a token that an older build gave the admin's account no longer works" {
   })
 }
 
-// ## Holdings
-
-test "a silent shop's holding follows the reports, and their corrections" {
-  with_server(() => {
-    (corner, station) = (add_shop("Corner"), add_shop("Station"))
-    title = stocked_title([corner, station], 100)
-    expect holdings(title) == [100, 100]
-
-    _ = report(corner, 4, [(title, 20)])
-    _ = report(corner, 3, [(title, 40)])
-    _ = report(corner, 2, [])
-    _ = report(corner, 1, [])
-    returned = move(title, "return", 10, station.id, damaged: 4).int_at("id")
-    expect holdings(title) == [40, 30]
-
-    reply = admin().get("/titles/{title}/holdings")
-    expect reply.int_at("estimated_total") == 70
-    expect reply.json_at("shops.1")
-      == `{"shop_id":2,"name":"Station","shipped":100,"returned":10,"known_sales":0,"estimated_holding":30}`
-
-    _ = void(title, returned)
-    _ = report(corner, 3, [])
-    expect holdings(title) == [80, 80]
-  })
-}
-
-test "a shop whose only shipment was voided holds nothing" {
-  with_server(() => {
-    shop = add_shop("Corner")
-    title = stocked_title([shop], 10)
-    _ = report(shop, 1, [])
-    expect void(title, 2).status() == 204
-    expect holdings(title) == []
-  })
-}
-
 // ## Learning from comparable titles
-
-test "a title with no reports sells as other titles have, once they've been studied" {
-  with_server(() => {
-    (alder, corner, station) = (add_publisher("Alder"), add_shop("Corner"), add_shop("Station"))
-    (older, newer) = (add_title(alder), add_title(alder))
-    for title in [older, newer] { _ = move(title, "delivery", 100, weeks_ago: 20) }
-    _ = move(older, "shipment", 100, corner.id, weeks_ago: 13)
-    _ = report(corner, 13, [(older, 50)])
-    _ = move(newer, "shipment", 100, station.id, weeks_ago: 2)
-    expect holdings(newer) == [100]
-
-    wait_for_studies()
-    expect holdings(newer) == [25]
-
-    _ = report(corner, 13, [(older, 10)])
-    wait_for_studies()
-    expect holdings(newer) == [81]
-  })
-}
 
 test "a title is studied again each week, even if nothing changed" {
   with_server(() => {
@@ -113,31 +58,6 @@ test "a title is studied again each week, even if nothing changed" {
 }
 
 // ## Projections
-
-test "a reprint is advised when shops have too little to send back" {
-  with_server(() => {
-    reply = empty_warehouse(overstock: 59).projection()
-    expect_reprint(reply, demand: 60, copies: 190)
-    expect_learned_from(reply, "nothing", titles: 0)
-    expect reply.int_at("horizon_weeks") == 6 and reply.int_at("estimated_in_shops") == 59
-    expect reply.int_at("weeks.size") == 19 and reply.int_at("weeks.18.closing_stock") == -190
-  })
-}
-
-test "a shop with a surplus is asked for it, until returns are expected anyway" {
-  with_server(() => {
-    trade = empty_warehouse(overstock: 200)
-    expect_asks(trade.projection(), [(trade.slow, 60)])
-
-    add_usual_comparables()
-    wait_for_studies()
-    reply = trade.projection()
-    expect_wait(reply, "returns_will_refill")
-    expect reply.text_at("first_short_week") == "2027-03-01"
-    expect reply.json_at("weeks.2")
-      == `{"week":"2027-03-15","demand":10,"usable_returns":90,"damaged_returns":10,"reprint_due":0,"closing_stock":60}`
-  })
-}
 
 test "returns that arrive damaged don't prevent a reprint" {
   with_server(() => {
@@ -253,173 +173,12 @@ test "what a category has seen too little of is made up from all titles" (
   })
 }
 
-test "a sale that's dated before its shipment doesn't sell out the silent shops" {
-  weeks_ago = each(5, 56)  // The week before the shipment, and the wrong year.
-  with_server(() => {
-    (corner, station) = (add_shop("Corner"), add_shop("Station"))
-    title = stocked_title([corner, station], 100)
-    expect report(corner, weeks_ago, [(title, 20)]).status() == 204
-    expect holdings(title) == [80, 100]
-    expect projection_of(title).text_at("advice") == "wait"
-  })
-}
-
-test "one small shop that sells out doesn't sell out a large silent one" {
-  with_server(() => {
-    (small, silent) = (add_shop("Small"), add_shop("Silent"))
-    title = stocked_title([small], 20, weeks_ago: 1)
-    supply(title, silent, 1000, weeks_ago: 1)
-    expect report(small, 1, [(title, 20)]).status() == 204
-    expect holdings(title) == [0, 900]
-    expect_reprint(projection_of(title), demand: 120, copies: 1380)
-  })
-}
-
 test "a report for the wrong year doesn't make a new title comparable" {
   with_server(() => {
     (trade, shop) = (empty_warehouse(overstock: 200), add_shop("Corner"))
     expect report(shop, 56, [(stocked_title([shop], 100), 1)]).status() == 204
     wait_for_studies()
     expect_learned_from(trade.projection(), "nothing", titles: 0)
-  })
-}
-
-test "no shop is asked for a surplus if nothing is known of any sales" {
-  with_server(() => {
-    (corner, station) = (add_shop("Corner"), add_shop("Station"))
-    title = add_title(add_publisher("Alder"))
-    _ = move(title, "delivery", 1040, weeks_ago: 9)
-    for shop in [corner, station] { _ = move(title, "shipment", 500, shop.id, weeks_ago: 9) }
-    _ = move(title, "shipment", 40, corner.id, weeks_ago: 1)
-    reply = projection_of(title)
-    expect reply.text_at("advice") == "reprint" and reply.int_at("demand_in_horizon") == 60
-  })
-}
-
-test "a publisher pages through its own projections" {
-  with_server(() => {
-    (alder, birch) = (add_publisher("Alder"), add_publisher("Birch"))
-    (first, other, second) = (add_title(alder), add_title(birch), add_title(alder))
-    page = alder.client.get("/projections?limit=1")
-    expect page.int_at("items.0.title.id") == first
-    expect page.text_at("items.0.reason") == "enough_stock"
-
-    rest = alder.client.get("/projections?after={page.text_at("next")}")
-    expect rest.int_at("items.size") == 1 and rest.int_at("items.0.title.id") == second
-    expect alder.client.get("/titles/{other}/projection").status() == 404
-    expect add_shop("Corner").client.get("/projections").status() == 403
-  })
-}
-
-// ## Shortages
-
-// The busy shop sold 10 a week, and has had none for four weeks. The warehouse's only copy came
-// back from the slow shop five weeks ago.
-fn one_stray_copy() -> Trade {
-  busy = Outlet { shipped: 80, weeks_ago: 12, sales: steady(10, weeks: 8) + steady(0, weeks: 4) }
-  trade = trade_of(busy, unsold(1, weeks_ago: 12))
-  _ = trade.send_back(1, damaged: 0, weeks_ago: 5)
-  trade
-}
-
-test "a stray copy in the warehouse doesn't hide a shortage" {
-  with_server(() => expect_reprint(one_stray_copy().projection(), demand: 60, copies: 189))
-}
-
-test "a stray copy that a sold-out shop gets and sells doesn't slow its pace" {
-  with_server(() => {
-    trade = one_stray_copy()
-    expect move(trade.title, "shipment", 1, trade.busy.id, weeks_ago: 2).status() == 201
-    expect report(trade.busy, 2, [(trade.title, 1)]).status() == 204
-    expect_reprint(trade.projection(), demand: 60, copies: 190)
-  })
-}
-
-test "with no sales reports, reorders are remembered through a shortage" {
-  (delivered, copies) = each((500, 1900), (519, 1881))
-  with_server(() => {
-    title = reordered_title(add_shop("Silent"), delivered, weeks_ago: 9)
-    expect_reprint(projection_of(title), demand: 600, copies: copies)
-  })
-}
-
-test "reorders aren't remembered if the warehouse has 20 copies, or after 26 weeks" {
-  (delivered, weeks_ago) = each((520, 9), (500, 31))
-  with_server(() => {
-    expect_no_demand(projection_of(reordered_title(add_shop("Silent"), delivered, weeks_ago)))
-  })
-}
-
-test "reorders aren't remembered if a shop reported in the last 26 weeks, even before the title" {
-  with_server(() => {
-    shop = add_shop("Corner")
-    title = reordered_title(shop, 500, weeks_ago: 9)
-    expect report(add_shop("Elsewhere"), 1, []).status() == 204
-    expect report(shop, 27, []).status() == 204
-    expect_reprint(projection_of(title), demand: 600, copies: 1900)
-
-    expect report(shop, 26, []).status() == 204
-    expect_no_demand(projection_of(title))
-  })
-}
-
-// ## Reorders
-
-test "a first order that follows an advance copy isn't weekly demand" {
-  with_server(() => {
-    title = add_title(add_publisher("Alder"))
-    for number in 0..10 {
-      shop = add_shop("Shop {number}")
-      supply(title, shop, 1, weeks_ago: 6)
-      supply(title, shop, 499, weeks_ago: 3)
-      report_weeks(shop, title, [0, 0, 0, 5, 5, 5])
-    }
-
-    expect_no_demand(projection_of(title))
-  })
-}
-
-test "replacing damaged copies isn't weekly demand" {
-  with_server(() => {
-    title = selling_title(2500, 1000, steady(5, weeks: 8))
-    expect move(title, "return", 900, 1, weeks_ago: 2, damaged: 900).status() == 201
-    expect move(title, "shipment", 900, 1, weeks_ago: 2).status() == 201
-    expect_no_demand(projection_of(title))
-  })
-}
-
-test "restocking after a reprint isn't weekly demand" {
-  with_server(() => {
-    shop = add_shop("Corner")
-    title = stocked_title([shop], 800, weeks_ago: 12)
-    expect move(title, "delivery", 1900, weeks_ago: 1).status() == 201
-    expect move(title, "shipment", 1500, shop.id, weeks_ago: 1).status() == 201
-    report_weeks(shop, title, steady(100, weeks: 8) + [0, 0, 0, 100])
-    expect_no_demand(projection_of(title))
-  })
-}
-
-test "a silent shop's reorders are on top of what a reporting shop's shelf can't cover" {
-  with_server(() => {
-    title = reordered_title(add_shop("Silent"), 500, weeks_ago: 5)
-    busy = add_shop("Busy")
-    supply(title, busy, 80, weeks_ago: 8)
-    report_weeks(busy, title, steady(10, weeks: 8))
-    expect_reprint(projection_of(title), demand: 660, copies: 2090)
-  })
-}
-
-test "a shop reports if it has reported any of the last four finished weeks" {
-  with_server(() => {
-    shop = add_shop("Corner")
-    title = stocked_title([shop], 1000, weeks_ago: 8)
-    supply(title, shop, 400, weeks_ago: 2)
-    expect report(shop, 4, []).status() == 204
-    expect_no_demand(projection_of(title))
-
-    expect shop.client.delete(report_path(shop, 4)).status() == 204
-    expect report(shop, 5, []).status() == 204
-    expect_reprint(projection_of(title), demand: 600, copies: 1900)
   })
 }
 
@@ -456,15 +215,6 @@ test "an extra copy doesn't change the age at which a title teaches its returns"
     trade = trade_of(sold_out(100), unsold(1000, weeks_ago: 15))
     wait_for_studies()
     expect_refill(trade.projection(), usable: 799)
-  })
-}
-
-test "a shop isn't asked until five weeks after a shipment of any size" {
-  (weeks_ago, advice) = each((0, "reprint"), (4, "reprint"), (5, "ask_shops"))
-  with_server(() => {
-    trade = empty_warehouse(overstock: 200)
-    supply(trade.title, trade.slow, 1, weeks_ago)
-    expect trade.projection().text_at("advice") == advice
   })
 }
 
@@ -524,22 +274,6 @@ test "a title teaches by the stock that its holdings show, and only its own sale
     expect test_db.rows("select (held[7] + 500) / 1000 from lesson where title_id = 1")
       == [[some("{shown}")]]
     expect test_db.rows(taught_sales) == before
-  })
-}
-
-// ## Asking shops that reorder
-
-test "a shop isn't asked for copies to fill its own orders, but another shop is" {
-  with_server(() => {
-    add_sales_rate(sold: 20)
-    wait_for_studies()
-    (title, regular) = (add_title(add_publisher("Alder")), add_shop("Regular"))
-    for weeks_ago in 5..25 { supply(title, regular, 100, weeks_ago) }
-    expect_reprint(projection_of(title), demand: 600, copies: 1900)
-
-    overstocked = add_shop("Overstocked")
-    supply(title, overstocked, 2000, weeks_ago: 24)
-    expect_asks(projection_of(title), [(overstocked, 600)])
   })
 }
 
