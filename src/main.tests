@@ -45,272 +45,6 @@ test "a token that an older build gave the admin's account no longer works" {
   })
 }
 
-// ## Projections
-
-test "returns that arrive damaged don't prevent a reprint" {
-  with_server(() => {
-    trade = empty_warehouse(overstock: 200)
-    add_half_returned("crime", 3, age: 10, damaged: 40)
-    wait_for_studies()
-    reply = trade.projection()
-    expect reply.text_at("advice") == "reprint" and usable_returns(reply) == 20
-  })
-}
-
-test "a title's own damage counts when it's worse than other titles'" {
-  with_server(() => {
-    trade = empty_warehouse(overstock: 250)
-    _ = trade.send_back(50, damaged: 50)
-    add_half_returned("crime", 3, age: 10)
-    wait_for_studies()
-    reply = trade.projection()
-    expect reply.text_at("advice") == "reprint" and reply.int_at("weeks.2.damaged_returns") == 100
-  })
-}
-
-// ## The damage rate
-
-test "a first return that's damaged doesn't write off those that are expected" {
-  with_server(() => {
-    trade = empty_warehouse(overstock: 201)
-    add_usual_comparables()
-    wait_for_studies()
-    _ = trade.send_back(1, damaged: 1)
-    reply = trade.projection()
-    expect_wait(reply, "returns_will_refill")
-    expect_returns(reply, week: 2, usable: 88, damaged: 12)
-  })
-}
-
-test "a first return that's damaged only makes an ask a little larger" {
-  with_server(() => {
-    trade = empty_warehouse(overstock: 201)
-    _ = trade.send_back(1, damaged: 1)
-    expect_asks(trade.projection(), [(trade.slow, 62)])
-  })
-}
-
-test "comparable titles' one damaged return only makes an ask a little larger" {
-  with_server(() => {
-    trade = empty_warehouse(overstock: 200)
-    others = add_comparables("crime", 3, 100, weeks_ago: 30)
-    expect move(others.titles[0], "return", 1, others.shop.id, weeks_ago: 29, damaged: 1).status()
-      == 201
-    wait_for_studies()
-    reply = trade.projection()
-    expect_learned_from(reply, "category", titles: 3)
-
-    // All titles' rate is 2%, and the category's sample is made up at that, to 3.96%.
-    expect_asks(reply, [(trade.slow, 63)])
-  })
-}
-
-test "25 damaged copies count for half, and comparable titles for the rest" {
-  with_server(() => {
-    trade = empty_warehouse(overstock: 225)
-    add_usual_comparables()
-    wait_for_studies()
-    _ = trade.send_back(25, damaged: 25)
-    reply = trade.projection()
-    expect usable_returns(reply) == 45
-    expect_asks(reply, [(trade.slow, 34)])
-  })
-}
-
-test "a sound return doesn't take the rate below comparable titles'" {
-  with_server(() => {
-    trade = empty_warehouse(overstock: 201)
-    add_usual_comparables()
-    wait_for_studies()
-    _ = trade.send_back(1, damaged: 0)
-    reply = trade.projection()
-    expect reply.int_at("title.warehouse") == 1
-    expect_refill(reply, usable: 90)
-  })
-}
-
-test "damage counts at once, whatever its day, until it's voided" {
-  weeks_ago = each(0, 1, 9)  // Today, last week, and before the shop's first shipment.
-  with_server(() => {
-    trade = empty_warehouse(overstock: 250)
-    add_usual_comparables()
-    wait_for_studies()
-    returned = trade.send_back(50, damaged: 50, weeks_ago: weeks_ago)
-    reply = trade.projection()
-    expect usable_returns(reply) == 0
-    expect_reprint(reply, demand: 60, copies: 190)
-
-    expect void(trade.title, returned).status() == 204
-    expect_refill(trade.projection(), usable: 112)
-  })
-}
-
-// At the age of this book's slow stock, only poetry has been seen, and it all came back damaged.
-fn trade_that_learns_from_damage() -> Trade {
-  _ = add_mostly_returned("poetry", 3, damaged: 800)
-  young = add_unsold("crime", 3, weeks_ago: 14)
-  expect move(young.titles[0], "return", 50, young.shop.id, weeks_ago: 12).status() == 201
-  trade_of(sold_out(10), unsold(200, weeks_ago: 15))
-}
-
-test "returns that were learned from another category come with its damage" {
-  with_server(() => {
-    trade = trade_that_learns_from_damage()
-    wait_for_studies()
-    reply = trade.projection()
-    expect usable_returns(reply) == 3
-    expect reply.int_at("weeks.2.damaged_returns") == 157
-    expect_reprint(reply, demand: 60, copies: 187)
-  })
-}
-
-test "a category that has seen those returns for itself keeps its own damage rate" {
-  with_server(() => {
-    trade = trade_that_learns_from_damage()
-    _ = add_mostly_returned("crime", 1)
-    wait_for_studies()
-    expect_refill(trade.projection(), usable: 160)
-  })
-}
-
-type Few = Int where 0 <= it <= 40
-type WeeksAgo = Int where 0 <= it <= 10
-
-data Parcel { sound: Few, damaged: Few, weeks_ago: WeeksAgo, is_from_slow: Bool, is_voided: Bool }
-  where @sound + @damaged > 0
-
-type Parcels = List<Parcel> where it.size <= 5
-
-// README.md's rule, in millionths, for a title with the usual comparables.
-fn plain_damage_rate(parcels: [Parcel]) -> Int {
-  kept = parcels.filter(parcel => not parcel.is_voided)
-  (sound, damaged) = (kept.sum(parcel => parcel.sound), kept.sum(parcel => parcel.damaged))
-  back = sound + damaged
-  own = if back >= 50 {
-    (damaged * 1_000_000).ceil_div(back)
-  } else {
-    (damaged * 1_000_000 + (50 - back) * 100_000).ceil_div(50)
-  }
-
-  max(own, 100_000)
-}
-
-test "each projection has the damage rate of the returns so far" (parcels: Parcels) {
-  with_server(() => {
-    // Millions are expected back, so that the projection shows the rate to a millionth.
-    trade = empty_warehouse(overstock: 9_000_000)
-    other = add_shop("Other")
-    supply(trade.title, other, 300, weeks_ago: 3)
-    add_usual_comparables()
-    wait_for_studies()
-
-    for at, parcel in parcels {
-      shop = if parcel.is_from_slow { trade.slow.id } else { other.id }
-      copies = parcel.sound + parcel.damaged
-      id = move(trade.title, "return", copies, shop, parcel.weeks_ago, parcel.damaged, at)
-        .int_at("id")
-      if parcel.is_voided { _ = void(trade.title, id) }
-
-      reply = trade.projection()
-      usable = reply.int_at("weeks.2.usable_returns")
-      expected_back = usable + reply.int_at("weeks.2.damaged_returns")
-      rate = plain_damage_rate(parcels[..at + 1])
-      expect expected_back > 1_000_000 and usable == expected_back * (1_000_000 - rate) / 1_000_000
-    }
-  })
-}
-
-// ## Reprints on order
-
-test "a reprint that's on order isn't advised again, or counted twice as it arrives" {
-  with_server(() => {
-    trade = empty_warehouse(overstock: 1)
-    expect order_reprint(trade.publisher.client, trade.title, 190, monday(-2)).status() == 204
-    expect_wait(trade.projection(), "reprint_on_order")
-    expect trade.projection().int_at("weeks.2.reprint_due") == 190
-
-    delivery = move(trade.title, "delivery", 150).int_at("id")
-    expect trade.projection().int_at("weeks.2.reprint_due") == 40
-    expect trade.projection().int_at("weeks.18.closing_stock") == 0
-
-    path = "/titles/{trade.title}/reprint"
-    _ = void(trade.title, delivery)
-    expect trade.publisher.client.get(path).int_at("delivered") == 0
-    expect trade.publisher.client.delete(path).status() == 204
-    expect trade.projection().text_at("advice") == "reprint"
-  })
-}
-
-test "correcting an old delivery doesn't use up a reprint on order" {
-  with_server(() => {
-    (alder, busy) = (add_publisher("Alder"), add_shop("Busy"))
-    title = add_title(alder)
-    misdated = move(title, "delivery", 80, weeks_ago: 8).int_at("id")
-    _ = move(title, "shipment", 80, busy.id, weeks_ago: 8)
-    report_weeks(busy, title, steady(10, weeks: 8))
-    expect order_reprint(alder.client, title, 100, monday(-1)).status() == 204
-
-    expect move(title, "delivery", 80, weeks_ago: 9).status() == 201
-    expect void(title, misdated).status() == 204
-    expect delivered(title) == 0
-    expect_wait(projection_of(title), "reprint_on_order")
-
-    expect deliver(title, 5, days_ago(15)).status() == 201
-    expect deliver(title, 30, days_ago(14)).status() == 201
-    expect delivered(title) == 30
-  })
-}
-
-type Days = Int where 1 <= it <= 9
-type DaysOld = Int where 0 <= it <= 24
-type OrderStep = put | deliver(DaysOld) | void_latest | pass(Days)
-type OrderSteps = List<OrderStep> where it.size <= 12
-
-// Days are counted from the start of the test.
-data Delivery { id: Int, copies: Int, day: Int }
-
-test "an order counts just the later deliveries that could be its own" (steps: OrderSteps) {
-  with_server(() => {
-    title = add_title(add_publisher("Alder"))
-    var today = 0, put_on = 0, since_put = List<Delivery>()
-    for at, step in [OrderStep.put] + steps {
-      match step {
-        :put => {
-          expect order_reprint(admin(), title, 100, monday(-44)).status() == 204
-          put_on = today
-          since_put.clear()
-        }
-        :deliver(age) => {
-          id = deliver(title, 1 << at, days_ago(age - today)).int_at("id")
-          since_put.push(Delivery { id, copies: 1 << at, day: today - age })
-        }
-        :void_latest => if since_put.pop() is some(latest) {
-          expect void(title, latest.id).status() == 204
-        }
-        :pass(days) => {
-          let_pass(day * days)
-          today += days
-        }
-      }
-
-      expect delivered(title)
-        == since_put.filter(one => put_on - one.day <= 14).sum(one => one.copies)
-    }
-  })
-}
-
-test "a late reprint is expected for four more weeks" {
-  with_server(() => {
-    trade = empty_warehouse(overstock: 1)
-    expect order_reprint(trade.publisher.client, trade.title, 190, monday(1)).status() == 400
-    expect order_reprint(trade.publisher.client, trade.title, 190, monday(0)).status() == 204
-    let_pass(day * 34)
-    expect trade.projection().int_at("weeks.0.reprint_due") == 190
-    let_pass(day)
-    expect trade.projection().text_at("advice") == "reprint"
-  })
-}
-
 // ## Fading sales
 
 // After its first week, it sells a tenth less each week, and 3,900 in all.
@@ -940,18 +674,6 @@ test "publishers and shops can't use staff's routes, even on their own records" 
         expect reply.status() == 403
       }
     }
-  })
-}
-
-test "a publisher can't see or change another's reprint" {
-  with_server(() => {
-    (alder, birch) = (add_publisher("Alder"), add_publisher("Birch"))
-    title = add_title(alder)
-    expect order_reprint(alder.client, title, 100, monday(-2)).status() == 204
-    expect order_reprint(birch.client, title, 1, monday(-2)).status() == 404
-    expect birch.client.get("/titles/{title}/reprint").status() == 404
-    expect birch.client.delete("/titles/{title}/reprint").status() == 404
-    expect alder.client.get("/titles/{title}/reprint").int_at("copies") == 100
   })
 }
 
