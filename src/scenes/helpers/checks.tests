@@ -1,7 +1,7 @@
-// What scenes expect of a projection.
+// What scenes expect of the replies.
 import json
 import server/scenarios { Reply }
-import ./requests { Party }
+import ./requests { Party, admin, projection_of }
 
 pub fn expect_wait(reply: Reply, reason: Str) {
   expect reply.text_at("advice") == "wait" and reply.text_at("reason") == reason
@@ -48,3 +48,11 @@ pub fn expect_returns(reply: Reply, week: Int, usable: Int, damaged: Int) {
 
 // Within the horizon.
 pub fn usable_returns(reply: Reply) -> Int { reply.int_at("usable_returns_in_horizon") }
+
+// Checks each place where the first title is shown.
+pub fn expect_carton(copies: Int) {
+  expect admin().get("/titles").int_at("items.0.carton_copies") == copies
+  expect admin().get("/titles/1").int_at("carton_copies") == copies
+  expect projection_of(1).int_at("title.carton_copies") == copies
+  expect admin().get("/projections").int_at("items.0.title.carton_copies") == copies
+}
