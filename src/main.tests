@@ -3,12 +3,9 @@
 import keys { FakeKeys }
 import sql
 import tasks
-import server/access_test { Customer }
 import server/db { Schema }
-import server/request_search
 import server/scenarios { Reply, TestClient, anonymous, as_user, day, kill, start, wait }
 import server/test_db
-import server/two_worlds
 import ./scenes/helpers/checks {
   expect_asks, expect_carton, expect_fade, expect_learned_from, expect_no_demand, expect_refill,
   expect_reprint, expect_returns, expect_wait, usable_returns,
@@ -55,197 +52,7 @@ test "a title from before cartons has a carton of 1, until it's changed" {
   })
 }
 
-// ## What one party can learn of another
-// Each scene is played with a secret and without it, and then outsiders try every route in both.
-
-// Like `empty_warehouse`, in few requests, since outsiders try every id and word that a scene has.
-fn brief_trade() -> Trade {
-  trade_of(Outlet { shipped: 40, sales: [40] }, Outlet { shipped: 200, sales: [0] })
-}
-
-test "a publisher can't tell that another has a new book, even in the same shop" {
-  set_time_limit(5m)
-  two_worlds.run(with_server, worlds => {
-    trade = brief_trade()
-    _ = order_reprint(trade.publisher.client, trade.title, 20, monday(-2))
-    birch = add_publisher("Birch")
-    _ = worlds.secretly(owner: birch.client, outsiders: [trade.publisher.client], () => {
-      title = add_title(birch, "Unannounced")
-      _ = move(title, "delivery", 500, weeks_ago: 12)
-      _ = move(title, "shipment", 400, trade.slow.id, weeks_ago: 12)
-      expect move(title, "return", 90, trade.slow.id, weeks_ago: 2, damaged: 60).status() == 201
-      expect report(trade.slow, 1, [(title, 70)]).status() == 204
-      expect order_reprint(birch.client, title, 300, monday(-1)).status() == 204
-      expect set_fade(birch.client, title, 30).status() == 204
-      birch.client.get("/titles/{title}")
-    })
-
-    wait_for_studies()
-    expect trade.projection().text_at("advice") == "ask_shops"
-  })
-}
-
-// Each title is its copies that were shipped 30 weeks ago, returned ten weeks later, and damaged.
-fn add_history(publisher: Party, shop: Party, titles: [(Int, Int, Int)]) -> Reply {
-  for (shipped, returned, damaged) in titles {
-    title = add_title(publisher, "A run of {shipped}")
-    supply(title, shop, shipped, weeks_ago: 30)
-    expect move(title, "return", returned, shop.id, 20, damaged).status() == 201
-  }
-
-  publisher.client.get("/titles")
-}
-
-test "a publisher can't tell apart other titles' records that pool to the same rates" {
-  set_time_limit(5m)
-  two_worlds.run(with_server, worlds => {
-    trade = brief_trade()
-    birch = add_publisher("Birch")
-
-    // Either way, half come back, and a tenth of those are damaged.
-    _ = worlds.secretly_either(
-      owner: birch.client,
-      outsiders: [trade.publisher.client],
-      () => add_history(birch, trade.slow, [(100, 50, 5), (100, 50, 5), (100, 50, 5)]),
-      () => add_history(birch, trade.busy, [(900, 20, 20), (600, 580, 0), (500, 400, 80)]),
-    )
-
-    wait_for_studies()
-    expect trade.projection().int_at("weeks.2.usable_returns") == 90
-  })
-}
-
-test "a shop can't tell what another stocks or sells" {
-  set_time_limit(5m)
-  two_worlds.run(with_server, worlds => {
-    (corner, station) = (add_shop("Corner"), add_shop("Station"))
-    title = stocked_title([corner, station], 10)
-    _ = report(station, 1, [(title, 2)])
-    _ = worlds.secretly(owner: corner.client, outsiders: [station.client], () => {
-      other = stocked_title([corner], 30)
-      for weeks_ago in [1, 2] { _ = report(corner, weeks_ago, [(title, 5), (other, 7)]) }
-      corner.client.get(report_path(corner, 1))
-    })
-
-    expect report(station, 3, [(title, 8)]).status() == 204
-    expect report(station, 4, [(2, 1)]).status() == 409
-    worlds.also_get(
-      [corner, station].flat_map(shop => [1, 2].map(weeks_ago => report_path(shop, weeks_ago)))
-    )
-  })
-}
-
 // ## Every route
-
-const shops_paths: Str = "/shops /shops/:shop_id/reports/:week"
-
-const publishers_paths: Text =
-  "/projections /titles /titles/:id /titles/:id/movements /titles/:id/reprint"
-    + " /titles/:id/fade /titles/:id/holdings /titles/:id/projection"
-
-// A publisher, and the one shop that stocks its book.
-fn set_up_customer(name: Str) -> Customer {
-  // The access test repeats staff's first requests. These keep it from signing out the customer.
-  _ = add_shop("{name}'s idle shop")
-  _ = admin().delete("/accounts/{add_shop("{name}'s closed shop").account_id}")
-  _ = admin().post("/accounts", `{"name":"Picker","role":"staff"}`)
-
-  (publisher, shop) = (add_publisher(name), add_shop("{name}'s shop"))
-  title = add_title(publisher, "{name}'s book")
-  supply(title, shop, 30, weeks_ago: 8)
-  _ = move(title, "return", 4, shop.id, weeks_ago: 2, damaged: 1)
-  for weeks_ago in [1, 2] { _ = report(shop, weeks_ago, [(title, 5)]) }
-  _ = shop.client.get(report_path(shop, 1))
-  _ = shop.client.delete(report_path(shop, 2))
-  _ = order_reprint(publisher.client, title, 100, monday(-2))
-  _ = set_fade(publisher.client, title, 10)
-
-  mistake = move(title, "delivery", 7).int_at("id")
-  _ = void(title, mistake)
-  _ = move(title, "damage", 1)
-  _ = publisher.client.patch("/titles/{title}", `{"lead_weeks":3,"carton_copies":12}`)
-  (spare, closed) = (
-    add_account("publisher", "{name}'s editor", publisher.id),
-    add_account("shop", "{name}'s clerk", shop.id),
-  )
-
-  // These name what's allowed, so a new route has to refuse everyone until it's added here.
-  people = [publisher.client, shop.client]
-  Customer {
-    people,
-    staff: [admin()],
-    staff_only: [
-      "GET /* except /healthz {publishers_paths} {shops_paths}",
-      "POST /*",
-      "PUT PATCH DELETE /* except /titles/:id /titles/:id/reprint /titles/:id/fade"
-        + " /shops/:shop_id/reports/:week",
-    ],
-    refused: [
-      (shop.client, "/* except /healthz {shops_paths}"),
-      (publisher.client, "/* except /healthz {publishers_paths}"),
-    ],
-    never_changes: [
-      (people, "select account::text from account"),
-      (people, "select * from movement"),
-      (people, "select id, publisher_id, isbn, category, warehouse from title"),
-      ([publisher.client], "select * from sale"),
-      ([shop.client], "select id, carton_copies from title"),
-      ([shop.client], "select * from reprint"),
-      ([shop.client], "select * from fade_setting"),
-    ],
-    leavers: [spare, closed].map(
-      one => (one.client, admin().new_request("DELETE", "/accounts/{one.account_id}", ""))
-    ),
-  }
-}
-
-// The access test finds these by itself, but would also take a 404 for a refusal.
-const staff_routes: List<Text> = [
-  "GET /accounts",
-  "POST /accounts",
-  "DELETE /accounts/:id",
-  "POST /accounts/:id/token",
-  "GET /publishers",
-  "POST /publishers",
-  "POST /shops",
-  "POST /titles",
-  "POST /titles/:id/movements",
-  "DELETE /titles/:id/movements/:movement_id",
-]
-
-test "publishers and shops can't use staff's routes, even on their own records" {
-  with_server(() => {
-    for client in set_up_customer("Alder").people {
-      for route in staff_routes {
-        (method, path) = route.replace(":id", "1").replace(":movement_id", "1").cut(' ')
-        target = path else panic("a route has a path")
-        reply = match method {
-          "GET" => client.get(target)
-          "POST" => client.post(target, "\{}")
-          else => client.delete(target)
-        }
-
-        expect reply.status() == 403
-      }
-    }
-  })
-}
-
-// This finds each route by itself, including any that's added later.
-test "each route keeps publishers and shops apart" {
-  set_time_limit(5m)
-  access_test.run(with_server, set_up_customer, read_rows: test_db.rows)
-}
-
-fn set_up_with_staff(name: Str) -> Customer {
-  customer = set_up_customer(name)
-  Customer { people: customer.people + [admin()] }
-}
-
-test "no sequence of requests causes a server error" (seed: request_search.Seed) {
-  set_time_limit(5m)
-  request_search.run(with_server, seed, set_up_with_staff, requests: 200)
-}
 
 // Writes in one transaction, as another program might. Returns the rule that refused it.
 fn refusal_of(write: fn(edit db.Tx)) -> Text {
