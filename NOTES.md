@@ -40,9 +40,12 @@
 - An import or a repair in SQL has to change movements and their totals in one transaction. The server
   won't start on an older database whose totals differ from its movements.
 - A warehouse's stock, and one shop's shipments of one title, are each at most 1,000,000,000 copies.
+- A publisher's, a shop's or a title's name has 1 to 200 characters, and isn't blank. No two publishers
+  or two shops share one. An account's has 1 to 100, and may be another's too.
 - The admin's account can't be removed, and its only token is ADMIN_TOKEN.
 - A report is saved whole or not at all. It has at most 10,000 lines, and its refusal names one ISBN
-  that's at fault. An unknown ISBN is refused just as one that the shop was never sent.
+  that's at fault. An unknown ISBN is refused just as one that the shop was never sent. A line of 0
+  copies is dropped, even for an unknown ISBN, and the rest read back in order of ISBN.
 - Estimates are kept in thousandths of a copy and rounded when they're shown, so the shops' holdings
   may not add up exactly to their total.
 - What a title teaches is worked out within about five minutes of its being added, by the API or in
@@ -51,8 +54,8 @@
   advice follow any change at once.
 - The sales rate that a title teaches goes by its own records alone, as if none of its copies sold until
   a shop reported.
-- A title has one reprint on order at a time, due within two years. If it's late, it's expected this
-  week, and after four weeks, not at all.
+- A title has one reprint on order at a time, due within 730 days. If it's late, it's expected this
+  week, and after four weeks, not at all. More may be delivered than was ordered.
 - The horizon counts this week as a whole one. Advice can be `wait` although orders go unfilled for some
   weeks before the returns come, and `first_short_week` then shows when that begins.
 - A shop isn't asked for a surplus until five weeks after its latest shipment, of any size, and none is
@@ -66,6 +69,8 @@
   shop reports and for the pace of reorders, even if it's for a week before they had the title. One that
   leaves the title out is a week with no sales, for the fade too.
 - A shop's first week of shipments isn't counted as a reorder.
+- Of more than 50 comparable titles, the newest with a year of history come first, and then the oldest
+  of the rest. A change of category counts at once.
 - A sales rate that's learned from under 50 of comparable titles' copies is scaled down. So is a chance
   of a return that's learned from under 50 copies of titles from any category.
 - Comparable titles' rates leave out returns that are dated in the week of their last study, or before

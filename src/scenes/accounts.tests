@@ -1,4 +1,5 @@
 // Accounts, their roles and their tokens.
+import json
 import keys
 import server/scenarios
 import ../main { server_keys, with_server }
@@ -44,5 +45,14 @@ test "an account acts for exactly the party that its role calls for" {
     expect admin().post("/accounts", `{"name":"a","role":"staff","shop_id":1}`).status() == 400
     expect admin().post("/accounts", `{"name":"a","role":"shop","shop_id":9}`).status() == 404
     expect admin().post("/accounts", `{"name":"a","role":"staff"}`).status() == 201
+  })
+}
+
+test "an account's name has at most 100 characters, and may be another's too" {
+  with_server(() => {
+    for (size, status) in [(101, 400), (100, 201), (100, 201)] {
+      account = json.object().put("name", "é".repeat(size)).put("role", "staff").finish()
+      expect admin().post("/accounts", account).status() == status
+    }
   })
 }

@@ -4,7 +4,7 @@ import server/scenarios
 import ../main { server_keys, with_server }
 import ./helpers/checks { expect_asks, expect_learned_from, expect_reprint, expect_wait }
 import ./helpers/requests {
-  add_publisher, add_shop, add_title, move, projection_of, wait_for_studies,
+  add_publisher, add_shop, add_title, admin, move, projection_of, wait_for_studies,
 }
 import ./helpers/setups { add_sales_rate, add_usual_comparables, empty_warehouse, supply }
 
@@ -33,6 +33,18 @@ test "a shop with a surplus is asked for it, until returns are expected anyway" 
     expect reply.text_at("first_short_week") == "2027-03-01"
     expect reply.json_at("weeks.2")
       == `{"week":"2027-03-15","demand":10,"usable_returns":90,"damaged_returns":10,"reprint_due":0,"closing_stock":60}`
+  })
+}
+
+test "a lead time is from 1 to 52 weeks, and sets the horizon" {
+  with_server(() => {
+    title = add_title(add_publisher("Alder"))
+    for (weeks, status) in [(0, 400), (53, 400), (52, 200)] {
+      expect admin().patch("/titles/{title}", "\{\"lead_weeks\":{weeks}}").status() == status
+    }
+
+    reply = projection_of(title)
+    expect reply.int_at("horizon_weeks") == 56 and reply.int_at("weeks.size") == 69
   })
 }
 

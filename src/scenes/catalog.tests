@@ -16,6 +16,16 @@ test "staff add a publisher once" {
   })
 }
 
+test "a shop's name has at most 200 characters, and is its own" {
+  with_server(() => {
+    expect admin().post("/shops", named("é".repeat(201))).status() == 400
+    expect admin().post("/shops", named("é".repeat(200))).status() == 201
+
+    second = admin().post("/shops", named("é".repeat(200)))
+    expect second.status() == 409 and second.text_at("code") == "name_taken"
+  })
+}
+
 test "staff see every shop, and a shop only itself" {
   with_server(() => {
     (corner, _) = (add_shop("Corner"), add_shop("Station"))

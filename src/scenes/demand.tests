@@ -2,9 +2,9 @@
 import keys
 import server/scenarios
 import ../main { server_keys, with_server }
-import ./helpers/checks { expect_no_demand, expect_reprint }
+import ./helpers/checks { expect_asks, expect_fade, expect_no_demand, expect_reprint }
 import ./helpers/requests {
-  add_publisher, add_shop, add_title, move, projection_of, report, report_path,
+  add_publisher, add_shop, add_title, deliver, monday, move, projection_of, report, report_path,
 }
 import ./helpers/setups {
   Outlet, Trade, reordered_title, report_weeks, selling_title, steady, stocked_title, supply,
@@ -76,11 +76,14 @@ test "a shop reports if it has reported any of the last four finished weeks" {
 
 // ## Shortages
 
-// The busy shop sold 10 a week, and has had none for four weeks. The warehouse's only copy came
-// back from the slow shop five weeks ago.
+// A shop that sold 10 a week, and has had none for four weeks.
+fn long_sold_out() -> Outlet {
+  Outlet { shipped: 80, weeks_ago: 12, sales: steady(10, weeks: 8) + steady(0, weeks: 4) }
+}
+
+// The warehouse's only copy came back from the slow shop five weeks ago.
 fn one_stray_copy() -> Trade {
-  busy = Outlet { shipped: 80, weeks_ago: 12, sales: steady(10, weeks: 8) + steady(0, weeks: 4) }
-  trade = trade_of(busy, unsold(1, weeks_ago: 12))
+  trade = trade_of(long_sold_out(), unsold(1, weeks_ago: 12))
   _ = trade.send_back(1, damaged: 0, weeks_ago: 5)
   trade
 }
@@ -95,6 +98,22 @@ test "a stray copy that a sold-out shop gets and sells doesn't slow its pace" {
     expect move(trade.title, "shipment", 1, trade.busy.id, weeks_ago: 2).status() == 201
     expect report(trade.busy, 2, [(trade.title, 1)]).status() == 204
     expect_reprint(trade.projection(), demand: 60, copies: 190)
+  })
+}
+
+// All shops' paces come to just over 10 a week, and the third shop's reorders of 10 aren't added.
+test "a short week's demand is the greater of all shops' paces and the pace of reorders" {
+  (in_warehouse, fade, demand, asked) = each((10, 0, 120, 110), (11, 10, 42, 31))
+  with_server(() => {
+    trade = trade_of(long_sold_out(), unsold(10_000, weeks_ago: 12))
+    third = add_shop("Third")
+    for weeks_ago in 1..=12 { supply(trade.title, third, 10, weeks_ago) }
+    expect deliver(trade.title, in_warehouse, monday(12)).status() == 201
+
+    reply = trade.projection()
+    expect_fade(reply, fade, "sales", measured: fade)
+    expect reply.int_at("demand_in_horizon") == demand
+    expect_asks(reply, [(trade.slow, asked)])
   })
 }
 

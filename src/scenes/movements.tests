@@ -1,10 +1,12 @@
 // Recording and voiding movements.
 import keys
 import tasks
+import time { Date }
 import server/scenarios { Reply }
 import ../main { server_keys, with_server }
 import ./helpers/requests {
-  Slip, add_publisher, add_shop, add_title, admin, days_ago, holdings, move, void, warehouse,
+  Slip, add_publisher, add_shop, add_title, admin, days_ago, deliver, holdings, move, void,
+  warehouse,
 }
 import ./helpers/setups { stocked_title }
 
@@ -43,6 +45,15 @@ test "a movement that makes no sense is refused" {
     expect move(title, "return", 5, shop.id, damaged: 6).status() == 400
     expect move(title, "shipment", 5, 99).status() == 404
     expect move(99, "delivery", 5).status() == 404
+  })
+}
+
+test "a movement is dated from 2000-01-03 to today" {
+  with_server(() => {
+    title = add_title(add_publisher("Alder"))
+    expect deliver(title, 5, Date { year: 2000, month: 1, day: 3 }).status() == 201
+    expect deliver(title, 5, Date { year: 2000, month: 1, day: 2 }).status() == 400
+    expect deliver(title, 5, days_ago(-1)).status() == 400
   })
 }
 

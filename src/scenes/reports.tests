@@ -6,9 +6,9 @@ import server/scenarios
 import server/test_db
 import ../main { server_keys, with_server }
 import ./helpers/requests {
-  add_publisher, add_shop, admin, isbn_of, move, report, report_path, sold_totals,
+  add_publisher, add_shop, admin, isbn_of, move, post_title, report, report_path, sold_totals,
 }
-import ./helpers/setups { stocked_title }
+import ./helpers/setups { stocked_title, supply }
 
 with scenarios
 with Keys, keys.KeyChecks = server_keys()
@@ -30,6 +30,25 @@ test "a week's report replaces the last version, and can be withdrawn" {
     expect shop.client.delete(report_path(shop, 1)).status() == 204
     expect shop.client.get(report_path(shop, 1)).status() == 404
     expect sold_totals() == ["1", "0"]
+  })
+}
+
+test "a report reads back in order of ISBN, without the lines that sold none" {
+  with_server(() => {
+    (alder, shop) = (add_publisher("Alder"), add_shop("Corner"))
+    (lowest, middle, highest, unknown) = (1, 2, 3, 99)
+    for number in [highest, middle, lowest] {
+      supply(
+        post_title(alder, isbn_of(number), "A Book", "crime").int_at("id"),
+        shop,
+        10,
+        weeks_ago: 2,
+      )
+    }
+
+    expect report(shop, 1, [(highest, 3), (middle, 0), (unknown, 0), (lowest, 2)]).status() == 204
+    expect shop.client.get(report_path(shop, 1)).json_at("sales")
+      == `[{"isbn":"9780000000019","copies":2},{"isbn":"9780000000033","copies":3}]`
   })
 }
 

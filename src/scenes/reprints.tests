@@ -89,6 +89,34 @@ test "an order counts just the later deliveries that could be its own" (steps: O
   })
 }
 
+test "a reprint is due within 730 days" {
+  with_server(() => {
+    title = add_title(add_publisher("Alder"))
+    expect order_reprint(admin(), title, 100, days_ago(-731)).status() == 400
+    expect order_reprint(admin(), title, 100, days_ago(-730)).status() == 204
+  })
+}
+
+test "a delivery of more than was ordered leaves nothing to come" {
+  with_server(() => {
+    title = add_title(add_publisher("Alder"))
+    for days_ahead in [730, 7] {
+      expect order_reprint(admin(), title, 100, days_ago(-days_ahead)).status() == 204
+    }
+
+    expect deliver(title, 120, days_ago(0)).status() == 201
+    expect admin().get("/titles/{title}/reprint").int_at("copies") == 100
+    expect delivered(title) == 120
+
+    reply = projection_of(title)
+    expect reply.int_at("weeks.size") == 19
+    for week in 0..19 {
+      expect reply.int_at("weeks.{week}.reprint_due") == 0
+      expect reply.int_at("weeks.{week}.closing_stock") == 120
+    }
+  })
+}
+
 test "a late reprint is expected for four more weeks" {
   with_server(() => {
     trade = empty_warehouse(overstock: 1)

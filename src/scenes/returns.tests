@@ -6,11 +6,11 @@ import ./helpers/checks {
   expect_learned_from, expect_refill, expect_reprint, expect_returns, usable_returns,
 }
 import ./helpers/requests {
-  Party, add_publisher, add_shop, move, projection_of, report, wait_for_studies,
+  Party, add_publisher, add_shop, admin, move, projection_of, report, wait_for_studies,
 }
 import ./helpers/setups {
-  add_half_returned, add_mostly_returned, empty_warehouse, sold_out, stocked_title, supply,
-  trade_of, unsold,
+  add_comparables, add_half_returned, add_mostly_returned, empty_warehouse, sold_out, stocked_title,
+  supply, trade_of, unsold,
 }
 
 with scenarios
@@ -33,6 +33,35 @@ test "timing comes from the title's category, once that has enough titles" {
     expect_learned_from(reply, "category", titles: 3)
     expect usable_returns(reply) == 0
     expect reply.int_at("weeks.6.usable_returns") == 100
+  })
+}
+
+test "the 50 comparable titles are the newest that have a year of history" {
+  set_time_limit(120s)
+  with_server(() => {
+    for weeks_ago in [53, 51] { _ = add_comparables("crime", 1, 10_000, weeks_ago) }
+    add_comparables("crime", 50, 100, weeks_ago: 52).send_back(50, weeks_ago: 35)
+    title = stocked_title([add_shop("Corner")], 200, weeks_ago: 15)
+    wait_for_studies()
+    expect_learned_from(projection_of(title), "category", titles: 50)
+    expect usable_returns(projection_of(title)) == 100
+  })
+}
+
+test "a title that changes its category learns from the new one at once" {
+  with_server(() => {
+    add_comparables("crime", 3, 100, weeks_ago: 30).send_back(50, weeks_ago: 13)
+    add_comparables("poetry", 3, 100, weeks_ago: 30).send_back(20, weeks_ago: 13)
+    title = stocked_title([add_shop("Corner")], 200, weeks_ago: 15)
+    wait_for_studies()
+    expect usable_returns(projection_of(title)) == 100
+
+    expect admin().patch("/titles/{title}", `{"category":"poetry"}`).status() == 200
+    expect usable_returns(projection_of(title)) == 40
+
+    expect admin().patch("/titles/{title}", `{"category":"travel"}`).status() == 200
+    expect usable_returns(projection_of(title)) == 70
+    expect_learned_from(projection_of(title), "all_titles", titles: 6)
   })
 }
 
