@@ -3,8 +3,9 @@ import ./advice { Advice, OnOrder, ShopCopies, Situation }
 import ./damage
 import ./fade { Fade, Overrides }
 import ./fractions { everything }
+import ./history { History }
 import ./projection
-import ./replay { History, ShopEstimate }
+import ./replay { ShopEstimate }
 import ./stock { CartonCopies, Copies }
 import ./timing { Timing }
 

@@ -1,7 +1,7 @@
 // A made-up market whose true stock is known, to see how close the estimates come.
 import random
 import ./fractions { to_copies }
-import ./replay { Activity, ShopHistory }
+import ./history { Activity, ShopHistory }
 import ./stock { Balance }
 
 data Market { history: History, true_stock: Int, later_usable_returns: Int }

@@ -3,8 +3,8 @@ import sql { Row }
 import server/db { Tx }
 import ./access { OpenTitle }
 import ./calendar { Week }
+import ./history { Activity, History, ShopHistory }
 import ./pace
-import ./replay { Activity, History, ShopHistory }
 import ./stock { Balance }
 
 data ShopRow is Row { id: Int, name: Text, balance: Balance }

@@ -1,68 +1,13 @@
 // Estimates shops' stock by going through a title's history a week at a time. In each week, a shop
 // that didn't report is taken to have sold the same share of its stock as those that did.
-import sql { Row }
 import ./calendar { Week }
-import ./damage { Returns }
 import ./fade { Pairs, ShopWeek }
 import ./fractions { Share, Thousandths, made_up_ratio, one_copy, portion }
+import ./history { Activity, History, ShopHistory }
 import ./holding { Holding }
 import ./pace { Figure, recent_weeks, stale_weeks }
-import ./stock { Balance, Copies }
+import ./stock { Copies }
 import ./timing { Lesson }
-
-// One shop's dealings in one title in one week.
-pub data Activity is Row {
-  shipped: Copies = 0,
-  returned: Copies = 0,
-  damaged: Copies = 0,
-  sold: Copies = 0,
-}
-
-pub data ShopHistory {
-  id: Int,
-  balance: Balance,
-  activity: Map<Week, Activity>,  // Quiet weeks are left out.
-  reported: Set<Week>,
-}
-
-pub data History {
-  shops: List<ShopHistory>,
-  warehouse_changes: Map<Week, Int> = Map(),
-  this_week: Week,
-} where @shops.all(shop => shop.adds_up())
-
-// The balance is a saved running total, and the activity is read from the entries. No estimate is
-// made if they disagree.
-fn ShopHistory.adds_up(self) -> Bool {
-  weeks = @activity.values()
-  @balance.shipped == weeks.sum(week => week.shipped)
-    and @balance.returned == weeks.sum(week => week.returned)
-    and @balance.sold == weeks.sum(week => week.sold)
-}
-
-// Whether the shop counts as one that reports, as that week begins.
-fn ShopHistory.reports_at(self, week: Week) -> Bool {
-  for earlier in week - recent_weeks..week {
-    if @reported.has(earlier) { return true }
-  }
-
-  false
-}
-
-// These are for claims, and mustn't call `returns`, or they'd share its mistakes.
-pub spec fn History.copies_back(self) -> Int { @shops.sum(shop => shop.balance.returned) }
-pub spec fn History.damaged_back(self) -> Int { @shops.sum(shop => shop.damaged_back()) }
-pub spec fn ShopHistory.damaged_back(self) -> Int { @activity.values().sum(week => week.damaged) }
-
-// Every return, whatever its day. A Lesson leaves out those that say nothing about timing.
-pub fn History.returns(self) -> Returns {
-  claim result.copies == @copies_back() and result.damaged == @damaged_back()
-
-  Returns {
-    copies: @shops.sum(shop => shop.activity.values().sum(week => week.returned)),
-    damaged: @shops.sum(shop => shop.activity.values().sum(week => week.damaged)),
-  }
-}
 
 pub data ShopEstimate {
   id: Int,
@@ -195,14 +140,6 @@ fn Sample.sales_rate(self, all_stock: Thousandths, earlier_rate: Share) -> Share
   made_up_ratio(@sold, @stock, (all_stock / 5).clamp(least_sample, ample_sample), earlier_rate)
 }
 
-fn History.first_week(self) -> Week {
-  claim every shop in @shops {
-    every week, _ in shop.activity { result <= week }
-  }
-
-  @shops.filter_map(shop => shop.activity.keys().min()).min() else @this_week
-}
-
 // What decides which weeks count toward the pace of reorders.
 type Reorders {
   copies: Map<Week, Int>,          // Ordered again by all of the shops, even those that report.
@@ -211,9 +148,9 @@ type Reorders {
 }
 
 // A shop's first week of shipments fills its shelves, and won't be repeated, so it's left out.
-fn History.reorders(self) -> Reorders {
+fn reorders_of(history: History) -> Reorders {
   var copies = Map<Week, Int>(), reported_weeks = Set<Week>()
-  for shop in @shops {
+  for shop in history.shops {
     reported_weeks.add_all(shop.reported)
     shipments = shop.activity.filter((_, activity) => activity.shipped > 0)
     first = shipments.keys().min() else continue
@@ -251,41 +188,41 @@ fn Reorders.window_before(self, end: Week) -> Window {
 fn Shelf.weekly_reorders(self, shop: ShopHistory, window: Window) -> Thousandths {
   if shop.reports_at(window.end) { return 0 }
   first = @shipments?.first else return 0
-  copies = window.weeks.sum(week => if week > first { shop.shipped_in(week) } else { 0 })
+  copies = window.weeks.sum(week => if week > first { shipped_in(shop, week) } else { 0 })
   copies * one_copy / recent_weeks
 }
 
-fn ShopHistory.shipped_in(self, week: Week) -> Copies { @activity.get(week)?.shipped else 0 }
+fn shipped_in(shop: ShopHistory, week: Week) -> Copies { shop.activity.get(week)?.shipped else 0 }
 
 // With this many copies, the warehouse isn't short, however many are wanted.
 const ample_copies = 20
 
 // Whether the warehouse both began and ended that week empty, or with a few copies that were less
 // than a week's demand. The shelves mustn't have that week's sales yet.
-fn History.was_short(self, week: Week, shelves: [Shelf], reorders: Reorders) -> Bool {
+fn was_short(history: History, week: Week, shelves: [Shelf], reorders: Reorders) -> Bool {
   var at_start = 0
-  for earlier, change in @warehouse_changes {
+  for earlier, change in history.warehouse_changes {
     if earlier < week { at_start += change }
   }
 
-  most = max(at_start, at_start + (@warehouse_changes.get(week) else 0))
+  most = max(at_start, at_start + (history.warehouse_changes.get(week) else 0))
   if most <= 0 { return true }
   if most >= ample_copies { return false }
   if most * one_copy < shelves.sum(shelf => shelf.weekly_sales()) { return true }
 
   window = reorders.window_before(week)
   var reordered = 0
-  for at, shop in @shops { reordered += shelves[at].weekly_reorders(shop, window) }
+  for at, shop in history.shops { reordered += shelves[at].weekly_reorders(shop, window) }
   most * one_copy < reordered
 }
 
-spec fn ShopHistory.was_shipped_before(self, end: Int) -> Bool {
-  any week, activity in @activity { week < end and activity.shipped > 0 }
-}
-
 // What a shop's week teaches, which is nothing before its first shipment.
-spec fn ShopHistory.taught_in(self, week: Int) -> Activity {
-  if @was_shipped_before(week + 1) { @activity.get(week) else Activity {} } else { Activity {} }
+spec fn taught_in(shop: ShopHistory, week: Int) -> Activity {
+  if shop.was_shipped_before(week + 1) {
+    shop.activity.get(week) else Activity {}
+  } else {
+    Activity {}
+  }
 }
 
 // `opening_rate` is the share of their stock that shops sell each week, until one reports.
@@ -299,15 +236,15 @@ pub fn replay(history: History, opening_rate: Share) -> Findings {
   // The lesson has every return from a shop's first shipment to the last finished week.
   spec finished = range_list(history.first_week(), history.this_week)
   claim result.lesson.returned.sum()
-    == 1000 * finished.sum(week => history.shops.sum(shop => shop.taught_in(week).returned))
+    == 1000 * finished.sum(week => history.shops.sum(shop => taught_in(shop, week).returned))
   claim result.lesson.damaged
-    == 1000 * finished.sum(week => history.shops.sum(shop => shop.taught_in(week).damaged))
+    == 1000 * finished.sum(week => history.shops.sum(shop => taught_in(shop, week).damaged))
 
   // A title is only as old as its first shipment, whatever is dated before that.
   claim result.lesson.weeks
     == finished.count(week => history.shops.any(shop => shop.was_shipped_before(week + 1)))
 
-  var reorders = history.reorders()
+  var reorders = reorders_of(history)
   var shelves = List.filled(history.shops.size, Shelf {}), rate = opening_rate, lesson = Lesson {}
   for week in history.first_week()..history.this_week {
     spec done = range_list(history.first_week(), week)
@@ -318,9 +255,9 @@ pub fn replay(history: History, opening_rate: Share) -> Findings {
     }
 
     invariant lesson.returned.sum()
-      == 1000 * done.sum(past => history.shops.sum(shop => shop.taught_in(past).returned))
+      == 1000 * done.sum(past => history.shops.sum(shop => taught_in(shop, past).returned))
     invariant lesson.damaged
-      == 1000 * done.sum(past => history.shops.sum(shop => shop.taught_in(past).damaged))
+      == 1000 * done.sum(past => history.shops.sum(shop => taught_in(shop, past).damaged))
     invariant lesson.weeks
       == done.count(past => history.shops.any(shop => shop.was_shipped_before(past + 1)))
 
@@ -341,16 +278,16 @@ pub fn replay(history: History, opening_rate: Share) -> Findings {
     lesson.reported_stock += sample.stock
     lesson.reported_sales += sample.sold
 
-    is_short = history.was_short(week, shelves, reorders)
+    is_short = was_short(history, week, shelves, reorders)
     if is_short { reorders.short_weeks.add(week) }
     spec returned_before = lesson.returned.sum()
     spec damaged_before = lesson.damaged
     for at, edit shelf in shelves {
       invariant every i, shop in history.shops { shelves[i].has_begun(shop, week) }
       invariant lesson.returned.sum()
-        == returned_before + 1000 * history.shops[..at].sum(shop => shop.taught_in(week).returned)
+        == returned_before + 1000 * history.shops[..at].sum(shop => taught_in(shop, week).returned)
       invariant lesson.damaged
-        == damaged_before + 1000 * history.shops[..at].sum(shop => shop.taught_in(week).damaged)
+        == damaged_before + 1000 * history.shops[..at].sum(shop => taught_in(shop, week).damaged)
 
       sold = shelf.sell(rate)
       shelf.note_sales(sold, is_short)
@@ -368,17 +305,17 @@ pub fn replay(history: History, opening_rate: Share) -> Findings {
   window = reorders.window_before(history.this_week)
   Findings {
     shops: List.filled_by(shelves.size, at => shelves[at].estimate(history.shops[at], window)),
-    pairs: history.pairs(shelves),
+    pairs: pairs_of(history, shelves),
     lesson,
   }
 }
 
 // The shelves must have every finished week's sales.
-fn History.pairs(self, shelves: [Shelf]) -> Pairs {
+fn pairs_of(history: History, shelves: [Shelf]) -> Pairs {
   var pairs = Pairs {}
-  for at, shop in @shops {
+  for at, shop in history.shops {
     sales = shelves[at].sales
-    first = @this_week - sales.size
+    first = history.this_week - sales.size
     weeks = List.filled_by(sales.size, later => {
       ShopWeek { sales: sales[later], is_reported: shop.reported.has(first + later) }
     })

@@ -1,17 +1,6 @@
 import ./fractions { ratio }
-
-fn shop_with(weeks: [(Week, Activity)], reported: [Week] = []) -> ShopHistory {
-  ShopHistory {
-    id: 0,
-    balance: Balance {
-      shipped: weeks.sum(((_, week)) => week.shipped),
-      returned: weeks.sum(((_, week)) => week.returned),
-      sold: weeks.sum(((_, week)) => week.sold),
-    },
-    activity: Map.of_pairs(copy weeks),
-    reported: Set.of(reported),
-  }
-}
+import ./history { shop_with }
+import ./stock { Balance }
 
 fn holdings(shops: [ShopHistory], this_week: Week, opening_rate: Share = 0) -> List<Int> {
   replay(History { shops: copy shops, this_week }, opening_rate).shops
@@ -145,15 +134,6 @@ test "the pace of reorders leaves out first orders, old ones and the unfinished 
   findings = replay(History { shops: [regular, newcomer], warehouse_changes, this_week: 10 }, 0)
   expect findings.reorder_pace() == 5_000
   expect findings.shops.map(shop => shop.age) == [0, 2]
-}
-
-test "totals that differ from a shop's entries are noticed" {
-  shop = shop_with([(0, Activity { shipped: 10, sold: 3 }), (4, Activity { returned: 2 })])
-  expect shop.adds_up()
-
-  (shipped, returned, sold) = each((11, 2, 3), (10, 0, 3), (10, 2, 4))
-  wrong = ShopHistory { ..shop, balance: Balance { shipped, returned, sold } }
-  expect not wrong.adds_up()
 }
 
 type Early = Int where 0 <= it <= 7

@@ -10,8 +10,9 @@ import server/jobs_sql
 import ./access { OpenTitle, Titles }
 import ./calendar
 import ./fractions { Share }
+import ./history { History }
 import ./records
-import ./replay { History }
+import ./replay
 import ./timing { Lesson, Timing }
 
 // A title is studied this soon after a change, so that a burst of entries is studied once.

@@ -13,10 +13,11 @@ import ./calendar { Week }
 import ./fade { Overrides }
 import ./fade_settings
 import ./fractions { everything, nearest_copy, to_copies }
+import ./history { ShopHistory }
 import ./outlook
 import ./projection
 import ./records { Records }
-import ./replay { ShopHistory }
+import ./replay
 import ./reprints
 import ./study { Basis, Comparables }
 import ./titles { Title }
