@@ -5,7 +5,8 @@ import ./fade { Pairs, ShopWeek }
 import ./fractions { Share, Thousandths, made_up_ratio, one_copy, portion }
 import ./history { Activity, History, ShopHistory }
 import ./holding { Holding }
-import ./pace { Figure, recent_weeks, stale_weeks }
+import ./pace { Figure, stale_weeks }
+import ./reorders { Reorders }
 import ./stock { Copies }
 import ./timing { Lesson }
 
@@ -28,8 +29,8 @@ pub spec fn estimates_each(shops: [ShopHistory], estimates: [ShopEstimate]) -> B
 
 pub data Findings { shops: List<ShopEstimate>, pairs: Pairs, lesson: Lesson }
 
-// The weeks of a shop's shipments so far, and the copies that it's had since its stock was new.
-data Shipments { first: Week, latest: Week, new_in: Week, added: Int = 0 }
+// When a shop was last shipped copies, when its stock was last new, and what it's had since then.
+data Shipments { latest: Week, new_in: Week, added: Int = 0 }
 
 // A few extra copies don't put off the return of the rest. So the stock is new again only once they
 // come to a tenth of what the shop `held` before this shipment.
@@ -49,6 +50,7 @@ type Shelf {
   shipments: Shipments? = none,
   activity: Activity = Activity {},
   has_reported: Bool = false,
+  reordered: Copies = 0,
   sales: Deque<Figure> = Deque(),  // For each week since its first shipment that isn't stale.
 }
 
@@ -64,6 +66,9 @@ fn Shelf.begin_week(edit self, shop: ShopHistory, week: Week) {
 
   @activity = shop.activity.get(week) else Activity {}
   @has_reported = shop.reported.has(week)
+
+  // A shop's first week of shipments fills its shelves, and won't be repeated.
+  @reordered = if @shipments is none { 0 } else { @activity.shipped }
   if @activity.shipped == 0 { return }
 
   held = @stock()
@@ -71,7 +76,7 @@ fn Shelf.begin_week(edit self, shop: ShopHistory, week: Week) {
   if edit @shipments is some(shipments) {
     shipments.add(week, @activity.shipped, held)
   } else {
-    @shipments = Shipments { first: week, latest: week, new_in: week }
+    @shipments = Shipments { latest: week, new_in: week }
   }
 }
 
@@ -140,60 +145,6 @@ fn Sample.sales_rate(self, all_stock: Thousandths, earlier_rate: Share) -> Share
   made_up_ratio(@sold, @stock, (all_stock / 5).clamp(least_sample, ample_sample), earlier_rate)
 }
 
-// What decides which weeks count toward the pace of reorders.
-type Reorders {
-  copies: Map<Week, Int>,          // Ordered again by all of the shops, even those that report.
-  reported_weeks: Set<Week>,       // By any of the shops.
-  short_weeks: Set<Week> = Set(),  // So far in the history.
-}
-
-// A shop's first week of shipments fills its shelves, and won't be repeated, so it's left out.
-fn reorders_of(history: History) -> Reorders {
-  var copies = Map<Week, Int>(), reported_weeks = Set<Week>()
-  for shop in history.shops {
-    reported_weeks.add_all(shop.reported)
-    shipments = shop.activity.filter((_, activity) => activity.shipped > 0)
-    first = shipments.keys().min() else continue
-    for week, activity in shipments {
-      if week != first { copies.get_or_insert(week, 0) += activity.shipped }
-    }
-  }
-
-  Reorders { copies, reported_weeks }
-}
-
-// The weeks that give the pace of reorders, as the week `end` begins.
-data Window { weeks: List<Week>, end: Week }
-
-// With no reports, reorders are the only sign of demand, so they have to outlast a shortage.
-fn Reorders.window_before(self, end: Week) -> Window {
-  claim result.end == end
-
-  start = end - stale_weeks
-  has_reports = @reported_weeks.any(week => start <= week < end)
-  var reordered = pace.quiet_weeks, counted = List<Week>()
-  for week in start..end {
-    figure = Figure {
-      amount: (@copies.get(week) else 0) * one_copy,
-      is_capped: not has_reports and @short_weeks.has(week),
-    }
-
-    if reordered.add(figure) { counted.push(week) }
-  }
-
-  Window { weeks: counted.last_items(recent_weeks), end }
-}
-
-// A shop's reports show what it needs, so its shipments aren't taken as a sign of that.
-fn Shelf.weekly_reorders(self, shop: ShopHistory, window: Window) -> Thousandths {
-  if shop.reports_at(window.end) { return 0 }
-  first = @shipments?.first else return 0
-  copies = window.weeks.sum(week => if week > first { shipped_in(shop, week) } else { 0 })
-  copies * one_copy / recent_weeks
-}
-
-fn shipped_in(shop: ShopHistory, week: Week) -> Copies { shop.activity.get(week)?.shipped else 0 }
-
 // With this many copies, the warehouse isn't short, however many are wanted.
 const ample_copies = 20
 
@@ -209,11 +160,7 @@ fn was_short(history: History, week: Week, shelves: [Shelf], reorders: Reorders)
   if most <= 0 { return true }
   if most >= ample_copies { return false }
   if most * one_copy < shelves.sum(shelf => shelf.weekly_sales()) { return true }
-
-  window = reorders.window_before(week)
-  var reordered = 0
-  for at, shop in history.shops { reordered += shelves[at].weekly_reorders(shop, window) }
-  most * one_copy < reordered
+  most * one_copy < reorders.paces(history.shops, week).sum()
 }
 
 // What a shop's week teaches, which is nothing before its first shipment.
@@ -244,7 +191,7 @@ pub fn replay(history: History, opening_rate: Share) -> Findings {
   claim result.lesson.weeks
     == finished.count(week => history.shops.any(shop => shop.was_shipped_before(week + 1)))
 
-  var reorders = reorders_of(history)
+  var reorders = Reorders(history)
   var shelves = List.filled(history.shops.size, Shelf {}), rate = opening_rate, lesson = Lesson {}
   for week in history.first_week()..history.this_week {
     spec done = range_list(history.first_week(), week)
@@ -279,7 +226,7 @@ pub fn replay(history: History, opening_rate: Share) -> Findings {
     lesson.reported_sales += sample.sold
 
     is_short = was_short(history, week, shelves, reorders)
-    if is_short { reorders.short_weeks.add(week) }
+    reorders.add_week(shelves.map(shelf => shelf.reordered), is_short)
     spec returned_before = lesson.returned.sum()
     spec damaged_before = lesson.damaged
     for at, edit shelf in shelves {
@@ -302,9 +249,11 @@ pub fn replay(history: History, opening_rate: Share) -> Findings {
     shelf.remove(shelf.activity.returned)
   }
 
-  window = reorders.window_before(history.this_week)
+  paces = reorders.paces(history.shops, history.this_week)
   Findings {
-    shops: List.filled_by(shelves.size, at => shelves[at].estimate(history.shops[at], window)),
+    shops: List.filled_by(shelves.size, at => {
+      shelves[at].estimate(history.shops[at], history.this_week, paces[at])
+    }),
     pairs: pairs_of(history, shelves),
     lesson,
   }
@@ -326,8 +275,12 @@ fn pairs_of(history: History, shelves: [Shelf]) -> Pairs {
   pairs
 }
 
-fn Shelf.estimate(self, shop: ShopHistory, window: Window) -> ShopEstimate {
-  this_week = window.end
+fn Shelf.estimate(
+  self,
+  shop: ShopHistory,
+  this_week: Week,
+  weekly_reorders: Thousandths,
+) -> ShopEstimate {
   ShopEstimate {
     id: shop.id,
     holding: Holding(shop.balance, @unreported_sales),
@@ -335,6 +288,6 @@ fn Shelf.estimate(self, shop: ShopHistory, window: Window) -> ShopEstimate {
     age: this_week - (@shipments?.new_in else this_week),
     weeks_since_shipment: this_week - (@shipments?.latest else this_week),
     reports: shop.reports_at(this_week),
-    weekly_reorders: @weekly_reorders(shop, window),
+    weekly_reorders,
   }
 }
