@@ -1,6 +1,6 @@
-import ./fractions { ratio }
+import ./fractions { one_copy, ratio }
 import ./history { shop_with }
-import ./stock { Balance }
+import ./stock { Balance, Copies }
 
 fn holdings(shops: [ShopHistory], this_week: Week, opening_rate: Share = 0) -> List<Int> {
   replay(History { shops: copy shops, this_week }, opening_rate).shops
