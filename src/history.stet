@@ -45,6 +45,8 @@ pub fn History.first_week(self) -> Week {
 
 // Whether the shop counts as one that reports, as that week begins.
 pub fn ShopHistory.reports_at(self, week: Week) -> Bool {
+  claim result == any earlier in week - 4..week { @reported.has(earlier) }
+
   for earlier in week - recent_weeks..week {
     if @reported.has(earlier) { return true }
   }
