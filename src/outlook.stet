@@ -75,9 +75,7 @@ pub fn assess(
   findings = replay.replay(history, learned.sales_rate)
   horizon = lead_weeks + margin_weeks
   chosen = fade.choose(own_fade, findings.pairs)
-
-  // A fragile book shouldn't be judged by sturdier ones.
-  damage_rate = max(learned.damage_rate, damage.rate(history.returns(), learned.damage_rate))
+  damage_rate = damage.of_title(history.returns(), learned.damage_rate)
 
   // With no sign of how fast the title sells, any shop may have sold out.
   knows_sales = findings.lesson.reported_stock > 0 or learned.sales_rate > 0

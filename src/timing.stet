@@ -81,9 +81,6 @@ pub fn learn(lessons: [Lesson], assumed: Timing = no_returns) -> Timing {
   // However few have come back, one damaged copy adds at most two percentage points.
   claim (result.damage_rate - assumed.damage_rate) * 100 <= 2 * damaged * everything
 
-  var damage_rate = damage.rate(pooled_returns(lessons), assumed.damage_rate)
-  if borrows_returns(lessons, assumed) { damage_rate = max(damage_rate, assumed.damage_rate) }
-
   Timing {
     chances: List.filled_by(
       oldest + 1,
@@ -94,7 +91,11 @@ pub fn learn(lessons: [Lesson], assumed: Timing = no_returns) -> Timing {
         assumed.return_chance(age),
       ),
     ),
-    damage_rate,
+    damage_rate: damage.of_comparables(
+      pooled_returns(lessons),
+      assumed.damage_rate,
+      borrows_returns(lessons, assumed),
+    ),
     sales_rate: made_up_ratio(
       lessons.sum(one => one.reported_sales),
       lessons.sum(one => one.reported_stock),
