@@ -7,7 +7,7 @@ import ./history { History }
 import ./projection
 import ./replay { ShopEstimate }
 import ./stock { CartonCopies, Copies }
-import ./timing { Timing }
+import ./rates { Rates }
 
 // The horizon is this much longer than a reprint takes, so that one is advised before it's too
 // late.
@@ -20,7 +20,7 @@ pub data Outlook { shops: List<ShopEstimate>, fade: Fade, situation: Situation, 
 
 pub fn assess(
   history: History,
-  learned: Timing,
+  learned: Rates,
   warehouse: Copies,
   on_order: OnOrder,
   lead_weeks: Size,
@@ -106,7 +106,7 @@ pub fn assess(
 pub proof fn days_of_returns_make_no_difference(
   one: History,
   other: History,
-  learned: Timing,
+  learned: Rates,
   warehouse: Copies,
   on_order: OnOrder,
   lead_weeks: Size,

@@ -69,7 +69,7 @@ fn is_within(percent: Int, estimate: Int, truth: Int) -> Bool {
 
 test "the estimates come close to a market in which most shops are silent" {
   seed: u64 = each(100, 200, 300, 400, 500)
-  learned = timing.learn([seed + 1, seed + 2, seed + 3].map(other => {
+  learned = rates.learn([seed + 1, seed + 2, seed + 3].map(other => {
     replay.replay(market(other, 40).history, 0).lesson
   }))
 
@@ -92,7 +92,7 @@ type Parcels = List<Parcel> where it.size <= 5
 
 // Three shops are shipped copies in week 2, and it's now week 5. A parcel can be dated week 6 if
 // the week turns while a request is being served.
-fn damage_rate_after(parcels: [Parcel], learned: Timing) -> Int {
+fn damage_rate_after(parcels: [Parcel], learned: Rates) -> Int {
   shops = List.filled_by(3, id => {
     var activity = Map.of_pairs([(2, Activity { shipped: 1000 })])
     for parcel in parcels.filter(one => one.shop == id) {
@@ -114,9 +114,9 @@ test "the days of a title's returns make no difference to its damage rate" (
   other_weeks: [Week; 5],
   comparables_damaged: Few,
 ) {
-  var lesson = timing.Lesson {}
+  var lesson = rates.Lesson {}
   lesson.observe(10, 0, 70, comparables_damaged)
-  learned = timing.learn([lesson])
+  learned = rates.learn([lesson])
   redated = List.filled_by(parcels.size, at => Parcel { ..parcels[at], week: other_weeks[at] })
   expect damage_rate_after(redated, learned) == damage_rate_after(parcels, learned)
 }
@@ -150,7 +150,7 @@ test "whatever it's shipped, a shop that reports adds only what its shelf can't 
 ) {
   shops = List.filled_by(accounts.size, id => accounts[id].history(id))
   history = History { shops, warehouse_changes: Map.of_pairs([(-1, 20)]), this_week: 8 }
-  assessed = assess(history, timing.learn([]), 20, OnOrder {}, 2, 1, Overrides { query: 0 })
+  assessed = assess(history, rates.learn([]), 20, OnOrder {}, 2, 1, Overrides { query: 0 })
 
   last_four = [4, 5, 6, 7]
   reporting =
@@ -171,7 +171,7 @@ test "whatever it's shipped, a shop that reports adds only what its shelf can't 
 // ## The age of a shop's stock
 
 // The returns that are expected by each week, from a shop that was shipped these and sold none.
-fn returns_after(shipments: [(Int, Int)], learned: Timing) -> List<Int> {
+fn returns_after(shipments: [(Int, Int)], learned: Rates) -> List<Int> {
   var activity = Map<Int, Activity>()
   for (week, copies) in shipments { activity.get_or_insert(week, Activity {}).shipped += copies }
 
@@ -190,9 +190,9 @@ test "extra copies that come to under a tenth of a shop's stock put off none of 
   more: Stocking,
   returns_in: Few,
 ) {
-  var lesson = timing.Lesson {}
+  var lesson = rates.Lesson {}
   lesson.observe(8 + returns_in % 19, 100_000, 80, 0)
-  learned = timing.learn([lesson])
+  learned = rates.learn([lesson])
 
   first = (0, 10 * extras.sum(((_, copies)) => copies) + more)
   without = returns_after([first], learned)

@@ -3,7 +3,7 @@ import ./fade { Percent, slowed }
 import ./fractions { Share, Thousandths, everything, nearest_copy, one_copy, portion, to_copies }
 import ./pace
 import ./replay { ShopEstimate }
-import ./timing { Timing }
+import ./rates { Rates }
 
 // One shop's coming weeks.
 data Course { orders: List<Int>, returns: List<Int> }
@@ -13,7 +13,7 @@ pub spec data Progress { left: Int, pace: Int, returned: Int }
 
 // README.md's rule for one shop. It doesn't depend on how far ahead a caller looks, so a surplus
 // and a projection expect the same returns.
-pub spec fn progress(shop: ShopEstimate, learned: Timing, fade: Percent, weeks: Int) -> Progress {
+pub spec fn progress(shop: ShopEstimate, learned: Rates, fade: Percent, weeks: Int) -> Progress {
   claim result.left >= 0 and result.pace >= 0 and result.returned >= 0
   claim result.left + result.returned <= shop.holding.amount
 
@@ -32,14 +32,14 @@ pub spec fn progress(shop: ShopEstimate, learned: Timing, fade: Percent, weeks: 
   }
 }
 
-spec fn ordered_in(week: Int, shop: ShopEstimate, learned: Timing, fade: Percent) -> Int {
+spec fn ordered_in(week: Int, shop: ShopEstimate, learned: Rates, fade: Percent) -> Int {
   before = progress(shop, learned, fade, week)
   max(before.pace * (100 - fade) / 100 - before.left, 0)
 }
 
 // A shop goes on from its recent pace, which falls by the fade as each week begins. It orders what
 // its shelf can't cover, and returns some of what's left.
-fn course(shop: ShopEstimate, learned: Timing, fade: Percent, weeks: Size) -> Course {
+fn course(shop: ShopEstimate, learned: Rates, fade: Percent, weeks: Size) -> Course {
   claim result.orders.size == weeks and result.returns.size == weeks
   claim 0 <= result.returns.sum() <= shop.holding.amount
   claim every week in 0..weeks { result.orders[week] == ordered_in(week, shop, learned, fade) }
@@ -74,14 +74,14 @@ fn course(shop: ShopEstimate, learned: Timing, fade: Percent, weeks: Size) -> Co
 
 // The shop's stock, less its sales at its unfaded pace, and the returns that are expected of it in
 // that time with the fade.
-spec fn unneeded(shop: ShopEstimate, learned: Timing, fade: Percent, weeks: Int) -> Int {
+spec fn unneeded(shop: ShopEstimate, learned: Rates, fade: Percent, weeks: Int) -> Int {
   shop.holding.amount - shop.weekly_sales * weeks - progress(shop, learned, fade, weeks).returned
 }
 
 pub spec fn can_send(
   shop: ShopEstimate,
   copies: Int,
-  learned: Timing,
+  learned: Rates,
   fade: Percent,
   weeks: Int,
 ) -> Bool {
@@ -93,7 +93,7 @@ pub spec fn can_send(
 
 // The whole copies that a shop could send back, and still cover its own sales for `weeks`, even if
 // they don't fade.
-pub fn surplus(shop: ShopEstimate, learned: Timing, fade: Percent, weeks: Size) -> Int {
+pub fn surplus(shop: ShopEstimate, learned: Rates, fade: Percent, weeks: Size) -> Int {
   claim 0 <= result <= shop.holding.balance.unaccounted()
   claim if result > 0 { can_send(shop, result, learned, fade, weeks) }
 
@@ -123,12 +123,7 @@ pub spec fn excludes_damage(weeks: [Forecast], damage_rate: Share) -> Bool {
   }
 }
 
-pub spec fn expected_back(
-  shops: [ShopEstimate],
-  learned: Timing,
-  fade: Percent,
-  weeks: Int,
-) -> Int {
+pub spec fn expected_back(shops: [ShopEstimate], learned: Rates, fade: Percent, weeks: Int) -> Int {
   shops.sum(shop => progress(shop, learned, fade, weeks).returned)
 }
 
@@ -136,7 +131,7 @@ pub spec fn expected_back(
 pub spec fn expects_returns(
   weeks: [Forecast],
   shops: [ShopEstimate],
-  learned: Timing,
+  learned: Rates,
   fade: Percent,
 ) -> Bool {
   every end in 0..=weeks.size {
@@ -154,14 +149,14 @@ spec fn ordered_by(
   reports: Bool,
   week: Int,
   shops: [ShopEstimate],
-  learned: Timing,
+  learned: Rates,
   fade: Percent,
 ) -> Int {
   shops.sum(shop => if shop.reports == reports { ordered_in(week, shop, learned, fade) } else { 0 })
 }
 
 // The pace of reorders stands in for the orders of shops that don't report, if it's more.
-spec fn demand_in(week: Int, shops: [ShopEstimate], learned: Timing, fade: Percent) -> Int {
+spec fn demand_in(week: Int, shops: [ShopEstimate], learned: Rates, fade: Percent) -> Int {
   reorders = reorders_after(week + 1, shops.sum(shop => shop.weekly_reorders), fade)
   ordered_by(true, week, shops, learned, fade)
     + max(ordered_by(false, week, shops, learned, fade), reorders)
@@ -173,7 +168,7 @@ pub proof fn reporting_shop_adds_only_what_its_shelf_lacks(
   earlier: [ShopEstimate],
   later: [ShopEstimate],
   week: Int,
-  learned: Timing,
+  learned: Rates,
   fade: Percent,
 ) {
   require shop.reports
@@ -185,7 +180,7 @@ pub proof fn reporting_shop_adds_only_what_its_shelf_lacks(
 pub spec fn expects_demand(
   weeks: [Forecast],
   shops: [ShopEstimate],
-  learned: Timing,
+  learned: Rates,
   fade: Percent,
 ) -> Bool {
   every end in 0..=weeks.size {
@@ -196,7 +191,7 @@ pub spec fn expects_demand(
 
 pub fn project(
   shops: [ShopEstimate],
-  learned: Timing,
+  learned: Rates,
   fade: Percent,
   damage_rate: Share,
   weeks: Size,

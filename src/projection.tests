@@ -1,6 +1,6 @@
 import ./holding { Holding }
 import ./stock { Balance }
-import ./timing { Lesson }
+import ./rates { Lesson }
 
 fn shop_of(copies: Int, weekly_sales: Thousandths = 0, age: Size = 10) -> ShopEstimate {
   holding = Holding(Balance { shipped: copies, returned: 0, sold: 0 }, 0)
@@ -16,10 +16,10 @@ fn shop_of(copies: Int, weekly_sales: Thousandths = 0, age: Size = 10) -> ShopEs
 }
 
 // Shops return half of their stock twelve weeks after it's shipped.
-fn half_at_twelve() -> Timing {
+fn half_at_twelve() -> Rates {
   var lesson = Lesson {}
   lesson.observe(12, 100 * one_copy, 50, 0)
-  timing.learn([lesson])
+  rates.learn([lesson])
 }
 
 fn five_weeks(

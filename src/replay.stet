@@ -9,7 +9,7 @@ import ./reorders { Reorders }
 import ./sample { Sample, sample_of }
 import ./shelf { Shelf, empty_shelf }
 import ./shortage
-import ./timing { Lesson }
+import ./rates { Lesson }
 
 pub data ShopEstimate {
   id: Int,

@@ -61,7 +61,7 @@ test "a return is dated from when the stock was last new, and set against what w
     reported: [0, 1, 2, 3, 4, 5],
   )
 
-  learned = timing.learn([replay(History { shops: [shop], this_week: 6 }, 0).lesson])
+  learned = rates.learn([replay(History { shops: [shop], this_week: 6 }, 0).lesson])
   expect List.filled_by(6, age => learned.return_chance(age)) == [0, 0, 0, 400_000, 0, 0]
   expect learned.damage_rate == 250_000
   expect learned.sales_rate == ratio(50, 100 + 50 + 4 * 200)

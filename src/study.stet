@@ -13,7 +13,7 @@ import ./fractions { Share }
 import ./history { History }
 import ./records
 import ./replay
-import ./timing { Lesson, Timing }
+import ./rates { Lesson, Rates }
 
 // A title is studied this soon after a change, so that a burst of entries is studied once.
 const delay = 5m
@@ -56,7 +56,7 @@ fn study(id: Int) -> Lesson {
     (records.load(title, edit tx, calendar.this_week()), comparables(title, edit tx))
   })
 
-  cores.compute(() => lesson_from(found.history(), others.timing.sales_rate))
+  cores.compute(() => lesson_from(found.history(), others.rates.sales_rate))
     else fail error.unavailable("the server is busy or stopping")
 }
 
@@ -86,7 +86,7 @@ fn save(edit tx: Tx, found: Due?, lesson: Lesson) {
 pub type Basis = category | all_titles | nothing
 pub Basis is Json
 
-pub data Comparables { basis: Basis, count: Int, timing: Timing }
+pub data Comparables { basis: Basis, count: Int, rates: Rates }
 
 const least_weeks = 13
 const least_in_category = 3
@@ -95,20 +95,20 @@ const least_in_category = 3
 // category's titles may all be young or small, so what they haven't shown comes from any too.
 pub fn comparables(title: OpenTitle, edit tx: Tx) -> Comparables {
   others = most_useful(title.other_lessons(), edit tx)
-  of_any = timing.learn(others)
+  of_any = rates.learn(others)
   similar = most_useful(title.lessons_in_category(), edit tx)
   if similar.size >= least_in_category {
     return Comparables {
       basis: :category,
       count: similar.size,
-      timing: timing.learn(similar, of_any),
+      rates: rates.learn(similar, of_any),
     }
   }
 
   Comparables {
     basis: if others.is_empty() { :nothing } else { :all_titles },
     count: others.size,
-    timing: of_any,
+    rates: of_any,
   }
 }
 

@@ -90,15 +90,14 @@ fn holdings_from(evidence: Evidence) -> Holdings {
   claim result.shops.size == history.shops.size
   claim every at, shop in history.shops { result.shops[at].shows(shop) }
 
-  spec estimated = replay.replay(history, evidence.comparables.timing.sales_rate).shops
+  spec estimated = replay.replay(history, evidence.comparables.rates.sales_rate).shops
   claim result.estimated_total == nearest_copy(estimated.sum(shop => shop.holding.amount))
   claim every at, shop in estimated {
     result.shops[at].estimated_holding == nearest_copy(shop.holding.amount)
   }
 
   names = evidence.records.shop_names()
-  estimates =
-    replay.replay(evidence.records.history(), evidence.comparables.timing.sales_rate).shops
+  estimates = replay.replay(evidence.records.history(), evidence.comparables.rates.sales_rate).shops
   Holdings {
     estimated_total: to_copies(estimates.sum(shop => shop.holding.amount)),
     shops: estimates.map(shop => ShopHolding {
@@ -226,7 +225,7 @@ fn projection_from(evidence: Evidence, trial: Trial) -> Projection {
   }
 
   // The weeks are the ones that were assessed, so the claims on `assess` hold of them.
-  spec learned = evidence.comparables.timing
+  spec learned = evidence.comparables.rates
   spec history = evidence.records.history()
   spec basis = outlook.assess(
     history,
@@ -283,7 +282,7 @@ fn projection_from(evidence: Evidence, trial: Trial) -> Projection {
   own_fade = Overrides { query: trial.fade_percent, setting: set_fade }
   assessed = outlook.assess(
     found.history(),
-    comparables.timing,
+    comparables.rates,
     title.warehouse,
     on_order,
     title.lead_weeks,

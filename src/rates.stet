@@ -1,11 +1,10 @@
-// Learns when copies come back. A shop's stock has an age, in weeks since it was last new, and at
-// each age, the chance of a return is the copies that came back then over those that were held.
-// A young title therefore says nothing about ages that it hasn't reached.
+// Learns from comparable titles when copies come back, how many of those are damaged, and how fast
+// shops sell. Each title's history gives a Lesson, and those are pooled into Rates.
 import sql { Row }
 import ./damage { Returns }
 import ./fractions { Share, Thousandths, everything, made_up_ratio, one_copy }
 
-// In weeks. Anything older counts as this age.
+// A shop's stock has an age, in weeks since it was last new. Anything older counts as this age.
 const oldest = 52
 type ByAge = List<Thousandths> where it.size == oldest + 1
 
@@ -29,20 +28,22 @@ pub fn Lesson.observe(edit self, age: Size, held: Thousandths, returned: Int, da
   @damaged += damaged * one_copy
 }
 
-pub type Timing {
+// The chance of a return at each age is the copies that came back then over those that were held. A
+// young title therefore says nothing about ages that it hasn't reached.
+pub type Rates {
   chances: List<Share>,
-  pub readonly damage_rate: Share,
-  pub readonly sales_rate: Share,  // Of a shop's stock, each week.
+  pub readonly damage_rate: Share,  // Of the copies that come back.
+  pub readonly sales_rate: Share,   // Of a shop's stock, each week.
 }
 
 // The share of a shop's stock that comes back in a week.
-pub fn Timing.return_chance(self, age: Size) -> Share {
+pub fn Rates.return_chance(self, age: Size) -> Share {
   claim result == @chance_at(age)
 
   @chances[min(age, oldest)]
 }
 
-pub spec fn Timing.chance_at(self, age: Int) -> Int {
+pub spec fn Rates.chance_at(self, age: Int) -> Int {
   claim 0 <= result <= everything
 
   @chances.get(min(age, 52)) else 0
@@ -51,10 +52,10 @@ pub spec fn Timing.chance_at(self, age: Int) -> Int {
 // One returned copy doesn't mean that they all come back, so a smaller sample than this is made up.
 const least_sample = 50 * one_copy
 
-const no_returns = Timing { chances: List.filled(oldest + 1, 0), damage_rate: 0, sales_rate: 0 }
+const nothing_known = Rates { chances: List.filled(oldest + 1, 0), damage_rate: 0, sales_rate: 0 }
 
 // Where the lessons show too little of returns or of damage, `assumed` makes up the rest.
-pub fn learn(lessons: [Lesson], assumed: Timing = no_returns) -> Timing {
+pub fn learn(lessons: [Lesson], assumed: Rates = nothing_known) -> Rates {
   claim every age in 0..=52 {
     held = lessons.sum(one => one.held[age])
     made_up = max(50_000 - held, 0)
@@ -81,7 +82,7 @@ pub fn learn(lessons: [Lesson], assumed: Timing = no_returns) -> Timing {
   // However few have come back, one damaged copy adds at most two percentage points.
   claim (result.damage_rate - assumed.damage_rate) * 100 <= 2 * damaged * everything
 
-  Timing {
+  Rates {
     chances: List.filled_by(
       oldest + 1,
       age => made_up_ratio(
@@ -106,13 +107,13 @@ pub fn learn(lessons: [Lesson], assumed: Timing = no_returns) -> Timing {
 }
 
 // Whether the lessons' sample is made up at any age at which `assumed` expects returns.
-spec fn makes_up_returns(lessons: [Lesson], assumed: Timing) -> Bool {
+spec fn makes_up_returns(lessons: [Lesson], assumed: Rates) -> Bool {
   any age in 0..=52 {
     lessons.sum(one => one.held[age]) < 50_000 and assumed.chance_at(age) > 0
   }
 }
 
-fn borrows_returns(lessons: [Lesson], assumed: Timing) -> Bool {
+fn borrows_returns(lessons: [Lesson], assumed: Rates) -> Bool {
   claim result == makes_up_returns(lessons, assumed)
 
   for age in 0..=oldest {
@@ -145,7 +146,7 @@ fn pooled_returns(lessons: [Lesson]) -> Returns {
 }
 
 // Nothing is learned from other titles but their totals. That hides nothing if there's just one.
-pub proof fn only_totals_are_learned(these: [Lesson], those: [Lesson], assumed: Timing) {
+pub proof fn only_totals_are_learned(these: [Lesson], those: [Lesson], assumed: Rates) {
   require every age in 0..=oldest {
     these.sum(one => one.held[age]) == those.sum(one => one.held[age])
       and these.sum(one => one.returned[age]) == those.sum(one => one.returned[age])

@@ -9,9 +9,9 @@ test "with no lessons, nothing is expected back" {
 }
 
 test "titles count by their size, and only at the ages that they've reached" {
-  timing = learn([seen(10, 100, 50), seen(10, 900, 50), seen(3, 5000, 0)])
-  expect timing.return_chance(10) == 100_000
-  expect timing.return_chance(3) == 0 and timing.return_chance(11) == 0
+  learned = learn([seen(10, 100, 50), seen(10, 900, 50), seen(3, 5000, 0)])
+  expect learned.return_chance(10) == 100_000
+  expect learned.return_chance(3) == 0 and learned.return_chance(11) == 0
 }
 
 test "stock of a year and older is counted together" {
@@ -19,8 +19,8 @@ test "stock of a year and older is counted together" {
 }
 
 test "one returned copy is weak evidence of timing, and of damage" {
-  timing = learn([seen(10, 1, 1, damaged: 1)])
-  expect timing.return_chance(10) == 20_000 and timing.damage_rate == 20_000
+  learned = learn([seen(10, 1, 1, damaged: 1)])
+  expect learned.return_chance(10) == 20_000 and learned.damage_rate == 20_000
   expect learn([seen(10, 100, 3, damaged: 1)]).damage_rate == 20_000
 }
 
