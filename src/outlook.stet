@@ -1,5 +1,5 @@
 // Puts the estimate, the projection and the advice together for one title.
-import ./advice { Advice, OnOrder, ShopCopies, Situation }
+import ./advice { Advice, OnOrder, Situation }
 import ./damage
 import ./fade { Fade, Overrides }
 import ./fractions { everything }
@@ -7,6 +7,7 @@ import ./history { History }
 import ./projection
 import ./replay { ShopEstimate }
 import ./stock { CartonCopies, Copies }
+import ./surplus
 import ./rates { Rates }
 
 // The horizon is this much longer than a reprint takes, so that one is advised before it's too
@@ -63,7 +64,7 @@ pub fn assess(
     every ask in asks {
       any shop in result.shops {
         shop.id == ask.shop_id
-          and projection.can_send(shop, ask.copies, learned, percent, lead_weeks + 4)
+          and surplus.can_send(shop, ask.copies, learned, percent, lead_weeks + 4)
       }
     }
   }
@@ -77,15 +78,6 @@ pub fn assess(
   chosen = fade.choose(own_fade, findings.pairs)
   damage_rate = damage.of_title(history.returns(), learned.damage_rate)
 
-  // With no sign of how fast the title sells, any shop may have sold out.
-  knows_sales = findings.lesson.reported_stock > 0 or learned.sales_rate > 0
-  surpluses = findings.shops.filter(_ => knows_sales).map(shop => {
-    ShopCopies {
-      shop_id: shop.id,
-      copies: projection.surplus(shop, learned, chosen.percent, horizon),
-    }
-  })
-
   weeks =
     projection.project(findings.shops, learned, chosen.percent, damage_rate, horizon + later_weeks)
   situation = Situation {
@@ -93,7 +85,7 @@ pub fn assess(
     on_order,
     weeks,
     horizon,
-    surpluses,
+    surpluses: surplus.of_shops(findings, learned, chosen.percent, horizon),
     damage_rate,
     carton_copies,
   }

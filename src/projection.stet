@@ -1,7 +1,6 @@
 // Projects what shops will order from the warehouse, and send back to it, from this week on.
 import ./fade { Percent, slowed }
 import ./fractions { Share, Thousandths, everything, nearest_copy, one_copy, portion, to_copies }
-import ./pace
 import ./replay { ShopEstimate }
 import ./rates { Rates }
 
@@ -72,43 +71,16 @@ fn course(shop: ShopEstimate, learned: Rates, fade: Percent, weeks: Size) -> Cou
   Course { orders, returns }
 }
 
-// The shop's stock, less its sales at its unfaded pace, and the returns that are expected of it in
-// that time with the fade.
-spec fn unneeded(shop: ShopEstimate, learned: Rates, fade: Percent, weeks: Int) -> Int {
-  shop.holding.amount - shop.weekly_sales * weeks - progress(shop, learned, fade, weeks).returned
-}
-
-pub spec fn can_send(
+// The copies that the shop is expected to return in these weeks.
+pub fn returns_within(
   shop: ShopEstimate,
-  copies: Int,
   learned: Rates,
   fade: Percent,
-  weeks: Int,
-) -> Bool {
-  copies >= 1
-    and shop.weeks_since_shipment >= 5
-    and shop.weekly_reorders == 0
-    and copies * one_copy <= unneeded(shop, learned, fade, weeks)
-}
+  weeks: Size,
+) -> Thousandths {
+  claim result == progress(shop, learned, fade, weeks).returned
 
-// The whole copies that a shop could send back, and still cover its own sales for `weeks`, even if
-// they don't fade.
-pub fn surplus(shop: ShopEstimate, learned: Rates, fade: Percent, weeks: Size) -> Int {
-  claim 0 <= result <= shop.holding.balance.unaccounted()
-  claim if result > 0 { can_send(shop, result, learned, fade, weeks) }
-
-  claim if shop.weeks_since_shipment >= 5 and shop.weekly_reorders == 0 {
-    (result + 1) * one_copy > unneeded(shop, learned, fade, weeks)
-  }
-
-  // A shop that has just ordered copies wants them, whatever it's estimated to sell.
-  if shop.weeks_since_shipment <= pace.recent_weeks { return 0 }
-
-  // Its copies can't fill its own orders, which a shortage keeps in the demand for longer.
-  if shop.weekly_reorders > 0 { return 0 }
-
-  spoken_for = shop.weekly_sales * weeks + course(shop, learned, fade, weeks).returns.sum()
-  max(shop.holding.amount - spoken_for, 0) / one_copy
+  course(shop, learned, fade, weeks).returns.sum()
 }
 
 // One week at the warehouse, in whole copies. `returns` includes the damaged ones.

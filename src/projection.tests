@@ -2,27 +2,28 @@ import ./holding { Holding }
 import ./stock { Balance }
 import ./rates { Lesson }
 
-fn shop_of(copies: Int, weekly_sales: Thousandths = 0, age: Size = 10) -> ShopEstimate {
+// A silent shop with no reorders. Its last shipment was long enough ago for it to be asked.
+pub fn shop_of(copies: Int, weekly_sales: Thousandths = 0, age: Size = 10) -> ShopEstimate {
   holding = Holding(Balance { shipped: copies, returned: 0, sold: 0 }, 0)
   ShopEstimate {
     id: 1,
     holding,
     weekly_sales,
     age,
-    weeks_since_shipment: age,
+    weeks_since_shipment: 5,
     reports: false,
     weekly_reorders: 0,
   }
 }
 
-// Shops return half of their stock twelve weeks after it's shipped.
-fn half_at_twelve() -> Rates {
+// Shops return half of their stock twelve weeks after it was last new.
+pub fn half_at_twelve() -> Rates {
   var lesson = Lesson {}
   lesson.observe(12, 100 * one_copy, 50, 0)
   rates.learn([lesson])
 }
 
-fn five_weeks(
+pub fn five_weeks(
   shops: [ShopEstimate],
   reorders: Thousandths = 0,
   damage: Share = 0,
@@ -63,13 +64,6 @@ test "fractions of a copy add up, and doubtful copies count as damaged" {
   expect with_damage([0, 0, 0], [1, 1, 1], 300_000).map(week => week.damaged) == [1, 0, 0]
 }
 
-test "a surplus leaves out the shop's own sales, and what's coming back anyway" {
-  expect surplus(shop_of(130, 10_000), half_at_twelve(), 0, 5) == 30
-  expect surplus(shop_of(30, 10_000), half_at_twelve(), 0, 5) == 0
-  expect surplus(shop_of(130, age: 4), half_at_twelve(), 0, 5) == 0
-  expect surplus(shop_of(130, age: 5), half_at_twelve(), 0, 5) == 130
-}
-
 test "no more comes back than shops hold" (
   shops: List<(u16, u16, u8)>,
   damage: Share,
@@ -90,26 +84,4 @@ test "a shop's pace and the pace of reorders fall from this week on" {
 test "a faded pace is rounded down each week, to a thousandth of a copy" {
   expect course(shop_of(0, 15), half_at_twelve(), 10, 5).orders == [13, 11, 9, 8, 7]
   expect faded_reorders(15, 10, 5) == [13, 11, 9, 8, 7]
-}
-
-test "a surplus leaves out the unfaded sales, and the returns that the fade adds" {
-  shop = shop_of(256, 16_000)
-  expect five_weeks([shop], fade: 50).map(week => week.returns) == [0, 0, 121, 0, 0]
-  expect surplus(shop, half_at_twelve(), 50, 5) == 256 - 5 * 16 - 121
-}
-
-test "a shop that meets an ask still has its expected returns and its unfaded sales" (
-  copies: u16,
-  sales: u16,
-  age: u8,
-  fade: Percent,
-) {
-  shop = shop_of(copies, Int(sales) * 100, age % 16)
-  asked = surplus(shop, half_at_twelve(), fade, 5)
-  returns = five_weeks([shop], fade: fade).sum(week => week.returns)
-
-  // The projection rounds its returns to the nearest copy.
-  if asked > 0 {
-    expect (copies - asked - returns) * one_copy + 500 >= 5 * shop.weekly_sales
-  }
 }

@@ -20,6 +20,7 @@ import ./records { Records }
 import ./replay
 import ./reprints
 import ./study { Basis, Comparables }
+import ./surplus
 import ./titles { Title }
 
 pub fn add_routes(edit router: http.Router<Text>) {
@@ -271,9 +272,7 @@ fn projection_from(evidence: Evidence, trial: Trial) -> Projection {
     every ask in asks {
       any shop in estimates {
         shop.id == ask.shop_id
-          and projection.can_send(
-            shop, ask.copies, learned, result.fade_percent, result.horizon_weeks,
-          )
+          and surplus.can_send(shop, ask.copies, learned, result.fade_percent, result.horizon_weeks)
       }
     }
   }
