@@ -74,7 +74,7 @@ test "the estimates come close to a market in which most shops are silent" {
   }))
 
   truth = market(seed, this_week: 14, later: 10)
-  assessed = assess(truth.history, learned, 0, OnOrder {}, lead_weeks: 6, carton_copies: 1)
+  assessed = assess(Book { lead_weeks: 6 }, truth.history, learned)
   in_shops = to_copies(assessed.shops.sum(shop => shop.holding.amount))
   usable = assessed.situation.weeks[..10].sum(week => week.returns - week.damaged)
   expect is_within(10, in_shops, truth.true_stock)
@@ -106,7 +106,7 @@ fn damage_rate_after(parcels: [Parcel], learned: Rates) -> Int {
     ShopHistory { id, balance, activity, reported: Set() }
   })
 
-  assess(History { shops, this_week: 5 }, learned, 0, OnOrder {}, 2, 1).situation.damage_rate
+  assess(Book { lead_weeks: 2 }, History { shops, this_week: 5 }, learned).situation.damage_rate
 }
 
 test "the days of a title's returns make no difference to its damage rate" (
@@ -150,7 +150,8 @@ test "whatever it's shipped, a shop that reports adds only what its shelf can't 
 ) {
   shops = List.filled_by(accounts.size, id => accounts[id].history(id))
   history = History { shops, warehouse_changes: Map.of_pairs([(-1, 20)]), this_week: 8 }
-  assessed = assess(history, rates.learn([]), 20, OnOrder {}, 2, 1, Overrides { query: 0 })
+  book = Book { warehouse: 20, lead_weeks: 2, own_fade: Overrides { query: 0 } }
+  assessed = assess(book, history, rates.learn([]))
 
   last_four = [4, 5, 6, 7]
   reporting =
@@ -181,7 +182,7 @@ fn returns_after(shipments: [(Int, Int)], learned: Rates) -> List<Int> {
     this_week: 8,
   }
 
-  weeks = assess(history, learned, 0, OnOrder {}, 2, 1).situation.weeks
+  weeks = assess(Book { lead_weeks: 2 }, history, learned).situation.weeks
   List.filled_by(weeks.size, end => weeks[..end + 1].sum(week => week.returns))
 }
 

@@ -1,8 +1,8 @@
 // Projects what shops will order from the warehouse, and send back to it, from this week on.
 import ./fade { Percent, slowed }
 import ./fractions { Share, Thousandths, everything, nearest_copy, one_copy, portion, to_copies }
-import ./replay { ShopEstimate }
 import ./rates { Rates }
+import ./replay { ShopEstimate }
 
 // One shop's coming weeks.
 data Course { orders: List<Int>, returns: List<Int> }

@@ -1,6 +1,6 @@
 import ./holding { Holding }
-import ./stock { Balance }
 import ./rates { Lesson }
+import ./stock { Balance }
 
 // A silent shop with no reorders. Its last shipment was long enough ago for it to be asked.
 pub fn shop_of(copies: Int, weekly_sales: Thousandths = 0, age: Size = 10) -> ShopEstimate {

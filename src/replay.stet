@@ -5,11 +5,11 @@ import ./fade { Pairs }
 import ./fractions { Share, Thousandths }
 import ./history { Activity, History, ShopHistory }
 import ./holding { Holding }
+import ./rates { Lesson }
 import ./reorders { Reorders }
 import ./sample { Sample, sample_of }
 import ./shelf { Shelf, empty_shelf }
 import ./shortage
-import ./rates { Lesson }
 
 pub data ShopEstimate {
   id: Int,

@@ -11,9 +11,9 @@ import ./access { OpenTitle, Titles }
 import ./calendar
 import ./fractions { Share }
 import ./history { History }
+import ./rates { Lesson, Rates }
 import ./records
 import ./replay
-import ./rates { Lesson, Rates }
 
 // A title is studied this soon after a change, so that a burst of entries is studied once.
 const delay = 5m

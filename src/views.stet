@@ -14,7 +14,7 @@ import ./fade { Overrides }
 import ./fade_settings
 import ./fractions { everything, nearest_copy, to_copies }
 import ./history { ShopHistory }
-import ./outlook
+import ./outlook { Book }
 import ./projection
 import ./records { Records }
 import ./replay
@@ -166,6 +166,21 @@ fn list_projections(
   }
 }
 
+fn Evidence.book(self, trial: Trial) -> Book {
+  // The claims on a projection call this too, so it needs its own.
+  claim result.warehouse == @title.warehouse and result.on_order == @on_order
+  claim result.lead_weeks == @title.lead_weeks and result.carton_copies == @title.carton_copies
+  claim result.own_fade.query == trial.fade_percent and result.own_fade.setting == @set_fade
+
+  Book {
+    warehouse: @title.warehouse,
+    on_order: @on_order,
+    lead_weeks: @title.lead_weeks,
+    carton_copies: @title.carton_copies,
+    own_fade: Overrides { query: trial.fade_percent, setting: @set_fade },
+  }
+}
+
 spec fn shows_forecasts(weeks: [ProjectedWeek], situation: Situation) -> Bool {
   weeks.size == situation.weeks.size and every at, forecast in situation.weeks {
     weeks[at].demand == forecast.demand
@@ -228,15 +243,7 @@ fn projection_from(evidence: Evidence, trial: Trial) -> Projection {
   // The weeks are the ones that were assessed, so the claims on `assess` hold of them.
   spec learned = evidence.comparables.rates
   spec history = evidence.records.history()
-  spec basis = outlook.assess(
-    history,
-    learned,
-    evidence.title.warehouse,
-    evidence.on_order,
-    evidence.title.lead_weeks,
-    evidence.title.carton_copies,
-    Overrides { query: trial.fade_percent, setting: evidence.set_fade },
-  )
+  spec basis = outlook.assess(evidence.book(trial), history, learned)
   claim shows_forecasts(result.weeks, basis.situation)
   claim result.fade_percent == basis.fade.percent and result.fade_from == basis.fade.source
 
@@ -277,17 +284,8 @@ fn projection_from(evidence: Evidence, trial: Trial) -> Projection {
     }
   }
 
-  Evidence { title, records: found, comparables, on_order, set_fade } = evidence
-  own_fade = Overrides { query: trial.fade_percent, setting: set_fade }
-  assessed = outlook.assess(
-    found.history(),
-    comparables.rates,
-    title.warehouse,
-    on_order,
-    title.lead_weeks,
-    title.carton_copies,
-    own_fade,
-  )
+  Evidence { title, records: found, comparables, .. } = evidence
+  assessed = outlook.assess(evidence.book(trial), found.history(), comparables.rates)
   (situation, names) = (assessed.situation, found.shop_names())
   weeks = projected_weeks(situation, found.this_week)
 
