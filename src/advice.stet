@@ -79,25 +79,12 @@ spec fn Situation.is_worst_shortage_in_cartons(self, copies: Int) -> Bool {
 }
 
 pub fn advise(situation: Situation) -> Advice {
-  spec reprinted = if situation.on_order.week < situation.horizon {
-    situation.on_order.copies
-  } else {
-    0
-  }
-
-  spec missing = demand_in_time(situation) - supply_in_time(situation) - reprinted
+  // SPEC.md's rule for a reprint.
   claim if result is :reprint(_) { demand_in_time(situation) > supply_in_time(situation) }
 
   // Nobody is left short by following the advice, or is told to act when there's enough.
-  claim match result {
-    :wait(_) => missing <= 0
-    :reprint(copies) => missing > 0 and copies >= missing
-    :ask_shops(asks) => missing > 0
-      and asks.sum(ask => ask.copies) * (everything - situation.damage_rate) >= missing * everything
-  }
-
-  claim if result is :ask_shops(asks) { can_spare(situation.surpluses, asks) }
   claim fits(result, situation)
+  claim if result is :ask_shops(asks) { can_spare(situation.surpluses, asks) }
 
   shortfall = -situation.stock_after(situation.horizon)
   if shortfall <= 0 { return :wait(situation.reason_to_wait()) }

@@ -16,8 +16,9 @@ import ./fractions { everything, nearest_copy, to_copies }
 import ./history { ShopHistory }
 import ./outlook { Book }
 import ./projection
+import ./rates { Rates }
 import ./records { Records }
-import ./replay
+import ./replay { ShopEstimate }
 import ./reprints
 import ./study { Basis, Comparables }
 import ./surplus
@@ -181,108 +182,38 @@ fn Evidence.book(self, trial: Trial) -> Book {
   }
 }
 
-spec fn shows_forecasts(weeks: [ProjectedWeek], situation: Situation) -> Bool {
-  weeks.size == situation.weeks.size and every at, forecast in situation.weeks {
-    weeks[at].demand == forecast.demand
-      and weeks[at].damaged_returns == forecast.damaged
-      and weeks[at].usable_returns + weeks[at].damaged_returns == forecast.returns
-      and weeks[at].reprint_due
-        == if at == situation.on_order.week { situation.on_order.copies } else { 0 }
-  }
-}
-
-// Each week's stock follows from the last one's, and its damaged returns add nothing.
-spec fn carries_stock(weeks: [ProjectedWeek], warehouse: Int) -> Bool {
-  every at, week in weeks {
-    opening = if at == 0 { warehouse } else { weeks[at - 1].closing_stock }
-    week.closing_stock == opening + week.usable_returns + week.reprint_due - week.demand
-  }
-}
-
+// Its claims' terms are at the end of this file.
 fn projection_from(evidence: Evidence, trial: Trial) -> Projection {
-  claim result.title == evidence.title and carries_stock(result.weeks, result.title.warehouse)
-  claim result.horizon_weeks == result.title.lead_weeks + 4
-    and result.weeks.size == result.horizon_weeks + 13
+  spec history = evidence.records.history()
+  spec learned = evidence.comparables.rates
+  spec replayed = replay.replay(history, learned.sales_rate)
+  spec basis = outlook.assess(evidence.book(trial), history, learned)
 
-  spec in_time = result.weeks[..result.horizon_weeks]
-  claim result.demand_in_horizon == in_time.sum(week => week.demand)
-  claim result.usable_returns_in_horizon == in_time.sum(week => week.usable_returns)
-  claim result.first_short_week == result.weeks.first_where(week => week.closing_stock < 0)?.week
-
-  // The advice follows from the figures that are shown beside it.
+  // Two of SPEC.md's rules, about reprints and damage. `holdings_from` claims the third.
   claim if result.advice is :reprint {
     result.demand_in_horizon > result.title.warehouse + result.usable_returns_in_horizon
   }
 
-  spec at_horizon = result.weeks[result.horizon_weeks - 1].closing_stock
-  claim (result.advice is :wait) == (at_horizon >= 0)
-  claim (result.advice is :wait) == (result.reason is not none)
-  claim (result.advice is :ask_shops) == (result.ask is not none)
-  claim (result.advice is :reprint) == (result.reprint_copies is not none)
-  claim if result.ask is some(asks) { at_horizon + asks.sum(ask => ask.copies) >= 0 }
+  claim result.usable_returns_in_horizon * everything
+    <= result.in_horizon().sum(week => week.usable_returns + week.damaged_returns)
+      * (everything - basis.situation.damage_rate)
 
-  // A reprint is the fewest whole cartons that leave no week short, from the horizon's last on.
-  spec carton = result.title.carton_copies
-  claim if result.reprint_copies is some(copies) {
-    later = result.weeks[result.horizon_weeks - 1..]
-    copies % carton == 0
-      and (every week in later { week.closing_stock + copies >= 0 })
-      and any week in later { week.closing_stock + copies < carton }
-  }
-
-  claim if result.reason is some(reason) {
-    match reason {
-      :enough_stock => result.demand_in_horizon <= result.title.warehouse
-      :returns_will_refill =>
-        0 < result.demand_in_horizon - result.title.warehouse <= result.usable_returns_in_horizon
-      :reprint_on_order =>
-        result.demand_in_horizon > result.title.warehouse + result.usable_returns_in_horizon
-    }
-  }
-
-  // The weeks are the ones that were assessed, so the claims on `assess` hold of them.
-  spec learned = evidence.comparables.rates
-  spec history = evidence.records.history()
-  spec basis = outlook.assess(evidence.book(trial), history, learned)
-  claim shows_forecasts(result.weeks, basis.situation)
+  // The figures are the ones that were assessed, so the claims on `assess` hold of them.
+  claim result.title == evidence.title and shows_forecasts(result.weeks, basis.situation)
   claim result.fade_percent == basis.fade.percent and result.fade_from == basis.fade.source
+  claim result.estimated_in_shops == nearest_copy(replayed.shops.sum(shop => shop.holding.amount))
+  claim result.adds_up()
+  claim result.uses_first_fade(trial.fade_percent, evidence.set_fade, replayed.pairs)
 
-  // The query's figure comes first, then the setting, and neither changes the measured fade.
-  spec pairs = replay.replay(history, learned.sales_rate).pairs
-  claim result.measured_fade_percent == pairs.measured()
-  claim match result.fade_from {
-    :query => trial.fade_percent == result.fade_percent
-    :setting => trial.fade_percent is none and evidence.set_fade == result.fade_percent
-    :sales | :nothing => trial.fade_percent is none
-      and evidence.set_fade is none
-      and result.fade_percent == result.measured_fade_percent
-      and (result.fade_from is :nothing) == (pairs.count == 0)
-  }
+  // The advice follows from those figures.
+  claim result.advises_one_thing()
+  claim if result.reason is some(reason) { result.bears_out(reason) }
+  claim if result.reprint_copies is some(copies) { result.needs_reprint_of(copies) }
 
-  // What's asked for closes the gap, even after some of it has arrived damaged.
-  spec sound = everything - basis.situation.damage_rate
-  claim if result.ask is some(asks) {
-    at_horizon * everything + asks.sum(ask => ask.copies) * sound >= 0
-  }
-
-  // Each ask is of whole cartons, and a carton fewer wouldn't close the gap.
-  claim if result.ask is some(asks) {
-    (every ask in asks { ask.copies % carton == 0 })
-      and at_horizon * everything + (asks.sum(ask => ask.copies) - carton) * sound < 0
-  }
-
-  // A shop is asked once, for part of its own surplus, going by the estimate that holdings show.
-  spec estimates = replay.replay(history, learned.sales_rate).shops
-  claim result.estimated_in_shops == nearest_copy(estimates.sum(shop => shop.holding.amount))
+  // Each shop is asked once, and together they close the gap.
   claim if result.ask is some(asks) { asks.all_distinct(ask => ask.shop_id) }
-  claim if result.ask is some(asks) {
-    every ask in asks {
-      any shop in estimates {
-        shop.id == ask.shop_id
-          and surplus.can_send(shop, ask.copies, learned, result.fade_percent, result.horizon_weeks)
-      }
-    }
-  }
+  claim if result.ask is some(asks) { result.leaves_shops_enough(asks, replayed.shops, learned) }
+  claim if result.ask is some(asks) { result.needs_asks(asks, basis.situation.damage_rate) }
 
   Evidence { title, records: found, comparables, .. } = evidence
   assessed = outlook.assess(evidence.book(trial), found.history(), comparables.rates)
@@ -329,6 +260,8 @@ fn projected_weeks(situation: Situation, this_week: Week) -> List<ProjectedWeek>
     result[..end].sum(week => week.demand) == situation.weeks[..end].sum(week => week.demand)
       and result[..end].sum(week => week.usable_returns)
         == situation.weeks[..end].sum(week => week.returns - week.damaged)
+      and result[..end].sum(week => week.usable_returns + week.damaged_returns)
+        == situation.weeks[..end].sum(week => week.returns)
   }
 
   List.filled_by(situation.weeks.size, at => {
@@ -346,4 +279,102 @@ fn projected_weeks(situation: Situation, this_week: Week) -> List<ProjectedWeek>
 
 fn name_of(names: Map<Int, Text>, shop_id: Int) -> Text {
   names.get(shop_id) else panic("only the records' shops are estimated")
+}
+
+// ## Terms for the claims on a projection
+
+spec fn shows_forecasts(weeks: [ProjectedWeek], situation: Situation) -> Bool {
+  weeks.size == situation.weeks.size and every at, forecast in situation.weeks {
+    weeks[at].demand == forecast.demand
+      and weeks[at].damaged_returns == forecast.damaged
+      and weeks[at].usable_returns + weeks[at].damaged_returns == forecast.returns
+      and weeks[at].reprint_due
+        == if at == situation.on_order.week { situation.on_order.copies } else { 0 }
+  }
+}
+
+// Each week's stock follows from the last one's, and its damaged returns add nothing.
+spec fn carries_stock(weeks: [ProjectedWeek], warehouse: Int) -> Bool {
+  every at, week in weeks {
+    opening = if at == 0 { warehouse } else { weeks[at - 1].closing_stock }
+    week.closing_stock == opening + week.usable_returns + week.reprint_due - week.demand
+  }
+}
+
+spec fn Projection.in_horizon(self) -> [ProjectedWeek] { @weeks[..@horizon_weeks] }
+spec fn Projection.stock_at_horizon(self) -> Int { @weeks[@horizon_weeks - 1].closing_stock }
+
+spec fn Projection.adds_up(self) -> Bool {
+  @horizon_weeks == @title.lead_weeks + 4
+    and @weeks.size == @horizon_weeks + 13
+    and carries_stock(@weeks, @title.warehouse)
+    and @demand_in_horizon == @in_horizon().sum(week => week.demand)
+    and @usable_returns_in_horizon == @in_horizon().sum(week => week.usable_returns)
+    and @first_short_week == @weeks.first_where(week => week.closing_stock < 0)?.week
+}
+
+// The query's figure comes first, then the setting, and neither changes the measured fade.
+spec fn Projection.uses_first_fade(
+  self,
+  query: fade.Percent?,
+  setting: fade.Percent?,
+  pairs: fade.Pairs,
+) -> Bool {
+  @measured_fade_percent == pairs.measured() and match @fade_from {
+    :query => query == @fade_percent
+    :setting => query is none and setting == @fade_percent
+    :sales | :nothing => query is none
+      and setting is none
+      and @fade_percent == @measured_fade_percent
+      and (@fade_from is :nothing) == (pairs.count == 0)
+  }
+}
+
+// It's to wait exactly when the horizon doesn't end short, and each advice has just its own field.
+spec fn Projection.advises_one_thing(self) -> Bool {
+  (@advice is :wait) == (@stock_at_horizon() >= 0)
+    and (@advice is :wait) == (@reason is not none)
+    and (@advice is :ask_shops) == (@ask is not none)
+    and (@advice is :reprint) == (@reprint_copies is not none)
+}
+
+spec fn Projection.bears_out(self, reason: Reason) -> Bool {
+  gap = @demand_in_horizon - @title.warehouse
+  match reason {
+    :enough_stock => gap <= 0
+    :returns_will_refill => 0 < gap <= @usable_returns_in_horizon
+    :reprint_on_order => gap > @usable_returns_in_horizon
+  }
+}
+
+// That's the fewest whole cartons that leave no week short, from the horizon's last on.
+spec fn Projection.needs_reprint_of(self, copies: Int) -> Bool {
+  later = @weeks[@horizon_weeks - 1..]
+  copies % @title.carton_copies == 0
+    and (every week in later { week.closing_stock + copies >= 0 })
+    and any week in later { week.closing_stock + copies < @title.carton_copies }
+}
+
+// They're whole cartons that close the gap after damage, and a carton fewer wouldn't.
+spec fn Projection.needs_asks(self, asks: [Ask], damage_rate: Int) -> Bool {
+  asked = asks.sum(ask => ask.copies)
+  sound = everything - damage_rate
+  (every ask in asks { ask.copies % @title.carton_copies == 0 })
+    and @stock_at_horizon() * everything + asked * sound >= 0
+    and @stock_at_horizon() * everything + (asked - @title.carton_copies) * sound < 0
+}
+
+// A shop is asked for part of its own surplus, going by the estimate that holdings show.
+spec fn Projection.leaves_shops_enough(
+  self,
+  asks: [Ask],
+  shops: [ShopEstimate],
+  learned: Rates,
+) -> Bool {
+  every ask in asks {
+    any shop in shops {
+      shop.id == ask.shop_id
+        and surplus.can_send(shop, ask.copies, learned, @fade_percent, @horizon_weeks)
+    }
+  }
 }
