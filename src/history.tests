@@ -1,15 +1,21 @@
-// A shop whose totals are the sums of these weeks.
-pub fn shop_with(weeks: [(Week, Activity)], reported: [Week] = []) -> ShopHistory {
-  ShopHistory {
-    id: 0,
-    balance: Balance {
-      shipped: weeks.sum(((_, week)) => week.shipped),
-      returned: weeks.sum(((_, week)) => week.returned),
-      sold: weeks.sum(((_, week)) => week.sold),
-    },
-    activity: Map.of_pairs(copy weeks),
-    reported: Set.of(reported),
+// A shop whose totals are the sums of these entries. Several may be for one week.
+pub fn shop_with(entries: [(Week, Activity)], reported: [Week] = [], id: Int = 0) -> ShopHistory {
+  var activity = Map<Week, Activity>()
+  for (week, entry) in entries {
+    edit total = activity.get_or_insert(week, Activity {})
+    total.shipped += entry.shipped
+    total.returned += entry.returned
+    total.damaged += entry.damaged
+    total.sold += entry.sold
   }
+
+  balance = Balance {
+    shipped: entries.sum(((_, entry)) => entry.shipped),
+    returned: entries.sum(((_, entry)) => entry.returned),
+    sold: entries.sum(((_, entry)) => entry.sold),
+  }
+
+  ShopHistory { id, balance, activity, reported: Set.of(reported) }
 }
 
 test "totals that differ from a shop's entries are noticed" {

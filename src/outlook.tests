@@ -1,8 +1,7 @@
 // A made-up market whose true stock is known, to see how close the estimates come.
 import random
 import ./fractions { to_copies }
-import ./history { Activity, ShopHistory }
-import ./stock { Balance }
+import ./history { Activity, ShopHistory, shop_with }
 
 data Market { history: History, true_stock: Int, later_usable_returns: Int }
 
@@ -20,7 +19,7 @@ fn market(seed: u64, this_week: Int, later: Int = 0) -> Market {
   for id in 0..400 {
     (shipped, percent, reports) = (20 + rng.below(40), 1 + rng.below(5), id % 4 == 0)
     return_week = if rng.below(5) < 4 { 16 + rng.below(8) } else { -1 }
-    var left = shipped, activity = Map<Int, Activity>()
+    var left = shipped, activity = List<(Int, Activity)>()
     for week in 0..this_week + later {
       sold = hits(edit rng, left, percent)
       returned = if week == return_week { left - sold } else { 0 }
@@ -32,23 +31,18 @@ fn market(seed: u64, this_week: Int, later: Int = 0) -> Market {
         continue
       }
 
-      activity[week] = Activity {
+      known = Activity {
         shipped: if week == 0 { shipped } else { 0 },
         returned,
         damaged,
         sold: if reports { sold } else { 0 },
       }
+
+      activity.push((week, known))
     }
 
-    weeks = activity.values()
-    balance = Balance {
-      shipped,
-      returned: weeks.sum(one => one.returned),
-      sold: weeks.sum(one => one.sold),
-    }
-
-    reported = if reports { Set.of(activity.keys()) } else { Set<Int>() }
-    made.history.shops.push(ShopHistory { id, balance, activity, reported })
+    reported = if reports { activity.map(((week, _)) => week) } else { List<Int>() }
+    made.history.shops.push(shop_with(activity, reported, id))
   }
 
   made
@@ -94,16 +88,14 @@ type Parcels = List<Parcel> where it.size <= 5
 // the week turns while a request is being served.
 fn damage_rate_after(parcels: [Parcel], learned: Rates) -> Int {
   shops = List.filled_by(3, id => {
-    var activity = Map.of_pairs([(2, Activity { shipped: 1000 })])
-    for parcel in parcels.filter(one => one.shop == id) {
-      edit week = activity.get_or_insert(parcel.week, Activity {})
-      week.returned += parcel.sound + parcel.damaged
-      week.damaged += parcel.damaged
-    }
+    returns = parcels.filter(parcel => parcel.shop == id).map(parcel => {
+      (
+        Int(parcel.week),
+        Activity { returned: parcel.sound + parcel.damaged, damaged: parcel.damaged },
+      )
+    })
 
-    returned = activity.values().sum(week => week.returned)
-    balance = Balance { shipped: 1000, returned, sold: 0 }
-    ShopHistory { id, balance, activity, reported: Set() }
+    shop_with([(2, Activity { shipped: 1000 })] + returns, id: id)
   })
 
   assess(Book { lead_weeks: 2 }, History { shops, this_week: 5 }, learned).situation.damage_rate
@@ -131,13 +123,10 @@ type Accounts = List<Account> where it.size <= 4
 // It's now week 8. The shop's first shipment is in week 0, and covers all that it reports.
 fn Account.history(self, id: Int) -> ShopHistory {
   sales = Map.of_pairs(@reports.filter(((week, _)) => week < 8))
-  var activity = Map.of_pairs([(0, Activity { shipped: 1 + sales.values().sum() })])
-  for (week, copies) in @shipments { activity.get_or_insert(week, Activity {}).shipped += copies }
-  for week, copies in sales { activity.get_or_insert(week, Activity {}).sold = copies }
-
-  shipped = activity.values().sum(week => week.shipped)
-  balance = Balance { shipped, returned: 0, sold: sales.values().sum() }
-  ShopHistory { id, balance, activity, reported: Set.of(sales.keys().map(week => Int(week))) }
+  entries = [(0, Activity { shipped: 1 + sales.values().sum() })]
+    + @shipments.map(((week, shipped)) => (Int(week), Activity { shipped }))
+    + sales.map((week, sold) => (Int(week), Activity { sold }))
+  shop_with(entries, sales.keys().map(week => Int(week)), id)
 }
 
 // What the shop's shelf can't cover in a week, counting from this one, with no fade and no returns.
@@ -173,15 +162,8 @@ test "whatever it's shipped, a shop that reports adds only what its shelf can't 
 
 // The returns that are expected by each week, from a shop that was shipped these and sold none.
 fn returns_after(shipments: [(Int, Int)], learned: Rates) -> List<Int> {
-  var activity = Map<Int, Activity>()
-  for (week, copies) in shipments { activity.get_or_insert(week, Activity {}).shipped += copies }
-
-  balance = Balance { shipped: shipments.sum(((_, copies)) => copies), returned: 0, sold: 0 }
-  history = History {
-    shops: [ShopHistory { id: 0, balance, activity, reported: Set() }],
-    this_week: 8,
-  }
-
+  shop = shop_with(shipments.map(((week, shipped)) => (week, Activity { shipped })))
+  history = History { shops: [shop], this_week: 8 }
   weeks = assess(Book { lead_weeks: 2 }, history, learned).situation.weeks
   List.filled_by(weeks.size, end => weeks[..end + 1].sum(week => week.returns))
 }

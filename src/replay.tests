@@ -321,18 +321,20 @@ fn weeks_of(spells: [Spell]) -> List<PlainWeek> {
   weeks
 }
 
-// Each shop has its own reported weeks.
+// Each shop has its own reported weeks, and its sales in any other are unknown.
 fn history_of(weeks: [PlainWeek], reported: [List<Week>]) -> History {
   numbers = List.filled_by(weeks.size, at => at)
   shops = List.filled_by(2, shop => {
     activity = numbers.map(at => {
-      (at, Activity { shipped: weeks[at].shipped[shop], sold: weeks[at].sold[shop] })
+      sold = if reported[shop].has(at) { weeks[at].sold[shop] } else { 0 }
+      (at, Activity { shipped: weeks[at].shipped[shop], sold })
     })
 
     shop_with(activity, reported[shop])
   })
 
-  changes = Map.of(numbers, at => (at, weeks[at].closing - weeks[at].opening))
+  var changes = Map.of(numbers, at => (at, weeks[at].closing - weeks[at].opening))
+  if weeks.first() is some(first) { changes[-1] = first.opening }
   History { shops, warehouse_changes: changes, this_week: weeks.size }
 }
 
@@ -531,19 +533,7 @@ test "a pair counts only if its own shop reported both weeks" (
   )
   var plain = PlainDemand { reported }
   for week in weeks { plain.add(PlainWeek { ..week, opening: 20, closing: 20 }) }
-
-  shops = List.filled_by(2, shop => {
-    activity = all.map(at => {
-      week = plain.weeks[at]
-      sold = if reported[shop].has(at) { week.sold[shop] } else { 0 }
-      (at, Activity { shipped: week.shipped[shop], sold })
-    })
-
-    shop_with(activity, reported[shop])
-  })
-
-  history = History { shops, warehouse_changes: Map.of_pairs([(-1, 20)]), this_week: all.size }
-  expect replay(history, 0).pairs == plain.pairs()
+  expect replay(history_of(plain.weeks, reported), 0).pairs == plain.pairs()
 }
 
 type Steady = Int where 1 <= it <= 300
