@@ -19,9 +19,15 @@ pub fn add_routes(edit router: http.Router<Text>) {
   router.change("POST /accounts/:id/token", replace_token, key: :ignored)
 }
 
-type Name = Text where 1 <= it.char_count() <= 100
+type AccountName = Text where 1 <= it.char_count() <= 100
 
-data NewAccount is Json { name: Name, role: Role, publisher_id: Int? = none, shop_id: Int? = none }
+data NewAccount is Json {
+  name: AccountName,
+  role: Role,
+  publisher_id: Int? = none,
+  shop_id: Int? = none,
+}
+
 data Key is Json, Row { id: Int }
 
 fn add_account(staff: Staff<Text>, edit tx: Tx, new: NewAccount) -> Created<Key> {

@@ -18,8 +18,9 @@ pub fn add_routes(edit router: http.Router<Text>) {
 
 type Paging = owned.Wanted<100>
 
-pub type Name = Text where 1 <= it.char_count() <= 200 and not it.is_blank()
-data Named is Json { name: Name }
+// The name of a publisher, a shop or a title.
+pub type CatalogName = Text where 1 <= it.char_count() <= 200 and not it.is_blank()
+data Named is Json { name: CatalogName }
 
 data Publisher is Json, Row { id: Id<Publishers>, name: Text }
 

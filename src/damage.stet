@@ -20,7 +20,7 @@ pub fn of_title(back: Returns, comparables_rate: Share) -> Share {
 
 // One spoiled copy doesn't show that they all will be. So a smaller sample than this is made up
 // with copies that are damaged at `assumed_rate`.
-const least_sample = 50
+const least_copies_back = 50
 
 // It's rounded up, since too little damage would overstate the supply.
 fn made_up_rate(back: Returns, assumed_rate: Share) -> Share {
@@ -28,12 +28,12 @@ fn made_up_rate(back: Returns, assumed_rate: Share) -> Share {
   claim result
     == (back.damaged * everything + made_up * assumed_rate).ceil_div(back.copies + made_up)
 
-  filler = least_sample - back.copies
+  filler = least_copies_back - back.copies
   if filler <= 0 {
     return everything - ratio(back.copies - back.damaged, back.copies)
   }
 
-  (back.damaged * everything + filler * assumed_rate).ceil_div(least_sample)
+  (back.damaged * everything + filler * assumed_rate).ceil_div(least_copies_back)
 }
 
 test "a rate is over at least 50 copies, and is rounded up" {

@@ -14,7 +14,7 @@ pub fn slowed(pace: Thousandths, fade: Percent) -> Thousandths { pace * (100 - f
 const measured_weeks = 13
 
 // A handful of sales shouldn't show a steep fade, so they're set against at least this many.
-const least_sample = 100
+const least_copies_sold = 100
 
 // Only the publisher's own figure can be steeper than this.
 const most_measured = 20
@@ -90,7 +90,7 @@ pub proof fn sold_out_weeks_make_no_difference(one: [ShopWeek], other: [ShopWeek
 pub fn Pairs.measured(self) -> Percent {
   claim result == min(max((100 * (@earlier - @later)).floor_div(max(@earlier, 100)), 0), 20)
 
-  (100 * (@earlier - @later) / max(@earlier, least_sample)).clamp(0, most_measured)
+  (100 * (@earlier - @later) / max(@earlier, least_copies_sold)).clamp(0, most_measured)
 }
 
 test "the measured fade is over at least 100 copies, rounded down, and from 0 to 20" {

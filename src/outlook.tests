@@ -79,9 +79,9 @@ test "the estimates come close to a market in which most shops are silent" {
 // ## The damage rate
 
 type Few = Int where 0 <= it <= 40
-type Week = Int where 0 <= it <= 6
-type Shop = Int where 0 <= it <= 2
-data Parcel { shop: Shop, sound: Few, damaged: Few, week: Week }
+type ReturnWeek = Int where 0 <= it <= 6
+type ShopId = Int where 0 <= it <= 2
+data Parcel { shop: ShopId, sound: Few, damaged: Few, week: ReturnWeek }
 type Parcels = List<Parcel> where it.size <= 5
 
 // Three shops are shipped copies in week 2, and it's now week 5. A parcel can be dated week 6 if
@@ -103,7 +103,7 @@ fn damage_rate_after(parcels: [Parcel], learned: Rates) -> Int {
 
 test "the days of a title's returns make no difference to its damage rate" (
   parcels: Parcels,
-  other_weeks: [Week; 5],
+  other_weeks: [ReturnWeek; 5],
   comparables_damaged: Few,
 ) {
   var lesson = rates.Lesson {}
@@ -117,11 +117,11 @@ test "the days of a title's returns make no difference to its damage rate" (
 
 type Stocking = Int where 1 <= it <= 400
 type Lately = Int where 0 <= it <= 8
-data Account { shipments: [(Lately, Stocking); 3], reports: List<(Lately, Few)> }
-type Accounts = List<Account> where it.size <= 4
+data Stockist { shipments: [(Lately, Stocking); 3], reports: List<(Lately, Few)> }
+type Stockists = List<Stockist> where it.size <= 4
 
 // It's now week 8. The shop's first shipment is in week 0, and covers all that it reports.
-fn Account.history(self, id: Int) -> ShopHistory {
+fn Stockist.history(self, id: Int) -> ShopHistory {
   sales = Map.of_pairs(@reports.filter(((week, _)) => week < 8))
   entries = [(0, Activity { shipped: 1 + sales.values().sum() })]
     + @shipments.map(((week, shipped)) => (Int(week), Activity { shipped }))
@@ -135,9 +135,9 @@ fn uncovered(shop: ShopEstimate, week: Int) -> Int {
 }
 
 test "whatever it's shipped, a shop that reports adds only what its shelf can't cover" (
-  accounts: Accounts,
+  stockists: Stockists,
 ) {
-  shops = List.filled_by(accounts.size, id => accounts[id].history(id))
+  shops = List.filled_by(stockists.size, id => stockists[id].history(id))
   history = History { shops, warehouse_changes: Map.of_pairs([(-1, 20)]), this_week: 8 }
   book = Book { warehouse: 20, lead_weeks: 2, own_fade: Overrides { query: 0 } }
   assessed = assess(book, history, rates.learn([]))

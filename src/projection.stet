@@ -21,12 +21,12 @@ pub spec fn progress(shop: ShopEstimate, learned: Rates, fade: Percent, weeks: I
   }
 
   before = progress(shop, learned, fade, weeks - 1)
-  pace = before.pace * (100 - fade) / 100
-  unsold = max(before.left - pace, 0)
+  weekly_sales = before.pace * (100 - fade) / 100
+  unsold = max(before.left - weekly_sales, 0)
   chance = if unsold > 0 { learned.chance_at(shop.age + weeks - 1) } else { 0 }
   Progress {
     left: unsold - unsold * chance / everything,
-    pace: pace - pace * chance / everything,
+    pace: weekly_sales - weekly_sales * chance / everything,
     returned: before.returned + unsold * chance / everything,
   }
 }
@@ -47,17 +47,17 @@ fn course(shop: ShopEstimate, learned: Rates, fade: Percent, weeks: Size) -> Cou
   }
 
   var orders = List<Int>(), returns = List<Int>()
-  var left: Int = shop.holding.amount, pace: Int = shop.weekly_sales
+  var left: Int = shop.holding.amount, weekly_sales: Int = shop.weekly_sales
   for week in 0..weeks {
     invariant left == progress(shop, learned, fade, week).left
-      and pace == progress(shop, learned, fade, week).pace
+      and weekly_sales == progress(shop, learned, fade, week).pace
     invariant every end in 0..=week {
       returns[..end].sum() == progress(shop, learned, fade, end).returned
     }
 
-    pace = slowed(pace, fade)
-    from_shelf = min(left, pace)
-    orders.push(pace - from_shelf)
+    weekly_sales = slowed(weekly_sales, fade)
+    from_shelf = min(left, weekly_sales)
+    orders.push(weekly_sales - from_shelf)
     left -= from_shelf
 
     // A shop that sends a title back stops selling it, so its sales shrink along with its stock.
@@ -65,7 +65,7 @@ fn course(shop: ShopEstimate, learned: Rates, fade: Percent, weeks: Size) -> Cou
     returned = portion(left, chance)
     returns.push(returned)
     left -= returned
-    pace -= portion(pace, chance)
+    weekly_sales -= portion(weekly_sales, chance)
   }
 
   Course { orders, returns }
@@ -112,8 +112,12 @@ pub spec fn expects_returns(
 }
 
 // The pace of reorders, once it has faded for this many weeks.
-spec fn reorders_after(weeks: Int, pace: Int, fade: Percent) -> Int {
-  if weeks <= 0 { pace } else { reorders_after(weeks - 1, pace, fade) * (100 - fade) / 100 }
+spec fn reorders_after(weeks: Int, opening: Int, fade: Percent) -> Int {
+  if weeks <= 0 {
+    opening
+  } else {
+    reorders_after(weeks - 1, opening, fade) * (100 - fade) / 100
+  }
 }
 
 // What the shelves can't cover in a week, at the shops that report, or at those that don't.
@@ -209,10 +213,10 @@ fn faded_reorders(opening: Thousandths, fade: Percent, weeks: Size) -> List<Int>
   claim result.size == weeks
   claim every week in 0..weeks { result[week] == reorders_after(week + 1, opening, fade) }
 
-  var reorders = List<Int>(), pace = opening
+  var reorders = List<Int>(), weekly_reorders = opening
   for _ in 0..weeks {
-    pace = slowed(pace, fade)
-    reorders.push(pace)
+    weekly_reorders = slowed(weekly_reorders, fade)
+    reorders.push(weekly_reorders)
   }
 
   reorders

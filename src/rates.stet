@@ -50,7 +50,7 @@ pub spec fn Rates.chance_at(self, age: Int) -> Int {
 }
 
 // One returned copy doesn't mean that they all come back, so a smaller sample than this is made up.
-const least_sample = 50 * one_copy
+const least_copies_held = 50
 
 const nothing_known = Rates { chances: List.filled(oldest + 1, 0), damage_rate: 0, sales_rate: 0 }
 
@@ -88,7 +88,7 @@ pub fn learn(lessons: [Lesson], assumed: Rates = nothing_known) -> Rates {
       age => made_up_ratio(
         lessons.sum(one => one.returned[age]),
         lessons.sum(one => one.held[age]),
-        least_sample,
+        least_copies_held * one_copy,
         assumed.return_chance(age),
       ),
     ),
@@ -100,7 +100,7 @@ pub fn learn(lessons: [Lesson], assumed: Rates = nothing_known) -> Rates {
     sales_rate: made_up_ratio(
       lessons.sum(one => one.reported_sales),
       lessons.sum(one => one.reported_stock),
-      least_sample,
+      least_copies_held * one_copy,
       assumed: 0,
     ),
   }
@@ -117,7 +117,8 @@ fn borrows_returns(lessons: [Lesson], assumed: Rates) -> Bool {
   claim result == makes_up_returns(lessons, assumed)
 
   for age in 0..=oldest {
-    if lessons.sum(one => one.held[age]) < least_sample and assumed.return_chance(age) > 0 {
+    if lessons.sum(one => one.held[age]) < least_copies_held * one_copy
+        and assumed.return_chance(age) > 0 {
       return true
     }
   }

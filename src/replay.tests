@@ -110,11 +110,11 @@ test "a shop's reorders make a week short only if it hadn't reported the four be
   stuck = ShopHistory { ..sent(1000), reported: Set.of(every_week) }
 
   // The warehouse's 15 copies are more than the shops' paces, and less than these reorders.
-  (reported, pace) = each((9, 5_000), (1, 0))
+  (reported, expected) = each((9, 5_000), (1, 0))
   regular = shop_with(every_week.map(week => (week, Activity { shipped: 100 })), [reported])
   warehouse_changes = Map.of_pairs([(-1, 15)])
   history = History { shops: [emptied, stuck, regular], warehouse_changes, this_week: 10 }
-  expect replay(history, 0).shops[0].weekly_sales == pace
+  expect replay(history, 0).shops[0].weekly_sales == expected
 }
 
 test "a shop that sold all it got through a long shortage is remembered from its last sale" {
@@ -165,7 +165,7 @@ test "in any history, a shop that always reports is known exactly" (
 }
 
 type Finished = Int where -60 <= it <= 7
-type Percent = Int where 0 <= it <= 100
+type UpTo100 = Int where 0 <= it <= 100
 
 // Either empties that shop's shelf, and a sample's size depends on all shops' stock.
 test "a sale of copies that a shop hadn't been shipped yet says no more than their return" (
@@ -173,7 +173,7 @@ test "a sale of copies that a shop hadn't been shipped yet says no more than the
   had: Few,
   missing: Few,
   week: Finished,
-  opening: Percent,
+  opening: UpTo100,
 ) {
   sold = had + missing + 1
   silent = shop_with([(0, Activity { shipped: had }), (8, Activity { shipped: sold })])
@@ -290,12 +290,12 @@ test "after any shipments, a stock's age and the ages that it teaches follow the
 
 // ## Shortages
 
-type Stocked = Int where 0 <= it <= 22
+type UpTo22 = Int where 0 <= it <= 22
 type Run = Int where 1 <= it <= 12
 
 // A run of like weeks. Two shops are each shipped some copies, and sell as many as they can of
 // those that customers want. The warehouse ends each week with the same stock.
-data Spell { weeks: Run, warehouse: Stocked, shipped: [Stocked; 2], wanted: [Stocked; 2] }
+data Spell { weeks: Run, warehouse: UpTo22, shipped: [UpTo22; 2], wanted: [UpTo22; 2] }
 type Spells = List<Spell> where it.size <= 10
 
 // One week of a spell. `left` is what each shop has after its sales.
@@ -436,7 +436,7 @@ test "with few reports or none, the paces agree with a plain reading of the rule
 test "a short week never lowers a sold-out shop's pace" (
   all: List<Dealings>,
   rate: Share,
-  stray: Stocked,
+  stray: UpTo22,
   trickle: Few,
 ) {
   var shops = all.map(dealings => shop_from(dealings))
@@ -470,7 +470,7 @@ fn unreported_reorders(spells: [Spell]) -> Thousandths {
 
 test "with no reports, an empty warehouse doesn't lower the pace of reorders for 26 weeks" (
   spells: BriefSpells,
-  trickle: [Stocked; 2],
+  trickle: [UpTo22; 2],
 ) {
   empty_week = Spell { weeks: 1, warehouse: 0, shipped: trickle, wanted: [0, 0] }
   var story = spells + [empty_week]

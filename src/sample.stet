@@ -19,9 +19,10 @@ pub fn sample_of(shelves: [Shelf]) -> Sample {
 
 // One small shop selling out doesn't show that every shop has. So a sample is made up to a fifth of
 // all shops' stock, within these limits, with copies that sell at the earlier rate.
-const least_sample = 20 * one_copy
-const ample_sample = 200 * one_copy
+const least_copies_sampled = 20
+const ample_copies_sampled = 200
 
 pub fn Sample.sales_rate(self, all_stock: Thousandths, earlier_rate: Share) -> Share {
-  made_up_ratio(@sold, @stock, (all_stock / 5).clamp(least_sample, ample_sample), earlier_rate)
+  enough = (all_stock / 5).clamp(least_copies_sampled * one_copy, ample_copies_sampled * one_copy)
+  made_up_ratio(@sold, @stock, enough, earlier_rate)
 }

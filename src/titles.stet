@@ -8,7 +8,7 @@ import server/owned
 import server/row_ids { Id }
 import server/verbs { Verbs }
 import ./access { Titles, Viewer }
-import ./catalog { Name }
+import ./catalog { CatalogName }
 import ./isbn { Isbn }
 import ./stock { CartonCopies, Copies }
 
@@ -43,7 +43,7 @@ pub data Title is Json, Row {
 data NewTitle is Json {
   publisher_id: Int,
   isbn: Isbn,
-  name: Name,
+  name: CatalogName,
   category: Category,
   lead_weeks: LeadWeeks,
   carton_copies: CartonCopies = 1,
@@ -73,7 +73,7 @@ fn show_title(viewer: Viewer, edit tx: Tx, id: Int) -> Title {
 }
 
 data Changes {
-  name: Name? = none,
+  name: CatalogName? = none,
   category: Category? = none,
   lead_weeks: LeadWeeks? = none,
   carton_copies: CartonCopies? = none,

@@ -116,17 +116,17 @@ pub fn Trade.send_back(self, copies: Int, damaged: Int, weeks_ago: Int = 1) -> I
 // These are other publishers'. They count once a test has called `wait_for_studies`.
 
 // Titles of one category, and the one shop that took them.
-pub data Comparables { shop: Party, titles: List<Int> }
+pub data OtherTitles { shop: Party, titles: List<Int> }
 
-pub fn add_comparables(category: Str, count: Int, copies: Int, weeks_ago: Int) -> Comparables {
+pub fn add_comparables(category: Str, count: Int, copies: Int, weeks_ago: Int) -> OtherTitles {
   publisher = another_publisher()
   shop = add_shop("Shop for publisher {publisher.id}")
   titles = List.filled_by(count, _ => stocked_title([shop], copies, weeks_ago, category, publisher))
-  Comparables { shop, titles }
+  OtherTitles { shop, titles }
 }
 
 // The shop sends back this many of each title.
-pub fn Comparables.send_back(self, copies: Int, weeks_ago: Int, damaged: Int = 0) {
+pub fn OtherTitles.send_back(self, copies: Int, weeks_ago: Int, damaged: Int = 0) {
   for title in @titles {
     expect move(title, "return", copies, @shop.id, weeks_ago, damaged).status() == 201
   }
@@ -141,14 +141,14 @@ pub fn add_half_returned(category: Str, count: Int, age: Int, damaged: Int = 0) 
 pub fn add_usual_comparables() { add_half_returned("crime", 3, age: 10, damaged: 5) }
 
 // The shop took 1,000 of each, and has reported every week that it sold none.
-pub fn add_unsold(category: Str, count: Int, weeks_ago: Size) -> Comparables {
+pub fn add_unsold(category: Str, count: Int, weeks_ago: Size) -> OtherTitles {
   added = add_comparables(category, count, 1000, weeks_ago)
   report_weeks(added.shop, added.titles[0], steady(0, weeks: weeks_ago))
   added
 }
 
 // Of 1,000 unsold copies of each, 800 came back after 17 weeks.
-pub fn add_mostly_returned(category: Str, count: Int, damaged: Int = 0) -> Comparables {
+pub fn add_mostly_returned(category: Str, count: Int, damaged: Int = 0) -> OtherTitles {
   added = add_unsold(category, count, weeks_ago: 30)
   added.send_back(800, weeks_ago: 13, damaged: damaged)
   added
