@@ -13,6 +13,7 @@ TOKEN = "a token for the largest inputs"
 
 today = datetime.datetime.now(datetime.timezone.utc).date()
 monday = today - datetime.timedelta(today.weekday())
+last_report = f"/shops/1/reports/{monday - datetime.timedelta(7)}"
 
 
 def isbn(number):
@@ -82,29 +83,34 @@ def fill():
     """)
 
 
+def wait_for_studies():
+    wait_for("the studies", lambda: sql("select count(*) from lesson") == "4")
+
+
 def study_again(first, last):
     began = time.monotonic()
     sql(f"""
         delete from lesson where title_id between {first} and {last};
         update title set study_at = now() where id between {first} and {last};
     """)
-    wait_for("the studies", lambda: sql("select count(*) from lesson") == "4")
+    wait_for_studies()
     print(f"studying titles {first} to {last}: {time.monotonic() - began:.3f} s")
 
 
-def check():
-    wait_for("the studies", lambda: sql("select count(*) from lesson") == "4")
-
+def check_holdings():
     shops = call("GET", "/titles/1/holdings")["shops"]
     assert len(shops) == SHOPS
     assert all(0 <= shop["estimated_holding"] <= shop["shipped"] - shop["known_sales"] for shop in shops)
 
-    projection = call("GET", "/titles/1/projection")
+
+def check_projection(projection):
     assert projection["advice"] == "reprint" and projection["learned_from"] == "category"
     assert len(projection["weeks"]) == 52 + 4 + 13
     assert len(call("GET", "/projections")["items"]) == 10
 
-    # Its sales are steady, so only a fade that's set or tried makes the reprint smaller.
+
+def check_fades(projection):
+    """Its sales are steady, so only a fade that's set or tried makes the reprint smaller."""
     assert (projection["fade_percent"], projection["fade_from"]) == (0, "sales")
     call("PUT", "/titles/1/fade", {"percent": 1})
     faded = call("GET", "/titles/1/projection")
@@ -112,6 +118,8 @@ def check():
     assert call("GET", "/titles/1/projection?fade_percent=0")["weeks"] == projection["weeks"]
     call("DELETE", "/titles/1/fade")
 
+
+def check_cartons(projection):
     call("PATCH", "/titles/1", {"carton_copies": 1000})
     packed = call("GET", "/titles/1/projection")
     assert packed["reprint_copies"] % 1000 == 0
@@ -120,31 +128,44 @@ def check():
     assert call("GET", "/projections")["items"][0] == packed
     call("PATCH", "/titles/1", {"carton_copies": 1})
 
-    path = f"/shops/1/reports/{monday - datetime.timedelta(7)}"
+
+def check_longest_report():
+    """This leaves shop 1 with a report of three copies of every title."""
     for copies in [5, 3]:
         sales = [{"isbn": isbn(n), "copies": copies} for n in range(1, TITLES + 1)]
-        call("PUT", path, {"sales": sales})
-        assert call("GET", path)["sales"] == sales
+        call("PUT", last_report, {"sales": sales})
+        assert call("GET", last_report)["sales"] == sales
 
-    # Once its comparable titles have a sales rate, the bestseller's study goes through its history twice.
+
+def check_study_that_borrows_sales():
+    """With that report, its comparable titles have a sales rate, so its study goes through its history twice."""
     study_again(2, 4)
     assert sql("select min(reported_sales) from lesson where title_id > 1") == "3000"
     study_again(1, 1)
-    call("DELETE", path)
+
+
+def check_withdrawing_longest_report():
+    call("DELETE", last_report)
     assert sql("select sum(sold) from balance where shop_id = 1") == "0"
 
+
+def check_return_and_void():
     entry = {"reference": "back", "kind": "return", "shop_id": 4, "copies": 5, "damaged": 2, "day": str(today)}
     returned = call("POST", "/titles/1/movements", entry)["id"]
     assert call("GET", "/titles/1")["warehouse"] == 3
     call("DELETE", f"/titles/1/movements/{returned}")
     assert call("GET", "/titles/1")["warehouse"] == 0
 
-    # With a few copies in the warehouse, every shop's pace is worked out for every week.
+
+def check_stray_copies(projection):
+    """With a few copies in the warehouse, every shop's pace is worked out for every week. They stay there."""
     first_day = monday - datetime.timedelta(7 * WEEKS)
     call("POST", "/titles/1/movements", {"reference": "stray", "kind": "delivery", "copies": 5, "day": str(first_day)})
     assert call("GET", "/titles/1/projection")["reprint_copies"] == projection["reprint_copies"] - 5
 
-    # The database doesn't check this total, so the server has to.
+
+def check_wrong_sales_total():
+    """The database doesn't check this total, so the server has to."""
     sql("update balance set sold = 1 where title_id = 5")
     for view in ["holdings", "projection"]:
         try:
@@ -155,10 +176,26 @@ def check():
         call("GET", f"/titles/6/{view}")
 
 
+def check():
+    """The checks share one database, and some compare with the bestseller's first projection."""
+    check_holdings()
+    projection = call("GET", "/titles/1/projection")
+    check_projection(projection)
+    check_fades(projection)
+    check_cartons(projection)
+    check_longest_report()
+    check_study_that_borrows_sales()
+    check_withdrawing_longest_report()
+    check_return_and_void()
+    check_stray_copies(projection)
+    check_wrong_sales_total()
+
+
 server = subprocess.Popen([os.environ["PROGRAM"]], env={**os.environ, "ADMIN_TOKEN": TOKEN})
 try:
     wait_for("the server", is_up)
     fill()
+    wait_for_studies()
     check()
 finally:
     server.terminate()
