@@ -1,4 +1,5 @@
 # Notes
+README.md explains the terms, and gives the rules by which the estimates are made.
 
 ## What must always hold
 1. A shop's estimated holding is never negative, and never more than its shipments less its returns
@@ -56,10 +57,6 @@
   a shop reported.
 - A title has one reprint on order at a time, due within 730 days. If it's late, it's expected this
   week, and after four weeks, not at all. More may be delivered than was ordered.
-- The horizon counts this week as a whole one. Advice can be `wait` although orders go unfilled for some
-  weeks before the returns come, and `first_short_week` then shows when that begins.
-- A shop isn't asked for a surplus until five weeks after its latest shipment, of any size, and none is
-  asked if there are no sales reports for the title or its comparables.
 - Returns are expected as a share of what a shop still holds. So some are expected this week even if it
   has already sent some, and meeting an ask can lead to a smaller one.
 - A shop that returns all of its copies is expected to order again, at its earlier pace less the fade.
@@ -68,7 +65,6 @@
 - A title's shops are those that have been shipped it. Any report of theirs counts, for whether that
   shop reports and for the pace of reorders, even if it's for a week before they had the title. One that
   leaves the title out is a week with no sales, for the fade too.
-- A shop's first week of shipments isn't counted as a reorder.
 - Of more than 50 comparable titles, the newest with a year of history come first, and then the oldest
   of the rest. A change of category counts at once.
 - A sales rate that's learned from under 50 of comparable titles' copies is scaled down. So is a chance
