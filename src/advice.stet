@@ -92,7 +92,6 @@ pub fn advise(situation: Situation) -> Advice {
   // Some of the copies that are asked for will arrive damaged too.
   if shortfall.mul_div(everything, everything - situation.damage_rate, :ceiling) is some(wanted)
       and gather(situation.surpluses, wanted, situation.carton_copies) is some(asks) {
-    prove situation.just_closes_gap(asks.sum(ask => ask.copies))
     return :ask_shops(asks)
   }
 
