@@ -7,10 +7,13 @@ import os
 import pathlib
 import re
 import shutil
+import socket
 import subprocess
 import sys
 import tempfile
+import urllib.error
 import urllib.request
+import uuid
 
 PROJECT = pathlib.Path(__file__).resolve().parent.parent
 TRY_IT = (PROJECT / "README.md").read_text().split("\n## Try it\n")[1].split("\n## ")[0]
@@ -26,12 +29,12 @@ ANSWER = {
     "estimated_in_shops": 200,
 }
 
-TOKEN = "a token for my own records"
+# The worst case is that my own service accepts the example's token.
+[TOKEN] = set(re.findall(r"(?i)token=([\w-]{16,})", EXAMPLE))
 ISBN = "9780140449136"
 
 # What a reader's terminal has. With the rest of a script's settings, `stet run` picks its database differently.
 PLAIN = {name: os.environ[name] for name in ("PATH", "HOME", "TMPDIR", "PG_BIN") if name in os.environ}
-MY_DATABASE = {"DATABASE_URL": os.environ["DATABASE_URL"]}
 
 today = datetime.datetime.now(datetime.timezone.utc).date()
 WEEKS = [today - datetime.timedelta(today.weekday() + 7 * ago) for ago in range(8, 0, -1)]
@@ -53,6 +56,19 @@ def fresh_copy():
             # `stet run` may keep the copy's database elsewhere, and never removes it.
             for database in re.findall(r"with a new, empty database in (/.*)\.$", log.read_text(), re.M):
                 shutil.rmtree(database)
+
+
+def new_database_url():
+    """A script gets one database, so each case takes a schema in it."""
+    url, schema = os.environ["DATABASE_URL"], f"mine_{uuid.uuid4().hex}"
+    subprocess.run(["psql", "-q", url, "-c", f"create schema {schema}"], check=True)
+    return f"{url}&schema={schema}"
+
+
+def usual_port():
+    """That's 8080, unless something else on this machine has it."""
+    with socket.socket() as probe:
+        return "8080" if probe.connect_ex(("127.0.0.1", 8080)) else os.environ["PORT"]
 
 
 @contextlib.contextmanager
@@ -81,11 +97,15 @@ def stet_run(folder, settings={}):
         server.wait(30)
 
 
+def bash(script, folder, settings):
+    return subprocess.run(
+        ["bash", "-c", script], cwd=folder, env={**PLAIN, **settings}, capture_output=True, text=True, timeout=300
+    )
+
+
 def run_example(folder, settings={}):
     """Checks that it ends with the shown answer, and that no reply is an error."""
-    ran = subprocess.run(
-        ["bash", "-c", EXAMPLE], cwd=folder, env={**PLAIN, **settings}, capture_output=True, text=True, timeout=300
-    )
+    ran = bash(EXAMPLE, folder, settings)
     errors = [line for line in ran.stdout.splitlines() if '"error"' in line]
     assert not errors, f"{len(errors)} replies are errors, and the first is {errors[0]}"
     assert ran.returncode == 0 and not ran.stderr, f"it exited with {ran.returncode}: {ran.stderr}"
@@ -121,6 +141,17 @@ def check_my_records(call):
     assert (advice["advice"], advice["reprint_copies"], advice["estimated_in_shops"]) == ("reprint", 170, 20), advice
 
 
+def all_my_records(call):
+    paths = ["/accounts", "/publishers", "/shops", "/titles", "/projections", "/titles/1/movements", "/titles/1/holdings"]
+    records = {path: call("GET", path) for path in paths}
+    for path in (f"/shops/{shop}/reports/{week}" for shop in (1, 2) for week in WEEKS):
+        try:
+            records[path] = call("GET", path)
+        except urllib.error.HTTPError as refusal:
+            records[path] = refusal.code
+    return records
+
+
 def gives_the_shown_answer_twice(folder):
     assert json.loads("{" + SHOWN + "}") == ANSWER
     run_example(folder)
@@ -136,10 +167,11 @@ def leaves_the_records_of_stet_run(folder):
 
 
 def leaves_the_records_in_database_url(folder):
-    with stet_run(folder, MY_DATABASE) as call:
+    settings = {"DATABASE_URL": new_database_url()}
+    with stet_run(folder, settings) as call:
         enter_my_records(call)
-    run_example(folder, MY_DATABASE)
-    with stet_run(folder, MY_DATABASE) as call:
+    run_example(folder, settings)
+    with stet_run(folder, settings) as call:
         check_my_records(call)
 
 
@@ -149,20 +181,81 @@ def leaves_no_records_for_stet_run(folder):
         check_no_records(call)
 
 
+def leaves_my_running_service_alone(folder, settings_in):
+    """Wherever its settings are, the example answers and my records stay."""
+    mine = {"ADMIN_TOKEN": TOKEN, "HOST": "127.0.0.1", "PORT": usual_port()}
+    if settings_in != "nowhere":
+        mine["DATABASE_URL"] = new_database_url()
+    if settings_in == ".env":
+        (folder / ".env").write_text("".join(f"{name}={value}\n" for name, value in mine.items()))
+    exported = mine if settings_in == "my shell" else {}
+
+    with stet_run(folder, mine) as call:
+        enter_my_records(call)
+        before = all_my_records(call)
+        run_example(folder, exported)
+        assert all_my_records(call) == before, "it changed my records"
+
+
+def ignores_my_other_settings(folder):
+    run_example(folder, {
+        "ADMIN_TOKEN": "short",
+        "DATA": str(folder / "data"),
+        "HOST": "127.0.0.2",
+        "HOSTS": "books.example",
+        "SQL_POOL": "none",
+        "SQL_PORT": os.environ["PGPORT"],  # which is in use
+        "http_proxy": "http://127.0.0.1:1",
+    })
+
+
+def sends_nothing_if_it_cannot_start(folder):
+    with stet_run(folder, {"PORT": usual_port()}) as call:
+        enter_my_records(call)
+        before = all_my_records(call)
+        no_scratch_folder = bash(EXAMPLE, folder, {"TMPDIR": str(folder / "missing")})
+        (folder / "package.stet").write_text("not a package")
+        no_build = bash(EXAMPLE, folder, {})
+        assert all_my_records(call) == before, "it changed my records"
+    for ran in (no_scratch_folder, no_build):
+        assert ran.returncode != 0 and ran.stderr and not ran.stdout, f"it didn't stop and say why: {ran}"
+
+
+def leaves_my_shell_and_my_files_alone(folder):
+    """A setting that it left in my shell would reach my own service, and tmp/main is my own build."""
+    (folder / "tmp").mkdir()
+    (folder / "tmp/main").write_text("mine")
+
+    def files():
+        return {path: path.read_bytes() for path in folder.rglob("*") if path.is_file() and path.name != "example.log"}
+
+    before = files()
+    script = f"export -p; echo ---; {{\n{EXAMPLE}}} > /dev/null; export -p"
+    was, now = bash(script, folder, {"ADMIN_TOKEN": "mine", "DATABASE_URL": new_database_url()}).stdout.split("---\n")
+    assert now == was, f"it changed my shell's settings: {set(now.splitlines()) ^ set(was.splitlines())}"
+    assert files() == before, "it changed my files"
+
+
 CASES = [
-    gives_the_shown_answer_twice,
-    leaves_the_records_of_stet_run,
-    leaves_the_records_in_database_url,
-    leaves_no_records_for_stet_run,
+    (gives_the_shown_answer_twice,),
+    (leaves_the_records_of_stet_run,),
+    (leaves_the_records_in_database_url,),
+    (leaves_no_records_for_stet_run,),
+    (leaves_my_running_service_alone, "nowhere"),
+    (leaves_my_running_service_alone, "my shell"),
+    (leaves_my_running_service_alone, ".env"),
+    (ignores_my_other_settings,),
+    (sends_nothing_if_it_cannot_start,),
+    (leaves_my_shell_and_my_files_alone,),
 ]
 
 failed = False
-for case in CASES:
+for case, *arguments in CASES:
     try:
         with fresh_copy() as copy:
-            case(copy)
-        print(f"ok: {case.__name__}")
-    except AssertionError as failure:
-        print(f"FAILED: {case.__name__}: {failure}")
+            case(copy, *arguments)
+        print("ok:", case.__name__, *arguments)
+    except (AssertionError, subprocess.TimeoutExpired) as failure:
+        print("FAILED:", case.__name__, *arguments, "-", failure)
         failed = True
 sys.exit(failed)
