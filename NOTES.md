@@ -25,6 +25,8 @@ README.md explains the terms, and gives the rules by which the estimates are mad
 13. Every reprint that's advised, and every ask, is a whole number of cartons. The rounding never leaves
     me short, and adds less than one carton to a reprint, or to the total that's asked for.
 14. A shop that reports adds to demand only what its shelf can't cover.
+15. README.md's example never changes a record that I already had, whatever my settings, and even while
+    my service is running. It gives the answer that README.md shows, however often I run it.
 
 ## Other rules
 - Days are in UTC. A movement's day is from 2000-01-03 to today.

@@ -10,39 +10,54 @@ It's an HTTP service, written in Stet, and keeps its data in Postgres 14 or late
 
 ## Try it
 Run this in bash, from the top of the project. It needs Stet, Postgres, curl 7.82 or later and GNU date.
-It starts the service on a new database, and records a book whose warehouse is empty. One shop has sold
-all 80 of its copies, at 10 a week, and another has sold none of its 200.
+It starts a separate copy of the service, on an empty database and a free port, so you can run it at any
+time without touching your own records. It records a book whose warehouse is empty. One shop has sold all
+80 of its copies, at 10 a week, and another has sold none of its 200.
 
 ```bash
-export ADMIN_TOKEN=a-token-just-for-this-example
-DATA=$(mktemp -d) stet run > example.log 2>&1 & server=$!
-until curl -sf 127.0.0.1:8080/healthz || ! kill -0 $server; do sleep 1; done
+(
+  scratch=$(mktemp -d) || exit
+  token=a-token-just-for-this-example
+  start() {  # with a database for the scratch folder alone, and none of your service's settings
+    stet build --dev -o "$scratch/main" >&2 &&
+      exec env -i PATH="$PATH" HOME="$HOME" ${PG_BIN:+"PG_BIN=$PG_BIN"} DATA="$scratch" PORT=0 \
+        ADMIN_TOKEN=$token kit/bin/with-database "$scratch/main"
+  }
+  read -r _ port < <(start 2> example.log) || { cat example.log >&2; rm -r "$scratch"; exit 1; }
+  server=$!
+  trap 'kill $server; wait; rm -r "$scratch"' EXIT
 
-api() { curl -s -X "$1" "127.0.0.1:8080$2" -H "Authorization: Bearer $ADMIN_TOKEN" ${3:+--json "$3"} -w '\n'; }
-monday() { date -u -d "$(($(date -u +%u) - 1 + 7 * $1)) days ago" +%F; }  # $1 weeks ago
+  api() {
+    curl -sS --noproxy '*' -X "$1" "127.0.0.1:$port$2" -H "Authorization: Bearer $token" ${3:+--json "$3"} -w '\n'
+  }
+  monday() { date -u -d "$(($(date -u +%u) - 1 + 7 * $1)) days ago" +%F; }  # $1 weeks ago
 
-api POST /publishers '{"name":"Alder Press"}'
-api POST /shops '{"name":"Corner Books"}'
-api POST /shops '{"name":"Station Books"}'
-api POST /titles '{"publisher_id":1,"isbn":"9780306406157","name":"Low Tide","category":"crime","lead_weeks":2}'
-day=$(monday 8)
-api POST /titles/1/movements '{"reference":"P1","kind":"delivery","copies":280,"day":"'$day'"}'
-api POST /titles/1/movements '{"reference":"S1","kind":"shipment","shop_id":1,"copies":80,"day":"'$day'"}'
-api POST /titles/1/movements '{"reference":"S2","kind":"shipment","shop_id":2,"copies":200,"day":"'$day'"}'
-for n in 8 7 6 5 4 3 2 1; do
-  api PUT /shops/1/reports/$(monday $n) '{"sales":[{"isbn":"9780306406157","copies":10}]}'
-  api PUT /shops/2/reports/$(monday $n) '{"sales":[]}'
-done
-api GET /titles/1/projection
-kill $server
+  api POST /publishers '{"name":"Alder Press"}'
+  api POST /shops '{"name":"Corner Books"}'
+  api POST /shops '{"name":"Station Books"}'
+  api POST /titles '{"publisher_id":1,"isbn":"9780306406157","name":"Low Tide","category":"crime","lead_weeks":2}'
+  day=$(monday 8)
+  api POST /titles/1/movements '{"reference":"P1","kind":"delivery","copies":280,"day":"'$day'"}'
+  api POST /titles/1/movements '{"reference":"S1","kind":"shipment","shop_id":1,"copies":80,"day":"'$day'"}'
+  api POST /titles/1/movements '{"reference":"S2","kind":"shipment","shop_id":2,"copies":200,"day":"'$day'"}'
+  for n in 8 7 6 5 4 3 2 1; do
+    api PUT /shops/1/reports/$(monday $n) '{"sales":[{"isbn":"9780306406157","copies":10}]}'
+    api PUT /shops/2/reports/$(monday $n) '{"sales":[]}'
+  done
+  api GET /titles/1/projection
+)
 ```
 
-The service's log is in example.log. The last reply includes these fields:
+The first build can take a minute or so. The service's log is in example.log, and the example's records
+aren't used again. The last reply includes these fields:
 
 ```json
 "advice":"ask_shops", "ask":[{"shop_id":2,"name":"Station Books","copies":60}],
 "horizon_weeks":6, "demand_in_horizon":60, "usable_returns_in_horizon":0, "estimated_in_shops":200
 ```
+
+To keep records of your own while you try it, set ADMIN_TOKEN as below and use `stet run`. That uses the
+database in DATABASE_URL, or else one that it keeps for this folder from run to run.
 
 To run it for real, `stet build` writes the program to tmp/main. Set DATABASE_URL to its database, and
 ADMIN_TOKEN to a secret of at least 16 bytes. It creates its tables, and listens on 127.0.0.1:8080 unless
@@ -131,6 +146,8 @@ of `/projections`.
   or a shop sees only its own records (5). NOTES.md says what ids and pooled rates give away.
 - Entries are tested to count once through repeats, simultaneous writes, lost replies and crashes, and only
   a true repeat gets `already_recorded` (6, 10).
+- test/readme_example.py runs the example above as it's written, beside other records in `stet run`'s
+  database or in DATABASE_URL, with their service stopped and running (15).
 - test/largest.py runs the built program on a title with three years in 2,000 shops.
 
 ## Reference
